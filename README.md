@@ -1,0 +1,4 @@
+# pecha
+
+Stores the alternative readings of scanned Tibetan lines, searches through them, and narrows them as
+scholars make corrections.
