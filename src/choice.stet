@@ -1,0 +1,42 @@
+// One branch of a line's graph: a way to read the stretch between two points.
+import ./label { Label }
+
+// A place where a line's paths part or meet. Points rise along the line, which begins at 0.
+pub type Point = u32
+
+type FourPlaces = Decimal(4)
+pub type Score = FourPlaces where 0 <= it <= 1
+
+// Where a choice is on the scan, in pixels.
+pub data Area { left: u32, top: u32, right: u32, bottom: u32 } where left <= right and top <= bottom
+
+pub data Choice {
+  number: u32,  // Monks name a choice by this. It's the same in a pruned copy.
+  from: Point,
+  to: Point,
+  text: Label,
+  score: Score?,  // A correction that a monk typed has none.
+  area: Area,
+  confirmed_by: Label? = none,
+} where from < to
+
+// Returns the score that a number from 0 to 1 rounds to.
+pub fn nearest_score(number: F64) -> Score? {
+  if not (0.0 <= number <= 1.0) { return none }
+  Score.of(try FourPlaces.from_float(number, :half_even))
+}
+
+pub fn Choice.is_confirmed(self) -> Bool { @confirmed_by is not none }
+
+// Two choices that overlap read some of the same stretch, so no path has both.
+pub fn Choice.overlaps(self, other: Choice) -> Bool { @from < other.to and other.from < @to }
+
+// Returns minus the logarithm of the choice's likelihood. Doubts add up along a path, where a
+// product of a long line's scores would round to zero.
+pub fn Choice.doubt(self) -> F64 {
+  if @is_confirmed() { return 0.0 }
+
+  // A score of 0 counts as just under the least other score, or it would hide the rest of its path.
+  units = if @score is some(score) and score > 0 { F64(score.units) } else { 0.5 }
+  (10_000.0 / units).ln()
+}
