@@ -4,7 +4,7 @@ import ./label { Label }
 // A place where a line's paths part or meet. Points rise along the line, which begins at 0.
 pub type Point = u32
 
-type FourPlaces = Decimal(4)
+pub type FourPlaces = Decimal(4)
 pub type Score = FourPlaces where 0 <= it <= 1
 
 // Where a choice is on the scan, in pixels.

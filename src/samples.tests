@@ -18,3 +18,37 @@ pub fn choices(rows: [(Int, Int, Str, F64)]) -> List<Choice> {
     }
   })
 }
+
+// Generated graphs have few points, words and scores, so that paths often meet and tie.
+pub type FewPoints = Int where 0 <= it <= 3
+pub type Word = ka | kha | ka_kha | kha_ka_ka | mark | nothing
+pub type Quarters = Int where 0 <= it <= 4
+pub data Branch { from: FewPoints, length: FewPoints, word: Word, quarters: Quarters }
+pub type Branches = List<Branch> where it.size <= 10
+
+pub table Word.text(self) -> Str {
+  :ka        => "ཀ་"
+  :kha       => "ཁ"
+  :ka_kha    => "ཀ་ཁ།"
+  :kha_ka_ka => "ཁ་ཀ་ཀ་"
+  :mark      => "། "
+  :nothing   => ""
+}
+
+// Returns choices in order, between the points 0 and 4. They needn't make a path.
+pub fn graph(branches: [Branch]) -> List<Choice> {
+  choices(
+    branches
+      .sorted_by(branch => branch.from)
+      .map(
+        branch => (
+          branch.from,
+          min(branch.from + 1 + branch.length / 2, 4),
+          branch.word.text(),
+          F64(branch.quarters) / 4.0,
+        )
+      )
+  )
+}
+
+pub fn numbers(path: [Choice]) -> List<Int> { path.map(choice => Int(choice.number)) }

@@ -1,0 +1,181 @@
+// Paths through a line's choices. Every choice leads to a higher point, so one sweep over choices
+// that are in order visits each point after all those that lead to it.
+import ./choice { Choice, Point }
+
+pub spec fn in_order(choices: [Choice]) -> Bool {
+  every i in 0..choices.size {
+    every j in i..choices.size { choices[i].from <= choices[j].from }
+  }
+}
+
+// Each choice begins where the one before it ends.
+pub spec fn is_connected(path: [Choice]) -> Bool {
+  every i in 1..path.size { path[i - 1].to == path[i].from }
+}
+
+// The path leads from `start` to `end`, and uses only these choices.
+pub spec fn is_path(path: [Choice], choices: [Choice], start: Point, end: Point) -> Bool {
+  path.size > 0
+    and path[0].from == start
+    and path[path.size - 1].to == end
+    and is_connected(path)
+    and every choice in path { choices.has(choice) }
+}
+
+// Returns the choices that are on some path from `start` to `end`.
+pub fn between(choices: [Choice], start: Point, end: Point) -> List<Choice> {
+  proved require in_order(choices)
+  claim in_order(result)
+  claim every choice in result { choices.has(choice) }
+
+  // No path is lost.
+  claim every path: List<Choice> {
+    if is_path(path, choices, start, end) { is_path(path, result, start, end) }
+  }
+
+  reached = points_reached_from(choices, start)
+  leading = points_leading_to(choices, end)
+  prove every path: List<Choice> {
+    if is_path(path, choices, start, end) {
+      every choice in path { reached.has(choice.from) and leading.has(choice.to) }
+    }
+  } by {
+    spreads_forward(path, reached)
+    spreads_back(path, leading)
+  }
+
+  choices.filter(choice => reached.has(choice.from) and leading.has(choice.to))
+}
+
+fn points_reached_from(choices: [Choice], start: Point) -> Set<Point> {
+  proved require in_order(choices)
+  claim result.has(start)
+  claim every choice in choices {
+    if result.has(choice.from) { result.has(choice.to) }
+  }
+
+  var points = Set.of([start])
+  for at, choice in choices {
+    invariant points.has(start)
+    invariant every i in 0..at {
+      if points.has(choices[i].from) { points.has(choices[i].to) }
+    }
+
+    if points.has(choice.from) { points.add(choice.to) }
+  }
+
+  points
+}
+
+fn points_leading_to(choices: [Choice], end: Point) -> Set<Point> {
+  proved require in_order(choices)
+  claim result.has(end)
+  claim every choice in choices {
+    if result.has(choice.to) { result.has(choice.from) }
+  }
+
+  var points = Set.of([end])
+  for at, choice in reverse choices {
+    invariant points.has(end)
+    invariant every i in at..choices.size {
+      if points.has(choices[i].to) { points.has(choices[i].from) }
+    }
+
+    if points.has(choice.to) { points.add(choice.from) }
+  }
+
+  points
+}
+
+// The best way on from a point: the position of its first choice, and the doubt of all of it.
+data Route { first: Size, doubt: F64 }
+
+// Returns the path from 0 to `end` whose scores have the greatest product, if there's any path.
+// A tie goes to the choice that comes first in the list.
+pub fn likeliest(choices: [Choice], end: Point) -> List<Choice>? {
+  proved require in_order(choices)
+  claim if result is some(path) { is_path(path, choices, 0, end) }
+  claim every path: List<Choice> {
+    if is_path(path, choices, 0, end) { result is not none }
+  }
+
+  routes = best_routes(choices, end)
+  prove every path: List<Choice> {
+    if is_path(path, choices, 0, end) { routes.has(0) }
+  } by {
+    has_route(path, routes, end)
+  }
+
+  var path: List<Choice> = [choices[(try routes.get(0)).first]]
+  while path[path.size - 1].to != end {
+    route = routes.get(path[path.size - 1].to) else panic("a route leads to the end")
+    path.push(choices[route.first])
+  }
+
+  path
+}
+
+// Returns the best route from each point that leads to `end`.
+fn best_routes(choices: [Choice], end: Point) -> Map<Point, Route> {
+  proved require in_order(choices)
+  claim routes_are_sound(result, choices, end)
+  claim every choice in choices {
+    if choice.to == end or result.has(choice.to) { result.has(choice.from) }
+  }
+
+  var routes = Map<Point, Route>()
+  for at, choice in reverse choices {
+    invariant routes_are_sound(routes, choices, end)
+    invariant every i in at..choices.size {
+      if choices[i].to == end or routes.has(choices[i].to) { routes.has(choices[i].from) }
+    }
+
+    rest = if choice.to == end { 0.0 } else { routes.get(choice.to)?.doubt else continue }
+    doubt = choice.doubt() + rest
+    if routes.get(choice.from) is some(known) and known.doubt < doubt { continue }
+    routes[choice.from] = Route { first: at, doubt }
+  }
+
+  routes
+}
+
+spec fn routes_are_sound(routes: Map<Point, Route>, choices: [Choice], end: Point) -> Bool {
+  every point, route in routes {
+    route.first < choices.size
+      and choices[route.first].from == point
+      and (choices[route.first].to == end or routes.has(choices[route.first].to))
+  }
+}
+
+proof fn spreads_forward(path: [Choice], points: Set<Point>) {
+  require path.size > 0 and is_connected(path) and points.has(path[0].from)
+  require every choice in path {
+    if points.has(choice.from) { points.has(choice.to) }
+  }
+
+  claim every choice in path { points.has(choice.from) }
+
+  if path.size > 1 { spreads_forward(path[..path.size - 1], points) }
+}
+
+proof fn spreads_back(path: [Choice], points: Set<Point>) {
+  require path.size > 0 and is_connected(path) and points.has(path[path.size - 1].to)
+  require every choice in path {
+    if points.has(choice.to) { points.has(choice.from) }
+  }
+
+  claim every choice in path { points.has(choice.to) }
+
+  if path.size > 1 { spreads_back(path[1..], points) }
+}
+
+proof fn has_route(path: [Choice], routes: Map<Point, Route>, end: Point) {
+  require path.size > 0 and is_connected(path) and path[path.size - 1].to == end
+  require every choice in path {
+    if choice.to == end or routes.has(choice.to) { routes.has(choice.from) }
+  }
+
+  claim routes.has(path[0].from)
+
+  if path.size > 1 { has_route(path[1..], routes, end) }
+}

@@ -1,0 +1,42 @@
+import ./model
+import ./samples { Branches, FewPoints, choices, graph, numbers }
+
+test "the likeliest path isn't the one with the likeliest first choice" {
+  line = choices([(0, 1, "ཀ", 0.9), (0, 2, "ཁ", 0.6), (1, 3, "ག", 0.1), (2, 3, "ང", 0.8)])
+  expect likeliest(line, 3) is some(path) and numbers(path) == [2, 4]
+}
+
+test "a tie goes to the first choice" {
+  line = choices([(0, 1, "ཀ", 0.5), (0, 1, "ཁ", 0.5)])
+  expect likeliest(line, 1) is some(path) and numbers(path) == [1]
+}
+
+test "scores still count in a line whose product is too small for a float" {
+  rows = List.filled_by(800, i => (i / 2, i / 2 + 1, "ཀ"[..], if i % 2 == 0 { 0.0 } else { 0.001 }))
+  expect likeliest(choices(rows), 400) is some(path) and path.all(choice => choice.score == 0.001)
+}
+
+test "no path is likelier than the likeliest" (branches: Branches, end: FewPoints) {
+  line = graph(branches)
+  all = model.all_paths(line, 0, end + 1)
+  best = likeliest(line, u32(end + 1)) else {
+    expect all.is_empty()
+    return
+  }
+
+  expect all.has(best)
+  for path in all {
+    expect model.is_at_least(model.likelihood(best), model.likelihood(path))
+  }
+}
+
+test "between keeps just the choices on a path" (
+  branches: Branches,
+  start: FewPoints,
+  end: FewPoints,
+) {
+  line = graph(branches)
+  all = model.all_paths(line, start, end + 1)
+  expect between(line, u32(start), u32(end + 1))
+    == line.filter(choice => all.any(path => path.has(choice)))
+}
