@@ -29,3 +29,10 @@ pub fn likelihood(path: [Choice]) -> F64 {
 
 // The program adds logarithms where the model multiplies, so their last digits can differ.
 pub fn is_at_least(a: F64, b: F64) -> Bool { a >= b * (1.0 - 1e-12) }
+
+// Returns the complete paths that have every confirmed choice.
+pub fn readings(choices: [Choice]) -> List<List<Choice>> {
+  end = choices.map(choice => Int(choice.to)).max() else return []
+  all_paths(choices, 0, end)
+    .filter(path => choices.all(choice => choice.confirmed_by is none or path.has(choice)))
+}

@@ -1,6 +1,7 @@
 // Short ways for tests to write their data.
 import ./choice { Area, Choice, nearest_score }
 import ./label { Label }
+import ./model
 
 pub fn label(text: Str) -> Label { Label.read(text) else panic("a test's label is printable") }
 
@@ -22,6 +23,7 @@ pub fn choices(rows: [(Int, Int, Str, F64)]) -> List<Choice> {
 // Generated graphs have few points, words and scores, so that paths often meet and tie.
 pub type FewPoints = Int where 0 <= it <= 3
 pub type Word = ka | kha | ka_kha | kha_ka_ka | mark | nothing
+pub type FewNumbers = Int where 1 <= it <= 8
 pub type Quarters = Int where 0 <= it <= 4
 pub data Branch { from: FewPoints, length: FewPoints, word: Word, quarters: Quarters }
 pub type Branches = List<Branch> where it.size <= 10
@@ -52,3 +54,32 @@ pub fn graph(branches: [Branch]) -> List<Choice> {
 }
 
 pub fn numbers(path: [Choice]) -> List<Int> { path.map(choice => Int(choice.number)) }
+
+// Returns a graph in which every choice is on a complete path.
+pub fn connected_graph(branches: [Branch]) -> List<Choice> {
+  spine = [0, 2].map(from => Branch { from, length: 2, word: :ka_kha, quarters: 1 })
+  all = graph(spine + branches)
+  complete = model.all_paths(all, 0, 4)
+  all.filter(choice => complete.any(path => path.has(choice)))
+}
+
+pub fn with_confirmed(line: [Choice], confirmed: [Int]) -> List<Choice> {
+  line.map(choice => if confirmed.has(Int(choice.number)) {
+    Choice { ..choice, confirmed_by: label("Tenzin") }
+  } else {
+    choice
+  })
+}
+
+// Reads as choices 1, 3 and 5, or as 2, 4 and 6. Choices 1 and 6 exclude each other without
+// overlapping.
+pub fn two_tracks() -> List<Choice> {
+  choices([
+    (0, 1, "ཀ་", 0.9),
+    (0, 2, "ཁ་", 0.1),
+    (1, 3, "ག་", 0.8),
+    (2, 4, "ང་", 0.2),
+    (3, 5, "ཅ་", 0.7),
+    (4, 5, "ཆ་", 0.3),
+  ])
+}

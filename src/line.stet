@@ -1,0 +1,132 @@
+// A scanned line, as a graph of choices.
+import ./choice { Choice, Point }
+import ./paths { in_order, is_connected, is_path }
+
+// The choices include those that a confirmation has ruled out, so that it can be withdrawn.
+pub type Line { pub readonly choices: List<Choice>, pub readonly end: Point }
+  claim in_order(@choices)
+  claim every choice in @choices { choice.to <= @end }
+
+  // Every line has a complete path, with all its confirmed readings on it.
+  claim any path: List<Choice> { is_reading(path, @choices, @end) }
+
+// The path leads from the line's beginning to its end, through every confirmed choice.
+pub spec fn is_reading(path: [Choice], choices: [Choice], end: Point) -> Bool {
+  is_path(path, choices, 0, end) and every choice in choices {
+    if choice.is_confirmed() { path.has(choice) }
+  }
+}
+
+// Why some choices don't make a line.
+pub type Flaw =
+  | no_choices
+  | repeated_number
+  | no_path(end: Point)
+  | dead_end(Choice)
+  | confirmations_conflict
+
+pub Flaw is Shown {
+  fn text(self) -> Text {
+    match self {
+      :no_choices => "it has no choices"
+      :repeated_number => "two choices have the same number"
+      :no_path(end) => "no path leads from point 0 to point {end}"
+      :dead_end(choice) =>
+        "no complete path has the choice from point {choice.from} to point {choice.to}"
+      :confirmations_conflict => "no path has all its confirmed readings"
+    }
+  }
+}
+
+// The line ends at the highest point. Every choice has to be on a complete path.
+pub fn Line.of(take choices: List<Choice>) -> Line {
+  claim if succeeds { is_permutation(result.choices, old choices) }
+
+  choices.sort_by_int(choice => choice.from)
+  end = choices.max_by(choice => choice.to)?.to else fail Flaw.no_choices
+  if numbers_of(choices).size != choices.size { fail Flaw.repeated_number }
+
+  connected = numbers_of(paths.between(choices, 0, end))
+  if connected.is_empty() { fail Flaw.no_path(end) }
+  if choices.first_where(choice => not connected.has(choice.number)) is some(stranded) {
+    fail Flaw.dead_end(stranded)
+  }
+
+  path = paths.likeliest(uncontested(choices), end) else fail Flaw.confirmations_conflict
+  proof passes_every_confirmed(path, choices, end)
+  Line { choices, end }
+}
+
+// Returns the likeliest of the paths that have every confirmed reading.
+pub fn Line.best_reading(self) -> List<Choice> {
+  claim is_reading(result, @choices, @end)
+
+  path = paths.likeliest(uncontested(@choices), @end) else panic("a line has a reading")
+  proof passes_every_confirmed(path, @choices, @end)
+  path
+}
+
+// Returns the choices that the confirmed readings haven't ruled out.
+pub fn Line.possible_choices(self) -> List<Choice> {
+  claim in_order(result)
+  claim every choice in result { @choices.has(choice) and is_uncontested(choice, @choices) }
+
+  // No reading is lost.
+  claim every path: List<Choice> {
+    if is_reading(path, @choices, @end) { is_path(path, result, 0, @end) }
+  }
+
+  paths.between(uncontested(@choices), 0, @end)
+}
+
+pub fn numbers_of(choices: [Choice]) -> Set<u32> { Set.of(choices.map(choice => choice.number)) }
+
+// No other choice has been confirmed for any of this one's stretch.
+pub spec fn is_uncontested(choice: Choice, choices: [Choice]) -> Bool {
+  every other in choices {
+    if other.is_confirmed() and other.overlaps(choice) { other == choice }
+  }
+}
+
+// A complete path covers every stretch of the line. So once a confirmed choice's rivals are left
+// out, no path can avoid it, whatever the scores are.
+fn uncontested(choices: [Choice]) -> List<Choice> {
+  proved require in_order(choices)
+  claim in_order(result)
+  claim every choice in result { choices.has(choice) and is_uncontested(choice, choices) }
+  claim every path: List<Choice>, end: Point {
+    if is_reading(path, choices, end) { is_path(path, result, 0, end) }
+  }
+
+  prove every path: List<Choice>, end: Point {
+    if is_reading(path, choices, end) {
+      every choice in path { is_uncontested(choice, choices) }
+    }
+  } by {
+    never_overlaps(path)
+  }
+
+  confirmed = choices.filter(choice => choice.is_confirmed())
+  choices.filter(choice => confirmed.all(other => not other.overlaps(choice) or other == choice))
+}
+
+proof fn never_overlaps(path: [Choice]) {
+  require is_connected(path)
+  claim every j in 0..path.size {
+    every i in 0..j { path[i].to <= path[j].from }
+  }
+
+  if path.size > 1 { never_overlaps(path[..path.size - 1]) }
+}
+
+proof fn passes_every_confirmed(path: [Choice], choices: [Choice], end: Point) {
+  require is_path(path, choices, 0, end)
+  require every choice in path { is_uncontested(choice, choices) }
+  claim every choice in choices {
+    if choice.is_confirmed() and choice.from < end { path.has(choice) }
+  }
+
+  if path.size > 1 {
+    passes_every_confirmed(path[..path.size - 1], choices, path[path.size - 1].from)
+  }
+}
