@@ -1,0 +1,97 @@
+// Reads what the reading software found, from a CSV file with one row for each choice.
+import csv
+import ./book { Book, Entry, Place }
+import ./choice { Area, Choice, Point, nearest_score }
+import ./label { Label }
+import ./line { Line }
+
+data Row {
+  page: Label,
+  line: u32,
+  from: Point,
+  to: Point,
+  text: Label,
+  score: F64,
+  left: u32,
+  top: u32,
+  right: u32,
+  bottom: u32,
+  after_gap: Bool? = none,
+}
+
+Row is csv.Csv
+
+pub type Error = no_rows | bad_row(row: Int, reason: Text) | bad_line(Place, line.Flaw)
+
+pub Error is Shown {
+  fn text(self) -> Text {
+    match self {
+      :no_rows => "it has no choices"
+      :bad_row(row, reason) => "{reason}, on line {row}"
+      :bad_line(place, flaw) => "page {place.page}, line {place.number}: {flaw}"
+    }
+  }
+}
+
+// The rows that have been read for one scanned line.
+data Draft { choices: List<Choice> = [], is_after_gap: Bool = false }
+
+// Pages come in the order that they're first named, and a page's lines in the order of their
+// numbers.
+pub fn read(text: Str) -> Book {
+  var entries = List<Entry>()
+  for page, drafts in read_drafts(text) {
+    for number in drafts.keys().sorted() {
+      draft = drafts.get(number) else panic("the number is one of its keys")
+      place = Place { page, number }
+      entries.push(Entry {
+        place,
+        follows_previous: not draft.is_after_gap
+          and entries.last() is some(previous)
+          and comes_next(previous.place, place),
+        line: Line.of(numbered(draft.choices)) catch flaw { fail Error.bad_line(place, flaw) },
+      })
+    }
+  }
+
+  if entries.is_empty() { fail Error.no_rows }
+  Book { entries }
+}
+
+fn read_drafts(text: Str) -> Map<Label, Map<u32, Draft>> {
+  var pages = Map<Label, Map<u32, Draft>>(), reader = csv.named_reader(text, ',')
+  while reader.next() {
+    row = reader.decode<Row>(csv.RecordOptions { allow_missing: ["after_gap"] })
+    choice = row.choice(reader.line)
+    edit draft = pages.get_or_insert(row.page, Map()).get_or_insert(row.line, Draft {})
+    draft.choices.push(choice)
+    if row.after_gap == true { draft.is_after_gap = true }
+  }
+
+  pages
+}
+
+// The choice gets its number later, once its line's other choices are known.
+fn Row.choice(self, row: Int) -> Choice {
+  if @page.view().is_blank() { fail Error.bad_row(row, "page: can't be blank") }
+  if @line == 0 { fail Error.bad_row(row, "line: must be 1 or more") }
+
+  if @from >= @to { fail Error.bad_row(row, "to: must be more than from") }
+  if @left > @right { fail Error.bad_row(row, "right: can't be less than left") }
+  if @top > @bottom { fail Error.bad_row(row, "bottom: can't be less than top") }
+  score = nearest_score(@score) else fail Error.bad_row(row, "score: must be from 0 to 1")
+  area = Area { left: @left, top: @top, right: @right, bottom: @bottom }
+  Choice { number: 0, from: @from, to: @to, text: @text, score, area }
+}
+
+// Numbers the choices from the beginning of the line.
+fn numbered(choices: [Choice]) -> List<Choice> {
+  var sorted = choices.sorted_by(choice => choice.from)
+  for i, edit choice in sorted { choice.number = u32(i + 1) }
+  sorted
+}
+
+// A phrase mustn't be found across a line that's missing.
+fn comes_next(previous: Place, place: Place) -> Bool {
+  place.number == if place.page == previous.page { Int(previous.number) + 1 } else { 1 }
+}
