@@ -1,6 +1,8 @@
 // Short ways for tests to write their data.
+import ./book { Book, Entry, Place }
 import ./choice { Area, Choice, nearest_score }
 import ./label { Label }
+import ./line { Line }
 import ./model
 
 pub fn label(text: Str) -> Label { Label.read(text) else panic("a test's label is printable") }
@@ -82,4 +84,15 @@ pub fn two_tracks() -> List<Choice> {
     (3, 5, "ཅ་", 0.7),
     (4, 5, "ཆ་", 0.3),
   ])
+}
+
+// The lines are on page 1a, and each follows the one before it.
+pub fn book_of(lines: [List<Choice>]) -> Book {
+  Book {
+    entries: List.filled_by(lines.size, i => Entry {
+      place: Place { page: label("1a"), number: u32(i + 1) },
+      follows_previous: i > 0,
+      line: Line.of(lines[i]),
+    }),
+  }
 }

@@ -1,0 +1,144 @@
+// Writes and reads the binary file that FORMAT.md describes. Other libraries keep these files, so a
+// change to the layout needs a new version.
+must only panic explicitly
+
+import crc
+import cursor { Cursor }
+import leb128
+import ./book { Book, Entry, Place }
+import ./choice { Area, Choice, FourPlaces, Score }
+import ./label { Label }
+import ./line { Line }
+
+const signature = "PECHA"
+const version: u8 = 1
+const checksum_size = 4
+
+pub table Error   | message: Str {
+  wrong_signature | "it isn't a pecha file"
+  wrong_checksum  | "it's damaged: its checksum is wrong"
+  unknown_version | "it's in a version of the format that this program can't read"
+  malformed       | "it's damaged: its contents break the format's rules"
+}
+
+// ## Writing
+
+// The labels that have been written, each with its position in the file's dictionary.
+type Dictionary { positions: Map<Label, Size> = Map() }
+
+fn Dictionary.position(edit self, label: Label) -> Size {
+  @positions.get_or_insert(label, @positions.size)
+}
+
+pub fn encode(book: Book) -> List<u8> {
+  var dictionary = Dictionary {}, lines = List<u8>()
+  put_number(edit lines, book.entries.size)
+  for entry in book.entries { put_entry(edit lines, edit dictionary, entry) }
+
+  var out = copy signature.bytes
+  out.push(version)
+  put_number(edit out, dictionary.positions.size)
+  for label, _ in dictionary.positions { cursor.put_length_prefixed(edit out, label.view()) }
+  out.append(lines)
+  out.put_le32(crc.crc32(0, out))
+  out
+}
+
+fn put_entry(edit out: List<u8>, edit dictionary: Dictionary, entry: Entry) {
+  put_number(edit out, dictionary.position(entry.place.page))
+  put_number(edit out, entry.place.number)
+  put_number(edit out, if entry.follows_previous { 1 } else { 0 })
+  put_number(edit out, entry.line.choices.size)
+  for choice in entry.line.choices { put_choice(edit out, edit dictionary, choice) }
+}
+
+fn put_choice(edit out: List<u8>, edit dictionary: Dictionary, choice: Choice) {
+  put_number(edit out, choice.number)
+  put_range(edit out, choice.from, choice.to)
+  put_number(edit out, dictionary.position(choice.text))
+  put_optional(edit out, choice.score?.units)
+  put_range(edit out, choice.area.left, choice.area.right)
+  put_range(edit out, choice.area.top, choice.area.bottom)
+  put_optional(edit out, choice.confirmed_by.map(name => dictionary.position(name)))
+}
+
+fn put_number(edit out: List<u8>, number: Size) { leb128.put(edit out, u64(number)) }
+
+fn put_optional(edit out: List<u8>, number: Size?) {
+  leb128.put(edit out, if number is some(present) { u64(present) + 1 } else { 0 })
+}
+
+fn put_range(edit out: List<u8>, low: u32, high: u32) {
+  require low <= high
+
+  put_number(edit out, low)
+  put_number(edit out, high - low)
+}
+
+// ## Reading
+
+pub fn decode(bytes: [u8]) -> Book fails Error {
+  if not bytes.starts_with(signature) { fail Error.wrong_signature }
+  if bytes.size <= signature.size + checksum_size { fail Error.wrong_checksum }
+  checked = bytes[..bytes.size - checksum_size]
+  if bytes.le32(checked.size) != crc.crc32(0, checked) { fail Error.wrong_checksum }
+  if checked[signature.size] != version { fail Error.unknown_version }
+
+  var input = cursor.new(checked[signature.size + 1..])
+  book = read_book(edit input) catch _ { fail Error.malformed }
+  if not input.is_at_end() { fail Error.malformed }
+  book
+}
+
+// No count from the file reserves memory, so a false one just runs out of input.
+fn read_book(edit input: Cursor) -> Book {
+  var labels = List<Label>()
+  for _ in 0..input.varint_size() {
+    text = input.length_prefixed().utf8() else fail Error.malformed
+    labels.push(Label.read(text) else fail Error.malformed)
+  }
+
+  var entries = List<Entry>()
+  for _ in 0..input.varint_size() { entries.push(read_entry(edit input, labels)) }
+  if Set.of(entries.map(entry => entry.place)).size != entries.size { fail Error.malformed }
+  Book { entries }
+}
+
+fn read_entry(edit input: Cursor, labels: [Label]) -> Entry {
+  page = label_at(labels, input.varint_size())
+  number = read_u32(edit input)
+  flags = input.varint()
+  if flags > 1 { fail Error.malformed }
+
+  var choices = List<Choice>()
+  for _ in 0..input.varint_size() { choices.push(read_choice(edit input, labels)) }
+  Entry { place: Place { page, number }, follows_previous: flags == 1, line: Line.of(choices) }
+}
+
+fn read_choice(edit input: Cursor, labels: [Label]) -> Choice {
+  number = read_u32(edit input)
+  (from, to) = read_range(edit input)
+  if from == to { fail Error.malformed }
+  text = label_at(labels, input.varint_size())
+  score = read_optional(edit input)
+    .map(units => Score.of(FourPlaces.units(units)) else fail Error.malformed)
+  (left, right) = read_range(edit input)
+  (top, bottom) = read_range(edit input)
+  confirmed_by = read_optional(edit input).map(position => label_at(labels, position))
+  Choice { number, from, to, text, score, area: Area { left, top, right, bottom }, confirmed_by }
+}
+
+fn label_at(labels: [Label], position: Int) -> Label {
+  labels.get(position) else fail Error.malformed
+}
+
+fn read_u32(edit input: Cursor) -> u32 { u32.of(input.varint()) else fail Error.malformed }
+
+fn read_optional(edit input: Cursor) -> Size? { Size.of(input.varint_size() - 1) }
+
+fn read_range(edit input: Cursor) -> (u32, u32) {
+  claim if succeeds { result.0 <= result.1 }
+
+  low = read_u32(edit input)
+  (low, low.checked_add(read_u32(edit input)) else fail Error.malformed)
+}
