@@ -4,8 +4,15 @@ import ./line { Line }
 
 pub data Place { page: Label, number: u32 }
 
-pub Place is Shown {
+pub Place is Shown, FromText {
+  misfit = "must be a page and a line, such as 12a.3"
+
   fn text(self) -> Text { "{@page}.{@number}" }
+
+  fn read(text: Str) -> Place? {
+    (page, digits) = text.cut_last('.')
+    Place { page: try Label.read(page), number: try u32.of(try (try digits).to_u64()) }
+  }
 }
 
 pub data Entry {
@@ -16,3 +23,33 @@ pub data Entry {
 
 // No two entries have the same place.
 pub data Book { entries: List<Entry> }
+
+pub type Missing = page(Label) | line(Place)
+
+pub Missing is Shown {
+  fn text(self) -> Text {
+    match self {
+      :page(page) => "there's no page {page}"
+      :line(place) => "there's no line {place}"
+    }
+  }
+}
+
+pub fn Book.position_of(self, place: Place) -> Size {
+  claim if succeeds { result < @entries.size and @entries[result].place == place }
+
+  @entries.find_where(entry => entry.place == place) else fail Missing.line(place)
+}
+
+pub fn Book.entries_on(self, page: Label) -> List<Entry> {
+  entries = @entries.filter(entry => entry.place.page == page)
+  if entries.is_empty() { fail Missing.page(page) }
+  entries
+}
+
+test "a page's name may have a dot in it" {
+  expect Place.read("ka.12a.3") is some(place)
+    and place.page.view() == "ka.12a"
+    and place.number == 3
+  expect Place.read(each("12a", "12a.", "12a.x", "12a.-1", "12a.4294967296")) is none
+}

@@ -10,6 +10,10 @@ pub type Score = FourPlaces where 0 <= it <= 1
 // Where a choice is on the scan, in pixels.
 pub data Area { left: u32, top: u32, right: u32, bottom: u32 } where left <= right and top <= bottom
 
+pub Area is Shown {
+  fn text(self) -> Text { "{@left},{@top},{@right},{@bottom}" }
+}
+
 pub data Choice {
   number: u32,  // Monks name a choice by this. It's the same in a pruned copy.
   from: Point,

@@ -21,12 +21,13 @@ data Row {
 
 Row is csv.Csv
 
-pub type Error = no_rows | bad_row(row: Int, reason: Text) | bad_line(Place, line.Flaw)
+pub type Error = not_utf8 | no_rows | bad_row(row: Int, reason: Text) | bad_line(Place, line.Flaw)
 
 pub Error is Shown {
   fn text(self) -> Text {
     match self {
-      :no_rows => "it has no choices"
+      :not_utf8 => "the CSV file isn't UTF-8"
+      :no_rows => "the CSV file has no choices"
       :bad_row(row, reason) => "{reason}, on line {row}"
       :bad_line(place, flaw) => "page {place.page}, line {place.number}: {flaw}"
     }
@@ -38,7 +39,8 @@ data Draft { choices: List<Choice> = [], is_after_gap: Bool = false }
 
 // Pages come in the order that they're first named, and a page's lines in the order of their
 // numbers.
-pub fn read(text: Str) -> Book {
+pub fn read(bytes: [u8]) -> Book {
+  text = bytes.utf8() else fail Error.not_utf8
   var entries = List<Entry>()
   for page, drafts in read_drafts(text) {
     for number in drafts.keys().sorted() {

@@ -50,7 +50,7 @@ table BadRow  | row: Str                  | message: Str {
   mirrored    | "1a,1,0,1,ཀ,1,2,0,1,1"    | "right: can't be less than left, on line 2"
   upside_down | "1a,1,0,1,ཀ,1,0,2,1,1"    | "bottom: can't be less than top, on line 2"
   no_start    | "1a,1,1,2,ཀ,1,0,0,1,1"    | "page 1a, line 1: no path leads from point 0 to point 2"
-  empty       | ""                        | "it has no choices"
+  empty       | ""                        | "the CSV file has no choices"
   negative    | "1a,1,-1,1,ཀ,1,0,0,1,1"   | "from: must be from 0 to 4294967295, on line 2"
   control     | "1a,1,0,1,ཀ\tཁ,1,0,0,1,1" | "text: must be one line of text, with no control characters, on line 2"
   short       | "1a,1,0,1"                | "a row has a different number of cells than the header, on line 2"

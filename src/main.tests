@@ -1,0 +1,72 @@
+// These tests run the real main on a simulated machine.
+import server/scenarios { CommandResult, check_all_or_nothing, read_file, run_command, write_file }
+
+const sample: [u8] = embed "../sample/refuge.csv"
+
+// Runs a test's commands on a machine that has the sample, both as CSV and packed as `book`.
+fn with_book(scene: fn()) {
+  scenarios.run(main, autostart: false, () => {
+    write_file("scan.csv", sample)
+    expect output("pack scan.csv book") == "packed 3 lines, 21 choices, 0 confirmed\n"
+    scene()
+  })
+}
+
+fn output(arguments: Str) -> Text {
+  ran = run_command(arguments)
+  expect ran.stderr == "" and ran.exit_code == 0
+  ran.stdout
+}
+
+fn refused(message: Str) -> CommandResult {
+  CommandResult { exit_code: 2, stderr: "pecha: {message}\n" }
+}
+
+test "read prints the best reading of each line, or of one page" with scenarios {
+  with_book(() => {
+    expect output("read book") == """
+      1a.1  ༄༅། །སངས་རྒྱས་ཚོས་དང་
+      1a.2  ཚོགས་ཀྱི་མཆོག་རྣམས་ལ།
+      1b.1  །བྱང་ཆུབ་པར་དུ་
+
+      """
+    expect output("read book 1b") == "1b.1  །བྱང་ཆུབ་པར་དུ་\n"
+    expect run_command("read book 2a") == refused("there's no page 2a")
+  })
+}
+
+test "show lists a line's choices" with scenarios {
+  with_book(() => {
+    expect output("show book 1b.1") == """
+      choice  from  to  score   area           standing  text
+           1     0   1  0.9600  20,30,90,90    best      །བྱང་
+           2     1   2  0.8500  90,30,150,90   best      ཆུབ་
+           3     1   2  0.1500  90,30,150,90   possible  ཚུབ་
+           4     2   3  0.6000  150,30,210,90  best      པར་
+           5     2   3  0.4000  150,30,210,90  possible  སར་
+           6     3   4  0.9000  210,30,250,90  best      དུ་
+
+      """
+    expect run_command("show book 1b.2") == refused("there's no line 1b.2")
+  })
+}
+
+test "pack reads standard input, and never replaces a file" with scenarios {
+  with_book(() => {
+    expect run_command("pack - other", input: sample).exit_code == 0
+    expect output("read other") == output("read book")
+
+    write_file("notes", "precious")
+    expect run_command("pack scan.csv notes") == refused("notes: it already exists")
+    expect read_file("notes") == "precious"
+  })
+}
+
+test "input that can't be used is refused, and makes no file" with scenarios {
+  with_book(() => {
+    expect run_command("pack book other") == refused("the CSV file isn't UTF-8")
+    expect run_command("read other") == refused("other: no such file or folder")
+    expect run_command("read scan.csv")
+      == refused("the file can't be read, since it isn't a pecha file")
+  })
+}

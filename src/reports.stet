@@ -1,0 +1,49 @@
+// What the commands print. Tibetan text comes last in a row, since terminals disagree on its width.
+import unicode
+import ./book { Book, Entry }
+import ./choice { Choice }
+import ./line { Line, numbers_of }
+import ./syllables
+
+pub fn summary(book: Book) -> Text {
+  choices = book.entries.sum(entry => entry.line.choices.size)
+  confirmed = book.entries.sum(entry => entry.line.choices.count(choice => choice.is_confirmed()))
+  "{book.entries.size.with_noun("line", "lines")}, {choices.with_noun("choice", "choices")}, {confirmed.with_commas()} confirmed"
+}
+
+pub fn best_readings(entries: [Entry]) -> Text {
+  entries.map(entry => "{entry.place}  {text_of(entry.line.best_reading())}\n").join("")
+}
+
+pub fn choice_table(line: Line) -> Text {
+  best = numbers_of(line.best_reading())
+  possible = numbers_of(line.possible_choices())
+  var rows: List<List<Text>> = [["choice", "from", "to", "score", "area", "standing", "text"]]
+  for choice in line.choices {
+    score = if choice.score is some(given) { "{given}" } else { "typed" }
+    standing = if choice.confirmed_by is some(name) {
+      "confirmed by {name}"
+    } else if best.has(choice.number) {
+      "best"
+    } else if possible.has(choice.number) {
+      "possible"
+    } else {
+      "ruled out"
+    }
+
+    text = if choice.text.view().is_empty() { "(nothing)" } else { choice.text.view() }
+    rows.push([
+      "{choice.number}",
+      "{choice.from}",
+      "{choice.to}",
+      score,
+      "{choice.area}",
+      standing,
+      text,
+    ])
+  }
+
+  unicode.format_table(rows, [:right, :right, :right])
+}
+
+fn text_of(path: [Choice]) -> Text { syllables.joined(path.map(choice => choice.text.view())) }

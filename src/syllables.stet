@@ -1,0 +1,47 @@
+// Tibetan text as syllables. A choice always holds whole syllables, with or without their marks.
+import unicode
+
+const tsheg = '་'          // The dot between syllables.
+const visarga = '\u{f7f}'  // This is part of a syllable, and ends it in place of a tsheg.
+
+// Returns the syllables in a form that's the same however they were typed.
+pub fn of(text: Str) -> List<Text> {
+  var plain = ""
+  for char in text.chars {
+    match char {
+      '\u{f35}' | '\u{f37}' => {}  // These mark a syllable for emphasis.
+      'ༀ' => plain.add("ཨོཾ")        // Unicode doesn't decompose this one.
+      syllables.visarga => plain.add("{visarga}{tsheg}")
+      else => plain.push_char(char)
+    }
+  }
+
+  unicode.split_where(unicode.nfkd(plain), is_separator)
+    .filter_map(part => if part.is_empty() { none } else { copy part })
+}
+
+// Joins the texts of a path's choices, with a tsheg wherever two syllables would run together.
+pub fn joined(texts: [Str]) -> Text {
+  var whole = "", needs_tsheg = false
+  for text in texts {
+    chars = text.char_list()
+    if chars.is_empty() { continue }
+    if needs_tsheg and not is_separator(chars[0]) { whole.push_char(tsheg) }
+    whole.add(text)
+    last = chars[chars.size - 1]
+    needs_tsheg = not is_separator(last) and last != visarga
+  }
+
+  whole
+}
+
+fn is_separator(char: Char) -> Bool {
+  match char {
+    '\u{f01}'..='\u{f17}' => true  // Head marks, tshegs and shads.
+    '\u{f1a}'..='\u{f1f}' | '\u{f34}' | '\u{f36}' | '\u{f38}' => true  // Signs that stand alone.
+    '\u{f3a}'..='\u{f3d}' => true  // Brackets.
+    '\u{fbe}'..='\u{fc5}' | '\u{fc7}'..='\u{fda}' => true  // Ornaments and rarer marks.
+    '\u{200b}' => true  // A space with no width.
+    else => char.is_space()
+  }
+}
