@@ -1,5 +1,6 @@
 // A scanned line, as a graph of choices.
 import ./choice { Choice, Point }
+import ./label { Label }
 import ./paths { in_order, is_connected, is_path }
 
 // The choices include those that a confirmation has ruled out, so that it can be withdrawn.
@@ -9,6 +10,15 @@ pub type Line { pub readonly choices: List<Choice>, pub readonly end: Point }
 
   // Every line has a complete path, with all its confirmed readings on it.
   claim any path: List<Choice> { is_reading(path, @choices, @end) }
+
+  // A confirmed reading is only ever lost by being withdrawn.
+  claim every method except [withdraw] { keeps_confirmed(old @choices, @choices) }
+
+pub spec fn keeps_confirmed(before: [Choice], after: [Choice]) -> Bool {
+  every choice in before {
+    if choice.is_confirmed() { after.has(choice) }
+  }
+}
 
 // The path leads from the line's beginning to its end, through every confirmed choice.
 pub spec fn is_reading(path: [Choice], choices: [Choice], end: Point) -> Bool {
@@ -109,6 +119,91 @@ fn uncontested(choices: [Choice]) -> List<Choice> {
   confirmed = choices.filter(choice => choice.is_confirmed())
   choices.filter(choice => confirmed.all(other => not other.overlaps(choice) or other == choice))
 }
+
+// ## What monks decide
+
+pub type Refusal =
+  | no_choice(number: u32)
+  | not_confirmed(number: u32)
+  | conflict(rivals: List<Choice>)
+
+pub Refusal is Shown {
+  fn text(self) -> Text {
+    match self {
+      :no_choice(number) => "the line has no choice {number}"
+      :not_confirmed(number) => "choice {number} isn't confirmed"
+      :conflict(rivals) => {
+        names = rivals.map(rival => "choice {rival.number}").join(" and ")
+        "no path has both that reading and what's confirmed. Withdraw {names} first"
+      }
+    }
+  }
+}
+
+// A choice that's already confirmed keeps the name of the first monk to confirm it.
+pub fn Line.confirm(edit self, number: u32, monk: Label) {
+  claim if succeeds {
+    any choice in @choices { choice.number == number and choice.is_confirmed() }
+  }
+
+  claim if fails { identical(self, old self) }
+
+  at = @position_of(number)
+  if @choices[at].is_confirmed() { return }
+  var choices = copy @choices
+  choices[at].confirmed_by = monk
+  self = with_confirmation(choices, choices[at])
+}
+
+pub fn Line.withdraw(edit self, number: u32) {
+  // The other confirmed readings stay.
+  claim every choice in old @choices {
+    if choice.is_confirmed() and choice.number != number { @choices.has(choice) }
+  }
+
+  claim if fails { identical(self, old self) }
+
+  at = @position_of(number)
+  if not @choices[at].is_confirmed() { fail Refusal.not_confirmed(number) }
+  var choices = copy @choices
+  choices[at].confirmed_by = none
+  self = Line.of(choices) catch _ { panic("a withdrawal only opens paths") }
+}
+
+fn Line.position_of(self, number: u32) -> Size {
+  @choices.find_where(choice => choice.number == number) else fail Refusal.no_choice(number)
+}
+
+// Makes a line from the choices of another, which differ only in that `newest` is now confirmed.
+fn with_confirmation(choices: [Choice], newest: Choice) -> Line {
+  proved require in_order(choices)
+  claim if succeeds { is_permutation(result.choices, choices) }
+
+  Line.of(copy choices) catch flaw {
+    if flaw is not :confirmations_conflict { panic("a confirmation disconnects nothing") }
+    fail Refusal.conflict(rivals_of(newest, choices))
+  }
+}
+
+// Returns the confirmed choices that no path shares with this one.
+fn rivals_of(choice: Choice, choices: [Choice]) -> List<Choice> {
+  proved require in_order(choices)
+
+  choices.filter(
+    other => other.is_confirmed()
+      and other != choice
+      and not leads_to(choices, other.to, choice.from)
+      and not leads_to(choices, choice.to, other.from)
+  )
+}
+
+fn leads_to(choices: [Choice], start: Point, end: Point) -> Bool {
+  proved require in_order(choices)
+
+  start == end or not paths.between(choices, start, end).is_empty()
+}
+
+// ## Lemmas
 
 proof fn never_overlaps(path: [Choice]) {
   require is_connected(path)

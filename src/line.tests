@@ -1,6 +1,6 @@
 import ./model
 import ./samples {
-  Branches, FewNumbers, choices, connected_graph, numbers, two_tracks, with_confirmed,
+  Branches, FewNumbers, choices, connected_graph, label, numbers, two_tracks, with_confirmed,
 }
 
 test "choices that don't make a line are refused" {
@@ -53,5 +53,54 @@ test "a line agrees with a list of all its readings" (
   expect readings.has(best)
   for path in readings {
     expect model.is_at_least(model.likelihood(best), model.likelihood(path))
+  }
+}
+
+test "a conflict names the confirmed choices that are in the way, even those that are far off" {
+  var line = Line.of(with_confirmed(two_tracks(), [1, 3]))
+  expect line.confirm(6, label("Pema")) fails :conflict([
+    Choice { number: 1, .. },
+    Choice { number: 3, .. },
+  ])
+}
+
+type Step = confirm(FewNumbers) | withdraw(FewNumbers)
+
+test "a confirmation is accepted just when some path has it and all the others" (
+  branches: Branches,
+  steps: List<Step>,
+) {
+  var expected = connected_graph(branches), line = Line.of(expected)
+  for step in steps {
+    number = match step {
+      :confirm(chosen) | :withdraw(chosen) => chosen
+    }
+
+    name: Label? = if step is :confirm(_) { label("Tenzin") } else { none }
+    next = expected.map(choice => if choice.number == number {
+      Choice { ..choice, confirmed_by: name }
+    } else {
+      choice
+    })
+
+    if not expected.any(choice => choice.number == number) {
+      expect apply(edit line, step) fails :no_choice(_)
+    } else if name is none and next == expected {
+      expect apply(edit line, step) fails :not_confirmed(_)
+    } else if model.readings(next).is_empty() {
+      expect apply(edit line, step) fails :conflict([_, ..])
+    } else {
+      apply(edit line, step)
+      expected = next
+    }
+
+    expect line.choices == expected
+  }
+}
+
+fn apply(edit line: Line, step: Step) {
+  match step {
+    :confirm(number) => line.confirm(u32(number), label("Tenzin"))
+    :withdraw(number) => line.withdraw(u32(number))
   }
 }

@@ -15,8 +15,19 @@ type Command =
   | pack(csv: cli.FileOrDash, file: cli.File)
   | read(file: cli.File, page: Label?)  // print the best reading of each line
   | show(file: cli.File, line: Place)   // list a line's choices
+  // record that a monk has confirmed some of a line's choices
+  | confirm(file: cli.File, line: Place, choices: Numbers, Monk)
+  // take back the confirmation of some choices
+  | withdraw(file: cli.File, line: Place, choices: Numbers)
+
+type Numbers = List<u32> where it.size > 0
+
+data Monk {
+  by: Label,  // who confirms it
+} where not by.view().is_blank(), "--by needs a name"
 
 Command is cli.Cli
+Monk is cli.Cli { by as "--by NAME" }
 
 fn main() -> u8 {
   command = cli.read<Command>("pecha") catch e { return cli.report(e) }
@@ -38,6 +49,8 @@ fn run(command: Command) {
     :pack(csv, file) => pack(csv.path(), file.path())
     :read(file, page) => print_readings(file.path(), page)
     :show(file, place) => show(file.path(), place)
+    :confirm(file, place, numbers, monk) => confirm(file.path(), place, numbers, monk.by)
+    :withdraw(file, place, numbers) => withdraw(file.path(), place, numbers)
   }
 }
 
@@ -57,4 +70,19 @@ fn print_readings(file: Path, page: Label?) {
 fn show(file: Path, place: Place) {
   book = files.load(file)
   io.write_stdout(reports.choice_table(book.entries[book.position_of(place)].line))
+}
+
+fn confirm(file: Path, place: Place, numbers: [u32], monk: Label) {
+  changed = files.change_line(
+    file,
+    place,
+    (edit line) => for number in numbers { line.confirm(number, monk) },
+  )
+  io.write_stdout(reports.choice_table(changed))
+}
+
+fn withdraw(file: Path, place: Place, numbers: [u32]) {
+  changed =
+    files.change_line(file, place, (edit line) => for number in numbers { line.withdraw(number) })
+  io.write_stdout(reports.choice_table(changed))
 }

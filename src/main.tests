@@ -1,5 +1,8 @@
 // These tests run the real main on a simulated machine.
-import server/scenarios { CommandResult, check_all_or_nothing, read_file, run_command, write_file }
+import server/scenarios {
+  CommandResult, check_all_or_nothing, check_concurrent, read_file, read_file_bytes, run_command,
+  write_file,
+}
 
 const sample: [u8] = embed "../sample/refuge.csv"
 
@@ -69,4 +72,66 @@ test "input that can't be used is refused, and makes no file" with scenarios {
     expect run_command("read scan.csv")
       == refused("the file can't be read, since it isn't a pecha file")
   })
+}
+
+test "a confirmation is recorded, outranks a better score, and can be withdrawn" with scenarios {
+  with_book(() => {
+    packed = read_file_bytes("book")
+    table_after = """
+      choice  from  to  score   area           standing             text
+           1     0   1  0.9600  20,30,90,90    best                 །བྱང་
+           2     1   2  0.8500  90,30,150,90   ruled out            ཆུབ་
+           3     1   2  0.1500  90,30,150,90   confirmed by Tenzin  ཚུབ་
+           4     2   3  0.6000  150,30,210,90  best                 པར་
+           5     2   3  0.4000  150,30,210,90  possible             སར་
+           6     3   4  0.9000  210,30,250,90  confirmed by Tenzin  དུ་
+
+      """
+    expect output("confirm book 1b.1 3 6 --by Tenzin") == table_after
+    expect output("confirm book 1b.1 3 --by Pema") == table_after
+    expect output("show book 1b.1") == table_after
+    expect output("read book 1b") == "1b.1  །བྱང་ཚུབ་པར་དུ་\n"
+
+    _ = output("withdraw book 1b.1 6 3")
+    expect read_file_bytes("book") == packed
+  })
+}
+
+table Mistake   | arguments: Str                    | message: Str {
+  contradiction | "confirm book 1b.1 1 2 --by Pema" | "no path has both that reading and what's confirmed. Withdraw choice 3 first"
+  no_choice     | "confirm book 1b.1 1 7 --by Pema" | "the line has no choice 7"
+  no_line       | "confirm book 1b.2 1 --by Pema"   | "there's no line 1b.2"
+  no_file       | "confirm other 1b.1 1 --by Pema"  | "other: no such file or folder"
+  no_name       | "confirm book 1b.1 1 --by ' '"    | "--by needs a name (see --help)"
+  not_confirmed | "withdraw book 1b.1 3 4"          | "choice 4 isn't confirmed"
+}
+
+test "a refused command changes nothing" with scenarios {
+  mistake = each(Mistake.all)
+  with_book(() => {
+    _ = output("confirm book 1b.1 3 --by Tenzin")
+    before = read_file_bytes("book")
+    expect run_command(mistake.arguments) == refused(mistake.message)
+    expect read_file_bytes("book") == before and read_file_bytes("other") is none
+  })
+}
+
+table Work   | arguments: Str {
+  confirm    | "confirm book 1b.1 3 --by Tenzin"
+  contradict | "confirm book 1b.1 2 --by Pema"
+  withdraw   | "withdraw book 1a.1 6"
+  read       | "read book"
+}
+
+test "two monks at once act as if one came after the other" (first: Work, second: Work)
+    with scenarios {
+  with_book(() => {
+    _ = output("confirm book 1a.1 6 --by Pema")
+    check_concurrent(first.arguments, second.arguments)
+  })
+}
+
+test "whatever fails, a file is the old one or the new one" with scenarios {
+  command = each("confirm book 1b.1 3 5 --by Tenzin", "pack scan.csv other")
+  with_book(() => check_all_or_nothing(command, reads: ["read book", "read other"]))
 }
