@@ -32,6 +32,8 @@ pub fn nearest_score(number: F64) -> Score? {
 
 pub fn Choice.is_confirmed(self) -> Bool { @confirmed_by is not none }
 
+pub fn Choice.is_correction(self) -> Bool { @score is none }
+
 // Two choices that overlap read some of the same stretch, so no path has both.
 pub fn Choice.overlaps(self, other: Choice) -> Bool { @from < other.to and other.from < @to }
 
@@ -43,4 +45,21 @@ pub fn Choice.doubt(self) -> F64 {
   // A score of 0 counts as just under the least other score, or it would hide the rest of its path.
   units = if @score is some(score) and score > 0 { F64(score.units) } else { 0.5 }
   (10_000.0 / units).ln()
+}
+
+// Returns the smallest area that holds all the choices.
+pub fn area_around(choices: [Choice]) -> Area {
+  require not choices.is_empty()
+
+  var area = choices[0].area
+  for choice in choices {
+    area = Area {
+      left: min(area.left, choice.area.left),
+      top: min(area.top, choice.area.top),
+      right: max(area.right, choice.area.right),
+      bottom: max(area.bottom, choice.area.bottom),
+    }
+  }
+
+  area
 }

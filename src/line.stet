@@ -1,5 +1,5 @@
 // A scanned line, as a graph of choices.
-import ./choice { Choice, Point }
+import ./choice { Choice, Point, area_around }
 import ./label { Label }
 import ./paths { in_order, is_connected, is_path }
 
@@ -125,6 +125,8 @@ fn uncontested(choices: [Choice]) -> List<Choice> {
 pub type Refusal =
   | no_choice(number: u32)
   | not_confirmed(number: u32)
+  | no_stretch(from: Point, to: Point)
+  | out_of_numbers
   | conflict(rivals: List<Choice>)
 
 pub Refusal is Shown {
@@ -132,6 +134,8 @@ pub Refusal is Shown {
     match self {
       :no_choice(number) => "the line has no choice {number}"
       :not_confirmed(number) => "choice {number} isn't confirmed"
+      :no_stretch(from, to) => "no path leads from point {from} to point {to}"
+      :out_of_numbers => "the line has no number left for another choice"
       :conflict(rivals) => {
         names = rivals.map(rival => "choice {rival.number}").join(" and ")
         "no path has both that reading and what's confirmed. Withdraw {names} first"
@@ -148,13 +152,46 @@ pub fn Line.confirm(edit self, number: u32, monk: Label) {
 
   claim if fails { identical(self, old self) }
 
-  at = @position_of(number)
-  if @choices[at].is_confirmed() { return }
-  var choices = copy @choices
-  choices[at].confirmed_by = monk
-  self = with_confirmation(choices, choices[at])
+  @confirm_at(@position_of(number), monk)
 }
 
+// Confirms a reading that the monk has typed, for the stretch between two of the line's points.
+pub fn Line.correct(edit self, from: Point, to: Point, text: Label, monk: Label) {
+  claim if succeeds {
+    any choice in @choices {
+      choice.from == from and choice.to == to and choice.text == text and choice.is_confirmed()
+    }
+  }
+
+  claim if fails { identical(self, old self) }
+
+  replaced = paths.between(@choices, from, to)
+  if from >= to or replaced.is_empty() { fail Refusal.no_stretch(from, to) }
+  if @choices.find_where(choice => choice.from == from and choice.to == to and choice.text == text)
+      is some(at) {
+    return @confirm_at(at, monk)
+  }
+
+  highest = @choices.map(choice => choice.number).max() else panic("a line has a choice")
+  number = highest.checked_add(1) else fail Refusal.out_of_numbers
+  correction = Choice {
+    number,
+    from,
+    to,
+    text,
+    score: none,
+    area: area_around(replaced),
+    confirmed_by: monk,
+  }
+
+  var choices = copy @choices
+  choices.push(correction)
+  choices.sort_by_int(choice => choice.from)
+  self = with_confirmation(choices, correction)
+}
+
+// A correction that's withdrawn is removed, unless the line needs it. That happens in a pruned
+// copy, where it may be all that's left of its stretch.
 pub fn Line.withdraw(edit self, number: u32) {
   // The other confirmed readings stay.
   claim every choice in old @choices {
@@ -165,16 +202,41 @@ pub fn Line.withdraw(edit self, number: u32) {
 
   at = @position_of(number)
   if not @choices[at].is_confirmed() { fail Refusal.not_confirmed(number) }
+  if @choices[at].is_correction() and @without(at) is some(rest) {
+    self = rest
+    return
+  }
+
   var choices = copy @choices
   choices[at].confirmed_by = none
   self = Line.of(choices) catch _ { panic("a withdrawal only opens paths") }
+}
+
+fn Line.confirm_at(edit self, at: Size, monk: Label) {
+  require at < @choices.size
+
+  if @choices[at].is_confirmed() { return }
+  var choices = copy @choices
+  choices[at].confirmed_by = monk
+  self = with_confirmation(choices, choices[at])
+}
+
+// Returns none if the line would be broken or cut short.
+fn Line.without(self, at: Size) -> Line? {
+  require at < @choices.size
+
+  var choices = copy @choices
+  _ = choices.remove(at)
+  rest = Line.of(choices) catch _ { return none }
+  if rest.end == @end { rest } else { none }
 }
 
 fn Line.position_of(self, number: u32) -> Size {
   @choices.find_where(choice => choice.number == number) else fail Refusal.no_choice(number)
 }
 
-// Makes a line from the choices of another, which differ only in that `newest` is now confirmed.
+// Makes a line from the choices of another, to which the confirmed choice `newest` has been
+// added, or in which it has just been confirmed.
 fn with_confirmation(choices: [Choice], newest: Choice) -> Line {
   proved require in_order(choices)
   claim if succeeds { is_permutation(result.choices, choices) }

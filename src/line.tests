@@ -1,6 +1,8 @@
+import ./choice { Area }
 import ./model
 import ./samples {
-  Branches, FewNumbers, choices, connected_graph, label, numbers, two_tracks, with_confirmed,
+  Branches, FewNumbers, FewPoints, choices, connected_graph, label, numbers, two_tracks,
+  with_confirmed,
 }
 
 test "choices that don't make a line are refused" {
@@ -103,4 +105,65 @@ fn apply(edit line: Line, step: Step) {
     :confirm(number) => line.confirm(u32(number), label("Tenzin"))
     :withdraw(number) => line.withdraw(u32(number))
   }
+}
+
+test "a correction takes the place of the choices in its stretch" {
+  var line = Line.of(two_tracks())
+  line.correct(2, 5, label("ཇ་ཉ་"), label("Pema"))
+  expect numbers(line.possible_choices()) == [2, 7]
+  expect line.best_reading()[1].area == Area { left: 20, top: 0, right: 50, bottom: 8 }
+}
+
+test "typing a reading that was offered confirms that choice" {
+  var line = Line.of(two_tracks())
+  line.correct(0, 2, label("ཁ་"), label("Tenzin"))
+  expect line.choices == with_confirmed(two_tracks(), [2])
+}
+
+test "a correction can't join two paths that exclude each other" {
+  var line = Line.of(two_tracks())
+  expect line.correct(1, 4, label("ཇ་"), label("Pema")) fails :no_stretch(1, 4)
+}
+
+test "a correction is accepted just when a reading passes both its points, with nothing confirmed between" (
+  branches: Branches,
+  confirmed: FewNumbers,
+  from: FewPoints,
+  last: FewPoints,
+) {
+  before = with_confirmed(connected_graph(branches), [confirmed])
+  to = last + 1
+  fits = from < to
+    and model.readings(before).any(
+      path => path.any(choice => choice.from == from)
+        and path.any(choice => choice.to == to)
+        and path.all(
+          choice => choice.confirmed_by is none or choice.to <= from or choice.from >= to
+        )
+    )
+
+  var line = Line.of(before)
+  line.correct(u32(from), u32(to), label("ཇ་"), label("Pema")) catch _ {
+    expect not fits
+    return
+  }
+
+  expect fits and line.best_reading().any(choice => choice.text == label("ཇ་"))
+  line.withdraw(before[before.size - 1].number + 1)
+  expect line.choices == before
+}
+
+test "a withdrawn correction stays, unconfirmed, if the line needs it" {
+  at = each(0..3)
+  var unconfirmed = choices([(0, 1, "ཀ", 1.0), (1, 2, "ཁ", 1.0), (2, 3, "ག", 1.0)])
+  unconfirmed[at].score = none
+  var line = Line.of(with_confirmed(unconfirmed, [at + 1]))
+  line.withdraw(u32(at + 1))
+  expect line.choices == unconfirmed
+}
+
+test "a line that has used the highest number refuses a correction" {
+  var line =
+    Line.of(choices([(0, 1, "ཀ", 1.0)]).map(choice => Choice { ..choice, number: u32.max_value() }))
+  expect line.correct(0, 1, label("ཁ"), label("Pema")) fails :out_of_numbers
 }

@@ -2,6 +2,7 @@ import cli
 import io
 import system
 import ./book { Place }
+import ./choice { Point }
 import ./files
 import ./label { Label }
 import ./packing
@@ -17,7 +18,9 @@ type Command =
   | show(file: cli.File, line: Place)   // list a line's choices
   // record that a monk has confirmed some of a line's choices
   | confirm(file: cli.File, line: Place, choices: Numbers, Monk)
-  // take back the confirmation of some choices
+  // confirm a reading that wasn't offered, between two of a line's points
+  | correct(file: cli.File, line: Place, from: Point, to: Point, text: Label, Monk)
+  // take back some confirmations or corrections
   | withdraw(file: cli.File, line: Place, choices: Numbers)
 
 type Numbers = List<u32> where it.size > 0
@@ -50,6 +53,8 @@ fn run(command: Command) {
     :read(file, page) => print_readings(file.path(), page)
     :show(file, place) => show(file.path(), place)
     :confirm(file, place, numbers, monk) => confirm(file.path(), place, numbers, monk.by)
+    :correct(file, place, from, to, text, monk) =>
+      correct(file.path(), place, from, to, text, monk.by)
     :withdraw(file, place, numbers) => withdraw(file.path(), place, numbers)
   }
 }
@@ -78,6 +83,11 @@ fn confirm(file: Path, place: Place, numbers: [u32], monk: Label) {
     place,
     (edit line) => for number in numbers { line.confirm(number, monk) },
   )
+  io.write_stdout(reports.choice_table(changed))
+}
+
+fn correct(file: Path, place: Place, from: Point, to: Point, text: Label, monk: Label) {
+  changed = files.change_line(file, place, (edit line) => line.correct(from, to, text, monk))
   io.write_stdout(reports.choice_table(changed))
 }
 

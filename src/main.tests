@@ -97,13 +97,28 @@ test "a confirmation is recorded, outranks a better score, and can be withdrawn"
   })
 }
 
-table Mistake   | arguments: Str                    | message: Str {
-  contradiction | "confirm book 1b.1 1 2 --by Pema" | "no path has both that reading and what's confirmed. Withdraw choice 3 first"
-  no_choice     | "confirm book 1b.1 1 7 --by Pema" | "the line has no choice 7"
-  no_line       | "confirm book 1b.2 1 --by Pema"   | "there's no line 1b.2"
-  no_file       | "confirm other 1b.1 1 --by Pema"  | "other: no such file or folder"
-  no_name       | "confirm book 1b.1 1 --by ' '"    | "--by needs a name (see --help)"
-  not_confirmed | "withdraw book 1b.1 3 4"          | "choice 4 isn't confirmed"
+test "a correction is confirmed at once, and is gone when it's withdrawn" with scenarios {
+  with_book(() => {
+    packed = read_file_bytes("book")
+    expect output("correct book 1b.1 2 3 བར་ --by Pema")
+      .contains("7     2   3  typed   150,30,210,90  confirmed by Pema  བར་\n")
+    expect output("correct book 1b.1 3 4 '' --by Pema").ends_with("confirmed by Pema  (nothing)\n")
+    expect output("read book 1b") == "1b.1  །བྱང་ཆུབ་བར་\n"
+
+    _ = output("withdraw book 1b.1 7 8")
+    expect read_file_bytes("book") == packed
+  })
+}
+
+table Mistake   | arguments: Str                      | message: Str {
+  contradiction | "confirm book 1b.1 1 2 --by Pema"   | "no path has both that reading and what's confirmed. Withdraw choice 3 first"
+  overwrite     | "correct book 1b.1 0 2 ཀ --by Pema" | "no path has both that reading and what's confirmed. Withdraw choice 3 first"
+  past_end      | "correct book 1b.1 3 5 ཀ --by Pema" | "no path leads from point 3 to point 5"
+  no_choice     | "confirm book 1b.1 1 7 --by Pema"   | "the line has no choice 7"
+  no_line       | "confirm book 1b.2 1 --by Pema"     | "there's no line 1b.2"
+  no_file       | "confirm other 1b.1 1 --by Pema"    | "other: no such file or folder"
+  no_name       | "confirm book 1b.1 1 --by ' '"      | "--by needs a name (see --help)"
+  not_confirmed | "withdraw book 1b.1 3 4"            | "choice 4 isn't confirmed"
 }
 
 test "a refused command changes nothing" with scenarios {
@@ -118,6 +133,7 @@ test "a refused command changes nothing" with scenarios {
 
 table Work   | arguments: Str {
   confirm    | "confirm book 1b.1 3 --by Tenzin"
+  correct    | "correct book 1b.1 2 3 བར་ --by Pema"
   contradict | "confirm book 1b.1 2 --by Pema"
   withdraw   | "withdraw book 1a.1 6"
   read       | "read book"
