@@ -1,0 +1,171 @@
+// Finds a phrase along the paths of a book. It sweeps over the choices once, and carries the trails
+// that spell a beginning of the phrase. Of those that reach the same point with the same number of
+// syllables, only the best goes on, so the work doesn't grow with the number of paths.
+import ./book { Entry }
+import ./choice { Choice }
+import ./label { Label }
+import ./line { is_uncontested, numbers_of }
+import ./syllables
+
+// Whether to follow the paths that a confirmed reading has ruled out.
+pub type Scope = possible | all
+
+// A choice, and the position of its line in the book.
+pub data Step { entry: Size, choice: Choice }
+
+// A path that spells the phrase, or so far a beginning of it.
+pub data Trail {
+  steps: List<Step> = [],
+  matched: Int = 0,    // How many of the phrase's syllables it has.
+  confirmed: Int = 0,  // How many of those have been confirmed.
+  ruled_out: Int = 0,  // How many of its choices have been ruled out.
+  doubt: F64 = 0.0,
+}
+
+// The lowest is the best. Scores only decide between trails that the monks' work doesn't.
+fn Trail.rank(self) -> (Int, Int, F64) { (@ruled_out, -@confirmed, @doubt) }
+
+// The steps are the book's own choices. Each begins where the one before it ends, or else begins
+// the line that runs on from the end of that one's.
+pub spec fn is_connected(steps: [Step], entries: [Entry]) -> Bool {
+  steps.size > 0
+    and every step in steps {
+      step.entry < entries.size and entries[step.entry].line.choices.has(step.choice)
+    }
+    and every i in 1..steps.size {
+      if steps[i].entry == steps[i - 1].entry {
+        steps[i].choice.from == steps[i - 1].choice.to
+      } else {
+        steps[i].entry == steps[i - 1].entry + 1
+          and entries[steps[i].entry].follows_previous
+          and steps[i - 1].choice.to == entries[steps[i - 1].entry].line.end
+          and steps[i].choice.from == 0
+      }
+    }
+}
+
+pub spec fn is_allowed(steps: [Step], entries: [Entry], scope: Scope) -> Bool {
+  is_connected(steps, entries)
+    and (scope == :all or every step in steps {
+      is_uncontested(step.choice, entries[step.entry].line.choices)
+    })
+}
+
+// Returns one match for each syllable at which the phrase can end, along the best path to it. The
+// best matches come first, and ties are in reading order.
+pub fn find(entries: [Entry], phrase: [Text], scope: Scope) -> List<Trail> {
+  require not phrase.is_empty()
+  claim every found in result { is_allowed(found.steps, entries, scope) }
+
+  var matches = List<Trail>(), open = List<Trail>(), known = Map<Label, List<Text>>()
+  for at, entry in entries {
+    invariant every trail in matches { is_allowed(trail.steps, entries, scope) }
+    invariant every trail in open { is_allowed(trail.steps, entries, scope) }
+
+    possible = entry.line.possible_choices()
+    possible_numbers = numbers_of(possible)
+    for choice in if scope == :all { entry.line.choices } else { possible } {
+      invariant every trail in matches { is_allowed(trail.steps, entries, scope) }
+      invariant every trail in open { is_allowed(trail.steps, entries, scope) }
+
+      step = Step { entry: at, choice }
+      spelled = known.get_or_insert_by(choice.text, () => syllables.of(choice.text.view()))
+      is_ruled_out = not possible_numbers.has(choice.number)
+      open.retain(trail => leads_to(trail.last(), step, entries) or is_ahead(trail.last(), step))
+      for trail in take trails_through(step, spelled, is_ruled_out, open, phrase, entries, scope) {
+        if trail.matched == phrase.size {
+          matches.push(trail)
+        } else {
+          keep_better(edit open, trail)
+        }
+      }
+    }
+  }
+
+  matches.sort_by(found => found.rank())
+  matches
+}
+
+// Returns the open trails that this step continues, and those that begin inside it.
+fn trails_through(
+  step: Step,
+  spelled: [Text],
+  is_ruled_out: Bool,
+  open: [Trail],
+  phrase: [Text],
+  entries: [Entry],
+  scope: Scope,
+) -> List<Trail> {
+  proved require is_allowed([step], entries, scope)
+  proved require every trail in open { is_allowed(trail.steps, entries, scope) }
+  claim every trail in result { is_allowed(trail.steps, entries, scope) }
+
+  var trails = List<Trail>()
+  for trail in open {
+    if leads_to(trail.last(), step, entries)
+        and shared_size(spelled, phrase[trail.matched..]) is some(size) {
+      trails.push(trail.extended(step, size, is_ruled_out))
+    }
+  }
+
+  for skipped in 0..spelled.size {
+    if shared_size(spelled[skipped..], phrase) is some(size) {
+      trails.push(Trail {}.extended(step, size, is_ruled_out))
+    }
+  }
+
+  trails
+}
+
+// Returns how many syllables are in the shorter list, if the longer one begins with them.
+fn shared_size(spelled: [Text], wanted: [Text]) -> Size? {
+  size = min(spelled.size, wanted.size)
+  if spelled[..size] == wanted[..size] { size } else { none }
+}
+
+fn Trail.extended(self, step: Step, size: Size, is_ruled_out: Bool) -> Trail {
+  Trail {
+    steps: @steps + [step],
+    matched: @matched + size,
+    confirmed: @confirmed + if step.choice.is_confirmed() { size } else { 0 },
+    ruled_out: @ruled_out + if is_ruled_out { 1 } else { 0 },
+    doubt: @doubt + step.choice.doubt(),
+  }
+}
+
+fn Trail.last(self) -> read Step { @steps[@steps.size - 1] }
+
+fn leads_to(last: Step, next: Step, entries: [Entry]) -> Bool {
+  if next.entry == last.entry { return next.choice.from == last.choice.to }
+  next.entry == last.entry + 1
+    and entries[next.entry].follows_previous
+    and last.choice.to == entries[last.entry].line.end
+    and next.choice.from == 0
+}
+
+// The sweep hasn't yet come to the point where `last` ends.
+fn is_ahead(last: Step, current: Step) -> Bool {
+  last.entry == current.entry and last.choice.to > current.choice.from
+}
+
+fn keep_better(edit open: List<Trail>, take trail: Trail) {
+  at = open.find_where(
+    other => other.matched == trail.matched
+      and other.last().entry == trail.last().entry
+      and other.last().choice.to == trail.last().choice.to
+  ) else return open.push(trail)
+  if trail.rank() < open[at].rank() { open[at] = trail }
+}
+
+// No match has two readings of the same stretch of a line.
+pub proof fn never_mixes_readings(steps: [Step], entries: [Entry]) {
+  require is_connected(steps, entries)
+  claim every j in 0..steps.size {
+    every i in 0..j {
+      steps[i].entry < steps[j].entry
+        or (steps[i].entry == steps[j].entry and steps[i].choice.to <= steps[j].choice.from)
+    }
+  }
+
+  if steps.size > 1 { never_mixes_readings(steps[..steps.size - 1], entries) }
+}

@@ -1,0 +1,136 @@
+import ./model
+import ./samples {
+  Branches, FewNumbers, book_of, choices, connected_graph, two_tracks, with_confirmed,
+}
+
+// Returns each match as its steps, such as "1.2 2.1" for choice 2 of line 1 and then choice 1 of
+// line 2.
+fn found(lines: [List<Choice>], phrase: Str, scope: Scope = :possible) -> List<Text> {
+  find(book_of(lines).entries, syllables.of(phrase), scope)
+    .map(trail => trail.steps.map(step => "{step.entry + 1}.{step.choice.number}").join(" "))
+}
+
+test "a phrase is found along any path, but never by mixing two" {
+  expect found([two_tracks()], "ཀ་ག་ཅ") == ["1.1 1.3 1.5"]
+  expect found([two_tracks()], "ང་ཆ") == ["1.4 1.6"]
+  expect found([two_tracks()], each("ཀ་ང", "ཁ་ག", "ཀ་ཁ", "ག་ཆ", "ཀ་ཅ")).is_empty()
+}
+
+test "a phrase is found across several line breaks, but only from an end to a beginning" {
+  lines = [two_tracks(), two_tracks(), two_tracks()]
+  expect found(lines, "ཆ་ཀ་ག་ཅ་ཁ") == ["1.6 2.1 2.3 2.5 3.2"]
+  expect found(lines, each("ག་ཀ", "ཅ་ག")).is_empty()
+}
+
+test "only whole syllables match" {
+  expect found([choices([(0, 1, "ཆོས་", 1.0)])], each("ཆོ", "ས", "ཆོ་ས")).is_empty()
+}
+
+test "a confirmed match outranks a perfect score, and one that's ruled out comes last" {
+  weak = with_confirmed(choices([(0, 1, "ཀ", 0.0), (1, 2, "ག", 0.0)]), [1])
+  lines = [
+    with_confirmed(two_tracks(), [6]),
+    choices([(0, 1, "ཀ་ག", 0.1)]),
+    choices([(0, 1, "ཀ་ག", 1.0)]),
+    weak,
+  ]
+  expect found(lines, "ཀ་ག") == ["4.1 4.2", "3.1", "2.1"]
+  expect found(lines, "ཀ་ག", :all) == ["4.1 4.2", "3.1", "2.1", "1.1 1.3"]
+}
+
+test "a line with more paths than could ever be listed is searched at once" {
+  line = choices(List.filled_by(300, i => (i / 3, i / 3 + 1, "ཀ"[..], 0.3)))
+  expect found([line], "ཀ་".repeat(100)).size == 3
+}
+
+// ## A model, which reads every path of the whole book
+
+data Occurrence { end: (Size, u32, Size), steps: List<Step>, ruled_out: Int, confirmed: Int }
+
+fn occurrences(entries: [Entry], phrase: [Text], scope: Scope) -> List<Occurrence> {
+  possible = entries.map(entry => model.readings(entry.line.choices))
+  var wholes: List<List<Step>> = [[]]
+  for at, entry in entries {
+    paths = if scope == :all { model.all_paths(entry.line.choices, 0, 4) } else { possible[at] }
+    wholes = wholes.flat_map(
+      whole => paths.map(path => whole + path.map(choice => Step { entry: at, choice }))
+    )
+  }
+
+  var all = List<Occurrence>()
+  for whole in wholes {
+    // Each syllable, with the position of its step and its position in that step.
+    var spelled = List<(Text, Size, Size)>()
+    for at, step in whole {
+      for i, letter in step.choice.text.view().char_list().filter(char => char is 'ཀ' | 'ཁ') {
+        spelled.push(("{letter}", at, i))
+      }
+    }
+
+    for start in 0..=spelled.size - phrase.size {
+      window = spelled[start..start + phrase.size]
+      if window.map(syllable => syllable.0) != phrase { continue }
+      (_, last, offset) = window[window.size - 1]
+      steps = copy whole[window[0].1..last + 1]
+      if steps.any(
+        step => step.entry > steps[0].entry and not entries[step.entry].follows_previous
+      ) {
+        continue
+      }
+
+      all.push(Occurrence {
+        end: (whole[last].entry, whole[last].choice.number, offset),
+        ruled_out: steps.count(step => not possible[step.entry].any(path => path.has(step.choice))),
+        confirmed: window.count(syllable => whole[syllable.1].choice.confirmed_by is not none),
+        steps,
+      })
+    }
+  }
+
+  all
+}
+
+fn Occurrence.is_as_good_as(self, other: Occurrence) -> Bool {
+  if @ruled_out != other.ruled_out { return @ruled_out < other.ruled_out }
+  if @confirmed != other.confirmed { return @confirmed > other.confirmed }
+  model.is_at_least(
+    model.likelihood(@steps.map(step => step.choice)),
+    model.likelihood(other.steps.map(step => step.choice)),
+  )
+}
+
+data SampleLine { branches: Branches, confirmed: FewNumbers, is_after_gap: Bool }
+type SampleLines = List<SampleLine> where it.size <= 3
+type Phrase = List<Bool> where 1 <= it.size <= 5
+
+test "search agrees with reading every path" (lines: SampleLines, letters: Phrase, scope: Scope) {
+  var entries = book_of(lines.map(line => with_confirmed(connected_graph(line.branches), [
+    line.confirmed,
+  ]))).entries
+  for i, line in lines {
+    if line.is_after_gap { entries[i].follows_previous = false }
+  }
+
+  phrase: List<Text> = letters.map(is_ka => if is_ka { "ཀ" } else { "ཁ" })
+
+  all = occurrences(entries, phrase, scope)
+  matches =
+    find(entries, phrase, scope).map(trail => (trail.steps, trail.ruled_out, trail.confirmed))
+  by_end = all.group_by(occurrence => occurrence.end)
+  expect matches.size == by_end.size
+
+  // Each end has a match that no other path to it beats.
+  for _, rivals in by_end {
+    expect rivals.any(
+      best => matches.has((best.steps, best.ruled_out, best.confirmed))
+        and rivals.all(other => best.is_as_good_as(other))
+    )
+  }
+
+  ranked = matches.map(
+    each_match => all.first_where(
+      real => (real.steps, real.ruled_out, real.confirmed) == each_match
+    ) else panic("a match that no path has")
+  )
+  for i in 1..ranked.size { expect ranked[i - 1].is_as_good_as(ranked[i]) }
+}
