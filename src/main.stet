@@ -8,6 +8,8 @@ import ./label { Label }
 import ./packing
 import ./reports
 import ./scans
+import ./search
+import ./syllables
 
 // Stores the alternative readings of scanned Tibetan lines, searches through them, and narrows them
 // as scholars make corrections. A LINE is a page and a line number, such as 12a.3.
@@ -16,6 +18,8 @@ type Command =
   | pack(csv: cli.FileOrDash, file: cli.File)
   | read(file: cli.File, page: Label?)  // print the best reading of each line
   | show(file: cli.File, line: Place)   // list a line's choices
+  // find a phrase along any path, with the best matches first
+  | search(file: cli.File, phrase: Phrase, Search)
   // record that a monk has confirmed some of a line's choices
   | confirm(file: cli.File, line: Place, choices: Numbers, Monk)
   // confirm a reading that wasn't offered, between two of a line's points
@@ -25,12 +29,25 @@ type Command =
 
 type Numbers = List<u32> where it.size > 0
 
+type Phrase = Text where not syllables.of(it).is_empty(), "must have a syllable"
+
+data Search {
+  all: Bool,  // also follow the paths that a confirmed reading has ruled out
+}
+
 data Monk {
   by: Label,  // who confirms it
 } where not by.view().is_blank(), "--by needs a name"
 
 Command is cli.Cli
+Search is cli.Cli
 Monk is cli.Cli { by as "--by NAME" }
+
+type NoMatch {}
+
+NoMatch is Shown {
+  fn text(self) -> Text { "no match" }
+}
 
 fn main() -> u8 {
   command = cli.read<Command>("pecha") catch e { return cli.report(e) }
@@ -41,7 +58,7 @@ fn main() -> u8 {
       else => "{e}"
     }
 
-    return io.report(2, "pecha: {system.unquoted_line(message)}")
+    return io.report(if e is NoMatch(_) { 1 } else { 2 }, "pecha: {system.unquoted_line(message)}")
   }
 
   0
@@ -52,6 +69,8 @@ fn run(command: Command) {
     :pack(csv, file) => pack(csv.path(), file.path())
     :read(file, page) => print_readings(file.path(), page)
     :show(file, place) => show(file.path(), place)
+    :search(file, phrase, options) =>
+      print_matches(file.path(), phrase, if options.all { :all } else { :possible })
     :confirm(file, place, numbers, monk) => confirm(file.path(), place, numbers, monk.by)
     :correct(file, place, from, to, text, monk) =>
       correct(file.path(), place, from, to, text, monk.by)
@@ -75,6 +94,13 @@ fn print_readings(file: Path, page: Label?) {
 fn show(file: Path, place: Place) {
   book = files.load(file)
   io.write_stdout(reports.choice_table(book.entries[book.position_of(place)].line))
+}
+
+fn print_matches(file: Path, phrase: Phrase, scope: search.Scope) {
+  entries = files.load(file).entries
+  matches = search.find(entries, syllables.of(phrase), scope)
+  if matches.is_empty() { fail NoMatch {} }
+  io.with_stdout(add => for found in matches { add(reports.match_rows(found, entries)) })
 }
 
 fn confirm(file: Path, place: Place, numbers: [u32], monk: Label) {

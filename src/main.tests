@@ -110,6 +110,37 @@ test "a correction is confirmed at once, and is gone when it's withdrawn" with s
   })
 }
 
+const no_match = CommandResult { exit_code: 1, stderr: "pecha: no match\n" }
+
+test "search says where a match is, on each of its lines and pages" with scenarios {
+  with_book(() => {
+    expect output("search book ཆོས་དང་ཚོགས") == """
+      0 of 3 confirmed, score 0.2835
+        1a.1  choices 6 7  at 250,30,370,90  ཆོས་དང་
+        1a.2  choice 1  at 20,100,120,160  ཚོགས་
+
+      """
+    expect output("search book 'ལ བྱང'") == """
+      0 of 2 confirmed, score 0.9408
+        1a.2  choice 7  at 320,100,370,160  ལ།
+        1b.1  choice 1  at 20,30,90,90  །བྱང་
+
+      """
+    expect run_command("search book ཚོགས་གས") == no_match
+    expect run_command("search book །") == refused("PHRASE: must have a syllable (see --help)")
+  })
+}
+
+test "a confirmation narrows the search" with scenarios {
+  with_book(() => {
+    expect output("search book ཚོས").starts_with("0 of 1 confirmed, score 0.5500\n")
+    _ = output("confirm book 1a.1 6 --by Tenzin")
+    expect run_command("search book ཚོས") == no_match
+    expect output("search book ཚོས --all").starts_with("0 of 1 confirmed, score 0.5500, ruled out\n")
+    expect output("search book ཆོས་དང").starts_with("1 of 2 confirmed, score 0.9000\n")
+  })
+}
+
 table Mistake   | arguments: Str                      | message: Str {
   contradiction | "confirm book 1b.1 1 2 --by Pema"   | "no path has both that reading and what's confirmed. Withdraw choice 3 first"
   overwrite     | "correct book 1b.1 0 2 ཀ --by Pema" | "no path has both that reading and what's confirmed. Withdraw choice 3 first"

@@ -1,8 +1,9 @@
 // What the commands print. Tibetan text comes last in a row, since terminals disagree on its width.
 import unicode
 import ./book { Book, Entry }
-import ./choice { Choice }
+import ./choice { Choice, area_around }
 import ./line { Line, numbers_of }
+import ./search { Trail }
 import ./syllables
 
 pub fn summary(book: Book) -> Text {
@@ -44,6 +45,22 @@ pub fn choice_table(line: Line) -> Text {
   }
 
   unicode.format_table(rows, [:right, :right, :right])
+}
+
+// A heading, and then a row for each line that the match is on.
+pub fn match_rows(found: Trail, entries: [Entry]) -> Text {
+  var rows = "{found.confirmed} of {found.matched} confirmed, score {found.score().to_fixed(4)}"
+  rows.add(if found.ruled_out > 0 { ", ruled out\n" } else { "\n" })
+  for steps in found.steps.chunks_by(step => step.entry) {
+    path = steps.map(step => step.choice)
+    numbers = path.map(choice => "{choice.number}").join(" ")
+    noun = if path.size == 1 { "choice" } else { "choices" }
+    rows.add(
+      "  {entries[steps[0].entry].place}  {noun} {numbers}  at {area_around(path)}  {text_of(path)}\n"
+    )
+  }
+
+  rows
 }
 
 fn text_of(path: [Choice]) -> Text { syllables.joined(path.map(choice => choice.text.view())) }

@@ -22,6 +22,9 @@ pub data Trail {
   doubt: F64 = 0.0,
 }
 
+// The product of the scores of its choices, apart from those that are confirmed.
+pub fn Trail.score(self) -> F64 { (-@doubt).exp() }
+
 // The lowest is the best. Scores only decide between trails that the monks' work doesn't.
 fn Trail.rank(self) -> (Int, Int, F64) { (@ruled_out, -@confirmed, @doubt) }
 
