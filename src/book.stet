@@ -1,6 +1,7 @@
 // All that one file holds: scanned lines, in the order that they're read.
+import ./choice { Score }
 import ./label { Label }
-import ./line { Line }
+import ./line { Line, keeps_confirmed }
 
 pub data Place { page: Label, number: u32 }
 
@@ -45,6 +46,22 @@ pub fn Book.entries_on(self, page: Label) -> List<Entry> {
   entries = @entries.filter(entry => entry.place.page == page)
   if entries.is_empty() { fail Missing.page(page) }
   entries
+}
+
+// Every line is still there, in its place and with its confirmed readings.
+pub spec fn keeps_lines(before: [Entry], after: [Entry]) -> Bool {
+  after.size == before.size and every i in 0..before.size {
+    after[i].place == before[i].place
+      and after[i].follows_previous == before[i].follows_previous
+      and after[i].line.end == before[i].line.end
+      and keeps_confirmed(before[i].line.choices, after[i].line.choices)
+  }
+}
+
+pub fn Book.prune(edit self, threshold: Score) {
+  claim keeps_lines(old @entries, @entries)
+
+  for edit entry in @entries { entry.line.prune(threshold) }
 }
 
 test "a page's name may have a dot in it" {

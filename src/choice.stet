@@ -34,6 +34,9 @@ pub fn Choice.is_confirmed(self) -> Bool { @confirmed_by is not none }
 
 pub fn Choice.is_correction(self) -> Bool { @score is none }
 
+// A correction has no score, and counts as 0.
+pub fn Choice.reaches(self, threshold: Score) -> Bool { (@score else 0) >= threshold }
+
 // Two choices that overlap read some of the same stretch, so no path has both.
 pub fn Choice.overlaps(self, other: Choice) -> Bool { @from < other.to and other.from < @to }
 

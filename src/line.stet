@@ -1,5 +1,5 @@
 // A scanned line, as a graph of choices.
-import ./choice { Choice, Point, area_around }
+import ./choice { Choice, Point, Score, area_around }
 import ./label { Label }
 import ./paths { in_order, is_connected, is_path }
 
@@ -89,7 +89,11 @@ pub fn Line.possible_choices(self) -> List<Choice> {
   paths.between(uncontested(@choices), 0, @end)
 }
 
-pub fn numbers_of(choices: [Choice]) -> Set<u32> { Set.of(choices.map(choice => choice.number)) }
+pub fn numbers_of(choices: [Choice]) -> Set<u32> {
+  claim every choice in choices { result.has(choice.number) }
+
+  Set.of(choices.map(choice => choice.number))
+}
 
 // No other choice has been confirmed for any of this one's stretch.
 pub spec fn is_uncontested(choice: Choice, choices: [Choice]) -> Bool {
@@ -263,6 +267,32 @@ fn leads_to(choices: [Choice], start: Point, end: Point) -> Bool {
   proved require in_order(choices)
 
   start == end or not paths.between(choices, start, end).is_empty()
+}
+
+// ## Pruning
+
+// Discards the choices that are ruled out or score below `threshold`, and those that then lead
+// nowhere. The best reading always stays, however low its scores are.
+pub fn Line.prune(edit self, threshold: Score) {
+  claim @end == old @end and is_reading((old self).best_reading(), @choices, @end)
+  claim every choice in @choices { (old @choices).has(choice) }
+
+  // A reading stays if all its unconfirmed choices reach the threshold.
+  claim every path: List<Choice> {
+    if is_reading(path, old @choices, @end)
+        and every choice in path { choice.is_confirmed() or choice.reaches(threshold) } {
+      is_reading(path, @choices, @end)
+    }
+  }
+
+  best = @best_reading()
+  protected = numbers_of(best)
+  possible = @possible_choices()
+  prove is_path(best, possible, 0, @end)
+  kept =
+    @possible_choices().filter(choice => protected.has(choice.number) or choice.reaches(threshold))
+  prove is_path(best, kept, 0, @end)
+  @choices = paths.between(kept, 0, @end)
 }
 
 // ## Lemmas

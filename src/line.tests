@@ -1,7 +1,7 @@
-import ./choice { Area }
+import ./choice { Area, nearest_score }
 import ./model
 import ./samples {
-  Branches, FewNumbers, FewPoints, choices, connected_graph, label, numbers, two_tracks,
+  Branches, FewNumbers, FewPoints, Quarters, choices, connected_graph, label, numbers, two_tracks,
   with_confirmed,
 }
 
@@ -166,4 +166,37 @@ test "a line that has used the highest number refuses a correction" {
   var line =
     Line.of(choices([(0, 1, "ཀ", 1.0)]).map(choice => Choice { ..choice, number: u32.max_value() }))
   expect line.correct(0, 1, label("ཁ"), label("Pema")) fails :out_of_numbers
+}
+
+test "the harshest pruning leaves the one path through a confirmed reading" {
+  var line = Line.of(with_confirmed(two_tracks(), [4]))
+  line.prune(1)
+  expect numbers(line.choices) == [2, 4, 6]
+}
+
+test "a likely choice goes with the unlikely one that led to it" {
+  var line = Line.of(two_tracks())
+  line.prune(0.15)
+  expect numbers(line.choices) == [1, 3, 5]
+}
+
+test "pruning keeps just the paths made of the best reading and of likely choices" (
+  branches: Branches,
+  confirmed: FewNumbers,
+  quarters: Quarters,
+) {
+  all = with_confirmed(connected_graph(branches), [confirmed])
+  threshold = nearest_score(F64(quarters) / 4.0) else panic("it's from 0 to 1")
+  var line = Line.of(all)
+  best = line.best_reading()
+  kept = model.readings(all).filter(
+    path => path.all(
+      choice => best.has(choice) or (choice.score is some(score) and score >= threshold)
+    )
+  )
+
+  line.prune(threshold)
+  expect line.choices == all.filter(choice => kept.any(path => path.has(choice)))
+  expect line.best_reading() == best
+  expect Line.of(line.choices) == line
 }

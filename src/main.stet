@@ -1,8 +1,8 @@
 import cli
 import io
 import system
-import ./book { Place }
-import ./choice { Point }
+import ./book { Place, keeps_lines }
+import ./choice { Point, Score }
 import ./files
 import ./label { Label }
 import ./packing
@@ -26,6 +26,8 @@ type Command =
   | correct(file: cli.File, line: Place, from: Point, to: Point, text: Label, Monk)
   // take back some confirmations or corrections
   | withdraw(file: cli.File, line: Place, choices: Numbers)
+  // make a smaller copy, without the unlikely branches
+  | prune(file: cli.File, smaller: cli.File, Prune)
 
 type Numbers = List<u32> where it.size > 0
 
@@ -39,8 +41,13 @@ data Monk {
   by: Label,  // who confirms it
 } where not by.view().is_blank(), "--by needs a name"
 
+data Prune {
+  below: Score,  // discard the choices that score less than this
+}
+
 Command is cli.Cli
 Search is cli.Cli
+Prune is cli.Cli { below as "--below SCORE" }
 Monk is cli.Cli { by as "--by NAME" }
 
 type NoMatch {}
@@ -75,6 +82,7 @@ fn run(command: Command) {
     :correct(file, place, from, to, text, monk) =>
       correct(file.path(), place, from, to, text, monk.by)
     :withdraw(file, place, numbers) => withdraw(file.path(), place, numbers)
+    :prune(file, smaller, options) => prune(file.path(), smaller.path(), options.below)
   }
 }
 
@@ -121,4 +129,17 @@ fn withdraw(file: Path, place: Place, numbers: [u32]) {
   changed =
     files.change_line(file, place, (edit line) => for number in numbers { line.withdraw(number) })
   io.write_stdout(reports.choice_table(changed))
+}
+
+fn prune(file: Path, smaller: Path, threshold: Score) {
+  // The copy that's saved has every line and every confirmed reading of the file that was loaded.
+  claim before files.create(_, saved) {
+    last files.load returned loaded and keeps_lines(loaded.entries, saved.entries)
+  }
+
+  var book = files.load(file)
+  before = reports.summary(book)
+  book.prune(threshold)
+  files.create(smaller, book)
+  io.write_stdout("from {before}\nkept {reports.summary(book)}\n")
 }

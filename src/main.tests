@@ -141,10 +141,36 @@ test "a confirmation narrows the search" with scenarios {
   })
 }
 
+test "a pruned copy is smaller, reads the same, and keeps the confirmed readings" with scenarios {
+  with_book(() => {
+    _ = output("confirm book 1b.1 3 --by Tenzin")
+    original = read_file_bytes("book") else panic("it was packed")
+    expect output("prune book small --below 0.4") == """
+      from 3 lines, 21 choices, 1 confirmed
+      kept 3 lines, 16 choices, 1 confirmed
+
+      """
+    expect read_file_bytes("small") is some(small) and small.size < original.size
+    expect read_file_bytes("book") == original
+    expect output("read small") == output("read book")
+    expect output("show small 1b.1") == """
+      choice  from  to  score   area           standing             text
+           1     0   1  0.9600  20,30,90,90    best                 །བྱང་
+           3     1   2  0.1500  90,30,150,90   confirmed by Tenzin  ཚུབ་
+           4     2   3  0.6000  150,30,210,90  best                 པར་
+           5     2   3  0.4000  150,30,210,90  possible             སར་
+           6     3   4  0.9000  210,30,250,90  best                 དུ་
+
+      """
+  })
+}
+
 table Mistake   | arguments: Str                      | message: Str {
   contradiction | "confirm book 1b.1 1 2 --by Pema"   | "no path has both that reading and what's confirmed. Withdraw choice 3 first"
   overwrite     | "correct book 1b.1 0 2 ཀ --by Pema" | "no path has both that reading and what's confirmed. Withdraw choice 3 first"
   past_end      | "correct book 1b.1 3 5 ཀ --by Pema" | "no path leads from point 3 to point 5"
+  in_place      | "prune book book --below 0.5"       | "book: it already exists"
+  percent       | "prune book other --below 50"       | "--below must be 0 to 1 (see --help)"
   no_choice     | "confirm book 1b.1 1 7 --by Pema"   | "the line has no choice 7"
   no_line       | "confirm book 1b.2 1 --by Pema"     | "there's no line 1b.2"
   no_file       | "confirm other 1b.1 1 --by Pema"    | "other: no such file or folder"
@@ -179,6 +205,7 @@ test "two monks at once act as if one came after the other" (first: Work, second
 }
 
 test "whatever fails, a file is the old one or the new one" with scenarios {
-  command = each("confirm book 1b.1 3 5 --by Tenzin", "pack scan.csv other")
+  command =
+    each("confirm book 1b.1 3 5 --by Tenzin", "pack scan.csv other", "prune book other --below 0.5")
   with_book(() => check_all_or_nothing(command, reads: ["read book", "read other"]))
 }
