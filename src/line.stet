@@ -70,6 +70,8 @@ pub fn Line.of(take choices: List<Choice>) -> Line {
 // Returns the likeliest of the paths that have every confirmed reading.
 pub fn Line.best_reading(self) -> List<Choice> {
   claim is_reading(result, @choices, @end)
+  claim never panics
+  claim terminates
 
   path = paths.likeliest(uncontested(@choices), @end) else panic("a line has a reading")
   proof passes_every_confirmed(path, @choices, @end)
@@ -276,6 +278,7 @@ fn leads_to(choices: [Choice], start: Point, end: Point) -> Bool {
 pub fn Line.prune(edit self, threshold: Score) {
   claim @end == old @end and is_reading((old self).best_reading(), @choices, @end)
   claim every choice in @choices { (old @choices).has(choice) }
+  claim never panics
 
   // A reading stays if all its unconfirmed choices reach the threshold.
   claim every path: List<Choice> {

@@ -108,6 +108,10 @@ pub fn likeliest(choices: [Choice], end: Point) -> List<Choice>? {
 
   var path: List<Choice> = [choices[(try routes.get(0)).first]]
   while path[path.size - 1].to != end {
+    invariant 0 < path.size <= path[path.size - 1].to <= end
+    invariant path[path.size - 1].to == end or routes.has(path[path.size - 1].to)
+    decreases Int(end) - path[path.size - 1].to
+
     route = routes.get(path[path.size - 1].to) else panic("a route leads to the end")
     path.push(choices[route.first])
   }
@@ -143,6 +147,7 @@ spec fn routes_are_sound(routes: Map<Point, Route>, choices: [Choice], end: Poin
   every point, route in routes {
     route.first < choices.size
       and choices[route.first].from == point
+      and choices[route.first].to <= end
       and (choices[route.first].to == end or routes.has(choices[route.first].to))
   }
 }

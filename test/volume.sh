@@ -1,0 +1,41 @@
+#!/bin/sh
+# Runs each command of the built program on a whole volume: 600 pages of 7 lines of 60 syllables,
+# with three choices for each syllable.
+set -eu
+
+same() { [ "$1" = "$2" ] || { echo "expected '$2', but got '$1'"; exit 1; }; }
+
+# The last syllable of each line may be ཧཱུྃ, and the first may be ཨོཾ, but neither is likely.
+awk 'BEGIN {
+  split("ཀ ཁ ག ང ཅ ཆ ཇ ཉ ཏ ཐ ད ན པ ཕ བ མ ཙ ཚ ཛ ཞ ཟ ཡ ར ལ ཤ ས", letters, " ")
+  split("ི ུ ེ ོ", vowels, " ")
+  split("0.7 0.25 0.05", scores, " ")
+  print "page,line,from,to,text,score,left,top,right,bottom"
+  for (page = 1; page <= 600; page++) for (line = 1; line <= 7; line++)
+    for (at = 0; at < 60; at++) for (k = 1; k <= 3; k++) {
+      text = letters[int(rand() * 26) + 1] vowels[int(rand() * 4) + 1] letters[int(rand() * 26) + 1]
+      if (k == 3 && at == 0) text = "ཨོཾ"
+      if (k == 3 && at == 59) text = "ཧཱུྃ"
+      printf "%d,%d,%d,%d,%s་,%s,%d,%d,%d,%d\n", page, line, at, at + 1, text, scores[k],
+        at * 60, line * 80, at * 60 + 60, line * 80 + 70
+    }
+}' > volume.csv
+
+same "$("$PROGRAM" pack volume.csv volume.pecha)" "packed 4,200 lines, 756,000 choices, 0 confirmed"
+same "$("$PROGRAM" search volume.pecha ཧཱུྃ་ཨོཾ | grep -c score)" 4199
+
+# Monks who work at the same time don't overwrite each other.
+"$PROGRAM" confirm volume.pecha 300.7 180 --by Tenzin > /dev/null &
+"$PROGRAM" confirm volume.pecha 301.1 3 --by Pema > /dev/null &
+"$PROGRAM" correct volume.pecha 301.1 1 3 མ་ཎི་ --by Dolma > /dev/null &
+"$PROGRAM" confirm volume.pecha 5.5 2 --by Sonam > /dev/null &
+wait
+"$PROGRAM" withdraw volume.pecha 5.5 2 > /dev/null
+
+same "$("$PROGRAM" prune volume.pecha small.pecha --below 1 | tail -1)" \
+  "kept 4,200 lines, 251,999 choices, 3 confirmed"
+same "$("$PROGRAM" search small.pecha ཧཱུྃ་ཨོཾ་མ་ཎི | head -1)" "4 of 4 confirmed, score 1.0000"
+same "$("$PROGRAM" show small.pecha 301.1 | grep -c confirmed)" 2
+"$PROGRAM" read volume.pecha > whole.txt
+"$PROGRAM" read small.pecha > small.txt
+cmp whole.txt small.txt
