@@ -3,7 +3,7 @@ import unicode
 import ./book { Book, Entry }
 import ./choice { Choice, area_around }
 import ./line { Line, numbers_of }
-import ./search { Trail }
+import ./search { Match }
 import ./syllables
 
 pub fn summary(book: Book) -> Text {
@@ -48,9 +48,10 @@ pub fn choice_table(line: Line) -> Text {
 }
 
 // A heading, and then a row for each line that the match is on.
-pub fn match_rows(found: Trail, entries: [Entry]) -> Text {
-  var rows = "{found.confirmed} of {found.matched} confirmed, score {found.score().to_fixed(4)}"
-  rows.add(if found.ruled_out > 0 { ", ruled out\n" } else { "\n" })
+pub fn match_rows(found: Match, entries: [Entry]) -> Text {
+  tally = found.tally
+  var rows = "{tally.confirmed} of {tally.matched} confirmed, score {tally.score().to_fixed(4)}"
+  rows.add(if tally.ruled_out > 0 { ", ruled out\n" } else { "\n" })
   for steps in found.steps.chunks_by(step => step.entry) {
     path = steps.map(step => step.choice)
     numbers = path.map(choice => "{choice.number}").join(" ")

@@ -13,20 +13,55 @@ pub type Scope = possible | all
 // A choice, and the position of its line in the book.
 pub data Step { entry: Size, choice: Choice }
 
-// A path that spells the phrase, or so far a beginning of it.
-pub data Trail {
-  steps: List<Step> = [],
-  matched: Int = 0,    // How many of the phrase's syllables it has.
+// A path that spells the phrase.
+pub data Match { steps: List<Step>, tally: Tally }
+
+pub data Tally {
+  matched: Int = 0,    // How many of the phrase's syllables a path has.
   confirmed: Int = 0,  // How many of those have been confirmed.
   ruled_out: Int = 0,  // How many of its choices have been ruled out.
   doubt: F64 = 0.0,
 }
 
-// The product of the scores of its choices, apart from those that are confirmed.
-pub fn Trail.score(self) -> F64 { (-@doubt).exp() }
+// The product of the scores of the path's choices, apart from those that are confirmed.
+pub fn Tally.score(self) -> F64 { (-@doubt).exp() }
 
-// The lowest is the best. Scores only decide between trails that the monks' work doesn't.
-fn Trail.rank(self) -> (Int, Int, F64) { (@ruled_out, -@confirmed, @doubt) }
+// The lowest is the best. Scores only decide between paths that the monks' work doesn't.
+fn Tally.rank(self) -> (Int, Int, F64) { (@ruled_out, -@confirmed, @doubt) }
+
+fn Tally.plus(self, choice: Choice, size: Size, is_ruled_out: Bool) -> Tally {
+  Tally {
+    matched: @matched + size,
+    confirmed: @confirmed + if choice.is_confirmed() { size } else { 0 },
+    ruled_out: @ruled_out + if is_ruled_out { 1 } else { 0 },
+    doubt: @doubt + choice.doubt(),
+  }
+}
+
+// A path that spells a beginning of the phrase. Trails share their earlier steps and don't copy
+// them, since one can run for a whole volume through choices that have no syllable.
+data Trail { before: Frozen<Trail>?, last: Step, tally: Tally }
+
+spec fn Trail.steps(self) -> [Step] {
+  claim result.size > 0 and result[result.size - 1] == @last
+
+  if @before is some(before) { before.steps() + [@last] } else { [@last] }
+}
+
+fn Trail.to_match(self) -> Match {
+  claim result.steps == @steps()
+
+  var backward = List<Step>(), rest = copy self
+  while rest.before is some(before) {
+    invariant rest.steps() + backward.reversed() == @steps()
+
+    backward.push(rest.last)
+    rest = before.value
+  }
+
+  backward.push(rest.last)
+  Match { steps: backward.reversed(), tally: @tally }
+}
 
 // The steps are the book's own choices. Each begins where the one before it ends, or else begins
 // the line that runs on from the end of that one's.
@@ -56,28 +91,28 @@ pub spec fn is_allowed(steps: [Step], entries: [Entry], scope: Scope) -> Bool {
 
 // Returns one match for each syllable at which the phrase can end, along the best path to it. The
 // best matches come first, and ties are in reading order.
-pub fn find(entries: [Entry], phrase: [Text], scope: Scope) -> List<Trail> {
+pub fn find(entries: [Entry], phrase: [Text], scope: Scope) -> List<Match> {
   require not phrase.is_empty()
   claim every found in result { is_allowed(found.steps, entries, scope) }
 
-  var matches = List<Trail>(), open = List<Trail>(), known = Map<Label, List<Text>>()
+  var matches = List<Match>(), open = List<Trail>(), known = Map<Label, List<Text>>()
   for at, entry in entries {
-    invariant every trail in matches { is_allowed(trail.steps, entries, scope) }
-    invariant every trail in open { is_allowed(trail.steps, entries, scope) }
+    invariant every found in matches { is_allowed(found.steps, entries, scope) }
+    invariant every trail in open { is_allowed(trail.steps(), entries, scope) }
 
     possible = entry.line.possible_choices()
     possible_numbers = numbers_of(possible)
     for choice in if scope == :all { entry.line.choices } else { possible } {
-      invariant every trail in matches { is_allowed(trail.steps, entries, scope) }
-      invariant every trail in open { is_allowed(trail.steps, entries, scope) }
+      invariant every found in matches { is_allowed(found.steps, entries, scope) }
+      invariant every trail in open { is_allowed(trail.steps(), entries, scope) }
 
       step = Step { entry: at, choice }
       spelled = known.get_or_insert_by(choice.text, () => syllables.of(choice.text.view()))
       is_ruled_out = not possible_numbers.has(choice.number)
-      open.retain(trail => leads_to(trail.last(), step, entries) or is_ahead(trail.last(), step))
+      open.retain(trail => leads_to(trail.last, step, entries) or is_ahead(trail.last, step))
       for trail in take trails_through(step, spelled, is_ruled_out, open, phrase, entries, scope) {
-        if trail.matched == phrase.size {
-          matches.push(trail)
+        if trail.tally.matched == phrase.size {
+          matches.push(trail.to_match())
         } else {
           keep_better(edit open, trail)
         }
@@ -85,7 +120,7 @@ pub fn find(entries: [Entry], phrase: [Text], scope: Scope) -> List<Trail> {
     }
   }
 
-  matches.sort_by(found => found.rank())
+  matches.sort_by(found => found.tally.rank())
   matches
 }
 
@@ -100,20 +135,22 @@ fn trails_through(
   scope: Scope,
 ) -> List<Trail> {
   proved require is_allowed([step], entries, scope)
-  proved require every trail in open { is_allowed(trail.steps, entries, scope) }
-  claim every trail in result { is_allowed(trail.steps, entries, scope) }
+  proved require every trail in open { is_allowed(trail.steps(), entries, scope) }
+  claim every trail in result { is_allowed(trail.steps(), entries, scope) }
 
   var trails = List<Trail>()
   for trail in open {
-    if leads_to(trail.last(), step, entries)
-        and shared_size(spelled, phrase[trail.matched..]) is some(size) {
-      trails.push(trail.extended(step, size, is_ruled_out))
+    if leads_to(trail.last, step, entries)
+        and shared_size(spelled, phrase[trail.tally.matched..]) is some(size) {
+      tally = trail.tally.plus(step.choice, size, is_ruled_out)
+      trails.push(Trail { before: Frozen.of(trail), last: step, tally })
     }
   }
 
   for skipped in 0..spelled.size {
     if shared_size(spelled[skipped..], phrase) is some(size) {
-      trails.push(Trail {}.extended(step, size, is_ruled_out))
+      tally = Tally {}.plus(step.choice, size, is_ruled_out)
+      trails.push(Trail { before: none, last: step, tally })
     }
   }
 
@@ -125,18 +162,6 @@ fn shared_size(spelled: [Text], wanted: [Text]) -> Size? {
   size = min(spelled.size, wanted.size)
   if spelled[..size] == wanted[..size] { size } else { none }
 }
-
-fn Trail.extended(self, step: Step, size: Size, is_ruled_out: Bool) -> Trail {
-  Trail {
-    steps: @steps + [step],
-    matched: @matched + size,
-    confirmed: @confirmed + if step.choice.is_confirmed() { size } else { 0 },
-    ruled_out: @ruled_out + if is_ruled_out { 1 } else { 0 },
-    doubt: @doubt + step.choice.doubt(),
-  }
-}
-
-fn Trail.last(self) -> read Step { @steps[@steps.size - 1] }
 
 fn leads_to(last: Step, next: Step, entries: [Entry]) -> Bool {
   if next.entry == last.entry { return next.choice.from == last.choice.to }
@@ -153,11 +178,11 @@ fn is_ahead(last: Step, current: Step) -> Bool {
 
 fn keep_better(edit open: List<Trail>, take trail: Trail) {
   at = open.find_where(
-    other => other.matched == trail.matched
-      and other.last().entry == trail.last().entry
-      and other.last().choice.to == trail.last().choice.to
+    other => other.tally.matched == trail.tally.matched
+      and other.last.entry == trail.last.entry
+      and other.last.choice.to == trail.last.choice.to
   ) else return open.push(trail)
-  if trail.rank() < open[at].rank() { open[at] = trail }
+  if trail.tally.rank() < open[at].tally.rank() { open[at] = trail }
 }
 
 // No match has two readings of the same stretch of a line.

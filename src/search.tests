@@ -6,8 +6,9 @@ import ./samples {
 // Returns each match as its steps, such as "1.2 2.1" for choice 2 of line 1 and then choice 1 of
 // line 2.
 fn found(lines: [List<Choice>], phrase: Str, scope: Scope = :possible) -> List<Text> {
-  find(book_of(lines).entries, syllables.of(phrase), scope)
-    .map(trail => trail.steps.map(step => "{step.entry + 1}.{step.choice.number}").join(" "))
+  find(book_of(lines).entries, syllables.of(phrase), scope).map(
+    each_match => each_match.steps.map(step => "{step.entry + 1}.{step.choice.number}").join(" ")
+  )
 }
 
 test "a phrase is found along any path, but never by mixing two" {
@@ -114,8 +115,8 @@ test "search agrees with reading every path" (lines: SampleLines, letters: Phras
   phrase: List<Text> = letters.map(is_ka => if is_ka { "ཀ" } else { "ཁ" })
 
   all = occurrences(entries, phrase, scope)
-  matches =
-    find(entries, phrase, scope).map(trail => (trail.steps, trail.ruled_out, trail.confirmed))
+  matches = find(entries, phrase, scope)
+    .map(each_match => (each_match.steps, each_match.tally.ruled_out, each_match.tally.confirmed))
   by_end = all.group_by(occurrence => occurrence.end)
   expect matches.size == by_end.size
 

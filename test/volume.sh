@@ -39,3 +39,10 @@ same "$("$PROGRAM" show small.pecha 301.1 | grep -c confirmed)" 2
 "$PROGRAM" read volume.pecha > whole.txt
 "$PROGRAM" read small.pecha > small.txt
 cmp whole.txt small.txt
+
+# If every syllable may be nothing at all, the beginning of a phrase stays open to the last page.
+sed 's/,[^,]*,0\.25,/,,0.25,/' volume.csv > specks.csv
+"$PROGRAM" pack specks.csv specks.pecha > /dev/null
+"$PROGRAM" correct specks.pecha 1.1 0 1 ཨཱཿ --by Tenzin > /dev/null
+"$PROGRAM" correct specks.pecha 600.7 59 60 ཕཊ --by Tenzin > /dev/null
+same "$(timeout 60 "$PROGRAM" search specks.pecha ཨཱཿཕཊ | grep -c choices)" 4200
