@@ -18,3 +18,23 @@
 5. Every line keeps a complete path from beginning to end, with all its confirmed readings on it.
 6. A file reads back as it was written, and a damaged one is refused and never misread.
 7. A command that's refused or interrupted leaves the file as it was, or else wholly changed.
+
+## Other rules
+- `pack` and `prune` never replace a file, since it may hold confirmed readings.
+- Scores are rounded to four places. In a product, 0 counts as 0.00005 and a confirmed choice as 1.
+- Between equally likely readings, the best is the one that takes the earlier choice.
+- A CSV column with an unknown name is ignored. A control character in any text is refused.
+- Text doesn't run on to a line whose predecessor on the page is missing. A missing page, or a
+  missing last line, can only be known from `after_gap`.
+- The end of a choice, and so of a line, is the end of a syllable. A tsheg is printed between two
+  choices that have no mark between them.
+- A search treats the ways to encode one syllable as the same, and ignores marks of emphasis.
+- A search gives one match for each choice's syllable at which the phrase can end, along the best
+  path to it. Equal matches come in the order that they end.
+- A command that names several choices changes all of them or none.
+- A choice that's confirmed again keeps the name of the first monk.
+- A correction's points have to be joined by a path already. Its area covers the choices on such
+  paths. If the same text was offered between the same points, that choice is confirmed instead.
+- A withdrawn correction is removed. If a pruned copy's line would break without it, it stays,
+  unconfirmed, and counts as scoring 0.
+- Pruning doesn't renumber choices or points, so both libraries can refer to them.

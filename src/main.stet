@@ -50,7 +50,7 @@ Search is cli.Cli
 Prune is cli.Cli { below as "--below SCORE" }
 Monk is cli.Cli { by as "--by NAME" }
 
-// A file that exists is only ever changed by a method of one of its lines.
+// Only `files.change_line` can replace a file that exists.
 claim never uses files except [files.read, io.save_new, files.change_line]
 
 type NoMatch {}
