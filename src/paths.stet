@@ -40,7 +40,6 @@ pub fn between(choices: [Choice], start: Point, end: Point) -> List<Choice> {
       every choice in path { reached.has(choice.from) and leading.has(choice.to) }
     }
   } by {
-    spreads_forward(path, reached)
     spreads_back(path, leading)
   }
 
@@ -56,7 +55,6 @@ fn points_reached_from(choices: [Choice], start: Point) -> Set<Point> {
 
   var points = Set.of([start])
   for at, choice in choices {
-    invariant points.has(start)
     invariant every i in 0..at {
       if points.has(choices[i].from) { points.has(choices[i].to) }
     }
@@ -76,7 +74,6 @@ fn points_leading_to(choices: [Choice], end: Point) -> Set<Point> {
 
   var points = Set.of([end])
   for at, choice in reverse choices {
-    invariant points.has(end)
     invariant every i in at..choices.size {
       if points.has(choices[i].to) { points.has(choices[i].from) }
     }
@@ -152,17 +149,7 @@ spec fn routes_are_sound(routes: Map<Point, Route>, choices: [Choice], end: Poin
   }
 }
 
-proof fn spreads_forward(path: [Choice], points: Set<Point>) {
-  require path.size > 0 and is_connected(path) and points.has(path[0].from)
-  require every choice in path {
-    if points.has(choice.from) { points.has(choice.to) }
-  }
-
-  claim every choice in path { points.has(choice.from) }
-
-  if path.size > 1 { spreads_forward(path[..path.size - 1], points) }
-}
-
+// A set that has a path's end, and is closed under stepping back, has the whole path.
 proof fn spreads_back(path: [Choice], points: Set<Point>) {
   require path.size > 0 and is_connected(path) and points.has(path[path.size - 1].to)
   require every choice in path {

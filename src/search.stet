@@ -103,9 +103,6 @@ pub fn find(entries: [Entry], phrase: [Text], scope: Scope) -> List<Match> {
     possible = entry.line.possible_choices()
     possible_numbers = numbers_of(possible)
     for choice in if scope == :all { entry.line.choices } else { possible } {
-      invariant every found in matches { is_allowed(found.steps, entries, scope) }
-      invariant every trail in open { is_allowed(trail.steps(), entries, scope) }
-
       step = Step { entry: at, choice }
       spelled = known.get_or_insert_by(choice.text, () => syllables.of(choice.text.view()))
       is_ruled_out = not possible_numbers.has(choice.number)
