@@ -1,6 +1,7 @@
+import random
 import ./model
 import ./samples {
-  Branches, FewNumbers, book_of, choices, connected_graph, two_tracks, with_confirmed,
+  Branch, Branches, FewNumbers, Word, book_of, choices, connected_graph, two_tracks, with_confirmed,
 }
 
 // Returns each match as its steps, such as "1.2 2.1" for choice 2 of line 1 and then choice 1 of
@@ -37,6 +38,11 @@ test "a confirmed match outranks a perfect score, and one that's ruled out comes
   ]
   expect found(lines, "ཀ་ག") == ["4.1 4.2", "3.1", "2.1"]
   expect found(lines, "ཀ་ག", :all) == ["4.1 4.2", "3.1", "2.1", "1.1 1.3"]
+}
+
+test "of two paths to the same last syllable, the better is reported" {
+  line = choices([(0, 1, "ཀ", 0.2), (0, 1, "ཀ་", 0.7), (0, 1, "ཀ།", 0.1), (1, 2, "ཁ", 1.0)])
+  expect found([line], "ཀ་ཁ") == ["1.2 1.4"]
 }
 
 test "a line with more paths than could ever be listed is searched at once" {
@@ -105,6 +111,27 @@ type SampleLines = List<SampleLine> where it.size <= 3
 type Phrase = List<Bool> where 1 <= it.size <= 5
 
 test "search agrees with reading every path" (lines: SampleLines, letters: Phrase, scope: Scope) {
+  compare_with_model(lines, letters, scope)
+}
+
+// Generated lists tend to be short, and then paths seldom meet inside a match.
+test "search agrees with it on crowded lines too" (seed: u32, letters: Phrase, scope: Scope) {
+  var rng = random.new(seed)
+  lines = List.filled_by(2, _ => SampleLine {
+    branches: List.filled_by(8, _ => Branch {
+      from: rng.below(4),
+      length: rng.below(3),
+      word: Word.all[rng.below(Word.all.size)],
+      quarters: rng.below(5),
+    }),
+    confirmed: 1 + rng.below(8),
+    is_after_gap: false,
+  })
+
+  compare_with_model(lines, letters, scope)
+}
+
+fn compare_with_model(lines: [SampleLine], letters: [Bool], scope: Scope) {
   var entries = book_of(lines.map(line => with_confirmed(connected_graph(line.branches), [
     line.confirmed,
   ]))).entries
