@@ -22,6 +22,8 @@
 ## Other rules
 - `pack` and `prune` never replace a file, since it may hold confirmed readings.
 - Scores are rounded to four places. In a product, 0 counts as 0.00005 and a confirmed choice as 1.
+- Equal products of scores always tie. Two that differ by less than about one part in 10^24 for each
+  of their choices may be ranked either way.
 - Between equally likely readings, the best is the one that takes the earlier choice.
 - A CSV column with an unknown name is ignored. A control character in any text is refused.
 - Text doesn't run on to a line whose predecessor on the page is missing. A missing page, or a

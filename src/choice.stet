@@ -1,4 +1,5 @@
 // One branch of a line's graph: a way to read the stretch between two points.
+import ./doubt { Doubt }
 import ./label { Label }
 
 // A place where a line's paths part or meet. Points rise along the line, which begins at 0.
@@ -40,14 +41,9 @@ pub fn Choice.reaches(self, threshold: Score) -> Bool { (@score else 0) >= thres
 // Two choices that overlap read some of the same stretch, so no path has both.
 pub fn Choice.overlaps(self, other: Choice) -> Bool { @from < other.to and other.from < @to }
 
-// Returns minus the logarithm of the choice's likelihood. Doubts add up along a path, where a
-// product of a long line's scores would round to zero.
-pub fn Choice.doubt(self) -> F64 {
-  if @is_confirmed() { return 0.0 }
-
-  // A score of 0 counts as just under the least other score, or it would hide the rest of its path.
-  units = if @score is some(score) and score > 0 { F64(score.units) } else { 0.5 }
-  (10_000.0 / units).ln()
+// A confirmed choice is certain, whatever its score.
+pub fn Choice.doubt(self) -> Doubt {
+  if @is_confirmed() { 0 } else { doubt.of_score(@score?.units else 0) }
 }
 
 // Returns the smallest area that holds all the choices.

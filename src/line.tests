@@ -51,11 +51,7 @@ test "a line agrees with a list of all its readings" (
 
   line = Line.of(all)
   expect line.possible_choices() == all.filter(choice => readings.any(path => path.has(choice)))
-  best = line.best_reading()
-  expect readings.has(best)
-  for path in readings {
-    expect model.is_at_least(model.likelihood(best), model.likelihood(path))
-  }
+  expect line.best_reading() == model.likeliest(readings)
 }
 
 test "a conflict names the confirmed choices that are in the way, even those that are far off" {

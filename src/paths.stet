@@ -1,6 +1,7 @@
 // Paths through a line's choices. Every choice leads to a higher point, so one sweep over choices
 // that are in order visits each point after all those that lead to it.
 import ./choice { Choice, Point }
+import ./doubt
 
 pub spec fn in_order(choices: [Choice]) -> Bool {
   every i in 0..choices.size {
@@ -85,7 +86,7 @@ fn points_leading_to(choices: [Choice], end: Point) -> Set<Point> {
 }
 
 // The best way on from a point: the position of its first choice, and the doubt of all of it.
-data Route { first: Size, doubt: F64 }
+data Route { first: Size, doubt: i128 }
 
 // Returns the path from 0 to `end` whose scores have the greatest product, if there's any path.
 // A tie goes to the choice that comes first in the list.
@@ -131,10 +132,10 @@ fn best_routes(choices: [Choice], end: Point) -> Map<Point, Route> {
       if choices[i].to == end or routes.has(choices[i].to) { routes.has(choices[i].from) }
     }
 
-    rest = if choice.to == end { 0.0 } else { routes.get(choice.to)?.doubt else continue }
-    doubt = choice.doubt() + rest
-    if routes.get(choice.from) is some(known) and known.doubt < doubt { continue }
-    routes[choice.from] = Route { first: at, doubt }
+    rest = if choice.to == end { 0 } else { routes.get(choice.to)?.doubt else continue }
+    route = Route { first: at, doubt: choice.doubt() + rest }
+    if routes.get(choice.from) is some(known) and known.doubt < route.doubt { continue }
+    routes[choice.from] = route
   }
 
   routes
@@ -145,6 +146,7 @@ spec fn routes_are_sound(routes: Map<Point, Route>, choices: [Choice], end: Poin
     route.first < choices.size
       and choices[route.first].from == point
       and choices[route.first].to <= end
+      and 0 <= route.doubt <= (Int(end) - point) * doubt.highest
       and (choices[route.first].to == end or routes.has(choices[route.first].to))
   }
 }

@@ -11,23 +11,29 @@ test "a tie goes to the first choice" {
   expect likeliest(line, 1) is some(path) and numbers(path) == [1]
 }
 
+test "a tie goes to the first choice, even if the products have different factors" {
+  for first in 1..=100 {
+    for second in 1..=100 {
+      whole = (0, 2, "ཀ"[..], F64(first * second) / 10_000.0)
+      left = (0, 1, "ཁ"[..], F64(first) / 100.0)
+      right = (1, 2, "ག"[..], F64(second) / 100.0)
+      expect likeliest(choices([whole, left, right]), 2) is some(path) and numbers(path) == [1]
+      expect likeliest(choices([left, whole, right]), 2) is some(path) and numbers(path) == [1, 3]
+    }
+  }
+}
+
 test "scores still count in a line whose product is too small for a float" {
   rows = List.filled_by(800, i => (i / 2, i / 2 + 1, "ཀ"[..], if i % 2 == 0 { 0.0 } else { 0.001 }))
   expect likeliest(choices(rows), 400) is some(path) and path.all(choice => choice.score == 0.001)
 }
 
-test "no path is likelier than the likeliest" (branches: Branches, end: FewPoints) {
+test "the likeliest path is the first of those with the greatest product" (
+  branches: Branches,
+  end: FewPoints,
+) {
   line = graph(branches)
-  all = model.all_paths(line, 0, end + 1)
-  best = likeliest(line, u32(end + 1)) else {
-    expect all.is_empty()
-    return
-  }
-
-  expect all.has(best)
-  for path in all {
-    expect model.is_at_least(model.likelihood(best), model.likelihood(path))
-  }
+  expect likeliest(line, u32(end + 1)) == model.likeliest(model.all_paths(line, 0, end + 1))
 }
 
 test "between keeps just the choices on a path" (

@@ -3,6 +3,7 @@
 // syllables, only the best goes on, so the work doesn't grow with the number of paths.
 import ./book { Entry }
 import ./choice { Choice }
+import ./doubt
 import ./label { Label }
 import ./line { is_uncontested, numbers_of }
 import ./syllables
@@ -20,14 +21,14 @@ pub data Tally {
   matched: Int = 0,    // How many of the phrase's syllables a path has.
   confirmed: Int = 0,  // How many of those have been confirmed.
   ruled_out: Int = 0,  // How many of its choices have been ruled out.
-  doubt: F64 = 0.0,
+  doubt: i128 = 0,
 }
 
 // The product of the scores of the path's choices, apart from those that are confirmed.
-pub fn Tally.score(self) -> F64 { (-@doubt).exp() }
+pub fn Tally.score(self) -> F64 { doubt.likelihood(@doubt) }
 
 // The lowest is the best. Scores only decide between paths that the monks' work doesn't.
-fn Tally.rank(self) -> (Int, Int, F64) { (@ruled_out, -@confirmed, @doubt) }
+fn Tally.rank(self) -> (Int, Int, i128) { (@ruled_out, -@confirmed, @doubt) }
 
 fn Tally.plus(self, choice: Choice, size: Size, is_ruled_out: Bool) -> Tally {
   Tally {

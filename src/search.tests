@@ -45,6 +45,13 @@ test "of two paths to the same last syllable, the better is reported" {
   expect found([line], "ཀ་ཁ") == ["1.2 1.4"]
 }
 
+test "equal products tie, even if they have different factors" {
+  whole = choices([(0, 1, "ཀ་ཁ", 0.1)])
+  split = choices([(0, 1, "ཀ", 0.2), (1, 2, "ཁ", 0.5)])
+  expect found([whole, split], "ཀ་ཁ") == ["1.1", "2.1 2.2"]
+  expect found([split, whole], "ཀ་ཁ") == ["1.1 1.2", "2.1"]
+}
+
 test "a line with more paths than could ever be listed is searched at once" {
   line = choices(List.filled_by(300, i => (i / 3, i / 3 + 1, "ཀ"[..], 0.3)))
   expect found([line], "ཀ་".repeat(100)).size == 3
@@ -100,10 +107,8 @@ fn occurrences(entries: [Entry], phrase: [Text], scope: Scope) -> List<Occurrenc
 fn Occurrence.is_as_good_as(self, other: Occurrence) -> Bool {
   if @ruled_out != other.ruled_out { return @ruled_out < other.ruled_out }
   if @confirmed != other.confirmed { return @confirmed > other.confirmed }
-  model.is_at_least(
-    model.likelihood(@steps.map(step => step.choice)),
-    model.likelihood(other.steps.map(step => step.choice)),
-  )
+  model.compare_likelihoods(@steps.map(step => step.choice), other.steps.map(step => step.choice))
+    >= 0
 }
 
 data SampleLine { branches: Branches, confirmed: FewNumbers, is_after_gap: Bool }
