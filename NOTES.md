@@ -32,7 +32,9 @@
   choices that have no mark between them.
 - A search treats the ways to encode one syllable as the same, and ignores marks of emphasis.
 - A search gives one match for each choice's syllable at which the phrase can end, along the best
-  path to it. Equal matches come in the order that they end.
+  path to it. Of equal paths, that's the one with the earlier choice, going back from the end.
+- Equal matches come in the order that they end. If that's at the same point, the choice with the
+  lower number comes first, and then the earlier of its syllables.
 - A command that names several choices changes all of them or none.
 - A choice that's confirmed again keeps the name of the first monk.
 - A correction's points have to be joined by a path already. Its area covers the choices on such

@@ -1,7 +1,7 @@
 import ./choice { Area, nearest_score }
 import ./model
 import ./samples {
-  Branches, FewNumbers, FewPoints, Quarters, choices, connected_graph, label, numbers, two_tracks,
+  Branches, FewNumbers, FewPoints, Odds, choices, connected_graph, label, numbers, two_tracks,
   with_confirmed,
 }
 
@@ -179,10 +179,10 @@ test "a likely choice goes with the unlikely one that led to it" {
 test "pruning keeps just the paths made of the best reading and of likely choices" (
   branches: Branches,
   confirmed: FewNumbers,
-  quarters: Quarters,
+  odds: Odds,
 ) {
   all = with_confirmed(connected_graph(branches), [confirmed])
-  threshold = nearest_score(F64(quarters) / 4.0) else panic("it's from 0 to 1")
+  threshold = nearest_score(odds.score) else panic("it's from 0 to 1")
   var line = Line.of(all)
   best = line.best_reading()
   kept = model.readings(all).filter(

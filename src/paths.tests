@@ -1,5 +1,6 @@
+import random
 import ./model
-import ./samples { Branches, FewPoints, choices, graph, numbers }
+import ./samples { Branches, FewPoints, choices, crowded, graph, numbers }
 
 test "the likeliest path isn't the one with the likeliest first choice" {
   line = choices([(0, 1, "ཀ", 0.9), (0, 2, "ཁ", 0.6), (1, 3, "ག", 0.1), (2, 3, "ང", 0.8)])
@@ -34,6 +35,14 @@ test "the likeliest path is the first of those with the greatest product" (
 ) {
   line = graph(branches)
   expect likeliest(line, u32(end + 1)) == model.likeliest(model.all_paths(line, 0, end + 1))
+}
+
+test "so it is in a crowded graph" (seed: u32) {
+  var rng = random.new(seed)
+  for _ in 0..20 {
+    line = graph(crowded(edit rng))
+    expect likeliest(line, 4) == model.likeliest(model.all_paths(line, 0, 4))
+  }
 }
 
 test "between keeps just the choices on a path" (

@@ -1,4 +1,5 @@
 // Short ways for tests to write their data.
+import random
 import ./book { Book, Entry, Place }
 import ./choice { Area, Choice, nearest_score }
 import ./label { Label }
@@ -26,9 +27,30 @@ pub fn choices(rows: [(Int, Int, Str, F64)]) -> List<Choice> {
 pub type FewPoints = Int where 0 <= it <= 3
 pub type Word = ka | kha | ka_kha | kha_ka_ka | mark | nothing
 pub type FewNumbers = Int where 1 <= it <= 8
-pub type Quarters = Int where 0 <= it <= 4
-pub data Branch { from: FewPoints, length: FewPoints, word: Word, quarters: Quarters }
+pub data Branch { from: FewPoints, length: FewPoints, word: Word, odds: Odds }
 pub type Branches = List<Branch> where it.size <= 10
+
+// Several of these are products of others.
+pub table Odds   | score: F64 {
+  zero           | 0.0
+  tenth          | 0.1
+  fifth          | 0.2
+  quarter        | 0.25
+  half           | 0.5
+  three_quarters | 0.75
+  one            | 1.0
+}
+
+// Generated lists tend to be short, and then paths seldom meet or tie. Here they often do.
+pub fn crowded(edit rng: random.Rng) -> List<Branch> {
+  odds = List.filled_by(1 + rng.below(5), _ => Odds.all[rng.below(Odds.all.size)])
+  List.filled_by(8, _ => Branch {
+    from: rng.below(4),
+    length: rng.below(3),
+    word: Word.all[rng.below(Word.all.size)],
+    odds: odds[rng.below(odds.size)],
+  })
+}
 
 pub table Word.text(self) -> Str {
   :ka        => "ཀ་"
@@ -49,7 +71,7 @@ pub fn graph(branches: [Branch]) -> List<Choice> {
           branch.from,
           min(branch.from + 1 + branch.length / 2, 4),
           branch.word.text(),
-          F64(branch.quarters) / 4.0,
+          branch.odds.score,
         )
       )
   )
@@ -59,7 +81,7 @@ pub fn numbers(path: [Choice]) -> List<Int> { path.map(choice => Int(choice.numb
 
 // Returns a graph in which every choice is on a complete path.
 pub fn connected_graph(branches: [Branch]) -> List<Choice> {
-  spine = [0, 2].map(from => Branch { from, length: 2, word: :ka_kha, quarters: 1 })
+  spine = [0, 2].map(from => Branch { from, length: 2, word: :ka_kha, odds: :quarter })
   all = graph(spine + branches)
   complete = model.all_paths(all, 0, 4)
   all.filter(choice => complete.any(path => path.has(choice)))

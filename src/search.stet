@@ -2,7 +2,7 @@
 // that spell a beginning of the phrase. Of those that reach the same point with the same number of
 // syllables, only the best goes on, so the work doesn't grow with the number of paths.
 import ./book { Entry }
-import ./choice { Choice }
+import ./choice { Choice, Point }
 import ./doubt
 import ./label { Label }
 import ./line { is_uncontested, numbers_of }
@@ -15,7 +15,17 @@ pub type Scope = possible | all
 pub data Step { entry: Size, choice: Choice }
 
 // A path that spells the phrase.
-pub data Match { steps: List<Step>, tally: Tally }
+pub data Match {
+  steps: List<Step>,
+  left_over: Size,  // How many syllables the last choice has after the phrase.
+  tally: Tally,
+}
+
+// Where the phrase ends. This rises in the order of reading.
+fn Match.end(self) -> (Size, Point, u32, Int) {
+  last = @steps[@steps.size - 1]
+  (last.entry, last.choice.to, last.choice.number, -@left_over)
+}
 
 pub data Tally {
   matched: Int = 0,    // How many of the phrase's syllables a path has.
@@ -41,7 +51,7 @@ fn Tally.plus(self, choice: Choice, size: Size, is_ruled_out: Bool) -> Tally {
 
 // A path that spells a beginning of the phrase. Trails share their earlier steps and don't copy
 // them, since one can run for a whole volume through choices that have no syllable.
-data Trail { before: Frozen<Trail>?, last: Step, tally: Tally }
+data Trail { before: Frozen<Trail>?, last: Step, left_over: Size, tally: Tally }
 
 spec fn Trail.steps(self) -> [Step] {
   claim result.size > 0 and result[result.size - 1] == @last
@@ -61,7 +71,7 @@ fn Trail.to_match(self) -> Match {
   }
 
   backward.push(rest.last)
-  Match { steps: backward.reversed(), tally: @tally }
+  Match { steps: backward.reversed(), left_over: @left_over, tally: @tally }
 }
 
 // The steps are the book's own choices. Each begins where the one before it ends, or else begins
@@ -91,7 +101,7 @@ pub spec fn is_allowed(steps: [Step], entries: [Entry], scope: Scope) -> Bool {
 }
 
 // Returns one match for each syllable at which the phrase can end, along the best path to it. The
-// best matches come first, and ties are in reading order.
+// best matches come first, and ties are in the order that they end.
 pub fn find(entries: [Entry], phrase: [Text], scope: Scope) -> List<Match> {
   require not phrase.is_empty()
   claim every found in result { is_allowed(found.steps, entries, scope) }
@@ -118,7 +128,7 @@ pub fn find(entries: [Entry], phrase: [Text], scope: Scope) -> List<Match> {
     }
   }
 
-  matches.sort_by(found => found.tally.rank())
+  matches.sort_by(found => (found.tally.rank(), found.end()))
   matches
 }
 
@@ -141,14 +151,24 @@ fn trails_through(
     if leads_to(trail.last, step, entries)
         and shared_size(spelled, phrase[trail.tally.matched..]) is some(size) {
       tally = trail.tally.plus(step.choice, size, is_ruled_out)
-      trails.push(Trail { before: Frozen.of(trail), last: step, tally })
+      trails.push(Trail {
+        before: Frozen.of(trail),
+        last: step,
+        left_over: spelled.size - size,
+        tally,
+      })
     }
   }
 
   for skipped in 0..spelled.size {
     if shared_size(spelled[skipped..], phrase) is some(size) {
       tally = Tally {}.plus(step.choice, size, is_ruled_out)
-      trails.push(Trail { before: none, last: step, tally })
+      trails.push(Trail {
+        before: none,
+        last: step,
+        left_over: spelled.size - skipped - size,
+        tally,
+      })
     }
   }
 

@@ -1,7 +1,8 @@
 import random
 import ./model
 import ./samples {
-  Branch, Branches, FewNumbers, Word, book_of, choices, connected_graph, two_tracks, with_confirmed,
+  Branches, FewNumbers, book_of, choices, connected_graph, crowded, numbers, two_tracks,
+  with_confirmed,
 }
 
 // Returns each match as its steps, such as "1.2 2.1" for choice 2 of line 1 and then choice 1 of
@@ -52,6 +53,16 @@ test "equal products tie, even if they have different factors" {
   expect found([split, whole], "ཀ་ཁ") == ["1.1 1.2", "2.1"]
 }
 
+test "equal matches come in the order that they end, and not that of their choices" {
+  line = choices([(0, 3, "ཁ་ཁ་ཀ", 0.5), (0, 1, "ཁ", 0.5), (1, 2, "ཀ", 0.5), (2, 3, "ཁ", 0.5)])
+  expect found([line], "ཀ") == ["1.3", "1.1"]
+}
+
+test "equal matches that end in one choice come in the order of its syllables" {
+  line = choices([(0, 1, "ཀ", 0.5), (0, 1, "ཁ་ཀ་ཀ", 0.5), (1, 2, "ཀ་ཀ", 1.0)])
+  expect found([line], "ཀ་ཀ་ཀ") == ["1.2 1.3", "1.1 1.3"]
+}
+
 test "a line with more paths than could ever be listed is searched at once" {
   line = choices(List.filled_by(300, i => (i / 3, i / 3 + 1, "ཀ"[..], 0.3)))
   expect found([line], "ཀ་".repeat(100)).size == 3
@@ -59,7 +70,8 @@ test "a line with more paths than could ever be listed is searched at once" {
 
 // ## A model, which reads every path of the whole book
 
-data Occurrence { end: (Size, u32, Size), steps: List<Step>, ruled_out: Int, confirmed: Int }
+// Its end is a line, a point, a choice's number, and the position of a syllable in that choice.
+data Occurrence { end: (Size, u32, u32, Size), steps: List<Step>, ruled_out: Int, confirmed: Int }
 
 fn occurrences(entries: [Entry], phrase: [Text], scope: Scope) -> List<Occurrence> {
   possible = entries.map(entry => model.readings(entry.line.choices))
@@ -93,7 +105,7 @@ fn occurrences(entries: [Entry], phrase: [Text], scope: Scope) -> List<Occurrenc
       }
 
       all.push(Occurrence {
-        end: (whole[last].entry, whole[last].choice.number, offset),
+        end: (whole[last].entry, whole[last].choice.to, whole[last].choice.number, offset),
         ruled_out: steps.count(step => not possible[step.entry].any(path => path.has(step.choice))),
         confirmed: window.count(syllable => whole[syllable.1].choice.confirmed_by is not none),
         steps,
@@ -104,12 +116,16 @@ fn occurrences(entries: [Entry], phrase: [Text], scope: Scope) -> List<Occurrenc
   all
 }
 
-fn Occurrence.is_as_good_as(self, other: Occurrence) -> Bool {
+fn Occurrence.comes_before(self, other: Occurrence) -> Bool {
   if @ruled_out != other.ruled_out { return @ruled_out < other.ruled_out }
   if @confirmed != other.confirmed { return @confirmed > other.confirmed }
-  model.compare_likelihoods(@steps.map(step => step.choice), other.steps.map(step => step.choice))
-    >= 0
+  versus = model.compare_likelihoods(@path(), other.path())
+  if versus != 0 { return versus > 0 }
+  if @end != other.end { return @end < other.end }
+  numbers(@path()).reversed() < numbers(other.path()).reversed()
 }
+
+fn Occurrence.path(self) -> List<Choice> { @steps.map(step => step.choice) }
 
 data SampleLine { branches: Branches, confirmed: FewNumbers, is_after_gap: Bool }
 type SampleLines = List<SampleLine> where it.size <= 3
@@ -119,16 +135,10 @@ test "search agrees with reading every path" (lines: SampleLines, letters: Phras
   compare_with_model(lines, letters, scope)
 }
 
-// Generated lists tend to be short, and then paths seldom meet inside a match.
 test "search agrees with it on crowded lines too" (seed: u32, letters: Phrase, scope: Scope) {
   var rng = random.new(seed)
   lines = List.filled_by(2, _ => SampleLine {
-    branches: List.filled_by(8, _ => Branch {
-      from: rng.below(4),
-      length: rng.below(3),
-      word: Word.all[rng.below(Word.all.size)],
-      quarters: rng.below(5),
-    }),
+    branches: crowded(edit rng),
     confirmed: 1 + rng.below(8),
     is_after_gap: false,
   })
@@ -146,24 +156,10 @@ fn compare_with_model(lines: [SampleLine], letters: [Bool], scope: Scope) {
 
   phrase: List<Text> = letters.map(is_ka => if is_ka { "ཀ" } else { "ཁ" })
 
-  all = occurrences(entries, phrase, scope)
-  matches = find(entries, phrase, scope)
-    .map(each_match => (each_match.steps, each_match.tally.ruled_out, each_match.tally.confirmed))
-  by_end = all.group_by(occurrence => occurrence.end)
-  expect matches.size == by_end.size
-
-  // Each end has a match that no other path to it beats.
-  for _, rivals in by_end {
-    expect rivals.any(
-      best => matches.has((best.steps, best.ruled_out, best.confirmed))
-        and rivals.all(other => best.is_as_good_as(other))
-    )
-  }
-
-  ranked = matches.map(
-    each_match => all.first_where(
-      real => (real.steps, real.ruled_out, real.confirmed) == each_match
-    ) else panic("a match that no path has")
-  )
-  for i in 1..ranked.size { expect ranked[i - 1].is_as_good_as(ranked[i]) }
+  var all = occurrences(entries, phrase, scope), ends = Set<(Size, u32, u32, Size)>()
+  all.sort_with((a, b) => a.comes_before(b))
+  best = all.filter(occurrence => ends.add(occurrence.end))
+  expect find(entries, phrase, scope)
+      .map(each_match => (each_match.steps, each_match.tally.ruled_out, each_match.tally.confirmed))
+    == best.map(occurrence => (occurrence.steps, occurrence.ruled_out, occurrence.confirmed))
 }
