@@ -1,15 +1,20 @@
 // A scanned line, as a graph of choices.
 import ./choice { Choice, Point, Score, area_around }
 import ./label { Label }
-import ./paths { in_order, is_connected, is_path }
+import ./paths { in_order, is_connected, is_on_path, is_path, numbers_differ }
 
 // The choices include those that a confirmation has ruled out, so that it can be withdrawn.
 pub type Line { pub readonly choices: List<Choice>, pub readonly end: Point }
   claim in_order(@choices)
   claim every choice in @choices { choice.to <= @end }
+  claim numbers_differ(@choices)
+  claim every choice in @choices { is_on_path(choice, @choices, 0, @end) }
 
   // Every line has a complete path, with all its confirmed readings on it.
   claim any path: List<Choice> { is_reading(path, @choices, @end) }
+
+  // Nothing shortens or lengthens a line.
+  claim every method { @end == old @end }
 
   // A confirmed reading is only ever lost by being withdrawn.
   claim every method except [withdraw] { keeps_confirmed(old @choices, @choices) }
@@ -51,15 +56,24 @@ pub Flaw is Shown {
 // The line ends at the highest point. Every choice has to be on a complete path.
 pub fn Line.of(take choices: List<Choice>) -> Line {
   claim if succeeds { is_permutation(result.choices, old choices) }
+  claim if succeeds {
+    any choice in old choices { choice.to == result.end }
+  }
 
   choices.sort_by_int(choice => choice.from)
   end = choices.max_by(choice => choice.to)?.to else fail Flaw.no_choices
   if numbers_of(choices).size != choices.size { fail Flaw.repeated_number }
 
-  connected = numbers_of(paths.between(choices, 0, end))
+  on_paths = paths.between(choices, 0, end)
+  connected = numbers_of(on_paths)
   if connected.is_empty() { fail Flaw.no_path(end) }
   if choices.first_where(choice => not connected.has(choice.number)) is some(stranded) {
     fail Flaw.dead_end(stranded)
+  }
+
+  prove every choice in choices { is_on_path(choice, choices, 0, end) } by {
+    prove on_paths.has(choice)
+    paths.stays_on_path(choice, on_paths, choices, 0, end)
   }
 
   path = paths.likeliest(uncontested(choices), end) else fail Flaw.confirmations_conflict
@@ -80,7 +94,7 @@ pub fn Line.best_reading(self) -> List<Choice> {
 
 // Returns the choices that the confirmed readings haven't ruled out.
 pub fn Line.possible_choices(self) -> List<Choice> {
-  claim in_order(result)
+  claim in_order(result) and numbers_differ(result)
   claim every choice in result { @choices.has(choice) and is_uncontested(choice, @choices) }
 
   // No reading is lost.
@@ -92,7 +106,9 @@ pub fn Line.possible_choices(self) -> List<Choice> {
 }
 
 pub fn numbers_of(choices: [Choice]) -> Set<u32> {
-  claim every choice in choices { result.has(choice.number) }
+  claim every number: u32 {
+    result.has(number) == any choice in choices { choice.number == number }
+  }
 
   Set.of(choices.map(choice => choice.number))
 }
@@ -109,6 +125,7 @@ pub spec fn is_uncontested(choice: Choice, choices: [Choice]) -> Bool {
 fn uncontested(choices: [Choice]) -> List<Choice> {
   proved require in_order(choices)
   claim in_order(result)
+  claim if numbers_differ(choices) { numbers_differ(result) }
   claim every choice in result { choices.has(choice) and is_uncontested(choice, choices) }
   claim every path: List<Choice>, end: Point {
     if is_reading(path, choices, end) { is_path(path, result, 0, end) }
@@ -178,6 +195,8 @@ pub fn Line.correct(edit self, from: Point, to: Point, text: Label, monk: Label)
     return @confirm_at(at, monk)
   }
 
+  prove is_on_path(replaced[0], replaced, from, to)
+  prove to <= @end by { unfold is_on_path(replaced[0], replaced, from, to) }
   highest = @choices.map(choice => choice.number).max() else panic("a line has a choice")
   number = highest.checked_add(1) else fail Refusal.out_of_numbers
   correction = Choice {
@@ -193,12 +212,23 @@ pub fn Line.correct(edit self, from: Point, to: Point, text: Label, monk: Label)
   var choices = copy @choices
   choices.push(correction)
   choices.sort_by_int(choice => choice.from)
+  prove every choice in choices { choice.to <= @end }
+  prove every choice in @choices { choices.has(choice) }
+  prove any choice in choices { choice.to == @end }
   self = with_confirmation(choices, correction)
+  prove every choice in choices { @choices.has(choice) }
 }
 
 // A correction that's withdrawn is removed, unless the line needs it. That happens in a pruned
 // copy, where it may be all that's left of its stretch.
 pub fn Line.withdraw(edit self, number: u32) {
+  claim if succeeds {
+    every choice in @choices { choice.number != number or not choice.is_confirmed() }
+  }
+
+  // It confirms nothing.
+  claim keeps_confirmed(@choices, old @choices)
+
   // The other confirmed readings stay.
   claim every choice in old @choices {
     if choice.is_confirmed() and choice.number != number { @choices.has(choice) }
@@ -220,6 +250,13 @@ pub fn Line.withdraw(edit self, number: u32) {
 
 fn Line.confirm_at(edit self, at: Size, monk: Label) {
   require at < @choices.size
+  spec chosen = (old @choices)[at]
+  claim if fails { identical(self, old self) }
+  claim if succeeds {
+    any choice in @choices {
+      choice.is_confirmed() and Choice { ..choice, confirmed_by: chosen.confirmed_by } == chosen
+    }
+  }
 
   if @choices[at].is_confirmed() { return }
   var choices = copy @choices
@@ -246,6 +283,9 @@ fn Line.position_of(self, number: u32) -> Size {
 fn with_confirmation(choices: [Choice], newest: Choice) -> Line {
   proved require in_order(choices)
   claim if succeeds { is_permutation(result.choices, choices) }
+  claim if succeeds {
+    any choice in choices { choice.to == result.end }
+  }
 
   Line.of(copy choices) catch flaw {
     if flaw is not :confirmations_conflict { panic("a confirmation disconnects nothing") }
@@ -276,7 +316,7 @@ fn leads_to(choices: [Choice], start: Point, end: Point) -> Bool {
 // Discards the choices that are ruled out or score below `threshold`, and those that then lead
 // nowhere. The best reading always stays, however low its scores are.
 pub fn Line.prune(edit self, threshold: Score) {
-  claim @end == old @end and is_reading((old self).best_reading(), @choices, @end)
+  claim is_reading((old self).best_reading(), @choices, @end)
   claim every choice in @choices { (old @choices).has(choice) }
   claim never panics
 

@@ -9,6 +9,10 @@ pub spec fn in_order(choices: [Choice]) -> Bool {
   }
 }
 
+pub spec fn numbers_differ(choices: [Choice]) -> Bool {
+  choices.all_distinct(choice => choice.number)
+}
+
 // Each choice begins where the one before it ends.
 pub spec fn is_connected(path: [Choice]) -> Bool {
   every i in 1..path.size { path[i - 1].to == path[i].from }
@@ -23,16 +27,29 @@ pub spec fn is_path(path: [Choice], choices: [Choice], start: Point, end: Point)
     and every choice in path { choices.has(choice) }
 }
 
+pub spec fn is_on_path(choice: Choice, choices: [Choice], start: Point, end: Point) -> Bool {
+  opaque
+  any path: List<Choice> { is_path(path, choices, start, end) and path.has(choice) }
+}
+
+// No path from `start` to `end` is lost.
+pub spec fn keeps_paths(before: [Choice], after: [Choice], start: Point, end: Point) -> Bool {
+  every path: List<Choice> {
+    if is_path(path, before, start, end) { is_path(path, after, start, end) }
+  }
+}
+
 // Returns the choices that are on some path from `start` to `end`.
 pub fn between(choices: [Choice], start: Point, end: Point) -> List<Choice> {
   proved require in_order(choices)
   claim in_order(result)
+  claim if numbers_differ(choices) { numbers_differ(result) }
   claim every choice in result { choices.has(choice) }
 
-  // No path is lost.
-  claim every path: List<Choice> {
-    if is_path(path, choices, start, end) { is_path(path, result, start, end) }
-  }
+  // Every choice that's kept is on a path.
+  claim every choice in result { is_on_path(choice, result, start, end) }
+
+  claim keeps_paths(choices, result, start, end)
 
   reached = points_reached_from(choices, start)
   leading = points_leading_to(choices, end)
@@ -44,18 +61,26 @@ pub fn between(choices: [Choice], start: Point, end: Point) -> List<Choice> {
     spreads_back(path, leading)
   }
 
-  choices.filter(choice => reached.has(choice.from) and leading.has(choice.to))
+  kept = choices.filter(choice => reached.has(choice.from) and leading.has(choice.to))
+  prove keeps_paths(choices, kept, start, end)
+  prove every choice in kept { is_on_path(choice, kept, start, end) } by {
+    path_through(choice, choices, reached, leading, start, end)
+    stays_on_path(choice, choices, kept, start, end)
+  }
+
+  kept
 }
 
 fn points_reached_from(choices: [Choice], start: Point) -> Set<Point> {
   proved require in_order(choices)
-  claim result.has(start)
+  claim result.has(start) and all_come_from(start, result, choices)
   claim every choice in choices {
     if result.has(choice.from) { result.has(choice.to) }
   }
 
   var points = Set.of([start])
   for at, choice in choices {
+    invariant all_come_from(start, points, choices)
     invariant every i in 0..at {
       if points.has(choices[i].from) { points.has(choices[i].to) }
     }
@@ -68,13 +93,14 @@ fn points_reached_from(choices: [Choice], start: Point) -> Set<Point> {
 
 fn points_leading_to(choices: [Choice], end: Point) -> Set<Point> {
   proved require in_order(choices)
-  claim result.has(end)
+  claim result.has(end) and all_lead_to(end, result, choices)
   claim every choice in choices {
     if result.has(choice.to) { result.has(choice.from) }
   }
 
   var points = Set.of([end])
   for at, choice in reverse choices {
+    invariant all_lead_to(end, points, choices)
     invariant every i in at..choices.size {
       if points.has(choices[i].to) { points.has(choices[i].from) }
     }
@@ -83,6 +109,18 @@ fn points_leading_to(choices: [Choice], end: Point) -> Set<Point> {
   }
 
   points
+}
+
+spec fn all_come_from(start: Point, points: Set<Point>, choices: [Choice]) -> Bool {
+  every point in points {
+    point == start or any choice in choices { choice.to == point and points.has(choice.from) }
+  }
+}
+
+spec fn all_lead_to(end: Point, points: Set<Point>, choices: [Choice]) -> Bool {
+  every point in points {
+    point == end or any choice in choices { choice.from == point and points.has(choice.to) }
+  }
 }
 
 // The best way on from a point: the position of its first choice, and the doubt of all of it.
@@ -172,4 +210,64 @@ proof fn has_route(path: [Choice], routes: Map<Point, Route>, end: Point) {
   claim routes.has(path[0].from)
 
   if path.size > 1 { has_route(path[1..], routes, end) }
+}
+
+// Returns a path from `start` whose last choice is this one.
+spec fn path_back(last: Choice, choices: [Choice], reached: Set<Point>, start: Point) -> [Choice] {
+  require choices.has(last) and reached.has(last.from) and all_come_from(start, reached, choices)
+  claim is_path(result, choices, start, last.to) and result[result.size - 1] == last
+  claim result.size <= last.to
+  decreases last.from
+
+  if last.from == start { return [last] }
+  before = choices.first_where(choice => choice.to == last.from and reached.has(choice.from))
+    else return []
+  path_back(before, choices, reached, start) + [last]
+}
+
+// Returns a path to `end` whose first choice is this one.
+spec fn path_on(first: Choice, choices: [Choice], leading: Set<Point>, end: Point) -> [Choice] {
+  require choices.has(first) and leading.has(first.to) and all_lead_to(end, leading, choices)
+  claim is_path(result, choices, first.from, end) and result[0] == first
+  claim result.size <= Int(end) - first.from
+  decreases Point.max_value() - first.to
+
+  if first.to == end { return [first] }
+  next =
+    choices.first_where(choice => choice.from == first.to and leading.has(choice.to)) else return []
+  [first] + path_on(next, choices, leading, end)
+}
+
+proof fn path_through(
+  choice: Choice,
+  choices: [Choice],
+  reached: Set<Point>,
+  leading: Set<Point>,
+  start: Point,
+  end: Point,
+) {
+  require choices.has(choice)
+  require reached.has(choice.from) and all_come_from(start, reached, choices)
+  require leading.has(choice.to) and all_lead_to(end, leading, choices)
+  claim is_on_path(choice, choices, start, end)
+
+  path = path_back(choice, choices, reached, start) + path_on(choice, choices, leading, end)[1..]
+  prove is_path(path, choices, start, end) and path.has(choice)
+}
+
+pub proof fn stays_on_path(
+  choice: Choice,
+  before: [Choice],
+  after: [Choice],
+  start: Point,
+  end: Point,
+) {
+  require is_on_path(choice, before, start, end) and keeps_paths(before, after, start, end)
+  claim is_on_path(choice, after, start, end)
+
+  prove every path: List<Choice> {
+    if is_path(path, before, start, end) and path.has(choice) {
+      is_on_path(choice, after, start, end)
+    }
+  }
 }
