@@ -22,8 +22,17 @@ pub data Entry {
   line: Line,
 }
 
-// No two entries have the same place.
-pub data Book { entries: List<Entry> }
+pub type Book { pub readonly entries: List<Entry> }
+  claim @entries.all_distinct(entry => entry.place)
+
+// Returns none if two entries have the same place.
+pub fn Book.of(take entries: List<Entry>) -> Book? {
+  claim (result is not none) == (old entries).all_distinct(entry => entry.place)
+  claim if result is some(book) { book.entries == old entries }
+
+  if Set.of(entries.map(entry => entry.place)).size != entries.size { return none }
+  Book { entries }
+}
 
 pub type Missing = page(Label) | line(Place)
 
@@ -38,6 +47,7 @@ pub Missing is Shown {
 
 pub fn Book.position_of(self, place: Place) -> Size {
   claim if succeeds { result < @entries.size and @entries[result].place == place }
+  claim succeeds == any entry in @entries { entry.place == place }
 
   @entries.find_where(entry => entry.place == place) else fail Missing.line(place)
 }
@@ -46,6 +56,13 @@ pub fn Book.entries_on(self, page: Label) -> List<Entry> {
   entries = @entries.filter(entry => entry.place.page == page)
   if entries.is_empty() { fail Missing.page(page) }
   entries
+}
+
+// Returns the line as it is after the change.
+pub fn Book.change_line<E>(edit self, place: Place, change: pure fn(edit Line) fails E) -> Line {
+  at = @position_of(place)
+  change(edit @entries[at].line)
+  @entries[at].line
 }
 
 // Every line is still there, in its place and with its confirmed readings.

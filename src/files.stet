@@ -15,9 +15,7 @@ pub fn change_line<E>(path: Path, place: Place, change: pure fn(edit Line) fails
   var changed: Line? = none
   io.update(path, contents => {
     var book = packing.decode(contents else fail io.error(path, :missing))
-    at = book.position_of(place)
-    change(edit book.entries[at].line)
-    changed = book.entries[at].line
+    changed = book.change_line(place, change)
     packing.encode(book)
   })
 

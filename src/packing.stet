@@ -100,8 +100,7 @@ fn read_book(edit input: Cursor) -> Book {
 
   var entries = List<Entry>()
   for _ in 0..input.varint_size() { entries.push(read_entry(edit input, labels)) }
-  if Set.of(entries.map(entry => entry.place)).size != entries.size { fail Error.malformed }
-  Book { entries }
+  Book.of(entries) else fail Error.malformed
 }
 
 fn read_entry(edit input: Cursor, labels: [Label]) -> Entry {

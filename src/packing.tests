@@ -1,5 +1,7 @@
+import random
 import ./samples {
-  Branches, FewNumbers, book_of, choices, connected_graph, label, two_tracks, with_confirmed,
+  Branches, FewNumbers, book_of, choices, connected_graph, crowded, label, two_tracks,
+  with_confirmed,
 }
 
 // Each field is in the order that FORMAT.md gives. The checksum is left off.
@@ -29,6 +31,60 @@ test "any graph reads back" (lines: List<(Branches, FewNumbers)>) {
   expect decode(encode(book)) == book
 }
 
+// Pages, monks and readings share the dictionary, so they're drawn from the same few names.
+const names: List<Text> = ["1a", "1b", "Tenzin", "Pema", "ཀ་"]
+
+fn any_name(edit rng: random.Rng) -> Label { label(names[rng.below(names.size)]) }
+
+// Returns a line that several monks have worked on, and that may have been pruned since.
+fn worked_line(edit rng: random.Rng) -> Line {
+  var line = Line.of(connected_graph(crowded(edit rng)))
+  for _ in 0..4 {
+    chosen = line.choices[rng.below(line.choices.size)]
+    match rng.below(6) {
+      0 | 1 => line.confirm(chosen.number, any_name(edit rng))
+      2 | 3 => line.correct(chosen.from, chosen.to, any_name(edit rng), any_name(edit rng))
+      4 => line.withdraw(chosen.number)
+      else => line.prune(0.25)
+    } catch _ {}
+  }
+
+  line
+}
+
+test "a book with several pages and several monks reads back" (seed: u32) {
+  var rng = random.new(seed), entries = List<Entry>()
+  for name in names {
+    for number in [1, 2, 200] {
+      place = Place { page: label(name), number: u32(number) }
+      entries.push(Entry {
+        place,
+        follows_previous: rng.below(2) == 1,
+        line: worked_line(edit rng),
+      })
+    }
+  }
+
+  rng.shuffle(edit entries)
+  book = Book.of(entries) else panic("the places differ")
+  expect decode(encode(book)) == book
+}
+
+test "a book reads back whose labels take more than one byte" {
+  entries = List.filled_by(300, i => {
+    var choice = choices([(0, 1, "ཀ{i}", 0.5)])[0]
+    choice.confirmed_by = label("monk {i}")
+    Entry {
+      place: Place { page: label("page {i}"), number: 1 },
+      follows_previous: true,
+      line: Line.of([choice]),
+    }
+  })
+
+  book = Book.of(entries) else panic("the pages differ")
+  expect decode(encode(book)) == book
+}
+
 test "any field reads back" (
   number: u32,
   length: u32,
@@ -49,12 +105,8 @@ test "any field reads back" (
     confirmed_by: Label.read(name),
   }
 
-  book = Book {
-    entries: [
-      Entry { place: Place { page: shown, number }, follows_previous, line: Line.of([choice]) },
-    ],
-  }
-
+  entry = Entry { place: Place { page: shown, number }, follows_previous, line: Line.of([choice]) }
+  book = Book.of([entry]) else panic("there's one place")
   expect decode(encode(book)) == book
 }
 
@@ -90,6 +142,8 @@ table Forgery     | at: Size | byte: u8 | error: Error = :malformed {
   repeated_number | 37       | 1
   broken_path     | 38       | 2
   no_such_monk    | 46       | 4
+  no_choices      | 25       | 0
+  no_such_text    | 29       | 3
 }
 
 test "a file that breaks a rule is refused, even with a right checksum" {
@@ -99,7 +153,19 @@ test "a file that breaks a rule is refused, even with a right checksum" {
   expect failure_of(with_checksum(bytes)) == forgery.error
 }
 
-test "two lines can't have the same place" {
-  entries = book_of([two_tracks()]).entries
-  expect decode(encode(Book { entries: entries + entries })) fails :malformed
+test "a file is refused if no path has all its confirmed readings" {
+  var bytes = worked_by_hand()
+  bytes[38] = 0  // Both choices now lead from point 0 to point 1.
+  expect failure_of(with_checksum(bytes)) is none
+  bytes[36] = 3
+  expect failure_of(with_checksum(bytes)) == :malformed
+}
+
+// The file has two lines, which differ only in their pages.
+test "two lines can't have the same place, even if the dictionary has their page twice" {
+  choice: List<u8> = [1, 0, 1, 0, 0, 0, 0, 0, 0, 0]
+  page = each(u8(0), 1, 2)
+  lines: List<u8> = concat([[2, 0, 1, 0, 1], choice, [page, 1, 0, 1], choice])
+  bytes = with_checksum(concat(["PECHA\u{1}", "\u{3}", "\u{2}1a", "\u{2}1a", "\u{2}1b", lines]))
+  expect failure_of(bytes) == if page == 2 { none } else { Error.malformed }
 }

@@ -110,11 +110,11 @@ pub fn two_tracks() -> List<Choice> {
 
 // The lines are on page 1a, and each follows the one before it.
 pub fn book_of(lines: [List<Choice>]) -> Book {
-  Book {
-    entries: List.filled_by(lines.size, i => Entry {
-      place: Place { page: label("1a"), number: u32(i + 1) },
-      follows_previous: i > 0,
-      line: Line.of(lines[i]),
-    }),
-  }
+  entries = List.filled_by(lines.size, i => Entry {
+    place: Place { page: label("1a"), number: u32(i + 1) },
+    follows_previous: i > 0,
+    line: Line.of(lines[i]),
+  })
+
+  Book.of(entries) else panic("the lines have different numbers")
 }

@@ -57,7 +57,7 @@ pub fn read(bytes: [u8]) -> Book {
   }
 
   if entries.is_empty() { fail Error.no_rows }
-  Book { entries }
+  Book.of(entries) else panic("each place has one draft")
 }
 
 fn read_drafts(text: Str) -> Map<Label, Map<u32, Draft>> {
