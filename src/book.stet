@@ -1,4 +1,5 @@
 // All that one file holds: scanned lines, in the order that they're read.
+import ./change { Change }
 import ./choice { Score }
 import ./label { Label }
 import ./line { Line, keeps_confirmed }
@@ -58,10 +59,27 @@ pub fn Book.entries_on(self, page: Label) -> List<Entry> {
   entries
 }
 
+// The change has been made to the line at this place, and all else is as it was.
+pub spec fn is_changed(before: [Entry], after: [Entry], place: Place, change: Change) -> Bool {
+  after.size == before.size
+    and any entry in before { entry.place == place }
+    and every i in 0..before.size {
+      if before[i].place == place {
+        after[i].place == place
+          and after[i].follows_previous == before[i].follows_previous
+          and change.turns(before[i].line, after[i].line)
+      } else {
+        after[i] == before[i]
+      }
+    }
+}
+
 // Returns the line as it is after the change.
-pub fn Book.change_line<E>(edit self, place: Place, change: pure fn(edit Line) fails E) -> Line {
+pub fn Book.change_line(edit self, place: Place, change: Change) -> Line {
+  claim if succeeds { is_changed(old @entries, @entries, place, change) }
+
   at = @position_of(place)
-  change(edit @entries[at].line)
+  @entries[at].line = change.applied_to(@entries[at].line)
   @entries[at].line
 }
 

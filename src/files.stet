@@ -1,6 +1,7 @@
 // Loads and saves books.
 import io
-import ./book { Book, Place }
+import ./book { Book, Place, is_changed }
+import ./change { Change }
 import ./line { Line }
 import ./packing
 
@@ -10,10 +11,19 @@ pub fn load(path: Path) -> Book { packing.decode(io.read(path)) }
 pub fn create(path: Path, book: Book) { io.save_new(path, packing.encode(book)) }
 
 // Changes one line, and returns it as it was saved. Runs that change the same file take turns, and
-// if `change` fails, the file stays as it was.
-pub fn change_line<E>(path: Path, place: Place, change: pure fn(edit Line) fails E) -> Line {
+// if the change is refused, the file stays as it was.
+pub fn change_line(path: Path, place: Place, change: Change) -> Line {
   var changed: Line? = none
   io.update(path, contents => {
+    // What's saved is the book that the file held, with this change and no other.
+    claim if succeeds {
+      last packing.decode(bytes) returned loaded
+        and contents == bytes
+        and last packing.encode(saved) returned encoded
+        and result == encoded
+        and is_changed(loaded.entries, saved.entries, place, change)
+    }
+
     var book = packing.decode(contents else fail io.error(path, :missing))
     changed = book.change_line(place, change)
     packing.encode(book)

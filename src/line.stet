@@ -173,6 +173,7 @@ pub fn Line.confirm(edit self, number: u32, monk: Label) {
     any choice in @choices { choice.number == number and choice.is_confirmed() }
   }
 
+  claim every choice in @choices { (old @choices).has(choice) or choice.number == number }
   claim if fails { identical(self, old self) }
 
   @confirm_at(@position_of(number), monk)
@@ -184,6 +185,10 @@ pub fn Line.correct(edit self, from: Point, to: Point, text: Label, monk: Label)
     any choice in @choices {
       choice.from == from and choice.to == to and choice.text == text and choice.is_confirmed()
     }
+  }
+
+  claim every choice in @choices {
+    (old @choices).has(choice) or (choice.from == from and choice.to == to and choice.text == text)
   }
 
   claim if fails { identical(self, old self) }
@@ -256,6 +261,10 @@ fn Line.confirm_at(edit self, at: Size, monk: Label) {
     any choice in @choices {
       choice.is_confirmed() and Choice { ..choice, confirmed_by: chosen.confirmed_by } == chosen
     }
+  }
+
+  claim every choice in @choices {
+    (old @choices).has(choice) or Choice { ..choice, confirmed_by: none } == chosen
   }
 
   if @choices[at].is_confirmed() { return }

@@ -2,6 +2,7 @@ import cli
 import io
 import system
 import ./book { Place, keeps_lines }
+import ./change { Change }
 import ./choice { Point, Score }
 import ./files
 import ./label { Label }
@@ -81,10 +82,10 @@ fn run(command: Command) {
     :show(file, place) => show(file.path(), place)
     :search(file, phrase, options) =>
       print_matches(file.path(), phrase, if options.all { :all } else { :possible })
-    :confirm(file, place, numbers, monk) => confirm(file.path(), place, numbers, monk.by)
+    :confirm(file, place, numbers, monk) => record(file.path(), place, :confirm(numbers, monk.by))
     :correct(file, place, from, to, text, monk) =>
-      correct(file.path(), place, from, to, text, monk.by)
-    :withdraw(file, place, numbers) => withdraw(file.path(), place, numbers)
+      record(file.path(), place, :correct(from, to, text, monk.by))
+    :withdraw(file, place, numbers) => record(file.path(), place, :withdraw(numbers))
     :prune(file, smaller, options) => prune(file.path(), smaller.path(), options.below)
   }
 }
@@ -114,24 +115,8 @@ fn print_matches(file: Path, phrase: Phrase, scope: search.Scope) {
   io.with_stdout(add => for found in matches { add(reports.match_rows(found, entries)) })
 }
 
-fn confirm(file: Path, place: Place, numbers: [u32], monk: Label) {
-  changed = files.change_line(
-    file,
-    place,
-    (edit line) => for number in numbers { line.confirm(number, monk) },
-  )
-  io.write_stdout(reports.choice_table(changed))
-}
-
-fn correct(file: Path, place: Place, from: Point, to: Point, text: Label, monk: Label) {
-  changed = files.change_line(file, place, (edit line) => line.correct(from, to, text, monk))
-  io.write_stdout(reports.choice_table(changed))
-}
-
-fn withdraw(file: Path, place: Place, numbers: [u32]) {
-  changed =
-    files.change_line(file, place, (edit line) => for number in numbers { line.withdraw(number) })
-  io.write_stdout(reports.choice_table(changed))
+fn record(file: Path, place: Place, change: Change) {
+  io.write_stdout(reports.choice_table(files.change_line(file, place, change)))
 }
 
 fn prune(file: Path, smaller: Path, threshold: Score) {

@@ -205,7 +205,15 @@ test "two monks at once act as if one came after the other" (first: Work, second
 }
 
 test "whatever fails, a file is the old one or the new one" with scenarios {
-  command =
-    each("confirm book 1b.1 3 5 --by Tenzin", "pack scan.csv other", "prune book other --below 0.5")
-  with_book(() => check_all_or_nothing(command, reads: ["read book", "read other"]))
+  command = each(
+    "confirm book 1b.1 3 5 --by Tenzin",
+    "correct book 1b.1 2 3 བར་ --by Pema",
+    "withdraw book 1a.1 4 6",
+    "pack scan.csv other",
+    "prune book other --below 0.5",
+  )
+  with_book(() => {
+    _ = output("confirm book 1a.1 4 6 --by Pema")
+    check_all_or_nothing(command, reads: ["read book", "read other"])
+  })
 }

@@ -1,0 +1,71 @@
+// What a monk asks to have done to one line, and all that may come of it.
+import ./choice { Choice, Point }
+import ./label { Label }
+import ./line { Line }
+
+pub type Change =
+  | confirm(numbers: List<u32>, monk: Label)
+  | correct(from: Point, to: Point, text: Label, monk: Label)
+  | withdraw(numbers: List<u32>)
+
+// The change has been made, and no other confirmed reading has come or gone.
+pub spec fn Change.turns(self, before: Line, after: Line) -> Bool {
+  @is_made_in(after) and @spares_the_rest(before, after)
+}
+
+spec fn Change.is_made_in(self, line: Line) -> Bool {
+  match self {
+    :confirm(numbers, _) => every number in numbers { is_confirmed_in(number, line) }
+    :correct(..) => any choice in line.choices { choice.is_confirmed() and @confirms(choice) }
+    :withdraw(numbers) => every number in numbers { not is_confirmed_in(number, line) }
+  }
+}
+
+spec fn Change.spares_the_rest(self, before: Line, after: Line) -> Bool {
+  after.end == before.end
+    and every choice in before.choices {
+      if choice.is_confirmed() { after.choices.has(choice) or @withdraws(choice) }
+    }
+    and every choice in after.choices {
+      if choice.is_confirmed() { before.choices.has(choice) or @confirms(choice) }
+    }
+}
+
+spec fn Change.confirms(self, choice: Choice) -> Bool {
+  match self {
+    :confirm(numbers, _) => numbers.has(choice.number)
+    :correct(from, to, text, _) => choice.from == from and choice.to == to and choice.text == text
+    :withdraw(_) => false
+  }
+}
+
+spec fn Change.withdraws(self, choice: Choice) -> Bool {
+  self is :withdraw(numbers) and numbers.has(choice.number)
+}
+
+spec fn is_confirmed_in(number: u32, line: Line) -> Bool {
+  any choice in line.choices { choice.number == number and choice.is_confirmed() }
+}
+
+pub fn Change.applied_to(self, before: Line) -> Line {
+  claim if succeeds { @turns(before, result) }
+
+  var line = copy before
+  match self {
+    :confirm(numbers, monk) => for at, number in numbers {
+      invariant @spares_the_rest(before, line)
+      invariant every i in 0..at { is_confirmed_in(numbers[i], line) }
+
+      line.confirm(number, monk)
+    }
+    :correct(from, to, text, monk) => line.correct(from, to, text, monk)
+    :withdraw(numbers) => for at, number in numbers {
+      invariant @spares_the_rest(before, line)
+      invariant every i in 0..at { not is_confirmed_in(numbers[i], line) }
+
+      line.withdraw(number)
+    }
+  }
+
+  line
+}
