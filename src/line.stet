@@ -32,6 +32,12 @@ pub spec fn is_reading(path: [Choice], choices: [Choice], end: Point) -> Bool {
   }
 }
 
+// The confirmed readings haven't ruled this choice out, however far from it they are.
+pub spec fn Line.is_possible(self, choice: Choice) -> Bool {
+  opaque
+  any path: List<Choice> { is_reading(path, @choices, @end) and path.has(choice) }
+}
+
 // Why some choices don't make a line.
 pub type Flaw =
   | no_choices
@@ -96,13 +102,19 @@ pub fn Line.best_reading(self) -> List<Choice> {
 pub fn Line.possible_choices(self) -> List<Choice> {
   claim in_order(result) and numbers_differ(result)
   claim every choice in result { @choices.has(choice) and is_uncontested(choice, @choices) }
+  claim every choice in @choices { result.has(choice) == @is_possible(choice) }
 
   // No reading is lost.
   claim every path: List<Choice> {
     if is_reading(path, @choices, @end) { is_path(path, result, 0, @end) }
   }
 
-  paths.between(uncontested(@choices), 0, @end)
+  possible = paths.between(uncontested(@choices), 0, @end)
+  prove every choice in @choices { possible.has(choice) == @is_possible(choice) } by {
+    if possible.has(choice) { is_on_a_reading(choice, possible, self) }
+  }
+
+  possible
 }
 
 pub fn numbers_of(choices: [Choice]) -> Set<u32> {
@@ -349,6 +361,20 @@ pub fn Line.prune(edit self, threshold: Score) {
 
 // ## Lemmas
 
+// A choice that's possible is never another reading of a stretch that's been confirmed.
+pub proof fn never_contests(choice: Choice, line: Line) {
+  require line.is_possible(choice)
+  claim is_uncontested(choice, line.choices)
+
+  prove every path: List<Choice> {
+    if is_reading(path, line.choices, line.end) and path.has(choice) {
+      is_uncontested(choice, line.choices)
+    }
+  } by {
+    never_overlaps(path)
+  }
+}
+
 proof fn never_overlaps(path: [Choice]) {
   require is_connected(path)
   claim every j in 0..path.size {
@@ -367,5 +393,20 @@ proof fn passes_every_confirmed(path: [Choice], choices: [Choice], end: Point) {
 
   if path.size > 1 {
     passes_every_confirmed(path[..path.size - 1], choices, path[path.size - 1].from)
+  }
+}
+
+proof fn is_on_a_reading(choice: Choice, possible: [Choice], line: Line) {
+  require is_on_path(choice, possible, 0, line.end)
+  require every other in possible {
+    line.choices.has(other) and is_uncontested(other, line.choices)
+  }
+
+  claim line.is_possible(choice)
+
+  prove every path: List<Choice> {
+    if is_path(path, possible, 0, line.end) { is_reading(path, line.choices, line.end) }
+  } by {
+    passes_every_confirmed(path, line.choices, line.end)
   }
 }

@@ -5,7 +5,7 @@ import ./book { Entry }
 import ./choice { Choice, Point }
 import ./doubt
 import ./label { Label }
-import ./line { is_uncontested, numbers_of }
+import ./line { numbers_of }
 import ./syllables
 
 // Whether to follow the paths that a confirmed reading has ruled out.
@@ -95,9 +95,7 @@ pub spec fn is_connected(steps: [Step], entries: [Entry]) -> Bool {
 
 pub spec fn is_allowed(steps: [Step], entries: [Entry], scope: Scope) -> Bool {
   is_connected(steps, entries)
-    and (scope == :all or every step in steps {
-      is_uncontested(step.choice, entries[step.entry].line.choices)
-    })
+    and (scope == :all or every step in steps { entries[step.entry].line.is_possible(step.choice) })
 }
 
 // Returns one match for each syllable at which the phrase can end, along the best path to it. The
