@@ -7,6 +7,7 @@ import ./choice { Point, Score }
 import ./files
 import ./label { Label }
 import ./packing
+import ./passage { Scope }
 import ./reports
 import ./scans
 import ./search
@@ -108,7 +109,7 @@ fn show(file: Path, place: Place) {
   io.write_stdout(reports.choice_table(book.entries[book.position_of(place)].line))
 }
 
-fn print_matches(file: Path, phrase: Phrase, scope: search.Scope) {
+fn print_matches(file: Path, phrase: Phrase, scope: Scope) {
   entries = files.load(file).entries
   matches = search.find(entries, syllables.of(phrase), scope)
   if matches.is_empty() { fail NoMatch {} }

@@ -6,13 +6,7 @@ import ./choice { Choice, Point }
 import ./doubt
 import ./label { Label }
 import ./line { numbers_of }
-import ./syllables
-
-// Whether to follow the paths that a confirmed reading has ruled out.
-pub type Scope = possible | all
-
-// A choice, and the position of its line in the book.
-pub data Step { entry: Size, choice: Choice }
+import ./passage { Merit, Passage, Scope, Step, syllables_in }
 
 // A path that spells the phrase.
 pub data Match {
@@ -60,7 +54,7 @@ spec fn Trail.steps(self) -> [Step] {
 }
 
 fn Trail.to_match(self) -> Match {
-  claim result.steps == @steps()
+  claim result.steps == @steps() and result.left_over == @left_over and result.tally == @tally
 
   var backward = List<Step>(), rest = copy self
   while rest.before is some(before) {
@@ -74,46 +68,70 @@ fn Trail.to_match(self) -> Match {
   Match { steps: backward.reversed(), left_over: @left_over, tally: @tally }
 }
 
-// The steps are the book's own choices. Each begins where the one before it ends, or else begins
-// the line that runs on from the end of that one's.
-pub spec fn is_connected(steps: [Step], entries: [Entry]) -> Bool {
-  steps.size > 0
-    and every step in steps {
-      step.entry < entries.size and entries[step.entry].line.choices.has(step.choice)
-    }
-    and every i in 1..steps.size {
-      if steps[i].entry == steps[i - 1].entry {
-        steps[i].choice.from == steps[i - 1].choice.to
-      } else {
-        steps[i].entry == steps[i - 1].entry + 1
-          and entries[steps[i].entry].follows_previous
-          and steps[i - 1].choice.to == entries[steps[i - 1].entry].line.end
-          and steps[i].choice.from == 0
-      }
-    }
+pub spec fn Match.passage(self) -> Passage {
+  Passage { steps: @steps, size: @tally.matched, left_over: @left_over }
 }
 
-pub spec fn is_allowed(steps: [Step], entries: [Entry], scope: Scope) -> Bool {
-  is_connected(steps, entries)
-    and (scope == :all or every step in steps { entries[step.entry].line.is_possible(step.choice) })
+pub spec fn Tally.merit(self) -> Merit {
+  Merit { ruled_out: @ruled_out, confirmed: @confirmed, doubt: @doubt }
 }
 
-// Returns one match for each syllable at which the phrase can end, along the best path to it. The
-// best matches come first, and ties are in the order that they end.
+// The match is a passage of the book that spells the phrase, and its tally is that passage's.
+pub spec fn Match.is_true(self, phrase: [Text], entries: [Entry], scope: Scope) -> Bool {
+  @passage().spells(phrase, entries, scope) and @tally.merit() == @passage().merit(entries)
+}
+
+spec fn Trail.passage(self) -> Passage {
+  Passage { steps: @steps(), size: @tally.matched, left_over: @left_over }
+}
+
+spec fn Trail.is_true(self, phrase: [Text], entries: [Entry], scope: Scope) -> Bool {
+  @passage().begins(phrase, entries, scope) and @tally.merit() == @passage().merit(entries)
+}
+
+spec fn are_open(trails: [Trail], phrase: [Text], entries: [Entry], scope: Scope) -> Bool {
+  every trail in trails {
+    trail.is_true(phrase, entries, scope) and trail.tally.matched < phrase.size
+  }
+}
+
+// The better match comes first, and of two equal ones, the one that ends first.
+pub spec fn Match.may_precede(self, next: Match) -> Bool {
+  if @tally.merit() != next.tally.merit() {
+    return @tally.merit().is_as_good_as(next.tally.merit())
+  }
+
+  @steps.last() is some(a)
+    and next.steps.last() is some(b)
+    and (a.entry < b.entry or (a.entry == b.entry and a.choice.to <= b.choice.to))
+}
+
+// Returns one match for each syllable at which the phrase can end, along the best path to it.
 pub fn find(entries: [Entry], phrase: [Text], scope: Scope) -> List<Match> {
   require not phrase.is_empty()
-  claim every found in result { is_allowed(found.steps, entries, scope) }
+  claim every found in result { found.is_true(phrase, entries, scope) }
+  claim every j in 0..result.size {
+    every i in 0..j { result[i].may_precede(result[j]) }
+  }
 
   var matches = List<Match>(), open = List<Trail>(), known = Map<Label, List<Text>>()
   for at, entry in entries {
-    invariant every found in matches { is_allowed(found.steps, entries, scope) }
-    invariant every trail in open { is_allowed(trail.steps(), entries, scope) }
+    invariant every found in matches { found.is_true(phrase, entries, scope) }
+    invariant are_open(open, phrase, entries, scope)
+    invariant every text, spelled in known { syllables_in(text) == spelled }
 
     possible = entry.line.possible_choices()
     possible_numbers = numbers_of(possible)
     for choice in if scope == :all { entry.line.choices } else { possible } {
+      invariant every found in matches { found.is_true(phrase, entries, scope) }
+      invariant are_open(open, phrase, entries, scope)
+      invariant every text, spelled in known { syllables_in(text) == spelled }
+
       step = Step { entry: at, choice }
-      spelled = known.get_or_insert_by(choice.text, () => syllables.of(choice.text.view()))
+      spelled = known.get_or_insert_by(
+        choice.text,
+        () => syllables_in(choice.text) else panic("it's never none"),
+      )
       is_ruled_out = not possible_numbers.has(choice.number)
       open.retain(trail => leads_to(trail.last, step, entries) or is_ahead(trail.last, step))
       for trail in take trails_through(step, spelled, is_ruled_out, open, phrase, entries, scope) {
@@ -140,15 +158,19 @@ fn trails_through(
   entries: [Entry],
   scope: Scope,
 ) -> List<Trail> {
-  proved require is_allowed([step], entries, scope)
-  proved require every trail in open { is_allowed(trail.steps(), entries, scope) }
-  claim every trail in result { is_allowed(trail.steps(), entries, scope) }
+  proved require phrase.size > 0 and step.is_in(entries, scope) and spelled == step.syllables()
+  proved require is_ruled_out == not step.is_possible(entries)
+  proved require are_open(open, phrase, entries, scope)
+  claim every trail in result { trail.is_true(phrase, entries, scope) }
 
   var trails = List<Trail>()
   for trail in open {
+    invariant every made in trails { made.is_true(phrase, entries, scope) }
+
     if leads_to(trail.last, step, entries)
         and shared_size(spelled, phrase[trail.tally.matched..]) is some(size) {
       tally = trail.tally.plus(step.choice, size, is_ruled_out)
+      proof passage.one_step_more(trail.passage(), step, size, phrase, entries, scope)
       trails.push(Trail {
         before: Frozen.of(trail),
         last: step,
@@ -159,14 +181,13 @@ fn trails_through(
   }
 
   for skipped in 0..spelled.size {
+    invariant every made in trails { made.is_true(phrase, entries, scope) }
+
     if shared_size(spelled[skipped..], phrase) is some(size) {
       tally = Tally {}.plus(step.choice, size, is_ruled_out)
-      trails.push(Trail {
-        before: none,
-        last: step,
-        left_over: spelled.size - skipped - size,
-        tally,
-      })
+      left_over = spelled.size - skipped - size
+      proof passage.of_one_step(step, size, left_over, phrase, entries, scope)
+      trails.push(Trail { before: none, last: step, left_over, tally })
     }
   }
 
@@ -199,17 +220,4 @@ fn keep_better(edit open: List<Trail>, take trail: Trail) {
       and other.last.choice.to == trail.last.choice.to
   ) else return open.push(trail)
   if trail.tally.rank() < open[at].tally.rank() { open[at] = trail }
-}
-
-// No match has two readings of the same stretch of a line.
-pub proof fn never_mixes_readings(steps: [Step], entries: [Entry]) {
-  require is_connected(steps, entries)
-  claim every j in 0..steps.size {
-    every i in 0..j {
-      steps[i].entry < steps[j].entry
-        or (steps[i].entry == steps[j].entry and steps[i].choice.to <= steps[j].choice.from)
-    }
-  }
-
-  if steps.size > 1 { never_mixes_readings(steps[..steps.size - 1], entries) }
 }

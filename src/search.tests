@@ -4,6 +4,7 @@ import ./samples {
   Branches, FewNumbers, book_of, choices, connected_graph, crowded, numbers, two_tracks,
   with_confirmed,
 }
+import ./syllables
 
 // Returns each match as its steps, such as "1.2 2.1" for choice 2 of line 1 and then choice 1 of
 // line 2.

@@ -1,0 +1,183 @@
+// What it means for a stretch of a book to match a phrase, and which of two matches is better. The
+// search's claims are in these terms, and none of it calls the search's code.
+import ./book { Entry }
+import ./choice { Choice }
+import ./label { Label }
+import ./syllables
+
+// Whether to follow the paths that a confirmed reading has ruled out.
+pub type Scope = possible | all
+
+// A choice, and the position of its line in the book.
+pub data Step { entry: Size, choice: Choice }
+
+// This is never none. It's optional so that proofs needn't show that splitting a text comes to an
+// end.
+pub fn syllables_in(text: Label) -> List<Text>? { syllables.of(text.view()) }
+
+pub spec fn Step.syllables(self) -> [Text] {
+  opaque
+  syllables_in(@choice.text) else []
+}
+
+pub spec fn Step.is_possible(self, entries: [Entry]) -> Bool {
+  @entry < entries.size and entries[@entry].line.is_possible(@choice)
+}
+
+// The step is one of the book's own choices, and a search may follow it.
+pub spec fn Step.is_in(self, entries: [Entry], scope: Scope) -> Bool {
+  @entry < entries.size
+    and entries[@entry].line.choices.has(@choice)
+    and (scope == :all or @is_possible(entries))
+}
+
+// The next step begins where this one ends, or else begins the line that runs on from its end.
+pub spec fn Step.joins(self, next: Step, entries: [Entry]) -> Bool {
+  if next.entry == @entry { return next.choice.from == @choice.to }
+  next.entry == @entry + 1
+    and next.entry < entries.size
+    and entries[next.entry].follows_previous
+    and @choice.to == entries[@entry].line.end
+    and next.choice.from == 0
+}
+
+pub spec fn is_connected(steps: [Step], entries: [Entry]) -> Bool {
+  every i in 1..steps.size { steps[i - 1].joins(steps[i], entries) }
+}
+
+// A run of `size` syllables along some steps. The last step has `left_over` more after them.
+pub spec data Passage { steps: List<Step>, size: Int, left_over: Int }
+
+pub spec fn Passage.ends_in(self, step: Step) -> Bool { @steps.last() == step }
+
+pub spec fn Passage.all_syllables(self) -> [Text] { @steps.flat_map(step => step.syllables()) }
+
+// How many syllables the first step has before the passage.
+pub spec fn Passage.skipped(self) -> Int { @all_syllables().size - @left_over - @size }
+
+// The passage is one connected path, and is the whole phrase or a beginning that could go on. It
+// starts in its first step and, if it's whole, ends in its last.
+pub spec fn Passage.begins(self, phrase: [Text], entries: [Entry], scope: Scope) -> Bool {
+  opaque
+  @steps.size > 0
+    and is_connected(@steps, entries)
+    and every step in @steps { step.is_in(entries, scope) }
+    and 0 < @size <= phrase.size
+    and 0 <= @skipped() < @steps[0].syllables().size
+    and if @size == phrase.size {
+      0 <= @left_over < @steps[@steps.size - 1].syllables().size
+    } else {
+      @left_over == 0
+    }
+    and @all_syllables()[@skipped()..@skipped() + @size] == phrase[..@size]
+}
+
+pub spec fn Passage.spells(self, phrase: [Text], entries: [Entry], scope: Scope) -> Bool {
+  @size == phrase.size and @begins(phrase, entries, scope)
+}
+
+// How many choices are ruled out, how many syllables are confirmed, and the doubt of it all.
+pub spec data Merit { ruled_out: Int, confirmed: Int, doubt: Int }
+
+pub spec fn Passage.merit(self, entries: [Entry]) -> Merit {
+  opaque
+  Merit {
+    ruled_out: @steps.count(step => not step.is_possible(entries)),
+    confirmed: @steps.sum(step => if_confirmed(step, step.syllables().size))
+      - if_confirmed(@steps.first(), @skipped())
+      - if_confirmed(@steps.last(), @left_over),
+    doubt: @steps.sum(step => step.choice.doubt()),
+  }
+}
+
+pub spec fn if_confirmed(step: Step?, count: Int) -> Int {
+  if step?.choice.confirmed_by is none { 0 } else { count }
+}
+
+// Scores only decide between passages that the monks' work doesn't.
+pub spec fn Merit.is_as_good_as(self, other: Merit) -> Bool {
+  if @ruled_out != other.ruled_out { return @ruled_out < other.ruled_out }
+  if @confirmed != other.confirmed { return @confirmed > other.confirmed }
+  @doubt <= other.doubt
+}
+
+// No match has two readings of the same stretch of a line.
+pub proof fn never_mixes_readings(steps: [Step], entries: [Entry]) {
+  require is_connected(steps, entries)
+  claim every j in 0..steps.size {
+    every i in 0..j {
+      steps[i].entry < steps[j].entry
+        or (steps[i].entry == steps[j].entry and steps[i].choice.to <= steps[j].choice.from)
+    }
+  }
+
+  if steps.size > 1 { never_mixes_readings(steps[..steps.size - 1], entries) }
+}
+
+// ## Lemmas
+
+// When a passage of one step begins the phrase, and what its merit is.
+pub proof fn of_one_step(
+  step: Step,
+  size: Int,
+  left_over: Int,
+  phrase: [Text],
+  entries: [Entry],
+  scope: Scope,
+) {
+  spec passage = Passage { steps: [step], size, left_over }
+  spec skipped = step.syllables().size - left_over - size
+  claim passage.begins(phrase, entries, scope)
+    == (step.is_in(entries, scope)
+      and 0 < size <= phrase.size
+      and skipped >= 0
+      and left_over >= 0
+      and (size == phrase.size or left_over == 0)
+      and step.syllables()[skipped..skipped + size] == phrase[..size])
+  claim passage.merit(entries)
+    == Merit { ruled_out: 0, confirmed: 0, doubt: 0 }.plus(step, size, entries)
+
+  prove passage.all_syllables() == step.syllables()
+}
+
+pub spec fn Merit.plus(self, step: Step, size: Int, entries: [Entry]) -> Merit {
+  Merit {
+    ruled_out: @ruled_out + if step.is_possible(entries) { 0 } else { 1 },
+    confirmed: @confirmed + if_confirmed(step, size),
+    doubt: @doubt + step.choice.doubt(),
+  }
+}
+
+// The passage with the first `size` syllables of another step.
+pub spec fn Passage.plus(self, step: Step, size: Int) -> Passage {
+  Passage { steps: @steps + [step], size: @size + size, left_over: step.syllables().size - size }
+}
+
+// When a passage still begins the phrase after one more step, and what its merit is then.
+pub proof fn one_step_more(
+  passage: Passage,
+  step: Step,
+  size: Int,
+  phrase: [Text],
+  entries: [Entry],
+  scope: Scope,
+) {
+  require passage.steps.size > 0 and passage.left_over == 0
+
+  spec longer = passage.plus(step, size)
+  claim longer.begins(phrase, entries, scope)
+    == (passage.begins(phrase, entries, scope)
+      and passage.size < phrase.size
+      and step.is_in(entries, scope)
+      and passage.steps[passage.steps.size - 1].joins(step, entries)
+      and size == min(step.syllables().size, phrase.size - passage.size)
+      and step.syllables()[..size] == phrase[passage.size..passage.size + size])
+  claim longer.merit(entries) == passage.merit(entries).plus(step, size, entries)
+
+  prove longer.all_syllables() == passage.all_syllables() + step.syllables()
+  prove longer.skipped() == passage.skipped()
+  prove passage.steps == [passage.steps[0]] + passage.steps[1..]
+  prove passage.all_syllables()
+    == passage.steps[0].syllables() + passage.steps[1..].flat_map(other => other.syllables())
+  prove passage.steps[0].syllables().size <= passage.all_syllables().size
+}
