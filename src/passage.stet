@@ -59,6 +59,11 @@ pub spec fn Passage.skipped(self) -> Int { @all_syllables().size - @left_over - 
 // starts in its first step and, if it's whole, ends in its last.
 pub spec fn Passage.begins(self, phrase: [Text], entries: [Entry], scope: Scope) -> Bool {
   opaque
+
+  claim if result {
+    @steps.last() is some(last) and last.is_in(entries, scope) and 0 < @size <= phrase.size
+  }
+
   @steps.size > 0
     and is_connected(@steps, entries)
     and every step in @steps { step.is_in(entries, scope) }

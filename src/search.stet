@@ -1,6 +1,8 @@
 // Finds a phrase along the paths of a book. It sweeps over the choices once, and carries the trails
 // that spell a beginning of the phrase. Of those that reach the same point with the same number of
 // syllables, only the best goes on, so the work doesn't grow with the number of paths.
+part search_proof
+
 import ./book { Entry }
 import ./choice { Choice, Point }
 import ./doubt
@@ -81,20 +83,6 @@ pub spec fn Match.is_true(self, phrase: [Text], entries: [Entry], scope: Scope) 
   @passage().spells(phrase, entries, scope) and @tally.merit() == @passage().merit(entries)
 }
 
-spec fn Trail.passage(self) -> Passage {
-  Passage { steps: @steps(), size: @tally.matched, left_over: @left_over }
-}
-
-spec fn Trail.is_true(self, phrase: [Text], entries: [Entry], scope: Scope) -> Bool {
-  @passage().begins(phrase, entries, scope) and @tally.merit() == @passage().merit(entries)
-}
-
-spec fn are_open(trails: [Trail], phrase: [Text], entries: [Entry], scope: Scope) -> Bool {
-  every trail in trails {
-    trail.is_true(phrase, entries, scope) and trail.tally.matched < phrase.size
-  }
-}
-
 // The better match comes first, and of two equal ones, the one that ends first.
 pub spec fn Match.may_precede(self, next: Match) -> Bool {
   if @tally.merit() != next.tally.merit() {
@@ -106,46 +94,142 @@ pub spec fn Match.may_precede(self, next: Match) -> Bool {
     and (a.entry < b.entry or (a.entry == b.entry and a.choice.to <= b.choice.to))
 }
 
+// One of the matches ends at the same syllable as the passage, and is at least as good.
+pub spec fn has_match_for(matches: [Match], wanted: Passage, entries: [Entry]) -> Bool {
+  any found in matches {
+    found.steps.last() == wanted.steps.last()
+      and found.left_over == wanted.left_over
+      and found.tally.merit().is_as_good_as(wanted.merit(entries))
+  }
+}
+
 // Returns one match for each syllable at which the phrase can end, along the best path to it.
 pub fn find(entries: [Entry], phrase: [Text], scope: Scope) -> List<Match> {
   require not phrase.is_empty()
   claim every found in result { found.is_true(phrase, entries, scope) }
+
+  // Nothing is missed.
+  claim every wanted: Passage {
+    if wanted.spells(phrase, entries, scope) { has_match_for(result, wanted, entries) }
+  }
+
+  // They come in order.
   claim every j in 0..result.size {
     every i in 0..j { result[i].may_precede(result[j]) }
   }
 
-  var matches = List<Match>(), open = List<Trail>(), known = Map<Label, List<Text>>()
-  for at, entry in entries {
-    invariant every found in matches { found.is_true(phrase, entries, scope) }
-    invariant are_open(open, phrase, entries, scope)
-    invariant every text, spelled in known { syllables_in(text) == spelled }
+  var sweep = Sweep {}
+  for at in 0..entries.size {
+    invariant sweep.is_true(phrase, entries, scope)
+    invariant sweep.has_passed(at, [], 0, phrase, entries, scope)
 
-    possible = entry.line.possible_choices()
-    possible_numbers = numbers_of(possible)
-    for choice in if scope == :all { entry.line.choices } else { possible } {
-      invariant every found in matches { found.is_true(phrase, entries, scope) }
-      invariant are_open(open, phrase, entries, scope)
-      invariant every text, spelled in known { syllables_in(text) == spelled }
+    sweep.cross_line(at, phrase, entries, scope)
+  }
 
-      step = Step { entry: at, choice }
-      spelled = known.get_or_insert_by(
-        choice.text,
-        () => syllables_in(choice.text) else panic("it's never none"),
-      )
-      is_ruled_out = not possible_numbers.has(choice.number)
-      open.retain(trail => leads_to(trail.last, step, entries) or is_ahead(trail.last, step))
-      for trail in take trails_through(step, spelled, is_ruled_out, open, phrase, entries, scope) {
-        if trail.tally.matched == phrase.size {
-          matches.push(trail.to_match())
-        } else {
-          keep_better(edit open, trail)
-        }
-      }
+  var matches = take sweep.matches
+  matches.sort_by(found => (found.tally.rank(), found.end()))
+  matches
+}
+
+data Sweep {
+  matches: List<Match> = [],
+  open: List<Trail> = [],                 // The trails that may still go on.
+  known: Map<Label, List<Text>> = Map(),  // The syllables of each text that it has met.
+}
+
+fn Sweep.cross_line(edit self, at: Size, phrase: [Text], entries: [Entry], scope: Scope) {
+  proved require phrase.size > 0 and at < entries.size and @is_true(phrase, entries, scope)
+  proved require @has_passed(at, [], 0, phrase, entries, scope)
+  claim @is_true(phrase, entries, scope)
+  claim @has_passed(at + 1, [], 0, phrase, entries, scope)
+
+  possible = entries[at].line.possible_choices()
+  possible_numbers = numbers_of(possible)
+  choices = if scope == :all { entries[at].line.choices } else { possible }
+  for i, choice in choices {
+    invariant @is_true(phrase, entries, scope)
+    invariant @has_passed(
+      at,
+      choices[..i],
+      if i == 0 { 0 } else { choices[i - 1].from },
+      phrase,
+      entries,
+      scope,
+    )
+
+    @visit(
+      Step { entry: at, choice },
+      not possible_numbers.has(choice.number),
+      phrase,
+      entries,
+      scope,
+    )
+  }
+}
+
+fn Sweep.visit(
+  edit self,
+  step: Step,
+  is_ruled_out: Bool,
+  phrase: [Text],
+  entries: [Entry],
+  scope: Scope,
+) {
+  proved require phrase.size > 0 and step.is_in(entries, scope) and @is_true(phrase, entries, scope)
+  proved require is_ruled_out == not step.is_possible(entries)
+  proved require is_ready_for(@open, step, phrase, entries, scope)
+  claim @is_true(phrase, entries, scope)
+  claim every wanted: Passage {
+    if (old self).holds(wanted, phrase, entries)
+        and (wanted.size == phrase.size
+          or (wanted.steps.last() is some(last)
+            and (last.joins(step, entries) or is_ahead(last, step)))) {
+      @holds(wanted, phrase, entries)
     }
   }
 
-  matches.sort_by(found => (found.tally.rank(), found.end()))
-  matches
+  claim every wanted: Passage {
+    if wanted.begins(phrase, entries, scope) and wanted.ends_in(step) {
+      @holds(wanted, phrase, entries)
+    }
+  }
+
+  text = step.choice.text
+  spelled = @known.get_or_insert_by(text, () => syllables_in(text) else panic("it's never none"))
+  trails = trails_through(step, spelled, is_ruled_out, @open, phrase, entries, scope)
+  @open.retain(trail => leads_to(trail.last, step, entries) or is_ahead(trail.last, step))
+  spec before = self
+  spec all = trails
+  for i, trail in take trails {
+    invariant @is_true(phrase, entries, scope)
+    invariant every wanted: Passage {
+      if before.holds(wanted, phrase, entries) { @holds(wanted, phrase, entries) }
+    }
+
+    invariant every wanted: Passage {
+      if any made in all[..i] { made.stands_for(wanted, entries) } {
+        @holds(wanted, phrase, entries)
+      }
+    }
+
+    @keep(trail, phrase, entries, scope)
+  }
+}
+
+fn Sweep.keep(edit self, take trail: Trail, phrase: [Text], entries: [Entry], scope: Scope) {
+  proved require @is_true(phrase, entries, scope) and trail.is_true(phrase, entries, scope)
+  claim @is_true(phrase, entries, scope)
+  claim every wanted: Passage {
+    if (old self).holds(wanted, phrase, entries) or (old trail).stands_for(wanted, entries) {
+      @holds(wanted, phrase, entries)
+    }
+  }
+
+  if trail.tally.matched == phrase.size {
+    @matches.push(trail.to_match())
+  } else {
+    keep_better(edit @open, trail)
+  }
 }
 
 // Returns the open trails that this step continues, and those that begin inside it.
@@ -161,11 +245,18 @@ fn trails_through(
   proved require phrase.size > 0 and step.is_in(entries, scope) and spelled == step.syllables()
   proved require is_ruled_out == not step.is_possible(entries)
   proved require are_open(open, phrase, entries, scope)
+  proved require is_ready_for(open, step, phrase, entries, scope)
   claim every trail in result { trail.is_true(phrase, entries, scope) }
+  claim every wanted: Passage {
+    if wanted.begins(phrase, entries, scope) and wanted.ends_in(step) {
+      any trail in result { trail.stands_for(wanted, entries) }
+    }
+  }
 
   var trails = List<Trail>()
-  for trail in open {
+  for at, trail in open {
     invariant every made in trails { made.is_true(phrase, entries, scope) }
+    invariant every i in 0..at { is_continued(open[i], step, trails, phrase, entries) }
 
     if leads_to(trail.last, step, entries)
         and shared_size(spelled, phrase[trail.tally.matched..]) is some(size) {
@@ -182,6 +273,8 @@ fn trails_through(
 
   for skipped in 0..spelled.size {
     invariant every made in trails { made.is_true(phrase, entries, scope) }
+    invariant every trail in open { is_continued(trail, step, trails, phrase, entries) }
+    invariant every i in 0..skipped { is_begun(i, step, trails, phrase, entries) }
 
     if shared_size(spelled[skipped..], phrase) is some(size) {
       tally = Tally {}.plus(step.choice, size, is_ruled_out)
@@ -189,6 +282,14 @@ fn trails_through(
       proof passage.of_one_step(step, size, left_over, phrase, entries, scope)
       trails.push(Trail { before: none, last: step, left_over, tally })
     }
+  }
+
+  prove every wanted: Passage {
+    if wanted.begins(phrase, entries, scope) and wanted.ends_in(step) {
+      any trail in trails { trail.stands_for(wanted, entries) }
+    }
+  } by {
+    misses_none(wanted, step, open, trails, phrase, entries, scope)
   }
 
   trails

@@ -1,0 +1,206 @@
+// Why the search is right: what its sweep keeps true at each step. None of this is compiled.
+part of search
+
+spec fn Trail.passage(self) -> Passage {
+  Passage { steps: @steps(), size: @tally.matched, left_over: @left_over }
+}
+
+spec fn Trail.is_true(self, phrase: [Text], entries: [Entry], scope: Scope) -> Bool {
+  @passage().begins(phrase, entries, scope) and @tally.merit() == @passage().merit(entries)
+}
+
+spec fn are_open(trails: [Trail], phrase: [Text], entries: [Entry], scope: Scope) -> Bool {
+  every trail in trails {
+    trail.is_true(phrase, entries, scope) and trail.tally.matched < phrase.size
+  }
+}
+
+spec fn Sweep.is_true(self, phrase: [Text], entries: [Entry], scope: Scope) -> Bool {
+  every found in @matches { found.is_true(phrase, entries, scope) }
+    and are_open(@open, phrase, entries, scope)
+    and every text, spelled in @known { syllables_in(text) == spelled }
+}
+
+// The trail ends where the passage does, and is at least as good.
+spec fn Trail.stands_for(self, wanted: Passage, entries: [Entry]) -> Bool {
+  wanted.ends_in(@last)
+    and @tally.matched == wanted.size
+    and @left_over == wanted.left_over
+    and @tally.merit().is_as_good_as(wanted.merit(entries))
+}
+
+// One of the trails can go on wherever the passage can, and is at least as good.
+spec fn has_trail_for(open: [Trail], wanted: Passage, entries: [Entry]) -> Bool {
+  wanted.steps.last() is some(last) and any trail in open {
+    trail.last.entry == last.entry
+      and trail.last.choice.to == last.choice.to
+      and trail.tally.matched == wanted.size
+      and trail.tally.merit().is_as_good_as(wanted.merit(entries))
+  }
+}
+
+spec fn Sweep.holds(self, wanted: Passage, phrase: [Text], entries: [Entry]) -> Bool {
+  opaque
+  if wanted.size == phrase.size {
+    has_match_for(@matches, wanted, entries)
+  } else {
+    has_trail_for(@open, wanted, entries)
+  }
+}
+
+// There's a trail for every beginning of the phrase that this step could continue.
+spec fn is_ready_for(
+  open: [Trail],
+  step: Step,
+  phrase: [Text],
+  entries: [Entry],
+  scope: Scope,
+) -> Bool {
+  opaque
+  every wanted: Passage {
+    if wanted.begins(phrase, entries, scope)
+        and wanted.size < phrase.size
+        and wanted.steps.last() is some(last)
+        and last.joins(step, entries) {
+      has_trail_for(open, wanted, entries)
+    }
+  }
+}
+
+// The sweep has visited the lines before `at`, and these choices of that line, which begin no later
+// than `point`. It holds every passage that ends in one of them, unless that can no longer go on.
+spec fn Sweep.has_passed(
+  self,
+  at: Int,
+  visited: [Choice],
+  point: Int,
+  phrase: [Text],
+  entries: [Entry],
+  scope: Scope,
+) -> Bool {
+  opaque
+  every wanted: Passage {
+    if wanted.begins(phrase, entries, scope)
+        and is_due(wanted, at, visited, point, phrase, entries) {
+      @holds(wanted, phrase, entries)
+    }
+  }
+}
+
+spec fn is_due(
+  wanted: Passage,
+  at: Int,
+  visited: [Choice],
+  point: Int,
+  phrase: [Text],
+  entries: [Entry],
+) -> Bool {
+  last = wanted.steps.last() else return false
+  is_whole = wanted.size == phrase.size
+  if last.entry >= at {
+    return last.entry == at and visited.has(last.choice) and (is_whole or last.choice.to >= point)
+  }
+
+  is_whole
+    or (point == 0
+      and last.entry == at - 1
+      and at < entries.size
+      and entries[at].follows_previous
+      and last.choice.to == entries[last.entry].line.end)
+}
+
+spec fn has_trail(trails: [Trail], step: Step, matched: Int, left_over: Int, merit: Merit) -> Bool {
+  any trail in trails {
+    trail.last == step
+      and trail.tally.matched == matched
+      and trail.left_over == left_over
+      and trail.tally.merit() == merit
+  }
+}
+
+// If the step continues this trail, the longer trail is among `made`.
+spec fn is_continued(
+  trail: Trail,
+  step: Step,
+  made: [Trail],
+  phrase: [Text],
+  entries: [Entry],
+) -> Bool {
+  matched = trail.tally.matched
+  size = min(step.syllables().size, phrase.size - matched)
+  if 0 <= matched < phrase.size
+      and trail.last.joins(step, entries)
+      and step.syllables()[..size] == phrase[matched..matched + size] {
+    has_trail(
+      made,
+      step,
+      matched + size,
+      step.syllables().size - size,
+      trail.tally.merit().plus(step, size, entries),
+    )
+  } else {
+    true
+  }
+}
+
+// If the phrase can begin at this syllable of the step, that trail is among `made`.
+spec fn is_begun(
+  skipped: Int,
+  step: Step,
+  made: [Trail],
+  phrase: [Text],
+  entries: [Entry],
+) -> Bool {
+  size = min(step.syllables().size - skipped, phrase.size)
+  if 0 <= skipped < step.syllables().size
+      and step.syllables()[skipped..skipped + size] == phrase[..size] {
+    has_trail(
+      made,
+      step,
+      size,
+      step.syllables().size - skipped - size,
+      Merit { ruled_out: 0, confirmed: 0, doubt: 0 }.plus(step, size, entries),
+    )
+  } else {
+    true
+  }
+}
+
+proof fn misses_none(
+  wanted: Passage,
+  step: Step,
+  open: [Trail],
+  made: [Trail],
+  phrase: [Text],
+  entries: [Entry],
+  scope: Scope,
+) {
+  require wanted.begins(phrase, entries, scope) and wanted.ends_in(step)
+  require is_ready_for(open, step, phrase, entries, scope)
+  require every trail in open { is_continued(trail, step, made, phrase, entries) }
+  require every i in 0..step.syllables().size { is_begun(i, step, made, phrase, entries) }
+  claim any trail in made { trail.stands_for(wanted, entries) }
+
+  if wanted.steps.size == 1 {
+    prove wanted == Passage { steps: [step], size: wanted.size, left_over: wanted.left_over }
+    passage.of_one_step(step, wanted.size, wanted.left_over, phrase, entries, scope)
+    prove is_begun(
+      step.syllables().size - wanted.left_over - wanted.size,
+      step,
+      made,
+      phrase,
+      entries,
+    )
+  } else {
+    size = step.syllables().size - wanted.left_over
+    shorter = Passage {
+      steps: wanted.steps[..wanted.steps.size - 1],
+      size: wanted.size - size,
+      left_over: 0,
+    }
+
+    prove wanted == shorter.plus(step, size)
+    passage.one_step_more(shorter, step, size, phrase, entries, scope)
+    prove has_trail_for(open, shorter, entries)
+  }
+}
