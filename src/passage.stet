@@ -8,6 +8,9 @@ import ./syllables
 // Whether to follow the paths that a confirmed reading has ruled out.
 pub type Scope = possible | all
 
+// A phrase, as its syllables, and where to look for it.
+pub data Query { entries: [Entry], phrase: [Text], scope: Scope }
+
 // A choice, and the position of its line in the book.
 pub data Step { entry: Size, choice: Choice }
 
@@ -25,10 +28,10 @@ pub spec fn Step.is_possible(self, entries: [Entry]) -> Bool {
 }
 
 // The step is one of the book's own choices, and a search may follow it.
-pub spec fn Step.is_in(self, entries: [Entry], scope: Scope) -> Bool {
-  @entry < entries.size
-    and entries[@entry].line.choices.has(@choice)
-    and (scope == :all or @is_possible(entries))
+pub spec fn Step.is_in(self, query: Query) -> Bool {
+  @entry < query.entries.size
+    and query.entries[@entry].line.choices.has(@choice)
+    and (query.scope == :all or @is_possible(query.entries))
 }
 
 // The next step begins where this one ends, or else begins the line that runs on from its end.
@@ -57,28 +60,28 @@ pub spec fn Passage.skipped(self) -> Int { @all_syllables().size - @left_over - 
 
 // The passage is one connected path, and is the whole phrase or a beginning that could go on. It
 // starts in its first step and, if it's whole, ends in its last.
-pub spec fn Passage.begins(self, phrase: [Text], entries: [Entry], scope: Scope) -> Bool {
+pub spec fn Passage.begins(self, query: Query) -> Bool {
   opaque
 
   claim if result {
-    @steps.last() is some(last) and last.is_in(entries, scope) and 0 < @size <= phrase.size
+    @steps.last() is some(last) and last.is_in(query) and 0 < @size <= query.phrase.size
   }
 
   @steps.size > 0
-    and is_connected(@steps, entries)
-    and every step in @steps { step.is_in(entries, scope) }
-    and 0 < @size <= phrase.size
+    and is_connected(@steps, query.entries)
+    and every step in @steps { step.is_in(query) }
+    and 0 < @size <= query.phrase.size
     and 0 <= @skipped() < @steps[0].syllables().size
-    and if @size == phrase.size {
+    and if @size == query.phrase.size {
       0 <= @left_over < @steps[@steps.size - 1].syllables().size
     } else {
       @left_over == 0
     }
-    and @all_syllables()[@skipped()..@skipped() + @size] == phrase[..@size]
+    and @all_syllables()[@skipped()..@skipped() + @size] == query.phrase[..@size]
 }
 
-pub spec fn Passage.spells(self, phrase: [Text], entries: [Entry], scope: Scope) -> Bool {
-  @size == phrase.size and @begins(phrase, entries, scope)
+pub spec fn Passage.spells(self, query: Query) -> Bool {
+  @size == query.phrase.size and @begins(query)
 }
 
 // How many choices are ruled out, how many syllables are confirmed, and the doubt of it all.
@@ -122,25 +125,18 @@ pub proof fn never_mixes_readings(steps: [Step], entries: [Entry]) {
 // ## Lemmas
 
 // When a passage of one step begins the phrase, and what its merit is.
-pub proof fn of_one_step(
-  step: Step,
-  size: Int,
-  left_over: Int,
-  phrase: [Text],
-  entries: [Entry],
-  scope: Scope,
-) {
+pub proof fn of_one_step(step: Step, size: Int, left_over: Int, query: Query) {
   spec passage = Passage { steps: [step], size, left_over }
   spec skipped = step.syllables().size - left_over - size
-  claim passage.begins(phrase, entries, scope)
-    == (step.is_in(entries, scope)
-      and 0 < size <= phrase.size
+  claim passage.begins(query)
+    == (step.is_in(query)
+      and 0 < size <= query.phrase.size
       and skipped >= 0
       and left_over >= 0
-      and (size == phrase.size or left_over == 0)
-      and step.syllables()[skipped..skipped + size] == phrase[..size])
-  claim passage.merit(entries)
-    == Merit { ruled_out: 0, confirmed: 0, doubt: 0 }.plus(step, size, entries)
+      and (size == query.phrase.size or left_over == 0)
+      and step.syllables()[skipped..skipped + size] == query.phrase[..size])
+  claim passage.merit(query.entries)
+    == Merit { ruled_out: 0, confirmed: 0, doubt: 0 }.plus(step, size, query.entries)
 
   prove passage.all_syllables() == step.syllables()
 }
@@ -159,25 +155,18 @@ pub spec fn Passage.plus(self, step: Step, size: Int) -> Passage {
 }
 
 // When a passage still begins the phrase after one more step, and what its merit is then.
-pub proof fn one_step_more(
-  passage: Passage,
-  step: Step,
-  size: Int,
-  phrase: [Text],
-  entries: [Entry],
-  scope: Scope,
-) {
+pub proof fn one_step_more(passage: Passage, step: Step, size: Int, query: Query) {
   require passage.steps.size > 0 and passage.left_over == 0
 
   spec longer = passage.plus(step, size)
-  claim longer.begins(phrase, entries, scope)
-    == (passage.begins(phrase, entries, scope)
-      and passage.size < phrase.size
-      and step.is_in(entries, scope)
-      and passage.steps[passage.steps.size - 1].joins(step, entries)
-      and size == min(step.syllables().size, phrase.size - passage.size)
-      and step.syllables()[..size] == phrase[passage.size..passage.size + size])
-  claim longer.merit(entries) == passage.merit(entries).plus(step, size, entries)
+  claim longer.begins(query)
+    == (passage.begins(query)
+      and passage.size < query.phrase.size
+      and step.is_in(query)
+      and passage.steps[passage.steps.size - 1].joins(step, query.entries)
+      and size == min(step.syllables().size, query.phrase.size - passage.size)
+      and step.syllables()[..size] == query.phrase[passage.size..passage.size + size])
+  claim longer.merit(query.entries) == passage.merit(query.entries).plus(step, size, query.entries)
 
   prove longer.all_syllables() == passage.all_syllables() + step.syllables()
   prove longer.skipped() == passage.skipped()

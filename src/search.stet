@@ -8,7 +8,7 @@ import ./choice { Choice, Point }
 import ./doubt
 import ./label { Label }
 import ./line { numbers_of }
-import ./passage { Merit, Passage, Scope, Step, syllables_in }
+import ./passage { Merit, Passage, Query, Scope, Step, syllables_in }
 
 // A path that spells the phrase.
 pub data Match {
@@ -79,8 +79,8 @@ pub spec fn Tally.merit(self) -> Merit {
 }
 
 // The match is a passage of the book that spells the phrase, and its tally is that passage's.
-pub spec fn Match.is_true(self, phrase: [Text], entries: [Entry], scope: Scope) -> Bool {
-  @passage().spells(phrase, entries, scope) and @tally.merit() == @passage().merit(entries)
+pub spec fn Match.is_true(self, query: Query) -> Bool {
+  @passage().spells(query) and @tally.merit() == @passage().merit(query.entries)
 }
 
 // The better match comes first, and of two equal ones, the one that ends first.
@@ -106,11 +106,12 @@ pub spec fn has_match_for(matches: [Match], wanted: Passage, entries: [Entry]) -
 // Returns one match for each syllable at which the phrase can end, along the best path to it.
 pub fn find(entries: [Entry], phrase: [Text], scope: Scope) -> List<Match> {
   require not phrase.is_empty()
-  claim every found in result { found.is_true(phrase, entries, scope) }
+  spec asked = Query { entries, phrase, scope }
+  claim every found in result { found.is_true(asked) }
 
   // Nothing is missed.
   claim every wanted: Passage {
-    if wanted.spells(phrase, entries, scope) { has_match_for(result, wanted, entries) }
+    if wanted.spells(asked) { has_match_for(result, wanted, entries) }
   }
 
   // They come in order.
@@ -118,12 +119,13 @@ pub fn find(entries: [Entry], phrase: [Text], scope: Scope) -> List<Match> {
     every i in 0..j { result[i].may_precede(result[j]) }
   }
 
+  query = Query { entries, phrase, scope }
   var sweep = Sweep {}
   for at in 0..entries.size {
-    invariant sweep.is_true(phrase, entries, scope)
-    invariant sweep.has_passed(at, [], 0, phrase, entries, scope)
+    invariant sweep.is_true(query)
+    invariant sweep.has_passed(at, [], 0, query)
 
-    sweep.cross_line(at, phrase, entries, scope)
+    sweep.cross_line(at, query)
   }
 
   var matches = take sweep.matches
@@ -137,95 +139,71 @@ data Sweep {
   known: Map<Label, List<Text>> = Map(),  // The syllables of each text that it has met.
 }
 
-fn Sweep.cross_line(edit self, at: Size, phrase: [Text], entries: [Entry], scope: Scope) {
-  proved require phrase.size > 0 and at < entries.size and @is_true(phrase, entries, scope)
-  proved require @has_passed(at, [], 0, phrase, entries, scope)
-  claim @is_true(phrase, entries, scope)
-  claim @has_passed(at + 1, [], 0, phrase, entries, scope)
+fn Sweep.cross_line(edit self, at: Size, query: Query) {
+  proved require query.phrase.size > 0 and at < query.entries.size and @is_true(query)
+  proved require @has_passed(at, [], 0, query)
+  claim @is_true(query)
+  claim @has_passed(at + 1, [], 0, query)
 
-  possible = entries[at].line.possible_choices()
+  possible = query.entries[at].line.possible_choices()
   possible_numbers = numbers_of(possible)
-  choices = if scope == :all { entries[at].line.choices } else { possible }
+  choices = if query.scope == :all { query.entries[at].line.choices } else { possible }
   for i, choice in choices {
-    invariant @is_true(phrase, entries, scope)
-    invariant @has_passed(
-      at,
-      choices[..i],
-      if i == 0 { 0 } else { choices[i - 1].from },
-      phrase,
-      entries,
-      scope,
-    )
+    invariant @is_true(query)
+    invariant @has_passed(at, choices[..i], if i == 0 { 0 } else { choices[i - 1].from }, query)
 
-    @visit(
-      Step { entry: at, choice },
-      not possible_numbers.has(choice.number),
-      phrase,
-      entries,
-      scope,
-    )
+    @visit(Step { entry: at, choice }, not possible_numbers.has(choice.number), query)
   }
 }
 
-fn Sweep.visit(
-  edit self,
-  step: Step,
-  is_ruled_out: Bool,
-  phrase: [Text],
-  entries: [Entry],
-  scope: Scope,
-) {
-  proved require phrase.size > 0 and step.is_in(entries, scope) and @is_true(phrase, entries, scope)
-  proved require is_ruled_out == not step.is_possible(entries)
-  proved require is_ready_for(@open, step, phrase, entries, scope)
-  claim @is_true(phrase, entries, scope)
+fn Sweep.visit(edit self, step: Step, is_ruled_out: Bool, query: Query) {
+  proved require query.phrase.size > 0 and step.is_in(query) and @is_true(query)
+  proved require is_ruled_out == not step.is_possible(query.entries)
+  proved require is_ready_for(@open, step, query)
+  claim @is_true(query)
   claim every wanted: Passage {
-    if (old self).holds(wanted, phrase, entries)
-        and (wanted.size == phrase.size
+    if (old self).holds(wanted, query)
+        and (wanted.size == query.phrase.size
           or (wanted.steps.last() is some(last)
-            and (last.joins(step, entries) or is_ahead(last, step)))) {
-      @holds(wanted, phrase, entries)
+            and (last.joins(step, query.entries) or is_ahead(last, step)))) {
+      @holds(wanted, query)
     }
   }
 
   claim every wanted: Passage {
-    if wanted.begins(phrase, entries, scope) and wanted.ends_in(step) {
-      @holds(wanted, phrase, entries)
-    }
+    if wanted.begins(query) and wanted.ends_in(step) { @holds(wanted, query) }
   }
 
   text = step.choice.text
   spelled = @known.get_or_insert_by(text, () => syllables_in(text) else panic("it's never none"))
-  trails = trails_through(step, spelled, is_ruled_out, @open, phrase, entries, scope)
-  @open.retain(trail => leads_to(trail.last, step, entries) or is_ahead(trail.last, step))
+  trails = trails_through(step, spelled, is_ruled_out, @open, query)
+  @open.retain(trail => leads_to(trail.last, step, query.entries) or is_ahead(trail.last, step))
   spec before = self
   spec all = trails
   for i, trail in take trails {
-    invariant @is_true(phrase, entries, scope)
+    invariant @is_true(query)
     invariant every wanted: Passage {
-      if before.holds(wanted, phrase, entries) { @holds(wanted, phrase, entries) }
+      if before.holds(wanted, query) { @holds(wanted, query) }
     }
 
     invariant every wanted: Passage {
-      if any made in all[..i] { made.stands_for(wanted, entries) } {
-        @holds(wanted, phrase, entries)
-      }
+      if any made in all[..i] { made.stands_for(wanted, query.entries) } { @holds(wanted, query) }
     }
 
-    @keep(trail, phrase, entries, scope)
+    @keep(trail, query)
   }
 }
 
-fn Sweep.keep(edit self, take trail: Trail, phrase: [Text], entries: [Entry], scope: Scope) {
-  proved require @is_true(phrase, entries, scope) and trail.is_true(phrase, entries, scope)
-  claim @is_true(phrase, entries, scope)
+fn Sweep.keep(edit self, take trail: Trail, query: Query) {
+  proved require @is_true(query) and trail.is_true(query)
+  claim @is_true(query)
   claim every wanted: Passage {
-    if (old self).holds(wanted, phrase, entries) or (old trail).stands_for(wanted, entries) {
-      @holds(wanted, phrase, entries)
+    if (old self).holds(wanted, query) or (old trail).stands_for(wanted, query.entries) {
+      @holds(wanted, query)
     }
   }
 
-  if trail.tally.matched == phrase.size {
+  if trail.tally.matched == query.phrase.size {
     @matches.push(trail.to_match())
   } else {
     keep_better(edit @open, trail)
@@ -238,30 +216,28 @@ fn trails_through(
   spelled: [Text],
   is_ruled_out: Bool,
   open: [Trail],
-  phrase: [Text],
-  entries: [Entry],
-  scope: Scope,
+  query: Query,
 ) -> List<Trail> {
-  proved require phrase.size > 0 and step.is_in(entries, scope) and spelled == step.syllables()
-  proved require is_ruled_out == not step.is_possible(entries)
-  proved require are_open(open, phrase, entries, scope)
-  proved require is_ready_for(open, step, phrase, entries, scope)
-  claim every trail in result { trail.is_true(phrase, entries, scope) }
+  proved require query.phrase.size > 0 and step.is_in(query) and spelled == step.syllables()
+  proved require is_ruled_out == not step.is_possible(query.entries)
+  proved require are_open(open, query)
+  proved require is_ready_for(open, step, query)
+  claim every trail in result { trail.is_true(query) }
   claim every wanted: Passage {
-    if wanted.begins(phrase, entries, scope) and wanted.ends_in(step) {
-      any trail in result { trail.stands_for(wanted, entries) }
+    if wanted.begins(query) and wanted.ends_in(step) {
+      any trail in result { trail.stands_for(wanted, query.entries) }
     }
   }
 
   var trails = List<Trail>()
   for at, trail in open {
-    invariant every made in trails { made.is_true(phrase, entries, scope) }
-    invariant every i in 0..at { is_continued(open[i], step, trails, phrase, entries) }
+    invariant every made in trails { made.is_true(query) }
+    invariant every i in 0..at { is_continued(open[i], step, trails, query) }
 
-    if leads_to(trail.last, step, entries)
-        and shared_size(spelled, phrase[trail.tally.matched..]) is some(size) {
+    if leads_to(trail.last, step, query.entries)
+        and shared_size(spelled, query.phrase[trail.tally.matched..]) is some(size) {
       tally = trail.tally.plus(step.choice, size, is_ruled_out)
-      proof passage.one_step_more(trail.passage(), step, size, phrase, entries, scope)
+      proof passage.one_step_more(trail.passage(), step, size, query)
       trails.push(Trail {
         before: Frozen.of(trail),
         last: step,
@@ -272,24 +248,24 @@ fn trails_through(
   }
 
   for skipped in 0..spelled.size {
-    invariant every made in trails { made.is_true(phrase, entries, scope) }
-    invariant every trail in open { is_continued(trail, step, trails, phrase, entries) }
-    invariant every i in 0..skipped { is_begun(i, step, trails, phrase, entries) }
+    invariant every made in trails { made.is_true(query) }
+    invariant every trail in open { is_continued(trail, step, trails, query) }
+    invariant every i in 0..skipped { is_begun(i, step, trails, query) }
 
-    if shared_size(spelled[skipped..], phrase) is some(size) {
+    if shared_size(spelled[skipped..], query.phrase) is some(size) {
       tally = Tally {}.plus(step.choice, size, is_ruled_out)
       left_over = spelled.size - skipped - size
-      proof passage.of_one_step(step, size, left_over, phrase, entries, scope)
+      proof passage.of_one_step(step, size, left_over, query)
       trails.push(Trail { before: none, last: step, left_over, tally })
     }
   }
 
   prove every wanted: Passage {
-    if wanted.begins(phrase, entries, scope) and wanted.ends_in(step) {
-      any trail in trails { trail.stands_for(wanted, entries) }
+    if wanted.begins(query) and wanted.ends_in(step) {
+      any trail in trails { trail.stands_for(wanted, query.entries) }
     }
   } by {
-    misses_none(wanted, step, open, trails, phrase, entries, scope)
+    misses_none(wanted, step, open, trails, query)
   }
 
   trails

@@ -5,19 +5,19 @@ spec fn Trail.passage(self) -> Passage {
   Passage { steps: @steps(), size: @tally.matched, left_over: @left_over }
 }
 
-spec fn Trail.is_true(self, phrase: [Text], entries: [Entry], scope: Scope) -> Bool {
-  @passage().begins(phrase, entries, scope) and @tally.merit() == @passage().merit(entries)
+spec fn Trail.is_true(self, query: Query) -> Bool {
+  @passage().begins(query) and @tally.merit() == @passage().merit(query.entries)
 }
 
-spec fn are_open(trails: [Trail], phrase: [Text], entries: [Entry], scope: Scope) -> Bool {
+spec fn are_open(trails: [Trail], query: Query) -> Bool {
   every trail in trails {
-    trail.is_true(phrase, entries, scope) and trail.tally.matched < phrase.size
+    trail.is_true(query) and trail.tally.matched < query.phrase.size
   }
 }
 
-spec fn Sweep.is_true(self, phrase: [Text], entries: [Entry], scope: Scope) -> Bool {
-  every found in @matches { found.is_true(phrase, entries, scope) }
-    and are_open(@open, phrase, entries, scope)
+spec fn Sweep.is_true(self, query: Query) -> Bool {
+  every found in @matches { found.is_true(query) }
+    and are_open(@open, query)
     and every text, spelled in @known { syllables_in(text) == spelled }
 }
 
@@ -39,64 +39,40 @@ spec fn has_trail_for(open: [Trail], wanted: Passage, entries: [Entry]) -> Bool 
   }
 }
 
-spec fn Sweep.holds(self, wanted: Passage, phrase: [Text], entries: [Entry]) -> Bool {
+spec fn Sweep.holds(self, wanted: Passage, query: Query) -> Bool {
   opaque
-  if wanted.size == phrase.size {
-    has_match_for(@matches, wanted, entries)
+  if wanted.size == query.phrase.size {
+    has_match_for(@matches, wanted, query.entries)
   } else {
-    has_trail_for(@open, wanted, entries)
+    has_trail_for(@open, wanted, query.entries)
   }
 }
 
 // There's a trail for every beginning of the phrase that this step could continue.
-spec fn is_ready_for(
-  open: [Trail],
-  step: Step,
-  phrase: [Text],
-  entries: [Entry],
-  scope: Scope,
-) -> Bool {
+spec fn is_ready_for(open: [Trail], step: Step, query: Query) -> Bool {
   opaque
   every wanted: Passage {
-    if wanted.begins(phrase, entries, scope)
-        and wanted.size < phrase.size
+    if wanted.begins(query)
+        and wanted.size < query.phrase.size
         and wanted.steps.last() is some(last)
-        and last.joins(step, entries) {
-      has_trail_for(open, wanted, entries)
+        and last.joins(step, query.entries) {
+      has_trail_for(open, wanted, query.entries)
     }
   }
 }
 
 // The sweep has visited the lines before `at`, and these choices of that line, which begin no later
 // than `point`. It holds every passage that ends in one of them, unless that can no longer go on.
-spec fn Sweep.has_passed(
-  self,
-  at: Int,
-  visited: [Choice],
-  point: Int,
-  phrase: [Text],
-  entries: [Entry],
-  scope: Scope,
-) -> Bool {
+spec fn Sweep.has_passed(self, at: Int, visited: [Choice], point: Int, query: Query) -> Bool {
   opaque
   every wanted: Passage {
-    if wanted.begins(phrase, entries, scope)
-        and is_due(wanted, at, visited, point, phrase, entries) {
-      @holds(wanted, phrase, entries)
-    }
+    if wanted.begins(query) and is_due(wanted, at, visited, point, query) { @holds(wanted, query) }
   }
 }
 
-spec fn is_due(
-  wanted: Passage,
-  at: Int,
-  visited: [Choice],
-  point: Int,
-  phrase: [Text],
-  entries: [Entry],
-) -> Bool {
+spec fn is_due(wanted: Passage, at: Int, visited: [Choice], point: Int, query: Query) -> Bool {
   last = wanted.steps.last() else return false
-  is_whole = wanted.size == phrase.size
+  is_whole = wanted.size == query.phrase.size
   if last.entry >= at {
     return last.entry == at and visited.has(last.choice) and (is_whole or last.choice.to >= point)
   }
@@ -104,9 +80,9 @@ spec fn is_due(
   is_whole
     or (point == 0
       and last.entry == at - 1
-      and at < entries.size
-      and entries[at].follows_previous
-      and last.choice.to == entries[last.entry].line.end)
+      and at < query.entries.size
+      and query.entries[at].follows_previous
+      and last.choice.to == query.entries[last.entry].line.end)
 }
 
 spec fn has_trail(trails: [Trail], step: Step, matched: Int, left_over: Int, merit: Merit) -> Bool {
@@ -119,24 +95,18 @@ spec fn has_trail(trails: [Trail], step: Step, matched: Int, left_over: Int, mer
 }
 
 // If the step continues this trail, the longer trail is among `made`.
-spec fn is_continued(
-  trail: Trail,
-  step: Step,
-  made: [Trail],
-  phrase: [Text],
-  entries: [Entry],
-) -> Bool {
+spec fn is_continued(trail: Trail, step: Step, made: [Trail], query: Query) -> Bool {
   matched = trail.tally.matched
-  size = min(step.syllables().size, phrase.size - matched)
-  if 0 <= matched < phrase.size
-      and trail.last.joins(step, entries)
-      and step.syllables()[..size] == phrase[matched..matched + size] {
+  size = min(step.syllables().size, query.phrase.size - matched)
+  if 0 <= matched < query.phrase.size
+      and trail.last.joins(step, query.entries)
+      and step.syllables()[..size] == query.phrase[matched..matched + size] {
     has_trail(
       made,
       step,
       matched + size,
       step.syllables().size - size,
-      trail.tally.merit().plus(step, size, entries),
+      trail.tally.merit().plus(step, size, query.entries),
     )
   } else {
     true
@@ -144,53 +114,33 @@ spec fn is_continued(
 }
 
 // If the phrase can begin at this syllable of the step, that trail is among `made`.
-spec fn is_begun(
-  skipped: Int,
-  step: Step,
-  made: [Trail],
-  phrase: [Text],
-  entries: [Entry],
-) -> Bool {
-  size = min(step.syllables().size - skipped, phrase.size)
+spec fn is_begun(skipped: Int, step: Step, made: [Trail], query: Query) -> Bool {
+  size = min(step.syllables().size - skipped, query.phrase.size)
   if 0 <= skipped < step.syllables().size
-      and step.syllables()[skipped..skipped + size] == phrase[..size] {
+      and step.syllables()[skipped..skipped + size] == query.phrase[..size] {
     has_trail(
       made,
       step,
       size,
       step.syllables().size - skipped - size,
-      Merit { ruled_out: 0, confirmed: 0, doubt: 0 }.plus(step, size, entries),
+      Merit { ruled_out: 0, confirmed: 0, doubt: 0 }.plus(step, size, query.entries),
     )
   } else {
     true
   }
 }
 
-proof fn misses_none(
-  wanted: Passage,
-  step: Step,
-  open: [Trail],
-  made: [Trail],
-  phrase: [Text],
-  entries: [Entry],
-  scope: Scope,
-) {
-  require wanted.begins(phrase, entries, scope) and wanted.ends_in(step)
-  require is_ready_for(open, step, phrase, entries, scope)
-  require every trail in open { is_continued(trail, step, made, phrase, entries) }
-  require every i in 0..step.syllables().size { is_begun(i, step, made, phrase, entries) }
-  claim any trail in made { trail.stands_for(wanted, entries) }
+proof fn misses_none(wanted: Passage, step: Step, open: [Trail], made: [Trail], query: Query) {
+  require wanted.begins(query) and wanted.ends_in(step)
+  require is_ready_for(open, step, query)
+  require every trail in open { is_continued(trail, step, made, query) }
+  require every i in 0..step.syllables().size { is_begun(i, step, made, query) }
+  claim any trail in made { trail.stands_for(wanted, query.entries) }
 
   if wanted.steps.size == 1 {
     prove wanted == Passage { steps: [step], size: wanted.size, left_over: wanted.left_over }
-    passage.of_one_step(step, wanted.size, wanted.left_over, phrase, entries, scope)
-    prove is_begun(
-      step.syllables().size - wanted.left_over - wanted.size,
-      step,
-      made,
-      phrase,
-      entries,
-    )
+    passage.of_one_step(step, wanted.size, wanted.left_over, query)
+    prove is_begun(step.syllables().size - wanted.left_over - wanted.size, step, made, query)
   } else {
     size = step.syllables().size - wanted.left_over
     shorter = Passage {
@@ -200,7 +150,7 @@ proof fn misses_none(
     }
 
     prove wanted == shorter.plus(step, size)
-    passage.one_step_more(shorter, step, size, phrase, entries, scope)
-    prove has_trail_for(open, shorter, entries)
+    passage.one_step_more(shorter, step, size, query)
+    prove has_trail_for(open, shorter, query.entries)
   }
 }
