@@ -1,7 +1,9 @@
 // A scanned line, as a graph of choices.
 import ./choice { Choice, Point, Score, area_around }
 import ./label { Label }
-import ./paths { in_order, is_connected, is_on_path, is_path, numbers_differ }
+import ./paths {
+  in_order, is_connected, is_on_path, is_path, is_listed_first, is_preferred, numbers_differ,
+}
 
 // The choices include those that a confirmation has ruled out, so that it can be withdrawn.
 pub type Line { pub readonly choices: List<Choice>, pub readonly end: Point }
@@ -90,6 +92,10 @@ pub fn Line.of(take choices: List<Choice>) -> Line {
 // Returns the likeliest of the paths that have every confirmed reading.
 pub fn Line.best_reading(self) -> List<Choice> {
   claim is_reading(result, @choices, @end)
+  claim every rival: List<Choice> {
+    if is_reading(rival, @choices, @end) { is_preferred(result, rival, @choices) }
+  }
+
   claim never panics
   claim terminates
 
@@ -141,6 +147,12 @@ fn uncontested(choices: [Choice]) -> List<Choice> {
   claim every choice in result { choices.has(choice) and is_uncontested(choice, choices) }
   claim every path: List<Choice>, end: Point {
     if is_reading(path, choices, end) { is_path(path, result, 0, end) }
+  }
+
+  claim every first in result {
+    every second in result {
+      is_listed_first(first, second, result) == is_listed_first(first, second, choices)
+    }
   }
 
   prove every path: List<Choice>, end: Point {

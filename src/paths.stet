@@ -39,6 +39,24 @@ pub spec fn keeps_paths(before: [Choice], after: [Choice], start: Point, end: Po
   }
 }
 
+pub spec fn doubt_of(path: [Choice]) -> Int { path.sum(choice => choice.doubt()) }
+
+pub spec fn is_listed_first(first: Choice, second: Choice, choices: [Choice]) -> Bool {
+  opaque
+  choices.first_where(choice => choice == first or choice == second) == first
+}
+
+// The path has less doubt than its rival. Or it has as much, and takes the earlier choice wherever
+// the two part.
+pub spec fn is_preferred(path: [Choice], rival: [Choice], choices: [Choice]) -> Bool {
+  if doubt_of(path) != doubt_of(rival) { return doubt_of(path) < doubt_of(rival) }
+  every taken in path {
+    every other in rival {
+      taken.from != other.from or is_listed_first(taken, other, choices)
+    }
+  }
+}
+
 // Returns the choices that are on some path from `start` to `end`.
 pub fn between(choices: [Choice], start: Point, end: Point) -> List<Choice> {
   proved require in_order(choices)
@@ -132,7 +150,7 @@ pub fn likeliest(choices: [Choice], end: Point) -> List<Choice>? {
   proved require in_order(choices)
   claim if result is some(path) { is_path(path, choices, 0, end) }
   claim every path: List<Choice> {
-    if is_path(path, choices, 0, end) { result is not none }
+    if is_path(path, choices, 0, end) { result is some(best) and is_preferred(best, path, choices) }
   }
 
   routes = best_routes(choices, end)
@@ -146,10 +164,19 @@ pub fn likeliest(choices: [Choice], end: Point) -> List<Choice>? {
   while path[path.size - 1].to != end {
     invariant 0 < path.size <= path[path.size - 1].to <= end
     invariant path[path.size - 1].to == end or routes.has(path[path.size - 1].to)
+    invariant doubt_of(path) + doubt_after(path[path.size - 1].to, routes, end)
+      == doubt_after(0, routes, end)
+    invariant every taken in path { is_taken(taken, routes, choices) }
     decreases Int(end) - path[path.size - 1].to
 
     route = routes.get(path[path.size - 1].to) else panic("a route leads to the end")
     path.push(choices[route.first])
+  }
+
+  prove every rival: List<Choice> {
+    if is_path(rival, choices, 0, end) { is_preferred(path, rival, choices) }
+  } by {
+    none_is_better(rival, routes, choices, end)
   }
 
   path
@@ -159,6 +186,7 @@ pub fn likeliest(choices: [Choice], end: Point) -> List<Choice>? {
 fn best_routes(choices: [Choice], end: Point) -> Map<Point, Route> {
   proved require in_order(choices)
   claim routes_are_sound(result, choices, end)
+  claim every i in 0..choices.size { is_no_better(i, result, choices, end) }
   claim every choice in choices {
     if choice.to == end or result.has(choice.to) { result.has(choice.from) }
   }
@@ -166,6 +194,8 @@ fn best_routes(choices: [Choice], end: Point) -> Map<Point, Route> {
   var routes = Map<Point, Route>()
   for at, choice in reverse choices {
     invariant routes_are_sound(routes, choices, end)
+    invariant every _, route in routes { route.first >= at }
+    invariant every i in at..choices.size { is_no_better(i, routes, choices, end) }
     invariant every i in at..choices.size {
       if choices[i].to == end or routes.has(choices[i].to) { routes.has(choices[i].from) }
     }
@@ -186,7 +216,27 @@ spec fn routes_are_sound(routes: Map<Point, Route>, choices: [Choice], end: Poin
       and choices[route.first].to <= end
       and 0 <= route.doubt <= (Int(end) - point) * doubt.highest
       and (choices[route.first].to == end or routes.has(choices[route.first].to))
+      and route.doubt
+        == choices[route.first].doubt() + doubt_after(choices[route.first].to, routes, end)
   }
+}
+
+spec fn doubt_after(point: Point, routes: Map<Point, Route>, end: Point) -> Int {
+  if point != end and routes.get(point) is some(route) { route.doubt } else { 0 }
+}
+
+spec fn is_taken(choice: Choice, routes: Map<Point, Route>, choices: [Choice]) -> Bool {
+  routes.get(choice.from) is some(route) and choices.get(route.first) == choice
+}
+
+// If the choice at `at` leads to the end, the route from its point is better, or as good and no
+// later.
+spec fn is_no_better(at: Int, routes: Map<Point, Route>, choices: [Choice], end: Point) -> Bool {
+  choice = choices.get(at) else return true
+  if choice.to != end and not routes.has(choice.to) { return true }
+  route = routes.get(choice.from) else return false
+  through = choice.doubt() + doubt_after(choice.to, routes, end)
+  route.doubt < through or (route.doubt == through and route.first <= at)
 }
 
 // A set that has a path's end, and is closed under stepping back, has the whole path.
@@ -269,5 +319,27 @@ pub proof fn stays_on_path(
     if is_path(path, before, start, end) and path.has(choice) {
       is_on_path(choice, after, start, end)
     }
+  }
+}
+
+// No path to the end has less doubt than the route from its start. If it has as much, no route
+// takes a later choice than it does.
+proof fn none_is_better(rival: [Choice], routes: Map<Point, Route>, choices: [Choice], end: Point) {
+  require rival.size > 0 and is_path(rival, choices, rival[0].from, end)
+  require routes_are_sound(routes, choices, end)
+  require every i in 0..choices.size { is_no_better(i, routes, choices, end) }
+  claim routes.has(rival[0].from) and doubt_after(rival[0].from, routes, end) <= doubt_of(rival)
+  claim if doubt_after(rival[0].from, routes, end) == doubt_of(rival) {
+    every other in rival {
+      routes.get(other.from) is some(route)
+        and is_listed_first(choices[route.first], other, choices)
+    }
+  }
+
+  if rival.size > 1 { none_is_better(rival[1..], routes, choices, end) }
+  prove doubt_of(rival) == rival[0].doubt() + doubt_of(rival[1..])
+  if choices.find(rival[0]) is some(at) {
+    prove is_no_better(at, routes, choices, end)
+    prove every i in 0..=at { is_listed_first(choices[i], rival[0], choices) }
   }
 }
