@@ -68,11 +68,30 @@ pub fn Line.of(take choices: List<Choice>) -> Line {
     any choice in old choices { choice.to == result.end }
   }
 
+  // Any line's choices make that line again, so its graph is never why a saved file is refused.
+  claim every line: Line {
+    if old choices == line.choices { succeeds and result == line }
+  }
+
   choices.sort_by_int(choice => choice.from)
+  prove if in_order(old choices) { choices == old choices } by {
+    stable_sorts_agree(choices, old choices, old choices, (a, b) => a.from < b.from)
+  }
+
   end = choices.max_by(choice => choice.to)?.to else fail Flaw.no_choices
   if numbers_of(choices).size != choices.size { fail Flaw.repeated_number }
 
   on_paths = paths.between(choices, 0, end)
+  prove every line: Line {
+    if choices == line.choices { end == line.end }
+  }
+
+  prove every choice in choices {
+    if is_on_path(choice, choices, 0, end) { on_paths.has(choice) }
+  } by {
+    unfold is_on_path(choice, choices, 0, end)
+  }
+
   connected = numbers_of(on_paths)
   if connected.is_empty() { fail Flaw.no_path(end) }
   if choices.first_where(choice => not connected.has(choice.number)) is some(stranded) {
