@@ -19,3 +19,20 @@ test "doubt rises as the score falls, and a confirmed choice has none" {
 
   expect Choice { ..rising[3], confirmed_by: label("Tenzin") }.doubt() == 0
 }
+
+test "a correction that's no longer confirmed counts as scoring 0" {
+  zero = choices([(0, 1, "ཀ", 0.0)])[0]
+  typed = Choice { ..zero, score: none }
+  expect typed.doubt() == zero.doubt()
+  expect typed.reaches(0) and not typed.reaches(0.0001)
+}
+
+test "the area around some choices reaches just as far as they do" (first: Area, rest: List<Area>) {
+  areas = rest + [first]
+  sample = choices([(0, 1, "ཀ", 0.5)])[0]
+  around = area_around(areas.map(area => Choice { ..sample, area }))
+  expect around.left == areas.map(area => area.left).min()
+  expect around.top == areas.map(area => area.top).min()
+  expect around.right == areas.map(area => area.right).max()
+  expect around.bottom == areas.map(area => area.bottom).max()
+}

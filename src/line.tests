@@ -62,6 +62,12 @@ test "a conflict names the confirmed choices that are in the way, even those tha
   ])
 }
 
+test "a conflict doesn't name a confirmed choice that fits, whether it's before or after" {
+  rows = choices([(0, 1, "ཀ", 1.0), (1, 2, "ཁ", 0.5), (1, 2, "ག", 0.5), (2, 3, "ང", 1.0)])
+  var line = Line.of(with_confirmed(rows, [1, 2, 4]))
+  expect line.confirm(3, label("Pema")) fails :conflict([Choice { number: 2, .. }])
+}
+
 type Step = confirm(FewNumbers) | withdraw(FewNumbers)
 
 test "a confirmation is accepted just when some path has it and all the others" (

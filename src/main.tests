@@ -131,6 +131,38 @@ test "search says where a match is, on each of its lines and pages" with scenari
   })
 }
 
+test "search prints every match, with the best first and those that are ruled out last"
+    with scenarios {
+  with_book(() => {
+    write_file(
+      "many.csv",
+      """
+        page,line,from,to,text,score,left,top,right,bottom
+        1a,1,0,1,ཀ,0.9,0,0,1,1
+        1a,1,1,2,ཁ,0.9,1,0,2,1
+        1a,1,0,2,ག,0.1,0,0,2,1
+        1a,2,0,1,ཀ་ཁ,0.1,0,1,2,2
+        1a,3,0,1,ཀ,0.2,0,2,1,5
+        1a,3,1,2,ཁ,0.5,1,3,2,4
+        1a,4,0,1,ཀ་ཁ,0.3,0,5,2,6
+        """,
+    )
+    _ = output("pack many.csv many")
+    _ = output("confirm many 1a.1 2 --by Tenzin")
+    expect output("search many ཀ་ཁ --all") == """
+      0 of 2 confirmed, score 0.3000
+        1a.4  choice 1  at 0,5,2,6  ཀ་ཁ
+      0 of 2 confirmed, score 0.1000
+        1a.2  choice 1  at 0,1,2,2  ཀ་ཁ
+      0 of 2 confirmed, score 0.1000
+        1a.3  choices 1 2  at 0,2,2,5  ཀ་ཁ
+      0 of 2 confirmed, score 0.8100, ruled out
+        1a.1  choices 1 3  at 0,0,2,1  ཀ་ཁ
+
+      """
+  })
+}
+
 test "a confirmation narrows the search" with scenarios {
   with_book(() => {
     expect output("search book ཚོས").starts_with("0 of 1 confirmed, score 0.5500\n")

@@ -153,6 +153,22 @@ test "a file that breaks a rule is refused, even with a right checksum" {
   expect failure_of(with_checksum(bytes)) == forgery.error
 }
 
+test "a number that doesn't fit in 32 bits is refused, and never cut down" {
+  good = worked_by_hand()
+  two_to_the_32: List<u8> = [0x80, 0x80, 0x80, 0x80, 0x10]
+  one_less: List<u8> = [0xff, 0xff, 0xff, 0xff, 0x0f]
+
+  // These are the line's number, a choice's number, and the sides of an area.
+  for at in [23, 26, 32, 33, 34, 35] {
+    bytes = concat([good[..at], two_to_the_32, good[at + 1..]])
+    expect failure_of(with_checksum(bytes)) == :malformed
+  }
+
+  // This width fits, but not if the area's left is above 0.
+  expect failure_of(with_checksum(concat([good[..33], one_less, good[34..]]))) is none
+  expect failure_of(with_checksum(concat([good[..43], one_less, good[44..]]))) == :malformed
+}
+
 test "a file is refused if no path has all its confirmed readings" {
   var bytes = worked_by_hand()
   bytes[38] = 0  // Both choices now lead from point 0 to point 1.

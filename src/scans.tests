@@ -42,6 +42,17 @@ test "a line follows the one before it unless something is missing between them"
   ]
 }
 
+test "any one of a line's rows can mark a gap" {
+  marked = each(0..3)
+  rows = List.filled_by(3, i => "1a,2,0,1,ཀ,1,0,0,1,1,{i == marked}\n").join("")
+  book = read("{header},after_gap\n1a,1,0,1,ཀ,1,0,0,1,1,\n{rows}")
+  expect not book.entries[1].follows_previous
+}
+
+test "an area may have no width or height" {
+  expect refusal("{header}\n1a,1,0,1,,1,5,7,5,7\n") == "accepted"
+}
+
 table BadRow  | row: Str                  | message: Str {
   blank_page  | " ,1,0,1,ཀ,1,0,0,1,1"     | "page: can't be blank, on line 2"
   line_zero   | "1a,0,0,1,ཀ,1,0,0,1,1"    | "line: must be 1 or more, on line 2"
