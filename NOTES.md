@@ -18,6 +18,8 @@
 5. Every line keeps a complete path from beginning to end, with all its confirmed readings on it.
 6. A file reads back as it was written, and a damaged one is refused and never misread.
 7. A command that's refused or interrupted leaves the file as it was, or else wholly changed.
+8. A monk's change touches only the line that it names, and never moves that line's end.
+9. No two lines have the same place, and no two choices in a line have the same number.
 
 ## Other rules
 - `pack` and `prune` never replace a file, since it may hold confirmed readings.

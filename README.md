@@ -85,24 +85,44 @@ in line 1a.2 of the sample.
 ## What's proved, and what's tested
 
 Proved, for every input:
-- Every line has a complete path with all its confirmed readings on it, and its best reading is such
-  a path, whatever the scores are.
-- Confirming, correcting and pruning never remove a confirmed reading from a line, and withdrawing
-  removes only the one that's named.
-- The copy that `prune` saves has every line and every confirmed reading that it loaded. A pruned
-  line still has its best reading, and every reading whose unconfirmed choices all reach `--below`.
-- A search match is one connected path of the file's own choices, and crosses a line break only from
-  the end of a line to the beginning of the next. It never has two readings of the same stretch.
-  Without `--all`, it never has another reading of a stretch that's been confirmed.
+- **Lines.** Every line has a complete path with all its confirmed readings on it. Each of its
+  choices has its own number, and is on some complete path. No two lines have the same place.
+- **The best reading** is such a path, whatever the scores are, and no other such path is likelier.
+  If one is just as likely, the best reading takes the earlier choice where they part.
+- **`confirm`, `correct` and `withdraw`** save the book that they loaded, with the change that was
+  asked for. What's named is then confirmed, or after a withdrawal, isn't. No other confirmed reading
+  comes or goes, the line ends where it did, and every other line is just as it was.
+- **`prune`** saves a copy with every line and every confirmed reading that it loaded. A pruned line
+  still has its best reading, and every reading whose unconfirmed choices all reach `--below`.
+- **A match** spells the phrase along one connected path of the file's own choices, and crosses a
+  line break only from the end of a line to the beginning of one that runs on from it. It never has
+  two readings of the same stretch. Without `--all`, each of its choices is on a complete path
+  through all its line's confirmed readings, however far off those are.
+- **No match is missed.** Wherever such a path spells the phrase, a match ends at the same syllable
+  of the same choice, and ranks at least as high as that path.
+- **Matches are in order:** by fewest ruled-out choices, then most confirmed syllables, then
+  likelihood, and then the line and point where they end.
 
-Only tested, against a model that lists every path:
-- A match spells the phrase, none is missed, and they come in the right order.
-- A search leaves out the choices that a confirmation elsewhere in the line has cut off.
-- The best reading has the best scores, and pruning discards all that it should.
-- A confirmation or a correction is refused just when it doesn't fit.
+Where those proofs stop:
+- "Likelier" means a smaller sum of whole numbers that stand for the scores' logarithms. That those
+  numbers are right, and that equal products give equal sums, is tested for every score.
+- The search's proofs take the splitting of a text into syllables as given. It's only tested.
+- The proofs about saving go from the book that's decoded to the book that's encoded. That the bytes
+  read back as the same book is only tested, though it's proved that a line's choices always make
+  the same line again.
+- They say what a command does if it succeeds, and not that it will.
+
+Only tested, against a model that lists every path and multiplies its scores exactly:
+- A confirmation or a correction is refused just when it doesn't fit, and the line's other choices
+  stay.
+- Pruning discards all that it should.
+- No match is listed twice. Ties between paths to one syllable, and between matches that end at one
+  point, go as NOTES.md says.
 
 Only tested, in other ways:
-- Reading the CSV file, telling which lines run on, splitting text into syllables, and printing.
-- A file reads back as it was written. Its checksum and its graphs are checked at every load.
-- A crash or a power cut leaves the old file or the new one, and monks who work at the same time
-  don't overwrite each other.
+- Reading the CSV file, telling which lines run on, recording a monk's name, and printing.
+- A damaged file is refused.
+- A refused command changes nothing, a crash or a power cut leaves the old file or the new one, and
+  monks who work at the same time don't overwrite each other.
+
+Checked at every load: the file's checksum, and the rules at the end of FORMAT.md.
