@@ -52,19 +52,9 @@ pub fn Change.applied_to(self, before: Line) -> Line {
 
   var line = copy before
   match self {
-    :confirm(numbers, monk) => for at, number in numbers {
-      invariant @spares_the_rest(before, line)
-      invariant every i in 0..at { is_confirmed_in(numbers[i], line) }
-
-      line.confirm(number, monk)
-    }
+    :confirm(numbers, monk) => for number in numbers { line.confirm(number, monk) }
     :correct(from, to, text, monk) => line.correct(from, to, text, monk)
-    :withdraw(numbers) => for at, number in numbers {
-      invariant @spares_the_rest(before, line)
-      invariant every i in 0..at { not is_confirmed_in(numbers[i], line) }
-
-      line.withdraw(number)
-    }
+    :withdraw(numbers) => for number in numbers { line.withdraw(number) }
   }
 
   line

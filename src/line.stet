@@ -260,11 +260,8 @@ pub fn Line.correct(edit self, from: Point, to: Point, text: Label, monk: Label)
   var choices = copy @choices
   choices.push(correction)
   choices.sort_by_int(choice => choice.from)
-  prove every choice in choices { choice.to <= @end }
-  prove every choice in @choices { choices.has(choice) }
   prove any choice in choices { choice.to == @end }
   self = with_confirmation(choices, correction)
-  prove every choice in choices { @choices.has(choice) }
 }
 
 // A correction that's withdrawn is removed, unless the line needs it. That happens in a pruned
@@ -384,8 +381,11 @@ pub fn Line.prune(edit self, threshold: Score) {
   protected = numbers_of(best)
   possible = @possible_choices()
   prove is_path(best, possible, 0, @end)
-  kept =
-    @possible_choices().filter(choice => protected.has(choice.number) or choice.reaches(threshold))
+  kept = possible.filter(choice => protected.has(choice.number) or choice.reaches(threshold))
+
+  // The best reading is protected, choice by choice.
+  prove every choice in best { possible.has(choice) and protected.has(choice.number) }
+  prove every choice in best { kept.has(choice) }
   prove is_path(best, kept, 0, @end)
   @choices = paths.between(kept, 0, @end)
 }

@@ -137,8 +137,6 @@ pub proof fn of_one_step(step: Step, size: Int, left_over: Int, query: Query) {
       and step.syllables()[skipped..skipped + size] == query.phrase[..size])
   claim passage.merit(query.entries)
     == Merit { ruled_out: 0, confirmed: 0, doubt: 0 }.plus(step, size, query.entries)
-
-  prove passage.all_syllables() == step.syllables()
 }
 
 pub spec fn Merit.plus(self, step: Step, size: Int, entries: [Entry]) -> Merit {

@@ -83,7 +83,6 @@ pub fn between(choices: [Choice], start: Point, end: Point) -> List<Choice> {
   prove keeps_paths(choices, kept, start, end)
   prove every choice in kept { is_on_path(choice, kept, start, end) } by {
     path_through(choice, choices, reached, leading, start, end)
-    stays_on_path(choice, choices, kept, start, end)
   }
 
   kept
@@ -98,7 +97,6 @@ fn points_reached_from(choices: [Choice], start: Point) -> Set<Point> {
 
   var points = Set.of([start])
   for at, choice in choices {
-    invariant all_come_from(start, points, choices)
     invariant every i in 0..at {
       if points.has(choices[i].from) { points.has(choices[i].to) }
     }
@@ -118,7 +116,6 @@ fn points_leading_to(choices: [Choice], end: Point) -> Set<Point> {
 
   var points = Set.of([end])
   for at, choice in reverse choices {
-    invariant all_lead_to(end, points, choices)
     invariant every i in at..choices.size {
       if points.has(choices[i].to) { points.has(choices[i].from) }
     }
@@ -314,12 +311,6 @@ pub proof fn stays_on_path(
 ) {
   require is_on_path(choice, before, start, end) and keeps_paths(before, after, start, end)
   claim is_on_path(choice, after, start, end)
-
-  prove every path: List<Choice> {
-    if is_path(path, before, start, end) and path.has(choice) {
-      is_on_path(choice, after, start, end)
-    }
-  }
 }
 
 // No path to the end has less doubt than the route from its start. If it has as much, no route

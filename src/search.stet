@@ -122,7 +122,6 @@ pub fn find(entries: [Entry], phrase: [Text], scope: Scope) -> List<Match> {
   query = Query { entries, phrase, scope }
   var sweep = Sweep {}
   for at in 0..entries.size {
-    invariant sweep.is_true(query)
     invariant sweep.has_passed(at, [], 0, query)
 
     sweep.cross_line(at, query)
@@ -178,14 +177,9 @@ fn Sweep.visit(edit self, step: Step, is_ruled_out: Bool, query: Query) {
   spelled = @known.get_or_insert_by(text, () => syllables_in(text) else panic("it's never none"))
   trails = trails_through(step, spelled, is_ruled_out, @open, query)
   @open.retain(trail => leads_to(trail.last, step, query.entries) or is_ahead(trail.last, step))
-  spec before = self
   spec all = trails
   for i, trail in take trails {
     invariant @is_true(query)
-    invariant every wanted: Passage {
-      if before.holds(wanted, query) { @holds(wanted, query) }
-    }
-
     invariant every wanted: Passage {
       if any made in all[..i] { made.stands_for(wanted, query.entries) } { @holds(wanted, query) }
     }
@@ -248,8 +242,6 @@ fn trails_through(
   }
 
   for skipped in 0..spelled.size {
-    invariant every made in trails { made.is_true(query) }
-    invariant every trail in open { is_continued(trail, step, trails, query) }
     invariant every i in 0..skipped { is_begun(i, step, trails, query) }
 
     if shared_size(spelled[skipped..], query.phrase) is some(size) {

@@ -138,7 +138,6 @@ proof fn misses_none(wanted: Passage, step: Step, open: [Trail], made: [Trail], 
   claim any trail in made { trail.stands_for(wanted, query.entries) }
 
   if wanted.steps.size == 1 {
-    prove wanted == Passage { steps: [step], size: wanted.size, left_over: wanted.left_over }
     passage.of_one_step(step, wanted.size, wanted.left_over, query)
     prove is_begun(step.syllables().size - wanted.left_over - wanted.size, step, made, query)
   } else {
