@@ -237,6 +237,7 @@ test "two monks at once act as if one came after the other" (first: Work, second
 }
 
 test "whatever fails, a file is the old one or the new one" with scenarios {
+  set_time_limit(120s)
   command = each(
     "confirm book 1b.1 3 5 --by Tenzin",
     "correct book 1b.1 2 3 བར་ --by Pema",
