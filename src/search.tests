@@ -30,6 +30,11 @@ test "only whole syllables match" {
   expect found([choices([(0, 1, "ཆོས་", 1.0)])], each("ཆོ", "ས", "ཆོ་ས")).is_empty()
 }
 
+test "a character that can't be seen doesn't hide a phrase" {
+  line = choices([(0, 1, "ཆོས་\u{2060}དང་", 1.0), (1, 2, "ཚོ\u{200d}གས་", 1.0)])
+  expect found([line], each("ཆོས་དང་ཚོགས", "\u{feff}ཆོས་དང་ཚོགས")) == ["1.1 1.2"]
+}
+
 test "a confirmed match outranks a perfect score, and one that's ruled out comes last" {
   weak = with_confirmed(choices([(0, 1, "ཀ", 0.0), (1, 2, "ག", 0.0)]), [1])
   lines = [
