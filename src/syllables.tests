@@ -25,6 +25,42 @@ test "the ways to type one syllable give the same form" {
   expect of(each("ཆོ\u{f35}ས", "ཆོ\u{f37}ས")) == of("ཆོས")
 }
 
+// Unicode's default ignorable characters, apart from the zero-width space, which is a space.
+const invisible: List<(Int, Int)> = [
+  (0xad, 0xad),
+  (0x34f, 0x34f),
+  (0x61c, 0x61c),
+  (0x115f, 0x1160),
+  (0x17b4, 0x17b5),
+  (0x180b, 0x180f),
+  (0x200c, 0x200f),
+  (0x202a, 0x202e),
+  (0x2060, 0x206f),
+  (0x3164, 0x3164),
+  (0xfe00, 0xfe0f),
+  (0xfeff, 0xfeff),
+  (0xffa0, 0xffa0),
+  (0xfff0, 0xfff8),
+  (0x1bca0, 0x1bca3),
+  (0x1d173, 0x1d17a),
+  (0xe0000, 0xe0fff),
+]
+
+test "texts that look the same have the same syllables, and get the same tshegs when joined" {
+  plain = "།ཧ\u{f74}\u{f71}་མཿས"
+  for (first, last) in invisible {
+    for code in first..=last {
+      unseen = Char.of(u32(code)) else panic("it isn't a surrogate")
+      for at in 0..=plain.size by 3 {
+        (before, after) = (plain[..at], plain[at..])
+        expect of("{before}{unseen}{after}") == of(plain)
+        expect joined(["{before}{unseen}", "{unseen}", "{unseen}{after}"]).replace("{unseen}", "")
+          == joined([before, after])
+      }
+    }
+  }
+}
+
 test "a different vowel or letter makes a different syllable" {
   expect of("པ") != of(each("བ", "པི", "པཱ"))
 }
