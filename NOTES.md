@@ -32,7 +32,8 @@
   missing last line, can only be known from `after_gap`.
 - The end of a choice, and so of a line, is the end of a syllable. A tsheg is printed between two
   choices that have no mark between them.
-- A search treats the ways to encode one syllable as the same, and ignores marks of emphasis.
+- A search treats the ways to encode one syllable as the same. It ignores marks of emphasis, and
+  characters that can't be seen, except that a zero-width space separates syllables.
 - A search gives one match for each choice's syllable at which the phrase can end, along the best
   path to it. Of equal paths, that's the one with the earlier choice, going back from the end.
 - Equal matches come in the order that they end. If that's at the same point, the choice with the

@@ -3,11 +3,12 @@ import unicode
 
 const tsheg = '་'          // The dot between syllables.
 const visarga = '\u{f7f}'  // This is part of a syllable, and ends it in place of a tsheg.
+const zero_width_space = '\u{200b}'
 
 // Returns the syllables in a form that's the same however they were typed.
 pub fn of(text: Str) -> List<Text> {
   var plain = ""
-  for char in text.chars {
+  for char in significant_chars(text) {
     match char {
       '\u{f35}' | '\u{f37}' => {}  // These mark a syllable for emphasis.
       'ༀ' => plain.add("ཨོཾ")        // Unicode doesn't decompose this one.
@@ -24,15 +25,22 @@ pub fn of(text: Str) -> List<Text> {
 pub fn joined(texts: [Str]) -> Text {
   var whole = "", needs_tsheg = false
   for text in texts {
-    chars = text.char_list()
-    if chars.is_empty() { continue }
-    if needs_tsheg and not is_separator(chars[0]) { whole.push_char(tsheg) }
+    chars = significant_chars(text)
+    if needs_tsheg and chars.first() is some(first) and not is_separator(first) {
+      whole.push_char(tsheg)
+    }
+
     whole.add(text)
-    last = chars[chars.size - 1]
-    needs_tsheg = not is_separator(last) and last != visarga
+    if chars.last() is some(last) { needs_tsheg = not is_separator(last) and last != visarga }
   }
 
   whole
+}
+
+// Leaves out what can't be seen, such as a word joiner, unless it's a space.
+fn significant_chars(text: Str) -> List<Char> {
+  text.char_list()
+    .filter(char => char == zero_width_space or not unicode.is_default_ignorable(char))
 }
 
 fn is_separator(char: Char) -> Bool {
@@ -41,7 +49,6 @@ fn is_separator(char: Char) -> Bool {
     '\u{f1a}'..='\u{f1f}' | '\u{f34}' | '\u{f36}' | '\u{f38}' => true  // Signs that stand alone.
     '\u{f3a}'..='\u{f3d}' => true  // Brackets.
     '\u{fbe}'..='\u{fc5}' | '\u{fc7}'..='\u{fda}' => true  // Ornaments and rarer marks.
-    '\u{200b}' => true  // A space with no width.
-    else => char.is_space()
+    else => char.is_space() or char == zero_width_space
   }
 }
