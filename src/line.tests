@@ -122,6 +122,13 @@ test "typing a reading that was offered confirms that choice" {
   expect line.choices == with_confirmed(two_tracks(), [2])
 }
 
+test "typing a confirmed reading changes nothing, even if it was offered twice" {
+  twice = with_confirmed(choices([(0, 1, "ཀ", 0.5), (0, 1, "ཀ", 0.3)]), [each(1, 2)])
+  var line = Line.of(twice)
+  line.correct(0, 1, label("ཀ"), label("Pema"))
+  expect line.choices == twice
+}
+
 test "a correction can't join two paths that exclude each other" {
   var line = Line.of(two_tracks())
   expect line.correct(1, 4, label("ཇ་"), label("Pema")) fails :no_stretch(1, 4)
