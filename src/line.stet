@@ -236,6 +236,13 @@ pub fn Line.correct(edit self, from: Point, to: Point, text: Label, monk: Label)
 
   claim if fails { identical(self, old self) }
 
+  // A monk who agrees with a confirmed reading is never refused, and changes nothing.
+  claim every choice in old @choices {
+    if choice.is_confirmed() and choice.from == from and choice.to == to and choice.text == text {
+      succeeds and self == old self
+    }
+  }
+
   replaced = paths.between(@choices, from, to)
   if from >= to or replaced.is_empty() { fail Refusal.no_stretch(from, to) }
   if @choices.find_where(choice => choice.from == from and choice.to == to and choice.text == text)
