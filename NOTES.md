@@ -42,6 +42,7 @@
 - A choice that's confirmed again keeps the name of the first monk.
 - A correction's points have to be joined by a path already. Its area covers the choices on such
   paths. If the same text was offered between the same points, that choice is confirmed instead.
+  If it was offered more than once, that's the first, unless one of them is confirmed already.
 - A withdrawn correction is removed. If a pruned copy's line would break without it, it stays,
   unconfirmed, and counts as scoring 0.
 - Pruning doesn't renumber choices or points, so both libraries can refer to them.

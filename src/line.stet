@@ -216,10 +216,18 @@ pub fn Line.confirm(edit self, number: u32, monk: Label) {
     any choice in @choices { choice.number == number and choice.is_confirmed() }
   }
 
-  claim every choice in @choices { (old @choices).has(choice) or choice.number == number }
+  claim every choice in @choices {
+    (old @choices).has(choice)
+      or (choice.number == number and (old @choices).has(Choice { ..choice, confirmed_by: none }))
+  }
+
   claim if fails { identical(self, old self) }
 
-  @confirm_at(@position_of(number), monk)
+  at = @position_of(number)
+  if @choices[at].is_confirmed() { return }
+  var choices = copy @choices
+  choices[at].confirmed_by = monk
+  self = with_confirmation(choices, choices[at])
 }
 
 // Confirms a reading that the monk has typed, for the stretch between two of the line's points.
@@ -243,13 +251,13 @@ pub fn Line.correct(edit self, from: Point, to: Point, text: Label, monk: Label)
     }
   }
 
+  // The same text may have been offered more than once.
+  same = @choices.filter(choice => choice.from == from and choice.to == to and choice.text == text)
+  if same.any(choice => choice.is_confirmed()) { return }
+  if same.first() is some(offered) { return @confirm(offered.number, monk) }
+
   replaced = paths.between(@choices, from, to)
   if from >= to or replaced.is_empty() { fail Refusal.no_stretch(from, to) }
-  if @choices.find_where(choice => choice.from == from and choice.to == to and choice.text == text)
-      is some(at) {
-    return @confirm_at(at, monk)
-  }
-
   prove is_on_path(replaced[0], replaced, from, to)
   prove to <= @end by { unfold is_on_path(replaced[0], replaced, from, to) }
   highest = @choices.map(choice => choice.number).max() else panic("a line has a choice")
@@ -298,26 +306,6 @@ pub fn Line.withdraw(edit self, number: u32) {
   var choices = copy @choices
   choices[at].confirmed_by = none
   self = Line.of(choices) catch _ { panic("a withdrawal only opens paths") }
-}
-
-fn Line.confirm_at(edit self, at: Size, monk: Label) {
-  require at < @choices.size
-  spec chosen = (old @choices)[at]
-  claim if fails { identical(self, old self) }
-  claim if succeeds {
-    any choice in @choices {
-      choice.is_confirmed() and Choice { ..choice, confirmed_by: chosen.confirmed_by } == chosen
-    }
-  }
-
-  claim every choice in @choices {
-    (old @choices).has(choice) or Choice { ..choice, confirmed_by: none } == chosen
-  }
-
-  if @choices[at].is_confirmed() { return }
-  var choices = copy @choices
-  choices[at].confirmed_by = monk
-  self = with_confirmation(choices, choices[at])
 }
 
 // Returns none if the line would be broken or cut short.
