@@ -97,6 +97,15 @@ test "a confirmation is recorded, outranks a better score, and can be withdrawn"
   })
 }
 
+test "a choice that's named twice is confirmed once, and withdrawn once" with scenarios {
+  with_book(() => {
+    packed = read_file_bytes("book")
+    _ = output("confirm book 1b.1 3 3 --by Tenzin")
+    _ = output("withdraw book 1b.1 3 3")
+    expect read_file_bytes("book") == packed
+  })
+}
+
 test "a correction is confirmed at once, and is gone when it's withdrawn" with scenarios {
   with_book(() => {
     packed = read_file_bytes("book")
@@ -200,6 +209,8 @@ test "a pruned copy is smaller, reads the same, and keeps the confirmed readings
 table Mistake   | arguments: Str                      | message: Str {
   contradiction | "confirm book 1b.1 1 2 --by Pema"   | "no path has both that reading and what's confirmed. Withdraw choice 3 first"
   overwrite     | "correct book 1b.1 0 2 ཀ --by Pema" | "no path has both that reading and what's confirmed. Withdraw choice 3 first"
+  two_rivals    | "confirm book 1b.1 4 5 --by Pema"   | "no path has all of those choices"
+  one_confirmed | "confirm book 1b.1 2 3 --by Pema"   | "no path has all of those choices"
   past_end      | "correct book 1b.1 3 5 ཀ --by Pema" | "no path leads from point 3 to point 5"
   in_place      | "prune book book --below 0.5"       | "book: it already exists"
   percent       | "prune book other --below 50"       | "--below must be 0 to 1 (see --help)"
