@@ -1,7 +1,7 @@
 // What a monk asks to have done to one line, and all that may come of it.
 import ./choice { Choice, Point }
 import ./label { Label }
-import ./line { Line }
+import ./line { Line, Refusal }
 
 pub type Change =
   | confirm(numbers: List<u32>, monk: Label)
@@ -47,8 +47,19 @@ spec fn is_confirmed_in(number: u32, line: Line) -> Bool {
   any choice in line.choices { choice.number == number and choice.is_confirmed() }
 }
 
+// A refusal speaks of the line as the monk sees it, and never of a change that's half made.
+spec fn is_true_of(refusal: Refusal, line: Line) -> Bool {
+  match refusal {
+    :no_choice(number) => every choice in line.choices { choice.number != number }
+    :not_confirmed(number) => not is_confirmed_in(number, line)
+    :conflict(rivals) => every rival in rivals { rival.is_confirmed() and line.choices.has(rival) }
+    else => true
+  }
+}
+
 pub fn Change.applied_to(self, before: Line) -> Line {
   claim if succeeds { @turns(before, result) }
+  claim if fails Refusal(refusal) { is_true_of(refusal, before) }
 
   var line = copy before
   match self {
