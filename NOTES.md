@@ -38,7 +38,8 @@
   path to it. Of equal paths, that's the one with the earlier choice, going back from the end.
 - Equal matches come in the order that they end. If that's at the same point, the choice with the
   lower number comes first, and then the earlier of its syllables.
-- A command that names several choices changes all of them or none.
+- A command that names several choices changes all of them or none. Naming one twice is the same as
+  naming it once.
 - A choice that's confirmed again keeps the name of the first monk.
 - A correction's points have to be joined by a path already. Its area covers the choices on such
   paths. If the same text was offered between the same points, that choice is confirmed instead.

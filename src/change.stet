@@ -47,25 +47,21 @@ spec fn is_confirmed_in(number: u32, line: Line) -> Bool {
   any choice in line.choices { choice.number == number and choice.is_confirmed() }
 }
 
-// A refusal speaks of the line as the monk sees it, and never of a change that's half made.
-spec fn is_true_of(refusal: Refusal, line: Line) -> Bool {
-  match refusal {
-    :no_choice(number) => every choice in line.choices { choice.number != number }
-    :not_confirmed(number) => not is_confirmed_in(number, line)
-    :conflict(rivals) => every rival in rivals { rival.is_confirmed() and line.choices.has(rival) }
-    else => true
-  }
-}
-
 pub fn Change.applied_to(self, before: Line) -> Line {
   claim if succeeds { @turns(before, result) }
-  claim if fails Refusal(refusal) { is_true_of(refusal, before) }
+  claim if fails Refusal(refusal) { refusal.is_true_of(before) }
 
   var line = copy before
   match self {
-    :confirm(numbers, monk) => for number in numbers { line.confirm(number, monk) }
+    :confirm(numbers, monk) => line.confirm(numbers, monk)
     :correct(from, to, text, monk) => line.correct(from, to, text, monk)
-    :withdraw(numbers) => for number in numbers { line.withdraw(number) }
+    :withdraw(numbers) => for i, number in numbers {
+      invariant every choice in before.choices {
+        numbers[..i].has(choice.number) or line.choices.has(choice)
+      }
+
+      if not numbers[..i].has(number) { line.withdraw(number) }
+    }
   }
 
   line

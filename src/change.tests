@@ -21,7 +21,7 @@ test "several choices are confirmed if they fit, and a refusal names just what's
     .filter(number => confirmed.has(number) and not wanted.any(path => numbers(path).has(number)))
 
   if wanted.is_empty() {
-    expect refusal_of(change, before) is some(refusal) and refusal is not :conflict(_)
+    expect refusal_of(change, before) is some(:exclude_each_other)
   } else if in_the_way.is_empty() {
     expect change.applied_to(before).choices == with_confirmed(offered, confirmed + named)
   } else {

@@ -193,6 +193,7 @@ pub type Refusal =
   | not_confirmed(number: u32)
   | no_stretch(from: Point, to: Point)
   | out_of_numbers
+  | exclude_each_other
   | conflict(rivals: List<Choice>)
 
 pub Refusal is Shown {
@@ -202,6 +203,7 @@ pub Refusal is Shown {
       :not_confirmed(number) => "choice {number} isn't confirmed"
       :no_stretch(from, to) => "no path leads from point {from} to point {to}"
       :out_of_numbers => "the line has no number left for another choice"
+      :exclude_each_other => "no path has all of those choices"
       :conflict(rivals) => {
         names = rivals.map(rival => "choice {rival.number}").join(" and ")
         "no path has both that reading and what's confirmed. Withdraw {names} first"
@@ -210,24 +212,43 @@ pub Refusal is Shown {
   }
 }
 
+// A refusal speaks of the line as the monk sees it, and never of a change that's half made.
+pub spec fn Refusal.is_true_of(self, line: Line) -> Bool {
+  match self {
+    :no_choice(number) => every choice in line.choices { choice.number != number }
+    :not_confirmed(number) => every choice in line.choices {
+      choice.number != number or not choice.is_confirmed()
+    }
+    :conflict(rivals) => every rival in rivals { rival.is_confirmed() and line.choices.has(rival) }
+    else => true
+  }
+}
+
 // A choice that's already confirmed keeps the name of the first monk to confirm it.
-pub fn Line.confirm(edit self, number: u32, monk: Label) {
+pub fn Line.confirm(edit self, numbers: [u32], monk: Label) {
   claim if succeeds {
-    any choice in @choices { choice.number == number and choice.is_confirmed() }
+    every number in numbers {
+      any choice in @choices { choice.number == number and choice.is_confirmed() }
+    }
   }
 
   claim every choice in @choices {
     (old @choices).has(choice)
-      or (choice.number == number and (old @choices).has(Choice { ..choice, confirmed_by: none }))
+      or (numbers.has(choice.number)
+        and (old @choices).has(Choice { ..choice, confirmed_by: none }))
   }
 
   claim if fails { identical(self, old self) }
+  claim if fails Refusal(refusal) { refusal.is_true_of(self) }
 
-  at = @position_of(number)
-  if @choices[at].is_confirmed() { return }
-  var choices = copy @choices
-  choices[at].confirmed_by = monk
-  self = with_confirmation(choices, choices[at])
+  for number in numbers { _ = @position_of(number) }
+  choices = @choices.map(choice => if numbers.has(choice.number) and not choice.is_confirmed() {
+    Choice { ..choice, confirmed_by: monk }
+  } else {
+    choice
+  })
+
+  self = @with_confirmed(choices, numbers)
 }
 
 // Confirms a reading that the monk has typed, for the stretch between two of the line's points.
@@ -243,6 +264,7 @@ pub fn Line.correct(edit self, from: Point, to: Point, text: Label, monk: Label)
   }
 
   claim if fails { identical(self, old self) }
+  claim if fails Refusal(refusal) { refusal.is_true_of(self) }
 
   // A monk who agrees with a confirmed reading is never refused, and changes nothing.
   claim every choice in old @choices {
@@ -254,7 +276,7 @@ pub fn Line.correct(edit self, from: Point, to: Point, text: Label, monk: Label)
   // The same text may have been offered more than once.
   same = @choices.filter(choice => choice.from == from and choice.to == to and choice.text == text)
   if same.any(choice => choice.is_confirmed()) { return }
-  if same.first() is some(offered) { return @confirm(offered.number, monk) }
+  if same.first() is some(offered) { return @confirm([offered.number], monk) }
 
   replaced = paths.between(@choices, from, to)
   if from >= to or replaced.is_empty() { fail Refusal.no_stretch(from, to) }
@@ -276,7 +298,7 @@ pub fn Line.correct(edit self, from: Point, to: Point, text: Label, monk: Label)
   choices.push(correction)
   choices.sort_by_int(choice => choice.from)
   prove any choice in choices { choice.to == @end }
-  self = with_confirmation(choices, correction)
+  self = @with_confirmed(choices, [number])
 }
 
 // A correction that's withdrawn is removed, unless the line needs it. That happens in a pruned
@@ -289,10 +311,8 @@ pub fn Line.withdraw(edit self, number: u32) {
   // It confirms nothing.
   claim keeps_confirmed(@choices, old @choices)
 
-  // The other confirmed readings stay.
-  claim every choice in old @choices {
-    if choice.is_confirmed() and choice.number != number { @choices.has(choice) }
-  }
+  // The other choices stay.
+  claim every choice in old @choices { choice.number == number or @choices.has(choice) }
 
   claim if fails { identical(self, old self) }
 
@@ -322,10 +342,9 @@ fn Line.position_of(self, number: u32) -> Size {
   @choices.find_where(choice => choice.number == number) else fail Refusal.no_choice(number)
 }
 
-// Makes a line from the choices of another, to which the confirmed choice `newest` has been
-// added, or in which it has just been confirmed.
-fn with_confirmation(choices: [Choice], newest: Choice) -> Line {
-  proved require in_order(choices)
+// Makes a line from this one's choices, after those with these numbers are confirmed or added.
+fn Line.with_confirmed(self, choices: [Choice], numbers: [u32]) -> Line {
+  claim if fails Refusal(refusal) { refusal.is_true_of(self) }
   claim if succeeds { is_permutation(result.choices, choices) }
   claim if succeeds {
     any choice in choices { choice.to == result.end }
@@ -333,26 +352,21 @@ fn with_confirmation(choices: [Choice], newest: Choice) -> Line {
 
   Line.of(copy choices) catch flaw {
     if flaw is not :confirmations_conflict { panic("a confirmation disconnects nothing") }
-    fail Refusal.conflict(rivals_of(newest, choices))
+    fail @conflict_with(choices, numbers)
   }
 }
 
-// Returns the confirmed choices that no path shares with this one.
-fn rivals_of(choice: Choice, choices: [Choice]) -> List<Choice> {
-  proved require in_order(choices)
+// What's in the way of some choices is what they'd rule out, if nothing else were confirmed.
+fn Line.conflict_with(self, choices: [Choice], numbers: [u32]) -> Refusal {
+  alone = choices.map(choice => if numbers.has(choice.number) {
+    choice
+  } else {
+    Choice { ..choice, confirmed_by: none }
+  })
 
-  choices.filter(
-    other => other.is_confirmed()
-      and other != choice
-      and not leads_to(choices, other.to, choice.from)
-      and not leads_to(choices, choice.to, other.from)
-  )
-}
-
-fn leads_to(choices: [Choice], start: Point, end: Point) -> Bool {
-  proved require in_order(choices)
-
-  start == end or not paths.between(choices, start, end).is_empty()
+  line = Line.of(alone) catch _ { return :exclude_each_other }
+  possible = numbers_of(line.possible_choices())
+  :conflict(@choices.filter(choice => choice.is_confirmed() and not possible.has(choice.number)))
 }
 
 // ## Pruning

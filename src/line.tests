@@ -56,7 +56,7 @@ test "a line agrees with a list of all its readings" (
 
 test "a conflict names the confirmed choices that are in the way, even those that are far off" {
   var line = Line.of(with_confirmed(two_tracks(), [1, 3]))
-  expect line.confirm(6, label("Pema")) fails :conflict([
+  expect line.confirm([6], label("Pema")) fails :conflict([
     Choice { number: 1, .. },
     Choice { number: 3, .. },
   ])
@@ -65,7 +65,7 @@ test "a conflict names the confirmed choices that are in the way, even those tha
 test "a conflict doesn't name a confirmed choice that fits, whether it's before or after" {
   rows = choices([(0, 1, "ཀ", 1.0), (1, 2, "ཁ", 0.5), (1, 2, "ག", 0.5), (2, 3, "ང", 1.0)])
   var line = Line.of(with_confirmed(rows, [1, 2, 4]))
-  expect line.confirm(3, label("Pema")) fails :conflict([Choice { number: 2, .. }])
+  expect line.confirm([3], label("Pema")) fails :conflict([Choice { number: 2, .. }])
 }
 
 type Step = confirm(FewNumbers) | withdraw(FewNumbers)
@@ -104,7 +104,7 @@ test "a confirmation is accepted just when some path has it and all the others" 
 
 fn apply(edit line: Line, step: Step) {
   match step {
-    :confirm(number) => line.confirm(u32(number), label("Tenzin"))
+    :confirm(number) => line.confirm([u32(number)], label("Tenzin"))
     :withdraw(number) => line.withdraw(u32(number))
   }
 }

@@ -42,7 +42,7 @@ fn worked_line(edit rng: random.Rng) -> Line {
   for _ in 0..4 {
     chosen = line.choices[rng.below(line.choices.size)]
     match rng.below(6) {
-      0 | 1 => line.confirm(chosen.number, any_name(edit rng))
+      0 | 1 => line.confirm([chosen.number], any_name(edit rng))
       2 | 3 => line.correct(chosen.from, chosen.to, any_name(edit rng), any_name(edit rng))
       4 => line.withdraw(chosen.number)
       else => line.prune(0.25)
