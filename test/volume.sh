@@ -40,6 +40,11 @@ same "$("$PROGRAM" show small.pecha 301.1 | grep -c confirmed)" 2
 "$PROGRAM" read small.pecha > small.txt
 cmp whole.txt small.txt
 
+# A reader that stops early isn't an error.
+"$PROGRAM" read volume.pecha 2> errors.txt | head -1 > /dev/null
+"$PROGRAM" search volume.pecha ཧཱུྃ་ཨོཾ 2>> errors.txt | head -1 > /dev/null
+same "$(cat errors.txt)" ""
+
 # If every syllable may be nothing at all, the beginning of a phrase stays open to the last page.
 sed 's/,[^,]*,0\.25,/,,0.25,/' volume.csv > specks.csv
 "$PROGRAM" pack specks.csv specks.pecha > /dev/null
