@@ -47,3 +47,4 @@
 - A withdrawn correction is removed. If a pruned copy's line would break without it, it stays,
   unconfirmed, and counts as scoring 0.
 - Pruning doesn't renumber choices or points, so both libraries can refer to them.
+- A command prints after it saves, so its change stays even if its output can't be written.

@@ -50,7 +50,7 @@ Both readings survive in a smaller copy:
 ## Commands
 
 A LINE is a page and a line number, such as `1a.2`. The exit code is 0 for success, 1 if a search
-finds nothing, and 2 for an error.
+finds nothing, 2 for an error, and 141 if the output's reader stops early, as `head` does.
 
 | Command | What it does |
 |-|-|

@@ -95,18 +95,18 @@ fn pack(csv: Path?, file: Path) {
   bytes = io.reader_or_stdin(csv).read_all()
   book = scans.read(bytes)
   files.create(file, book)
-  io.write_stdout("packed {reports.summary(book)}\n")
+  print("packed {reports.summary(book)}\n")
 }
 
 fn print_readings(file: Path, page: Label?) {
   book = files.load(file)
   entries = if page is some(name) { book.entries_on(name) } else { book.entries }
-  io.write_stdout(reports.best_readings(entries))
+  print(reports.best_readings(entries))
 }
 
 fn show(file: Path, place: Place) {
   book = files.load(file)
-  io.write_stdout(reports.choice_table(book.entries[book.position_of(place)].line))
+  print(reports.choice_table(book.entries[book.position_of(place)].line))
 }
 
 fn print_matches(file: Path, phrase: Phrase, scope: Scope) {
@@ -117,7 +117,7 @@ fn print_matches(file: Path, phrase: Phrase, scope: Scope) {
 }
 
 fn record(file: Path, place: Place, change: Change) {
-  io.write_stdout(reports.choice_table(files.change_line(file, place, change)))
+  print(reports.choice_table(files.change_line(file, place, change)))
 }
 
 fn prune(file: Path, smaller: Path, threshold: Score) {
@@ -130,5 +130,8 @@ fn prune(file: Path, smaller: Path, threshold: Score) {
   before = reports.summary(book)
   book.prune(threshold)
   files.create(smaller, book)
-  io.write_stdout("from {before}\nkept {reports.summary(book)}\n")
+  print("from {before}\nkept {reports.summary(book)}\n")
 }
+
+// This ends the program quietly if the reader has gone, where `io.write_stdout` would fail.
+fn print(text: Str) { io.with_stdout(add => add(text)) }
