@@ -8,7 +8,7 @@ pub type Change =
   | correct(from: Point, to: Point, text: Label, monk: Label)
   | withdraw(numbers: List<u32>)
 
-// The change has been made, and no other confirmed reading has come or gone.
+// The change has been made, and nothing else in the line is different.
 pub spec fn Change.turns(self, before: Line, after: Line) -> Bool {
   @is_made_in(after) and @spares_the_rest(before, after)
 }
@@ -23,12 +23,32 @@ spec fn Change.is_made_in(self, line: Line) -> Bool {
 
 spec fn Change.spares_the_rest(self, before: Line, after: Line) -> Bool {
   after.end == before.end
-    and every choice in before.choices {
-      if choice.is_confirmed() { after.choices.has(choice) or @withdraws(choice) }
-    }
-    and every choice in after.choices {
-      if choice.is_confirmed() { before.choices.has(choice) or @confirms(choice) }
-    }
+    and every choice in before.choices { after.choices.has(choice) or @may_take(choice, after) }
+    and every choice in after.choices { before.choices.has(choice) or @may_bring(choice, before) }
+}
+
+// A choice only gains or loses its confirmation, unless it's a correction that's withdrawn.
+spec fn Change.may_take(self, choice: Choice, after: Line) -> Bool {
+  match self {
+    :confirm(_, monk) | :correct(_, _, _, monk) =>
+      not choice.is_confirmed() and after.choices.has(Choice { ..choice, confirmed_by: monk })
+    :withdraw(numbers) => numbers.has(choice.number)
+      and (choice.is_correction() or after.choices.has(Choice { ..choice, confirmed_by: none }))
+  }
+}
+
+// The only new choice is a correction, and the only new name is that of the monk who asked.
+spec fn Change.may_bring(self, choice: Choice, before: Line) -> Bool {
+  match self {
+    :confirm(_, monk) => @confirms(choice)
+      and choice.confirmed_by == monk
+      and before.choices.has(Choice { ..choice, confirmed_by: none })
+    :correct(_, _, _, monk) => @confirms(choice)
+      and choice.confirmed_by == monk
+      and (choice.is_correction() or before.choices.has(Choice { ..choice, confirmed_by: none }))
+    :withdraw(numbers) => numbers.has(choice.number)
+      and any other in before.choices { choice == Choice { ..other, confirmed_by: none } }
+  }
 }
 
 spec fn Change.confirms(self, choice: Choice) -> Bool {
@@ -37,10 +57,6 @@ spec fn Change.confirms(self, choice: Choice) -> Bool {
     :correct(from, to, text, _) => choice.from == from and choice.to == to and choice.text == text
     :withdraw(_) => false
   }
-}
-
-spec fn Change.withdraws(self, choice: Choice) -> Bool {
-  self is :withdraw(numbers) and numbers.has(choice.number)
 }
 
 spec fn is_confirmed_in(number: u32, line: Line) -> Bool {

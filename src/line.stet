@@ -235,7 +235,13 @@ pub fn Line.confirm(edit self, numbers: [u32], monk: Label) {
   claim every choice in @choices {
     (old @choices).has(choice)
       or (numbers.has(choice.number)
+        and choice.confirmed_by == monk
         and (old @choices).has(Choice { ..choice, confirmed_by: none }))
+  }
+
+  claim every choice in old @choices {
+    @choices.has(choice)
+      or (not choice.is_confirmed() and @choices.has(Choice { ..choice, confirmed_by: monk }))
   }
 
   claim if fails { identical(self, old self) }
@@ -260,7 +266,17 @@ pub fn Line.correct(edit self, from: Point, to: Point, text: Label, monk: Label)
   }
 
   claim every choice in @choices {
-    (old @choices).has(choice) or (choice.from == from and choice.to == to and choice.text == text)
+    (old @choices).has(choice)
+      or (choice.from == from
+        and choice.to == to
+        and choice.text == text
+        and choice.confirmed_by == monk
+        and (choice.is_correction() or (old @choices).has(Choice { ..choice, confirmed_by: none })))
+  }
+
+  claim every choice in old @choices {
+    @choices.has(choice)
+      or (not choice.is_confirmed() and @choices.has(Choice { ..choice, confirmed_by: monk }))
   }
 
   claim if fails { identical(self, old self) }
@@ -308,11 +324,19 @@ pub fn Line.withdraw(edit self, number: u32) {
     every choice in @choices { choice.number != number or not choice.is_confirmed() }
   }
 
-  // It confirms nothing.
-  claim keeps_confirmed(@choices, old @choices)
+  // It confirms nothing, and adds nothing.
+  claim every choice in @choices {
+    (old @choices).has(choice)
+      or (choice.number == number
+        and any other in old @choices { choice == Choice { ..other, confirmed_by: none } })
+  }
 
-  // The other choices stay.
-  claim every choice in old @choices { choice.number == number or @choices.has(choice) }
+  // The other choices stay, and so does this one if the software offered it.
+  claim every choice in old @choices {
+    @choices.has(choice)
+      or (choice.number == number
+        and (choice.is_correction() or @choices.has(Choice { ..choice, confirmed_by: none })))
+  }
 
   claim if fails { identical(self, old self) }
 
