@@ -2,7 +2,7 @@
 import ./change { Change }
 import ./choice { Score }
 import ./label { Label }
-import ./line { Line, keeps_confirmed }
+import ./line { Line, is_pruned, keeps_confirmed }
 
 pub data Place { page: Label, number: u32 }
 
@@ -93,8 +93,14 @@ pub spec fn keeps_lines(before: [Entry], after: [Entry]) -> Bool {
   }
 }
 
+pub spec fn are_pruned(before: [Entry], after: [Entry], threshold: Score) -> Bool {
+  after.size == before.size
+    and every i in 0..before.size { is_pruned(before[i].line, after[i].line, threshold) }
+}
+
 pub fn Book.prune(edit self, threshold: Score) {
   claim keeps_lines(old @entries, @entries)
+  claim are_pruned(old @entries, @entries, threshold)
 
   for edit entry in @entries { entry.line.prune(threshold) }
 }

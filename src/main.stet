@@ -1,7 +1,7 @@
 import cli
 import io
 import system
-import ./book { Place, keeps_lines }
+import ./book { Place, are_pruned, keeps_lines }
 import ./change { Change }
 import ./choice { Point, Score }
 import ./files
@@ -124,6 +124,11 @@ fn prune(file: Path, smaller: Path, threshold: Score) {
   // The copy that's saved has every line and every confirmed reading of the file that was loaded.
   claim before files.create(_, saved) {
     last files.load returned loaded and keeps_lines(loaded.entries, saved.entries)
+  }
+
+  // It has lost what's unlikely at this threshold, and nothing else.
+  claim before files.create(_, saved) {
+    last files.load returned loaded and are_pruned(loaded.entries, saved.entries, threshold)
   }
 
   var book = files.load(file)
