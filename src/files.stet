@@ -5,14 +5,39 @@ import ./change { Change }
 import ./line { Line }
 import ./packing
 
-pub fn load(path: Path) -> Book { packing.decode(io.read(path)) }
+pub fn load(path: Path) -> Book {
+  claim if succeeds {
+    last io.read(from, _) returned contents
+      and from == path
+      and last packing.decode(bytes) returned loaded
+      and bytes == contents
+      and result == loaded
+  }
+
+  packing.decode(io.read(path))
+}
 
 // A file that's already there may hold confirmed readings, so it's never replaced.
-pub fn create(path: Path, book: Book) { io.save_new(path, packing.encode(book)) }
+pub fn create(path: Path, book: Book) {
+  claim never uses files except [io.save_new]
+  claim if succeeds { io.save_new returned _ }
+  claim before io.save_new(to, bytes, _) {
+    to == path
+      and last packing.encode(saved) returned encoded
+      and saved == book
+      and bytes == encoded
+  }
+
+  io.save_new(path, packing.encode(book))
+}
 
 // Changes one line, and returns it as it was saved. Runs that change the same file take turns, and
 // if the change is refused, the file stays as it was.
 pub fn change_line(path: Path, place: Place, change: Change) -> Line {
+  claim never uses files except [io.update]
+  claim if succeeds { io.update returned _ }
+  claim io.update.calls.size <= 1
+
   var changed: Line? = none
   io.update(path, contents => {
     // What's saved is the book that the file held, with this change and no other.

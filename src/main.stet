@@ -53,7 +53,7 @@ Prune is cli.Cli { below as "--below SCORE" }
 Monk is cli.Cli { by as "--by NAME" }
 
 // Only `files.change_line` can replace a file that exists.
-claim never uses files except [files.read, io.save_new, files.change_line]
+claim never uses files except [files.read, files.create, files.change_line]
 
 type NoMatch {}
 
