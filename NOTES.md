@@ -7,8 +7,24 @@
   not to, since corrections are meant to narrow the search. Those paths stay in the file, and
   `search --all` follows them.
 - **Does a phrase run on from one page to the next?** It's taken to, as a book's text does, unless
-  the input marks a gap.
+  the input marks a gap. Pages are taken in the order that the CSV file first names them, so one
+  that's sorted as text (1b, 10a, 2a) joins the wrong pages.
 - **What if two monks disagree?** The second confirmation is refused until the first is withdrawn.
+- **Must a choice's number never be used again?** A correction takes its line's highest number plus
+  one. That may have belonged to a withdrawn correction, so a monk who works from an old listing can
+  withdraw someone else's. In a pruned copy it may have belonged to a discarded choice, so it means
+  different readings in the two libraries. The file could keep each line's highest number, but that
+  needs a new version of the format, and corrections made in two libraries would still share numbers.
+- **Should a search look past more differences in typing?** It knows Tibetan marks, spaces, and the
+  spellings that Unicode counts as equivalent. Other punctuation is part of a syllable, so དང doesn't
+  find (དང). Ignoring it would find that, but might also run a phrase over a "?" that stands for a
+  lost syllable. The fixed form ཪ isn't ར, and an anusvara before its vowel isn't one after it.
+- **How many empty choices may a match pass through?** Any number. If every syllable of a long
+  stretch may be nothing at all, one match can span it, and takes the place of a nearer one if it has
+  more confirmed syllables. Many such matches can fill memory. A limit would stop that, but would
+  miss some paths.
+- **Should an unknown CSV column be refused?** It's ignored, so that the software can write more than
+  is needed. But so is a misspelled `after_gap`, and a phrase then runs on across the gap.
 
 ## Rules that must always hold
 1. A search match follows one connected path, and never mixes readings that exclude each other.
@@ -27,13 +43,14 @@
 - Equal products of scores always tie. Two that differ by less than about one part in 10^24 for each
   of their choices may be ranked either way.
 - Between equally likely readings, the best is the one that takes the earlier choice.
-- A CSV column with an unknown name is ignored. A control character in any text is refused.
+- A control character in any text is refused.
+- A page's name is taken just as it's written, with any spaces around it.
 - Text doesn't run on to a line whose predecessor on the page is missing. A missing page, or a
   missing last line, can only be known from `after_gap`.
 - The end of a choice, and so of a line, is the end of a syllable. A tsheg is printed between two
   choices that have no mark between them.
-- A search treats the ways to encode one syllable as the same. It ignores marks of emphasis, and
-  characters that can't be seen, except that a zero-width space separates syllables.
+- A search ignores marks of emphasis, and characters that can't be seen, except that a zero-width
+  space separates syllables. It takes ༀ as ཨོཾ.
 - A search gives one match for each choice's syllable at which the phrase can end, along the best
   path to it. Of equal paths, that's the one with the earlier choice, going back from the end.
 - Equal matches come in the order that they end. If that's at the same point, the choice with the
@@ -46,5 +63,6 @@
   If it was offered more than once, that's the first, unless one of them is confirmed already.
 - A withdrawn correction is removed. If a pruned copy's line would break without it, it stays,
   unconfirmed, and counts as scoring 0.
-- Pruning doesn't renumber choices or points, so both libraries can refer to them.
+- Pruning doesn't renumber choices or points, so both libraries can refer to those that the
+  software offered.
 - A command prints after it saves, so its change stays even if its output can't be written.

@@ -60,15 +60,15 @@ finds nothing, 2 for an error, and 141 if the output's reader stops early, as `h
 | `confirm FILE LINE CHOICE... --by NAME` | Confirms choices, which rules out every path that avoids them |
 | `correct FILE LINE FROM TO TEXT --by NAME` | Adds a confirmed reading between two points. An empty TEXT says that nothing is printed there |
 | `withdraw FILE LINE CHOICE...` | Takes back confirmations or corrections |
-| `search FILE PHRASE [--all]` | Finds whole syllables, whatever marks are between them. Matches with more confirmed syllables come first, and then those with better scores. `--all` also lists, last, those that are ruled out |
+| `search FILE PHRASE [--all]` | Finds whole syllables, whatever Tibetan marks or spaces are between them. Matches with more confirmed syllables come first, and then those with better scores. `--all` also lists, last, those that are ruled out |
 | `prune FILE SMALLER --below SCORE` | Makes a copy without the choices that are ruled out or score less, or those that then lead nowhere. Each line's best reading stays |
 
 ## The input
 
-The CSV file is UTF-8, with a header and one row for each choice, in any order. A choice leads from
-one *point* of its line to a higher one. A line begins at point 0 and ends at its highest point, and
-every choice has to be on a path between the two. Choices can split a stretch in different ways, as
-in line 1a.2 of the sample.
+The CSV file is UTF-8, with a header and one row for each choice. A page's rows may be in any order.
+A choice leads from one *point* of its line to a higher one. A line begins at point 0 and ends at its
+highest point, and every choice has to be on a path between the two. Choices can split a stretch in
+different ways, as in line 1a.2 of the sample.
 
 | Column | What it holds |
 |-|-|
@@ -80,7 +80,8 @@ in line 1a.2 of the sample.
 | `after_gap` | Optional. `true` in any of a line's rows says that text is missing before that line |
 
 [FORMAT.md](FORMAT.md) describes the binary file. A volume of 600 pages and 756,000 choices takes
-11 MB, and each command handles it in under a second.
+11 MB, and each command handles it in under a second. Time can grow with the square of one line's
+choices, which shows once a line has tens of thousands.
 
 ## What's proved, and what's tested
 
@@ -90,10 +91,14 @@ Proved, for every input:
 - **The best reading** is such a path, whatever the scores are, and no other such path is likelier.
   If one is just as likely, the best reading takes the earlier choice where they part.
 - **`confirm`, `correct` and `withdraw`** save the book that they loaded, with the change that was
-  asked for. What's named is then confirmed, or after a withdrawal, isn't. No other confirmed reading
-  comes or goes, the line ends where it did, and every other line is just as it was.
+  asked for. What's named is then confirmed, or after a withdrawal, isn't. A new confirmation has the
+  monk's name. No choice changes in any other way, only a correction is ever added or removed, the
+  line ends where it did, and every other line is just as it was.
+- **A refusal** only says to withdraw choices that are confirmed, and only says that a choice is
+  missing or unconfirmed if it is. Typing a reading that's confirmed already leaves its line as it
+  is, and isn't refused.
 - **`prune`** saves a copy with every line and every confirmed reading that it loaded. A pruned line
-  still has its best reading, and every reading whose unconfirmed choices all reach `--below`.
+  has just the readings whose choices all reach `--below` or are in its best reading.
 - **A match** spells the phrase along one connected path of the file's own choices, and crosses a
   line break only from the end of a line to the beginning of one that runs on from it. It never has
   two readings of the same stretch. Without `--all`, each of its choices is on a complete path
@@ -110,17 +115,19 @@ Where those proofs stop:
 - The proofs about saving go from the book that's decoded to the book that's encoded. That the bytes
   read back as the same book is only tested, though it's proved that a line's choices always make
   the same line again.
-- They say what a command does if it succeeds, and not that it will.
+- They start from a command's values. That the command line's arguments, such as `--all`, are passed
+  on rightly is only tested.
+- They mostly say what a command does if it succeeds, and not that it will.
 
 Only tested, against a model that lists every path and multiplies its scores exactly:
-- A confirmation or a correction is refused just when it doesn't fit, and the line's other choices
-  stay.
-- Pruning discards all that it should.
+- A confirmation or a correction is refused just when it doesn't fit. What a refused confirmation
+  says to withdraw is both needed and enough.
+- A withdrawn correction is removed, unless its line needs it.
 - No match is listed twice. Ties between paths to one syllable, and between matches that end at one
   point, go as NOTES.md says.
 
 Only tested, in other ways:
-- Reading the CSV file, telling which lines run on, recording a monk's name, and printing.
+- Reading the CSV file, telling which lines run on, a correction's area, and printing.
 - A damaged file is refused.
 - A refused command changes nothing, a crash or a power cut leaves the old file or the new one, and
   monks who work at the same time don't overwrite each other.
