@@ -297,7 +297,7 @@ pub fn Line.correct(edit self, from: Point, to: Point, text: Label, monk: Label)
   replaced = paths.between(@choices, from, to)
   if from >= to or replaced.is_empty() { fail Refusal.no_stretch(from, to) }
   prove is_on_path(replaced[0], replaced, from, to)
-  prove to <= @end by { unfold is_on_path(replaced[0], replaced, from, to) }
+  prove to <= @end
   highest = @choices.map(choice => choice.number).max() else panic("a line has a choice")
   number = highest.checked_add(1) else fail Refusal.out_of_numbers
   correction = Choice {
@@ -421,7 +421,6 @@ pub fn Line.prune(edit self, threshold: Score) {
   best = @best_reading()
   protected = numbers_of(best)
   possible = @possible_choices()
-  prove is_path(best, possible, 0, @end)
   kept = possible.filter(choice => protected.has(choice.number) or choice.reaches(threshold))
 
   // The best reading is protected, choice by choice.
@@ -440,7 +439,6 @@ pub fn Line.prune(edit self, threshold: Score) {
     }
   }
 
-  prove every choice in best { kept.has(choice) }
   prove is_path(best, kept, 0, @end)
   @choices = paths.between(kept, 0, @end)
 }

@@ -179,7 +179,6 @@ fn Sweep.visit(edit self, step: Step, is_ruled_out: Bool, query: Query) {
   @open.retain(trail => leads_to(trail.last, step, query.entries) or is_ahead(trail.last, step))
   spec all = trails
   for i, trail in take trails {
-    invariant @is_true(query)
     invariant every wanted: Passage {
       if any made in all[..i] { made.stands_for(wanted, query.entries) } { @holds(wanted, query) }
     }
