@@ -95,8 +95,7 @@ Proved, for every input:
   monk's name. No choice changes in any other way, only a correction is ever added or removed, the
   line ends where it did, and every other line is just as it was.
 - **A refusal** only says to withdraw choices that are confirmed, and only says that a choice is
-  missing or unconfirmed if it is. Typing a reading that's confirmed already leaves its line as it
-  is, and isn't refused.
+  missing or unconfirmed if it is. A line never refuses a correction that it has confirmed already.
 - **`prune`** saves a copy with every line and every confirmed reading that it loaded. A pruned line
   has just the readings whose choices all reach `--below` or are in its best reading.
 - **A match** spells the phrase along one connected path of the file's own choices, and crosses a
