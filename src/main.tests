@@ -206,6 +206,57 @@ test "a pruned copy is smaller, reads the same, and keeps the confirmed readings
   })
 }
 
+// This was written in version 1 of the format, and can't be made again. It's the sample after a
+// page 10a, pruned at 0.18, and then given a confirmation and a correction.
+const version_1: [u8] = embed "../test/version-1.pecha"
+
+test "a version 1 file opens, with its choices, numbers, confirmations and order of pages"
+    with scenarios {
+  with_book(() => {
+    write_file("old", version_1)
+    expect output("read old") == """
+      10a.1  ཨཱཪྻ་
+      1a.1  ༄༅། །སངས་རྒྱས་ཆོས་དང་
+      1a.2  ཚོགས་ཀྱི་མཆོག་རྣམས་ལ།
+      1b.1  །བྱང་ཆུབ་བར་དུ་
+
+      """
+    expect output("show old 1b.1") == """
+      choice  from  to  score   area           standing           text
+           1     0   1  0.9600  20,30,90,90    best               །བྱང་
+           2     1   2  0.8500  90,30,150,90   best               ཆུབ་
+           4     2   3  0.6000  150,30,210,90  ruled out          པར་
+           5     2   3  0.4000  150,30,210,90  ruled out          སར་
+           7     2   3  typed   150,30,210,90  confirmed by Pema  བར་
+           6     3   4  0.9000  210,30,250,90  best               དུ་
+
+      """
+    expect output("search old ཨཱཪྻ་སངས་རྒྱལ་ཆོས") == """
+      1 of 4 confirmed, score 0.1693
+        10a.1  choice 1  at 20,30,120,90  ཨཱཪྻ་
+        1a.1  choices 1 2 4 6  at 20,30,310,90  ༄༅། །སངས་རྒྱལ་ཆོས་
+
+      """
+  })
+}
+
+test "a version 1 file is only rewritten by a command that changes it" with scenarios {
+  (command, exit_code) = each(
+    ("read old", 0),
+    ("show old 1a.1", 0),
+    ("search old དང", 0),
+    ("prune old small --below 0.5", 0),
+    ("confirm old 1a.1 6 --by Pema", 0),
+    ("correct old 1b.1 2 3 བར་ --by Tenzin", 0),
+    ("confirm old 1a.1 5 --by Pema", 2),
+  )
+  with_book(() => {
+    write_file("old", version_1)
+    expect run_command(command).exit_code == exit_code
+    expect read_file_bytes("old") == version_1
+  })
+}
+
 table Mistake   | arguments: Str                      | message: Str {
   contradiction | "confirm book 1b.1 1 2 --by Pema"   | "no path has both that reading and what's confirmed. Withdraw choice 3 first"
   overwrite     | "correct book 1b.1 0 2 ཀ --by Pema" | "no path has both that reading and what's confirmed. Withdraw choice 3 first"
