@@ -119,6 +119,27 @@ test "a correction is confirmed at once, and is gone when it's withdrawn" with s
   })
 }
 
+test "a withdrawal from an old listing can't remove another monk's correction" with scenarios {
+  text = each("མར་", "བར་")
+  with_book(() => {
+    _ = output("correct book 1b.1 2 3 བར་ --by Pema")
+    _ = output("withdraw book 1b.1 7")
+    listing = output("correct book 1b.1 2 3 {text} --by Tenzin")
+    expect listing.contains("8     2   3  typed   150,30,210,90  confirmed by Tenzin  {text}\n")
+    expect run_command("withdraw book 1b.1 7") == refused("the line has no choice 7")
+    expect output("show book 1b.1") == listing
+  })
+}
+
+test "a correction in a copy doesn't take the number of a choice that was pruned" with scenarios {
+  file = each("small", "smaller")
+  with_book(() => {
+    _ = output("prune book small --below 0.5")
+    _ = output("prune small smaller --below 1")
+    expect output("correct {file} 1a.1 4 5 རང་ --by Pema").contains(" 9     4   5  typed ")
+  })
+}
+
 const no_match = CommandResult { exit_code: 1, stderr: "pecha: no match\n" }
 
 test "search says where a match is, on each of its lines and pages" with scenarios {
@@ -237,6 +258,15 @@ test "a version 1 file opens, with its choices, numbers, confirmations and order
         1a.1  choices 1 2 4 6  at 20,30,310,90  ༄༅། །སངས་རྒྱལ་ཆོས་
 
       """
+  })
+}
+
+test "a version 1 file's lines go on from the highest number that they hold" with scenarios {
+  with_book(() => {
+    write_file("old", version_1)
+    _ = output("withdraw old 1b.1 7")
+    expect output("correct old 1b.1 2 3 མར་ --by Pema").contains(" 8     2   3  typed ")
+    expect output("correct old 1a.1 4 5 རང་ --by Pema").contains(" 8     4   5  typed ")
   })
 }
 
