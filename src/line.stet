@@ -21,6 +21,23 @@ pub type Line { pub readonly choices: List<Choice>, pub readonly end: Point }
   // A confirmed reading is only ever lost by being withdrawn.
   claim every method except [withdraw] { keeps_confirmed(old @choices, @choices) }
 
+  // No number is ever given to a second choice, even once the first has gone.
+  claim every choice in @choices { choice.number <= @highest_number() }
+  claim every method { reuses_no_number(old self, self) }
+
+// The highest number never falls, and one that isn't above it still means the same choice.
+pub spec fn reuses_no_number(before: Line, after: Line) -> Bool {
+  after.highest_number() >= before.highest_number() and every choice in after.choices {
+    choice.number > before.highest_number() or any other in before.choices {
+      choice == Choice { ..other, confirmed_by: choice.confirmed_by }
+    }
+  }
+}
+
+pub fn Line.highest_number(self) -> u32 {
+  @choices.map(choice => choice.number).max() else panic("a line has a choice")
+}
+
 pub spec fn keeps_confirmed(before: [Choice], after: [Choice]) -> Bool {
   every choice in before {
     if choice.is_confirmed() { after.has(choice) }
@@ -298,8 +315,7 @@ pub fn Line.correct(edit self, from: Point, to: Point, text: Label, monk: Label)
   if from >= to or replaced.is_empty() { fail Refusal.no_stretch(from, to) }
   prove is_on_path(replaced[0], replaced, from, to)
   prove to <= @end
-  highest = @choices.map(choice => choice.number).max() else panic("a line has a choice")
-  number = highest.checked_add(1) else fail Refusal.out_of_numbers
+  number = @highest_number().checked_add(1) else fail Refusal.out_of_numbers
   correction = Choice {
     number,
     from,

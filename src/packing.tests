@@ -1,6 +1,6 @@
 import random
 import ./samples {
-  Branches, FewNumbers, book_of, choices, connected_graph, crowded, label, two_tracks,
+  Branches, FewNumbers, book_of, choices, connected_graph, crowded, label, numbers, two_tracks,
   with_confirmed,
 }
 
@@ -39,17 +39,39 @@ fn any_name(edit rng: random.Rng) -> Label { label(names[rng.below(names.size)])
 // Returns a line that several monks have worked on, and that may have been pruned since.
 fn worked_line(edit rng: random.Rng) -> Line {
   var line = Line.of(connected_graph(crowded(edit rng)))
-  for _ in 0..4 {
-    chosen = line.choices[rng.below(line.choices.size)]
-    match rng.below(6) {
-      0 | 1 => line.confirm([chosen.number], any_name(edit rng))
-      2 | 3 => line.correct(chosen.from, chosen.to, any_name(edit rng), any_name(edit rng))
-      4 => line.withdraw(chosen.number)
-      else => line.prune(0.25)
-    } catch _ {}
-  }
-
+  for _ in 0..4 { work_on(edit line, edit rng) }
   line
+}
+
+// Tries one change, which may be refused.
+fn work_on(edit line: Line, edit rng: random.Rng) {
+  chosen = line.choices[rng.below(line.choices.size)]
+  match rng.below(6) {
+    0 | 1 => line.confirm([chosen.number], any_name(edit rng))
+    2 | 3 => line.correct(chosen.from, chosen.to, any_name(edit rng), any_name(edit rng))
+    4 => line.withdraw(chosen.number)
+    else => line.prune(0.25)
+  } catch _ {}
+}
+
+fn saved_and_loaded(line: Line) -> Line {
+  entry = Entry { place: Place { page: label("1a"), number: 1 }, follows_previous: false, line }
+  decode(encode(Book.of([entry]) else panic("there's one place"))).entries[0].line
+}
+
+test "a new choice takes one more than the highest number that its line has ever had" (seed: u32) {
+  var rng = random.new(seed), line = Line.of(connected_graph(crowded(edit rng)))
+  var ever = numbers(line.choices)
+  for _ in 0..60 {
+    before = line.choices.map(choice => Choice { ..choice, confirmed_by: none })
+    work_on(edit line, edit rng)
+    line = saved_and_loaded(line)
+    for choice in line.choices {
+      if before.has(Choice { ..choice, confirmed_by: none }) { continue }
+      expect ever.max() == Int(choice.number) - 1
+      ever.push(choice.number)
+    }
+  }
 }
 
 test "a book with several pages and several monks reads back" (seed: u32) {
