@@ -10,11 +10,9 @@
   the input marks a gap. Pages are taken in the order that the CSV file first names them, so one
   that's sorted as text (1b, 10a, 2a) joins the wrong pages.
 - **What if two monks disagree?** The second confirmation is refused until the first is withdrawn.
-- **Must a choice's number never be used again?** A correction takes its line's highest number plus
-  one. That may have belonged to a withdrawn correction, so a monk who works from an old listing can
-  withdraw someone else's. In a pruned copy it may have belonged to a discarded choice, so it means
-  different readings in the two libraries. The file could keep each line's highest number, but that
-  needs a new version of the format, and corrections made in two libraries would still share numbers.
+- **Does a withdrawn correction that its line has kept get a new number when it's typed again?** It's
+  taken not to. It's still listed under its number, so `correct` confirms it, as it would any other
+  existing choice. This only happens in a pruned copy whose line would break without it.
 - **Should a search look past more differences in typing?** It knows Tibetan marks, spaces, and the
   spellings that Unicode counts as equivalent. Other punctuation is part of a syllable, so དང doesn't
   find (དང). Ignoring it would find that, but might also run a phrase over a "?" that stands for a
@@ -36,6 +34,10 @@
 7. A command that's refused or interrupted leaves the file as it was, or else wholly changed.
 8. A monk's change touches only the line that it names, and never moves that line's end.
 9. No two lines have the same place, and no two choices in a line have the same number.
+10. A number that a line has had, in this file or in one that it was pruned from, is never given to
+    a later correction there.
+11. A file in version 1 of the format still opens, with every choice, number and confirmation that
+    it had.
 
 ## Other rules
 - `pack` and `prune` never replace a file, since it may hold confirmed readings.
@@ -61,6 +63,7 @@
 - A correction's points have to be joined by a path already. Its area covers the choices on such
   paths. If the same text was offered between the same points, that choice is confirmed instead.
   If it was offered more than once, that's the first, unless one of them is confirmed already.
+- A refused command uses no number, and nor does a `correct` that confirms an existing choice.
 - A withdrawn correction is removed. If a pruned copy's line would break without it, it stays,
   unconfirmed, and counts as scoring 0.
 - Pruning doesn't renumber choices or points, so both libraries can refer to those that the

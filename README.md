@@ -63,6 +63,10 @@ finds nothing, 2 for an error, and 141 if the output's reader stops early, as `h
 | `search FILE PHRASE [--all]` | Finds whole syllables, whatever Tibetan marks or spaces are between them. Matches with more confirmed syllables come first, and then those with better scores. `--all` also lists, last, those that are ruled out |
 | `prune FILE SMALLER --below SCORE` | Makes a copy without the choices that are ruled out or score less, or those that then lead nowhere. Each line's best reading stays |
 
+A new correction takes one more than the highest number that its line has ever had, counting
+withdrawn corrections and pruned choices, even in a copy of a copy. But corrections that are made
+separately in two copies may share a number.
+
 ## The input
 
 The CSV file is UTF-8, with a header and one row for each choice. A page's rows may be in any order.
@@ -83,6 +87,10 @@ different ways, as in line 1a.2 of the sample.
 11 MB, and each command handles it in under a second. Time can grow with the square of one line's
 choices, which shows once a line has tens of thousands.
 
+Files in version 1 of the format still open. They have no record of what was withdrawn or pruned, so
+their lines go on from the highest number that they hold. A command that changes such a file saves
+it in version 2, which an older `pecha` can't read. No other command rewrites it.
+
 ## What's proved, and what's tested
 
 Proved, for every input:
@@ -94,6 +102,10 @@ Proved, for every input:
   asked for. What's named is then confirmed, or after a withdrawal, isn't. A new confirmation has the
   monk's name. No choice changes in any other way, only a correction is ever added or removed, the
   line ends where it did, and every other line is just as it was.
+- **Numbers.** No choice's number is above its line's highest number, which no change lowers and a
+  pruned copy keeps. A new correction takes the next one, and nothing else uses one up. A number
+  never comes to mean another choice.
+- **A change that makes no difference** leaves the file's bytes as they were.
 - **A refusal** only says to withdraw choices that are confirmed, and only says that a choice is
   missing or unconfirmed if it is. A line never refuses a correction that it has confirmed already.
 - **`prune`** saves a copy with every line and every confirmed reading that it loaded. A pruned line
@@ -112,8 +124,8 @@ Where those proofs stop:
   numbers are right, and that equal products give equal sums, is tested for every score.
 - The search's proofs take the splitting of a text into syllables as given. It's only tested.
 - The proofs about saving go from the book that's decoded to the book that's encoded. That the bytes
-  read back as the same book is only tested, though it's proved that a line's choices always make
-  the same line again.
+  read back as the same book, with each line's highest number, is only tested, though it's proved
+  that a line's choices and highest number always make the same line again.
 - They start from a command's values. That the command line's arguments, such as `--all`, are passed
   on rightly is only tested.
 - They mostly say what a command does if it succeeds, and not that it will.
@@ -127,7 +139,7 @@ Only tested, against a model that lists every path and multiplies its scores exa
 
 Only tested, in other ways:
 - Reading the CSV file, telling which lines run on, a correction's area, and printing.
-- A damaged file is refused.
+- A damaged file is refused, and a version 1 file opens with all that it had.
 - A refused command changes nothing, a crash or a power cut leaves the old file or the new one, and
   monks who work at the same time don't overwrite each other.
 

@@ -1,7 +1,7 @@
 // What a monk asks to have done to one line, and all that may come of it.
 import ./choice { Choice, Point }
 import ./label { Label }
-import ./line { Line, Refusal }
+import ./line { Line, Refusal, reuses_no_number }
 
 pub type Change =
   | confirm(numbers: List<u32>, monk: Label)
@@ -10,7 +10,7 @@ pub type Change =
 
 // The change has been made, and nothing else in the line is different.
 pub spec fn Change.turns(self, before: Line, after: Line) -> Bool {
-  @is_made_in(after) and @spares_the_rest(before, after)
+  @is_made_in(after) and @spares_the_rest(before, after) and reuses_no_number(before, after)
 }
 
 spec fn Change.is_made_in(self, line: Line) -> Bool {

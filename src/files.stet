@@ -32,7 +32,7 @@ pub fn create(path: Path, book: Book) {
 }
 
 // Changes one line, and returns it as it was saved. Runs that change the same file take turns, and
-// if the change is refused, the file stays as it was.
+// if the change is refused or makes no difference, the file stays as it was, in its own version.
 pub fn change_line(path: Path, place: Place, change: Change) -> Line {
   claim never uses files except [io.update]
   claim if succeeds { io.update returned _ }
@@ -40,18 +40,23 @@ pub fn change_line(path: Path, place: Place, change: Change) -> Line {
 
   var changed: Line? = none
   io.update(path, contents => {
-    // What's saved is the book that the file held, with this change and no other.
+    // What's saved is the book that the file held, with this change and no other. If that's the
+    // same book, it's the same bytes.
     claim if succeeds {
       last packing.decode(bytes) returned loaded
         and contents == bytes
-        and last packing.encode(saved) returned encoded
-        and result == encoded
-        and is_changed(loaded.entries, saved.entries, place, change)
+        and ((result == bytes and is_changed(loaded.entries, loaded.entries, place, change))
+          or (last packing.encode(saved) returned encoded
+            and result == encoded
+            and saved.entries != loaded.entries
+            and is_changed(loaded.entries, saved.entries, place, change)))
     }
 
-    var book = packing.decode(contents else fail io.error(path, :missing))
+    held = contents else fail io.error(path, :missing)
+    var book = packing.decode(held)
+    before = book.entries[book.position_of(place)].line
     changed = book.change_line(place, change)
-    packing.encode(book)
+    if changed == before { copy held } else { packing.encode(book) }
   })
 
   changed else panic("an update that succeeds has called its closure")

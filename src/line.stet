@@ -6,7 +6,11 @@ import ./paths {
 }
 
 // The choices include those that a confirmation has ruled out, so that it can be withdrawn.
-pub type Line { pub readonly choices: List<Choice>, pub readonly end: Point }
+pub type Line {
+  pub readonly choices: List<Choice>,
+  pub readonly end: Point,
+  pub readonly highest_number: u32,  // This counts the choices that were withdrawn or pruned.
+}
   claim in_order(@choices)
   claim every choice in @choices { choice.to <= @end }
   claim numbers_differ(@choices)
@@ -22,20 +26,17 @@ pub type Line { pub readonly choices: List<Choice>, pub readonly end: Point }
   claim every method except [withdraw] { keeps_confirmed(old @choices, @choices) }
 
   // No number is ever given to a second choice, even once the first has gone.
-  claim every choice in @choices { choice.number <= @highest_number() }
+  claim every choice in @choices { choice.number <= @highest_number }
   claim every method { reuses_no_number(old self, self) }
+  claim every method except [correct] { @highest_number == old @highest_number }
 
 // The highest number never falls, and one that isn't above it still means the same choice.
 pub spec fn reuses_no_number(before: Line, after: Line) -> Bool {
-  after.highest_number() >= before.highest_number() and every choice in after.choices {
-    choice.number > before.highest_number() or any other in before.choices {
+  after.highest_number >= before.highest_number and every choice in after.choices {
+    choice.number > before.highest_number or any other in before.choices {
       choice == Choice { ..other, confirmed_by: choice.confirmed_by }
     }
   }
-}
-
-pub fn Line.highest_number(self) -> u32 {
-  @choices.map(choice => choice.number).max() else panic("a line has a choice")
 }
 
 pub spec fn keeps_confirmed(before: [Choice], after: [Choice]) -> Bool {
@@ -78,16 +79,23 @@ pub Flaw is Shown {
   }
 }
 
-// The line ends at the highest point. Every choice has to be on a complete path.
-pub fn Line.of(take choices: List<Choice>) -> Line {
+// The line ends at the highest point. Every choice has to be on a complete path. The numbers up to
+// `used` stay taken, even if no choice has them any more.
+pub fn Line.of(take choices: List<Choice>, used: u32 = 0) -> Line {
   claim if succeeds { is_permutation(result.choices, old choices) }
   claim if succeeds {
     any choice in old choices { choice.to == result.end }
   }
 
-  // Any line's choices make that line again, so its graph is never why a saved file is refused.
+  claim if succeeds {
+    result.highest_number == used
+      or (result.highest_number > used
+        and any choice in old choices { choice.number == result.highest_number })
+  }
+
+  // Any line can be made again from its parts, so its graph is never why a saved file is refused.
   claim every line: Line {
-    if old choices == line.choices { succeeds and result == line }
+    if old choices == line.choices and used == line.highest_number { succeeds and result == line }
   }
 
   choices.sort_by_int(choice => choice.from)
@@ -122,7 +130,8 @@ pub fn Line.of(take choices: List<Choice>) -> Line {
 
   path = paths.likeliest(uncontested(choices), end) else fail Flaw.confirmations_conflict
   proof passes_every_confirmed(path, choices, end)
-  Line { choices, end }
+  held = choices.max_by(choice => choice.number)?.number else panic("it has an end")
+  Line { choices, end, highest_number: max(held, used) }
 }
 
 // Returns the likeliest of the paths that have every confirmed reading.
@@ -306,6 +315,16 @@ pub fn Line.correct(edit self, from: Point, to: Point, text: Label, monk: Label)
     }
   }
 
+  // Only a reading that's new takes a number, and that's the next one.
+  claim if fails or any choice in old @choices {
+    choice.from == from and choice.to == to and choice.text == text
+  } {
+    @highest_number == old @highest_number
+  } else {
+    @highest_number == old @highest_number + 1
+      and any choice in @choices { choice.number == @highest_number and choice.is_correction() }
+  }
+
   // The same text may have been offered more than once.
   same = @choices.filter(choice => choice.from == from and choice.to == to and choice.text == text)
   if same.any(choice => choice.is_confirmed()) { return }
@@ -315,7 +334,7 @@ pub fn Line.correct(edit self, from: Point, to: Point, text: Label, monk: Label)
   if from >= to or replaced.is_empty() { fail Refusal.no_stretch(from, to) }
   prove is_on_path(replaced[0], replaced, from, to)
   prove to <= @end
-  number = @highest_number().checked_add(1) else fail Refusal.out_of_numbers
+  number = @highest_number.checked_add(1) else fail Refusal.out_of_numbers
   correction = Choice {
     number,
     from,
@@ -365,7 +384,7 @@ pub fn Line.withdraw(edit self, number: u32) {
 
   var choices = copy @choices
   choices[at].confirmed_by = none
-  self = Line.of(choices) catch _ { panic("a withdrawal only opens paths") }
+  self = Line.of(choices, @highest_number) catch _ { panic("a withdrawal only opens paths") }
 }
 
 // Returns none if the line would be broken or cut short.
@@ -374,7 +393,7 @@ fn Line.without(self, at: Size) -> Line? {
 
   var choices = copy @choices
   _ = choices.remove(at)
-  rest = Line.of(choices) catch _ { return none }
+  rest = Line.of(choices, @highest_number) catch _ { return none }
   if rest.end == @end { rest } else { none }
 }
 
@@ -390,7 +409,7 @@ fn Line.with_confirmed(self, choices: [Choice], numbers: [u32]) -> Line {
     any choice in choices { choice.to == result.end }
   }
 
-  Line.of(copy choices) catch flaw {
+  Line.of(copy choices, @highest_number) catch flaw {
     if flaw is not :confirmations_conflict { panic("a confirmation disconnects nothing") }
     fail @conflict_with(choices, numbers)
   }

@@ -177,6 +177,21 @@ test "a line that has used the highest number refuses a correction" {
   expect line.correct(0, 1, label("ཁ"), label("Pema")) fails :out_of_numbers
 }
 
+test "so does one whose choice with that number has gone" {
+  var line = Line.of(choices([(0, 1, "ཀ", 1.0)]), u32.max_value() - 1)
+  line.correct(0, 1, label("ཁ"), label("Pema"))
+  line.withdraw(u32.max_value())
+  expect line.correct(0, 1, label("ཁ"), label("Pema")) fails :out_of_numbers
+}
+
+test "typing a withdrawn correction that the line has kept confirms that choice" {
+  var kept = choices([(0, 1, "ཀ", 1.0)])
+  kept[0].score = none
+  var line = Line.of(kept)
+  line.correct(0, 1, label("ཀ"), label("Tenzin"))
+  expect line == Line.of(with_confirmed(kept, [1]))
+}
+
 test "the harshest pruning leaves the one path through a confirmed reading" {
   var line = Line.of(with_confirmed(two_tracks(), [4]))
   line.prune(1)
@@ -207,5 +222,5 @@ test "pruning keeps just the paths made of the best reading and of likely choice
   line.prune(threshold)
   expect line.choices == all.filter(choice => kept.any(path => path.has(choice)))
   expect line.best_reading() == best
-  expect Line.of(line.choices) == line
+  expect Line.of(line.choices, line.highest_number) == line
 }

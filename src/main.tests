@@ -108,14 +108,14 @@ test "a choice that's named twice is confirmed once, and withdrawn once" with sc
 
 test "a correction is confirmed at once, and is gone when it's withdrawn" with scenarios {
   with_book(() => {
-    packed = read_file_bytes("book")
+    (listing, reading) = (output("show book 1b.1"), output("read book"))
     expect output("correct book 1b.1 2 3 བར་ --by Pema")
       .contains("7     2   3  typed   150,30,210,90  confirmed by Pema  བར་\n")
     expect output("correct book 1b.1 3 4 '' --by Pema").ends_with("confirmed by Pema  (nothing)\n")
     expect output("read book 1b") == "1b.1  །བྱང་ཆུབ་བར་\n"
 
     _ = output("withdraw book 1b.1 7 8")
-    expect read_file_bytes("book") == packed
+    expect output("show book 1b.1") == listing and output("read book") == reading
   })
 }
 
@@ -315,6 +315,7 @@ test "a refused command changes nothing" with scenarios {
 table Work   | arguments: Str {
   confirm    | "confirm book 1b.1 3 --by Tenzin"
   correct    | "correct book 1b.1 2 3 བར་ --by Pema"
+  another    | "correct book 1b.1 3 4 ཏུ་ --by Dolma"
   contradict | "confirm book 1b.1 2 --by Pema"
   withdraw   | "withdraw book 1a.1 6"
   read       | "read book"

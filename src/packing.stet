@@ -11,8 +11,12 @@ import ./label { Label }
 import ./line { Line }
 
 const signature = "PECHA"
-const version: u8 = 1
+const latest_version: u8 = 2
 const checksum_size = 4
+
+// A line's flags.
+const runs_on: u8 = 1
+const has_lost_highest: u8 = 2  // Version 1 doesn't have this one.
 
 pub table Error   | message: Str {
   wrong_signature | "it isn't a pecha file"
@@ -36,7 +40,7 @@ pub fn encode(book: Book) -> List<u8> {
   for entry in book.entries { put_entry(edit lines, edit dictionary, entry) }
 
   var out = copy signature.bytes
-  out.push(version)
+  out.push(latest_version)
   put_number(edit out, dictionary.positions.size)
   for label, _ in dictionary.positions { cursor.put_length_prefixed(edit out, label.view()) }
   out.append(lines)
@@ -47,7 +51,11 @@ pub fn encode(book: Book) -> List<u8> {
 fn put_entry(edit out: List<u8>, edit dictionary: Dictionary, entry: Entry) {
   put_number(edit out, dictionary.position(entry.place.page))
   put_number(edit out, entry.place.number)
-  put_number(edit out, if entry.follows_previous { 1 } else { 0 })
+  is_lost = entry.line.choices.all(choice => choice.number < entry.line.highest_number)
+  flags = (if entry.follows_previous { runs_on } else { 0 })
+    | (if is_lost { has_lost_highest } else { 0 })
+  put_number(edit out, flags)
+  if is_lost { put_number(edit out, entry.line.highest_number) }
   put_number(edit out, entry.line.choices.size)
   for choice in entry.line.choices { put_choice(edit out, edit dictionary, choice) }
 }
@@ -82,16 +90,17 @@ pub fn decode(bytes: [u8]) -> Book fails Error {
   if bytes.size <= signature.size + checksum_size { fail Error.wrong_checksum }
   checked = bytes[..bytes.size - checksum_size]
   if bytes.le32(checked.size) != crc.crc32(0, checked) { fail Error.wrong_checksum }
-  if checked[signature.size] != version { fail Error.unknown_version }
+  version = checked[signature.size]
+  if not (1 <= version <= latest_version) { fail Error.unknown_version }
 
   var input = cursor.new(checked[signature.size + 1..])
-  book = read_book(edit input) catch _ { fail Error.malformed }
+  book = read_book(edit input, version) catch _ { fail Error.malformed }
   if not input.is_at_end() { fail Error.malformed }
   book
 }
 
 // No count from the file reserves memory, so a false one just runs out of input.
-fn read_book(edit input: Cursor) -> Book {
+fn read_book(edit input: Cursor, version: u8) -> Book {
   var labels = List<Label>()
   for _ in 0..input.varint_size() {
     text = input.length_prefixed().utf8() else fail Error.malformed
@@ -99,19 +108,29 @@ fn read_book(edit input: Cursor) -> Book {
   }
 
   var entries = List<Entry>()
-  for _ in 0..input.varint_size() { entries.push(read_entry(edit input, labels)) }
+  for _ in 0..input.varint_size() { entries.push(read_entry(edit input, labels, version)) }
   Book.of(entries) else fail Error.malformed
 }
 
-fn read_entry(edit input: Cursor, labels: [Label]) -> Entry {
+fn read_entry(edit input: Cursor, labels: [Label], version: u8) -> Entry {
   page = label_at(labels, input.varint_size())
   number = read_u32(edit input)
   flags = input.varint()
-  if flags > 1 { fail Error.malformed }
+  known_flags = if version == 1 { runs_on } else { runs_on | has_lost_highest }
+  if flags > known_flags { fail Error.malformed }
+  lost: u32? = if (flags & has_lost_highest) != 0 { read_u32(edit input) } else { none }
 
   var choices = List<Choice>()
   for _ in 0..input.varint_size() { choices.push(read_choice(edit input, labels)) }
-  Entry { place: Place { page, number }, follows_previous: flags == 1, line: Line.of(choices) }
+  if lost is some(highest) and choices.any(choice => choice.number >= highest) {
+    fail Error.malformed
+  }
+
+  Entry {
+    place: Place { page, number },
+    follows_previous: (flags & runs_on) != 0,
+    line: Line.of(choices, lost else 0),
+  }
 }
 
 fn read_choice(edit input: Cursor, labels: [Label]) -> Choice {

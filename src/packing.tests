@@ -5,12 +5,12 @@ import ./samples {
 }
 
 // Each field is in the order that FORMAT.md gives. The checksum is left off.
-fn worked_by_hand() -> List<u8> {
+fn worked_by_hand(version: u8 = 2) -> List<u8> {
   dictionary = concat(["\u{3}", "\u{2}1a", "\u{3}ཀ", "\u{6}Tenzin"])
   lines: List<u8> = [1, 0, 1, 0, 2]
   first: List<u8> = [1, 0, 1, 1, 0x89, 0x27, 0, 10, 0, 8, 0]
   correction: List<u8> = [2, 1, 1, 1, 0, 10, 10, 0, 8, 3]
-  concat(["PECHA\u{1}", dictionary, lines, first, correction])
+  concat(["PECHA", [version], dictionary, lines, first, correction])
 }
 
 fn with_checksum(take bytes: List<u8>) -> List<u8> {
@@ -22,13 +22,39 @@ test "the format, worked by hand" {
   var line = with_confirmed(choices([(0, 1, "ཀ", 0.5), (1, 2, "ཀ", 0.0)]), [2])
   line[1].score = none
   expect encode(book_of([line])) == with_checksum(worked_by_hand())
-  expect decode(with_checksum(worked_by_hand())) == book_of([line])
+  expect decode(with_checksum(worked_by_hand(each(1, 2)))) == book_of([line])
+}
+
+// The same file, but its line has flag 2, and then this highest number.
+fn with_highest_number(version: u8, number: [u8]) -> List<u8> {
+  plain = worked_by_hand(version)
+  with_checksum(concat([plain[..24], [2], number, plain[25..]]))
+}
+
+test "a line that has lost its highest number, worked by hand" {
+  bytes = with_highest_number(2, [0xac, 0x02])
+  book = decode(bytes)
+  expect book.entries[0].line.highest_number == 300 and not book.entries[0].follows_previous
+  expect encode(book) == bytes
+}
+
+test "a lost number is above all its line's choices, fits in 32 bits, and isn't in version 1" {
+  expect failure_of(with_highest_number(2, [3])) is none
+  expect failure_of(with_highest_number(2, [each(0, 1, 2)])) == :malformed
+  expect failure_of(with_highest_number(2, [0x83, 0x80, 0x80, 0x80, 0x10])) == :malformed
+  expect failure_of(with_highest_number(1, [3])) == :malformed
 }
 
 test "any graph reads back" (lines: List<(Branches, FewNumbers)>) {
   book =
     book_of(lines.map(((branches, number)) => with_confirmed(connected_graph(branches), [number])))
   expect decode(encode(book)) == book
+
+  // No number has been lost, so version 1 has the same layout.
+  var old_file = encode(book)
+  old_file.truncate(old_file.size - 4)
+  old_file[5] = 1
+  expect decode(with_checksum(old_file)) == book
 }
 
 // Pages, monks and readings share the dictionary, so they're drawn from the same few names.
@@ -109,6 +135,7 @@ test "a book reads back whose labels take more than one byte" {
 
 test "any field reads back" (
   number: u32,
+  used: u32,
   length: u32,
   score: Score?,
   area: Area,
@@ -127,7 +154,12 @@ test "any field reads back" (
     confirmed_by: Label.read(name),
   }
 
-  entry = Entry { place: Place { page: shown, number }, follows_previous, line: Line.of([choice]) }
+  entry = Entry {
+    place: Place { page: shown, number },
+    follows_previous,
+    line: Line.of([choice], used),
+  }
+
   book = Book.of([entry]) else panic("there's one place")
   expect decode(encode(book)) == book
 }
@@ -151,12 +183,13 @@ fn failure_of(bytes: [u8]) -> Error? {
 }
 
 table Forgery     | at: Size | byte: u8 | error: Error = :malformed {
-  version         | 5        | 2        | :unknown_version
+  later_version   | 5        | 3        | :unknown_version
+  version_zero    | 5        | 0        | :unknown_version
   escape_in_text  | 8        | 0x1b
   not_utf8        | 11       | 0xff
   too_many_lines  | 21       | 100
   no_such_page    | 22       | 3
-  unknown_flag    | 24       | 2
+  unknown_flag    | 24       | 4
   bytes_left_over | 25       | 1
   no_start        | 27       | 1
   no_length       | 28       | 0
@@ -170,7 +203,7 @@ table Forgery     | at: Size | byte: u8 | error: Error = :malformed {
 
 test "a file that breaks a rule is refused, even with a right checksum" {
   forgery = each(Forgery.all)
-  var bytes = worked_by_hand()
+  var bytes = worked_by_hand(each(1, 2))
   bytes[forgery.at] = forgery.byte
   expect failure_of(with_checksum(bytes)) == forgery.error
 }
