@@ -161,6 +161,24 @@ test "search says where a match is, on each of its lines and pages" with scenari
   })
 }
 
+test "a phrase runs on to the next page, even if the CSV file is sorted as text" with scenarios {
+  with_book(() => {
+    write_file(
+      "sorted.csv",
+      """
+        page,line,from,to,text,score,left,top,right,bottom
+        10a,1,0,1,ག,1,0,0,1,1
+        1a,1,0,1,ཀ,1,0,0,1,1
+        9b,1,0,1,ཁ,1,0,0,1,1
+        """,
+    )
+    _ = output("pack sorted.csv sorted")
+    expect run_command("search sorted ག་ཀ") == no_match
+    expect output("search sorted ཁ་ག").starts_with("0 of 2 confirmed, score 1.0000\n  9b.1 ")
+    expect output("read sorted") == "1a.1  ཀ\n9b.1  ཁ\n10a.1  ག\n"
+  })
+}
+
 test "search prints every match, with the best first and those that are ruled out last"
     with scenarios {
   with_book(() => {
