@@ -1,3 +1,4 @@
+import random
 import ./samples { label }
 
 const header = "page,line,from,to,text,score,left,top,right,bottom"
@@ -30,13 +31,18 @@ test "rows become numbered choices, whatever their order" {
   ]
 }
 
-test "a line follows the one before it unless something is missing between them" {
-  rows = ["9b,2,", "9b,1,", "10a,1,false", "9b,4,", "10b,2,", "12a,1,true", "12a,2,"]
+// Each row is a page, a line and its `after_gap`. Says whether each line follows the one before.
+fn running_on(rows: [Str]) -> List<Text> {
   book = read(
     "page,line,after_gap,from,to,text,score,left,top,right,bottom\n"
       + rows.map(row => "{row},0,1,ཀ,1,0,0,1,1\n").join("")
   )
-  expect book.entries.map(entry => "{entry.place} {entry.follows_previous}") == [
+  book.entries.map(entry => "{entry.place} {entry.follows_previous}")
+}
+
+test "a line follows the one before it unless something is missing between them" {
+  rows = ["9b,2,", "9b,1,", "10a,1,false", "9b,4,", "10b,2,", "12a,1,true", "12a,2,"]
+  expect running_on(rows) == [
     "9b.1 false", "9b.2 true", "9b.4 false", "10a.1 true", "10b.2 false", "12a.1 false",
     "12a.2 true",
   ]
@@ -70,4 +76,61 @@ table BadRow  | row: Str                  | message: Str {
 test "a bad row is refused, and the message says where it is" {
   bad = each(BadRow.all)
   expect refusal("{header}\n{bad.row}\n") == bad.message
+}
+
+// ## The order of pages
+
+// Packs one line for each name, and returns the pages in the book's order.
+fn page_order(names: [Text]) -> List<Text> {
+  rows = names.map(name => "{name},1,0,1,ཀ,1,0,0,1,1\n").join("")
+  read("{header}\n{rows}").entries.map(entry => "{entry.place.page}")
+}
+
+// These rise in value, and the last three don't fit in 64 bits.
+const values: List<Text> = [
+  "0", "1", "2", "9", "10", "11", "99", "100", "4294967296", "18446744073709551616",
+  "18446744073709551617", "100000000000000000000000000000000000000000",
+]
+
+const sides: List<Text> = ["", "a", "b"]
+
+// Draws some names, with repeats, each with its position among all the pages that there could be.
+fn numbered_pages(edit rng: random.Rng) -> List<(Text, Int)> {
+  List.filled_by(1 + rng.below(40), _ => {
+    (value, side) = (rng.below(values.size), rng.below(sides.size))
+    ("{"0".repeat(rng.below(3))}{values[value]}{sides[side]}", value * sides.size + side)
+  })
+}
+
+test "numbered pages go by value and then by side, and ties by where they first appear" (
+  seed: u32,
+) {
+  var rng = random.new(seed), expected = List<Text>()
+  pages = numbered_pages(edit rng)
+  for wanted in 0..values.size * sides.size {
+    for (name, position) in pages {
+      if position == wanted { _ = expected.push_unique(name) }
+    }
+  }
+
+  expect page_order(pages.map(page => page.0)) == expected
+}
+
+test "if any page has another kind of name, all stay where they first appear" (seed: u32) {
+  other =
+    each("title", "a", "b", "1c", "1A", "1ab", "1ba", "1aa", "a1", " 1", "1a ", "+1", "1.5", "༡")
+  var rng = random.new(seed)
+  var names = numbered_pages(edit rng).map(page => page.0)
+  names.insert(rng.below(names.size + 1), other)
+  expect page_order(names) == Set.of(names).keys()
+}
+
+test "which lines run on doesn't depend on the order of the rows" (seed: u32) {
+  var rng = random.new(seed)
+  var rows = ["1a,1,", "1a,2,", "9b,1,", "9b,3,", "10,2,", "10a,1,", "10b,1,true", "100a,1,"]
+  rng.shuffle(edit rows)
+  expect running_on(rows) == [
+    "1a.1 false", "1a.2 true", "9b.1 true", "9b.3 false", "10.2 false", "10a.1 true", "10b.1 false",
+    "100a.1 true",
+  ]
 }
