@@ -7,8 +7,7 @@
   not to, since corrections are meant to narrow the search. Those paths stay in the file, and
   `search --all` follows them.
 - **Does a phrase run on from one page to the next?** It's taken to, as a book's text does, unless
-  the input marks a gap. Pages are taken in the order that the CSV file first names them, so one
-  that's sorted as text (1b, 10a, 2a) joins the wrong pages.
+  the input marks a gap.
 - **What if two monks disagree?** The second confirmation is refused until the first is withdrawn.
 - **Does a withdrawn correction that its line has kept get a new number when it's typed again?** It's
   taken not to. It's still listed under its number, so `correct` confirms it, as it would any other

@@ -76,12 +76,17 @@ different ways, as in line 1a.2 of the sample.
 
 | Column | What it holds |
 |-|-|
-| `page`, `line` | The page's name, and the line's number from 1. Pages are read in the order that they first appear |
+| `page`, `line` | The page's name, and the line's number from 1. |
 | `from`, `to` | The choice's points |
 | `text` | Any number of whole syllables, with or without their marks |
 | `score` | How likely the choice is, from 0 to 1 |
 | `left`, `top`, `right`, `bottom` | Where it is on the scan, in pixels |
 | `after_gap` | Optional. `true` in any of a line's rows says that text is missing before that line |
+
+If every page's name is ASCII digits, alone or followed by `a` or `b`, pages go in order of their
+numbers, and then bare, `a`, `b`. Names that tie, such as 01a and 1a, stay in the order that they
+first appear. But if even one page has another kind of name, such as `title`, all of them stay in
+the order that they first appear, so list them as they're read. A file that's packed keeps its order.
 
 [FORMAT.md](FORMAT.md) describes the binary file. A volume of 600 pages and 756,000 choices takes
 11 MB, and each command handles it in under a second. Time can grow with the square of one line's
@@ -138,7 +143,8 @@ Only tested, against a model that lists every path and multiplies its scores exa
   point, go as NOTES.md says.
 
 Only tested, in other ways:
-- Reading the CSV file, telling which lines run on, a correction's area, and printing.
+- Reading the CSV file, ordering its pages, telling which lines run on, a correction's area, and
+  printing.
 - A damaged file is refused, and a version 1 file opens with all that it had.
 - A refused command changes nothing, a crash or a power cut leaves the old file or the new one, and
   monks who work at the same time don't overwrite each other.

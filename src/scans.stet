@@ -5,6 +5,8 @@ import ./choice { Area, Choice, Point, nearest_score }
 import ./label { Label }
 import ./line { Line }
 
+const digits = ascii_set("0123456789")
+
 data Row {
   page: Label,
   line: u32,
@@ -37,12 +39,13 @@ pub Error is Shown {
 // The rows that have been read for one scanned line.
 data Draft { choices: List<Choice> = [], is_after_gap: Bool = false }
 
-// Pages come in the order that they're first named, and a page's lines in the order of their
-// numbers.
+// A page's lines come in the order of their numbers.
 pub fn read(bytes: [u8]) -> Book {
   text = bytes.utf8() else fail Error.not_utf8
+  pages = read_drafts(text)
   var entries = List<Entry>()
-  for page, drafts in read_drafts(text) {
+  for page in in_reading_order(pages.keys()) {
+    drafts = pages.get(page) else panic("the page is one of its keys")
     for number in drafts.keys().sorted() {
       draft = drafts.get(number) else panic("the number is one of its keys")
       place = Place { page, number }
@@ -71,6 +74,24 @@ fn read_drafts(text: Str) -> Map<Label, Map<u32, Draft>> {
   }
 
   pages
+}
+
+// Pages that tie keep their order, and so do all of them unless every one is numbered.
+fn in_reading_order(take pages: List<Label>) -> List<Label> {
+  if pages.all(page => rank_of(page.view()) is not none) {
+    pages.sort_by(page => rank_of(page.view()) else panic("every page is numbered"))
+  }
+
+  pages
+}
+
+// Where a page such as 12 or 12a belongs: by its number, and then bare, a, b. The number can be any
+// length, so its digits are compared first by how many there are.
+fn rank_of(page: Str) -> (Size, Str, Str)? {
+  side = page.trim_start_chars(digits)
+  if side.size == page.size or side is not "" | "a" | "b" { return none }
+  number = page.trim_suffix(side).trim_start_chars("0")
+  (number.size, number, side)
 }
 
 // The choice gets its number later, once its line's other choices are known.
