@@ -65,6 +65,21 @@ test "pack reads standard input, and never replaces a file" with scenarios {
   })
 }
 
+test "pack says that it ignored a misspelled column, but only if it succeeds" with scenarios {
+  with_book(() => {
+    header = "page,line,from,to,text,score,left,top,right,bottom,after gap"
+    write_file("typo.csv", "{header}\n1a,1,0,1,ཀ,1,0,0,1,1,true\n")
+    expect run_command("pack typo.csv typo") == CommandResult {
+      stdout: "packed 1 line, 1 choice, 0 confirmed\n",
+      stderr: "pecha: ignored the column \"after gap\"\n",
+    }
+
+    expect run_command("pack typo.csv typo") == refused("typo: it already exists")
+    expect run_command("pack - other", input: "{header}\n")
+      == refused("the CSV file has no choices")
+  })
+}
+
 test "input that can't be used is refused, and makes no file" with scenarios {
   with_book(() => {
     expect run_command("pack book other") == refused("the CSV file isn't UTF-8")
