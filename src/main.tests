@@ -1,4 +1,5 @@
 // These tests run the real main on a simulated machine.
+import random
 import server/scenarios {
   CommandResult, check_all_or_nothing, check_concurrent, read_file, read_file_bytes, run_command,
   write_file,
@@ -77,6 +78,49 @@ test "pack says that it ignored a misspelled column, but only if it succeeds" wi
     expect run_command("pack typo.csv typo") == refused("typo: it already exists")
     expect run_command("pack - other", input: "{header}\n")
       == refused("the CSV file has no choices")
+  })
+}
+
+// A heading as it's written in the CSV file, and as pack names it.
+const unknown_columns: List<(Text, Text)> = [
+  ("note", "note"),
+  ("After_Gap", "After_Gap"),
+  (" after_gap", " after_gap"),
+  ("pages", "pages"),
+  ("མཆན", "མཆན"),
+  ("", ""),
+  ("", ""),
+  (`"a, ""b"""`, `a, "b"`),
+  ("\"two\nlines\"", `two\x0alines`),
+  ("\u{1b}[2J", `\x1b[2J`),
+  ("long".repeat(300), "long".repeat(300)),
+]
+
+test "pack names just the columns that it doesn't use, each on one line, in the header's order" (
+  seed: u32,
+) with scenarios {
+  var rng = random.new(seed), columns = List<(Text, Text, Text?)>()
+  for name in "page line to text score left top right bottom".words() {
+    columns.push((name, "1", none))
+  }
+
+  columns.push(("from", "0", none))
+  if rng.below(2) == 0 { columns.push(("after_gap", "true", none)) }
+  for (heading, name) in unknown_columns {
+    if rng.below(2) == 0 { columns.push((heading, "true", name)) }
+  }
+
+  rng.shuffle(edit columns)
+  byte_order_mark = if rng.below(2) == 0 { "\u{feff}" } else { "" }
+  header = columns.map(column => column.0).join(",")
+  row = columns.map(column => column.1).join(",")
+  ignored = columns.filter_map(column => column.2)
+  with_book(() => {
+    expect run_command("pack - other", input: "{byte_order_mark}{header}\r\n{row}\r\n")
+      == CommandResult {
+        stdout: "packed 1 line, 1 choice, 0 confirmed\n",
+        stderr: ignored.map(name => "pecha: ignored the column \"{name}\"\n").join(""),
+      }
   })
 }
 
