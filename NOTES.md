@@ -20,8 +20,6 @@
   stretch may be nothing at all, one match can span it, and takes the place of a nearer one if it has
   more confirmed syllables. Many such matches can fill memory. A limit would stop that, but would
   miss some paths.
-- **Should an unknown CSV column be refused?** It's ignored, so that the software can write more than
-  is needed. But so is a misspelled `after_gap`, and a phrase then runs on across the gap.
 
 ## Rules that must always hold
 1. A search match follows one connected path, and never mixes readings that exclude each other.
@@ -45,6 +43,8 @@
   of their choices may be ranked either way.
 - Between equally likely readings, the best is the one that takes the earlier choice.
 - A control character in any text is refused.
+- A column with no name is reported as ignored too. A control character in a column's name is shown
+  as an escape, such as `\x0a`.
 - A page's name is taken just as it's written, with any spaces around it.
 - Text doesn't run on to a line whose predecessor on the page is missing. A missing page, or a
   missing last line, can only be known from `after_gap`.

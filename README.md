@@ -83,6 +83,11 @@ different ways, as in line 1a.2 of the sample.
 | `left`, `top`, `right`, `bottom` | Where it is on the scan, in pixels |
 | `after_gap` | Optional. `true` in any of a line's rows says that text is missing before that line |
 
+Any other column is ignored. When `pack` succeeds, it names each one on standard error, in the
+header's order, so that a misspelling is noticed:
+
+    pecha: ignored the column "after gap"
+
 If every page's name is ASCII digits, alone or followed by `a` or `b`, pages go in order of their
 numbers, and then bare, `a`, `b`. Names that tie, such as 01a and 1a, stay in the order that they
 first appear. But if even one page has another kind of name, such as `title`, all of them stay in
@@ -143,8 +148,8 @@ Only tested, against a model that lists every path and multiplies its scores exa
   point, go as NOTES.md says.
 
 Only tested, in other ways:
-- Reading the CSV file, ordering its pages, telling which lines run on, a correction's area, and
-  printing.
+- Reading the CSV file, naming the columns that are ignored, ordering the pages, telling which lines
+  run on, a correction's area, and printing.
 - A damaged file is refused, and a version 1 file opens with all that it had.
 - A refused command changes nothing, a crash or a power cut leaves the old file or the new one, and
   monks who work at the same time don't overwrite each other.

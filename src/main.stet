@@ -93,9 +93,13 @@ fn run(command: Command) {
 
 fn pack(csv: Path?, file: Path) {
   bytes = io.reader_or_stdin(csv).read_all()
-  book = scans.read(bytes)
-  files.create(file, book)
-  print("packed {reports.summary(book)}\n")
+  scan = scans.read(bytes)
+  files.create(file, scan.book)
+  for name in scan.ignored_columns {
+    Log.line(system.unquoted_line("pecha: ignored the column \"{name}\""))
+  }
+
+  print("packed {reports.summary(scan.book)}\n")
 }
 
 fn print_readings(file: Path, page: Label?) {

@@ -39,10 +39,14 @@ pub Error is Shown {
 // The rows that have been read for one scanned line.
 data Draft { choices: List<Choice> = [], is_after_gap: Bool = false }
 
+// What a CSV file holds. The ignored columns are in the header's order.
+pub data Scan { book: Book, ignored_columns: List<Text> }
+
 // A page's lines come in the order of their numbers.
-pub fn read(bytes: [u8]) -> Book {
+pub fn read(bytes: [u8]) -> Scan {
   text = bytes.utf8() else fail Error.not_utf8
-  pages = read_drafts(text)
+  var reader = csv.named_reader(text, ',')
+  pages = read_drafts(edit reader)
   var entries = List<Entry>()
   for page in in_reading_order(pages.keys()) {
     drafts = pages.get(page) else panic("the page is one of its keys")
@@ -60,11 +64,15 @@ pub fn read(bytes: [u8]) -> Book {
   }
 
   if entries.is_empty() { fail Error.no_rows }
-  Book.of(entries) else panic("each place has one draft")
+  known = csv.column_names<Row>()
+  Scan {
+    book: Book.of(entries) else panic("each place has one draft"),
+    ignored_columns: reader.names.filter(name => not known.has(name)),
+  }
 }
 
-fn read_drafts(text: Str) -> Map<Label, Map<u32, Draft>> {
-  var pages = Map<Label, Map<u32, Draft>>(), reader = csv.named_reader(text, ',')
+fn read_drafts(edit reader: csv.Reader) -> Map<Label, Map<u32, Draft>> {
+  var pages = Map<Label, Map<u32, Draft>>()
   while reader.next() {
     row = reader.decode<Row>(csv.RecordOptions { allow_missing: ["after_gap"] })
     choice = row.choice(reader.line)

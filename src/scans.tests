@@ -9,7 +9,7 @@ fn refusal(text: Str) -> Text {
 }
 
 test "rows become numbered choices, whatever their order" {
-  book = read("{header}\n1a,1,1,2,,1,50,6,70,8\n1a,1,0,1,ཀ་,0.87316,1,2,3,4\n")
+  book = read("{header}\n1a,1,1,2,,1,50,6,70,8\n1a,1,0,1,ཀ་,0.87316,1,2,3,4\n").book
   expect book.entries.size == 1
   expect book.entries[0].line.choices == [
     Choice {
@@ -36,7 +36,7 @@ fn running_on(rows: [Str]) -> List<Text> {
   book = read(
     "page,line,after_gap,from,to,text,score,left,top,right,bottom\n"
       + rows.map(row => "{row},0,1,ཀ,1,0,0,1,1\n").join("")
-  )
+  ).book
   book.entries.map(entry => "{entry.place} {entry.follows_previous}")
 }
 
@@ -51,7 +51,7 @@ test "a line follows the one before it unless something is missing between them"
 test "any one of a line's rows can mark a gap" {
   marked = each(0..3)
   rows = List.filled_by(3, i => "1a,2,0,1,ཀ,1,0,0,1,1,{i == marked}\n").join("")
-  book = read("{header},after_gap\n1a,1,0,1,ཀ,1,0,0,1,1,\n{rows}")
+  book = read("{header},after_gap\n1a,1,0,1,ཀ,1,0,0,1,1,\n{rows}").book
   expect not book.entries[1].follows_previous
 }
 
@@ -83,7 +83,7 @@ test "a bad row is refused, and the message says where it is" {
 // Packs one line for each name, and returns the pages in the book's order.
 fn page_order(names: [Text]) -> List<Text> {
   rows = names.map(name => "{name},1,0,1,ཀ,1,0,0,1,1\n").join("")
-  read("{header}\n{rows}").entries.map(entry => "{entry.place.page}")
+  read("{header}\n{rows}").book.entries.map(entry => "{entry.place.page}")
 }
 
 // These rise in value, and the last three don't fit in 64 bits.
