@@ -35,6 +35,11 @@ test "a character that can't be seen doesn't hide a phrase" {
   expect found([line], each("ཆོས་དང་ཚོགས", "\u{feff}ཆོས་དང་ཚོགས")) == ["1.1 1.2"]
 }
 
+test "a fixed-form letter doesn't hide a phrase, whether it's in the phrase or the reading" {
+  line = choices([(0, 1, each("ཨཱཪྻ་", "ཨཱརྱ་"), 1.0)])
+  expect found([line], each("ཨཱརྱ", "ཨཱཪྻ")) == ["1.1"]
+}
+
 test "a confirmed match outranks a perfect score, and one that's ruled out comes last" {
   weak = with_confirmed(choices([(0, 1, "ཀ", 0.0), (1, 2, "ག", 0.0)]), [1])
   lines = [
