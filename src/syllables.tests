@@ -25,6 +25,30 @@ test "the ways to type one syllable give the same form" {
   expect of(each("ཆོ\u{f35}ས", "ཆོ\u{f37}ས")) == of("ཆོས")
 }
 
+// Each is a letter's ordinary form and its fixed form.
+const fixed_forms: List<(Int, Int)> = [
+  (0xf62, 0xf6a),
+  (0xfad, 0xfba),
+  (0xfb1, 0xfbb),
+  (0xfb2, 0xfbc),
+]
+
+test "two letters make the same syllable just when they're forms of one letter" {
+  // These put the letter alone, above, below, and before a vowel that Unicode can join to it.
+  (before, after) = each(("", ""), ("", "\u{f90}"), ("ཀ", ""), ("ཀ", "\u{f71}\u{f80}"))
+  var spelled = Map<Int, List<Text>>()
+  for code in 0xf40..=0xfbc {
+    char = Char.of(u32(code)) else panic("it isn't a surrogate")
+    if unicode.is_letter(char) or code >= 0xf90 { spelled[code] = of("{before}{char}{after}") }
+  }
+
+  for first, one in spelled {
+    for second, other in spelled {
+      if first < second { expect (one == other) == fixed_forms.has((first, second)) }
+    }
+  }
+}
+
 // Unicode's default ignorable characters, apart from the zero-width space, which is a space.
 const invisible: List<(Int, Int)> = [
   (0xad, 0xad),
