@@ -15,7 +15,7 @@
 - **Should a search look past more differences in typing?** It knows Tibetan marks, spaces, and the
   spellings that Unicode counts as equivalent. Other punctuation is part of a syllable, so དང doesn't
   find (དང). Ignoring it would find that, but might also run a phrase over a "?" that stands for a
-  lost syllable. The fixed form ཪ isn't ར, and an anusvara before its vowel isn't one after it.
+  lost syllable. An anusvara before its vowel isn't one after it.
 - **How many empty choices may a match pass through?** Any number. If every syllable of a long
   stretch may be nothing at all, one match can span it, and takes the place of a nearer one if it has
   more confirmed syllables. Many such matches can fill memory. A limit would stop that, but would
@@ -52,6 +52,9 @@
   choices that have no mark between them.
 - A search ignores marks of emphasis, and characters that can't be seen, except that a zero-width
   space separates syllables. It takes ༀ as ཨོཾ.
+- A search takes U+0F6A as U+0F62, U+0FBA as U+0FAD, U+0FBB as U+0FB1 and U+0FBC as U+0FB2, in the
+  phrase and the readings. Text is stored and printed as it was given, and `correct` compares it
+  exactly.
 - A search gives one match for each choice's syllable at which the phrase can end, along the best
   path to it. Of equal paths, that's the one with the earlier choice, going back from the end.
 - Equal matches come in the order that they end. If that's at the same point, the choice with the

@@ -60,7 +60,7 @@ finds nothing, 2 for an error, and 141 if the output's reader stops early, as `h
 | `confirm FILE LINE CHOICE... --by NAME` | Confirms choices, which rules out every path that avoids them |
 | `correct FILE LINE FROM TO TEXT --by NAME` | Adds a confirmed reading between two points. An empty TEXT says that nothing is printed there |
 | `withdraw FILE LINE CHOICE...` | Takes back confirmations or corrections |
-| `search FILE PHRASE [--all]` | Finds whole syllables, whatever Tibetan marks or spaces are between them. Matches with more confirmed syllables come first, and then those with better scores. `--all` also lists, last, those that are ruled out |
+| `search FILE PHRASE [--all]` | Finds whole syllables, whatever Tibetan marks or spaces are between them. It takes the four fixed-form letters as their ordinary forms, so ཨཱརྱ finds ཨཱཪྻ. Matches with more confirmed syllables come first, and then those with better scores. `--all` also lists, last, those that are ruled out |
 | `prune FILE SMALLER --below SCORE` | Makes a copy without the choices that are ruled out or score less, or those that then lead nowhere. Each line's best reading stays |
 
 A new correction takes one more than the highest number that its line has ever had, counting

@@ -10,8 +10,12 @@ pub fn of(text: Str) -> List<Text> {
   var plain = ""
   for char in significant_chars(text) {
     match char {
-      '\u{f35}' | '\u{f37}' => {}  // These mark a syllable for emphasis.
-      'ༀ' => plain.add("ཨོཾ")        // Unicode doesn't decompose this one.
+      '\u{f35}' | '\u{f37}' => {}              // These mark a syllable for emphasis.
+      'ༀ' => plain.add("ཨོཾ")                    // Unicode doesn't decompose this one.
+      '\u{f6a}' => plain.push_char('\u{f62}')  // Nor the fixed forms of ra,
+      '\u{fba}' => plain.push_char('\u{fad}')  // subjoined wa,
+      '\u{fbb}' => plain.push_char('\u{fb1}')  // subjoined ya
+      '\u{fbc}' => plain.push_char('\u{fb2}')  // and subjoined ra.
       syllables.visarga => plain.add("{visarga}{tsheg}")
       else => plain.push_char(char)
     }
