@@ -304,6 +304,65 @@ test "a pruned copy is smaller, reads the same, and keeps the confirmed readings
   })
 }
 
+test "numbers, pages, columns and fixed forms work together" with scenarios {
+  scenarios.run(main, autostart: false, () => {
+    write_file(
+      "book.csv",
+      """
+        page,line,from,to,text,score,left,top,right,bottom,after gap
+        10a,1,0,1,ཏཱ་རཱ་,0.9,20,30,120,90,
+        10a,1,0,1,ཏ་ར་,0.1,20,30,120,90,
+        9b,1,0,1,ན་མ་,0.8,20,30,100,90,
+        9b,1,1,2,ཨཱཪྻ་,0.5,100,30,180,90,
+
+        """,
+    )
+    expect run_command("pack book.csv book.pecha") == CommandResult {
+      stdout: "packed 2 lines, 4 choices, 0 confirmed\n",
+      stderr: "pecha: ignored the column \"after gap\"\n",
+    }
+
+    expect output("search book.pecha ཨཱརྱ་ཏཱ་རཱ") == """
+      0 of 3 confirmed, score 0.4500
+        9b.1  choice 2  at 100,30,180,90  ཨཱཪྻ་
+        10a.1  choice 1  at 20,30,120,90  ཏཱ་རཱ་
+
+      """
+    expect output("correct book.pecha 9b.1 0 1 ན་མོ་ --by Pema") == """
+      choice  from  to  score   area           standing           text
+           1     0   1  0.8000  20,30,100,90   ruled out          ན་མ་
+           3     0   1  typed   20,30,100,90   confirmed by Pema  ན་མོ་
+           2     1   2  0.5000  100,30,180,90  best               ཨཱཪྻ་
+
+      """
+    expect output("withdraw book.pecha 9b.1 3") == """
+      choice  from  to  score   area           standing  text
+           1     0   1  0.8000  20,30,100,90   best      ན་མ་
+           2     1   2  0.5000  100,30,180,90  best      ཨཱཪྻ་
+
+      """
+    expect output("correct book.pecha 9b.1 1 2 ཨཱརྱ་ --by Tenzin") == """
+      choice  from  to  score   area           standing             text
+           1     0   1  0.8000  20,30,100,90   best                 ན་མ་
+           2     1   2  0.5000  100,30,180,90  ruled out            ཨཱཪྻ་
+           4     1   2  typed   100,30,180,90  confirmed by Tenzin  ཨཱརྱ་
+
+      """
+    expect run_command("withdraw book.pecha 9b.1 3") == refused("the line has no choice 3")
+    expect output("prune book.pecha small.pecha --below 0.5") == """
+      from 2 lines, 5 choices, 1 confirmed
+      kept 2 lines, 3 choices, 1 confirmed
+
+      """
+    expect output("correct small.pecha 10a.1 0 1 ཏཱ་རེ་ --by Pema") == """
+      choice  from  to  score   area          standing           text
+           1     0   1  0.9000  20,30,120,90  ruled out          ཏཱ་རཱ་
+           3     0   1  typed   20,30,120,90  confirmed by Pema  ཏཱ་རེ་
+
+      """
+  })
+}
+
 // This was written in version 1 of the format, and can't be made again. It's the sample after a
 // page 10a, pruned at 0.18, and then given a confirmation and a correction.
 const version_1: [u8] = embed "../test/version-1.pecha"

@@ -24,6 +24,11 @@ awk 'BEGIN {
 same "$("$PROGRAM" pack volume.csv volume.pecha)" "packed 4,200 lines, 756,000 choices, 0 confirmed"
 same "$("$PROGRAM" search volume.pecha ཧཱུྃ་ཨོཾ | grep -c score)" 4199
 
+# Pages that are sorted as text make the same book.
+(head -1 volume.csv; tail -n +2 volume.csv | LC_ALL=C sort -s -t, -k1,1) > sorted.csv
+"$PROGRAM" pack sorted.csv sorted.pecha > /dev/null
+cmp sorted.pecha volume.pecha
+
 # Monks who work at the same time don't overwrite each other.
 "$PROGRAM" confirm volume.pecha 300.7 180 --by Tenzin > /dev/null &
 "$PROGRAM" confirm volume.pecha 301.1 3 --by Pema > /dev/null &
@@ -39,6 +44,9 @@ same "$("$PROGRAM" show small.pecha 301.1 | grep -c confirmed)" 2
 "$PROGRAM" read volume.pecha > whole.txt
 "$PROGRAM" read small.pecha > small.txt
 cmp whole.txt small.txt
+
+# The copy remembers the numbers that were pruned.
+same "$("$PROGRAM" correct small.pecha 9.1 0 1 ཨཱཿ --by Pema | awk '/typed/ { print $1 }')" 181
 
 # A reader that stops early isn't an error.
 "$PROGRAM" read volume.pecha 2> errors.txt | head -1 > /dev/null
