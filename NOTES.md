@@ -1,25 +1,9 @@
 # Notes
 
 ## Open questions about the spec
-- **What does the reading software write?** The spec names no format, so the command takes a CSV
-  file with one row for each choice.
-- **Does a search "along any path" include the paths that a confirmation has ruled out?** It's taken
-  not to, since corrections are meant to narrow the search. Those paths stay in the file, and
-  `search --all` follows them.
-- **Does a phrase run on from one page to the next?** It's taken to, as a book's text does, unless
-  the input marks a gap.
-- **What if two monks disagree?** The second confirmation is refused until the first is withdrawn.
 - **Does a withdrawn correction that its line has kept get a new number when it's typed again?** It's
   taken not to. It's still listed under its number, so `correct` confirms it, as it would any other
   existing choice. This only happens in a pruned copy whose line would break without it.
-- **Should a search look past more differences in typing?** It knows Tibetan marks, spaces, and the
-  spellings that Unicode counts as equivalent. Other punctuation is part of a syllable, so དང doesn't
-  find (དང). Ignoring it would find that, but might also run a phrase over a "?" that stands for a
-  lost syllable. An anusvara before its vowel isn't one after it.
-- **How many empty choices may a match pass through?** Any number. If every syllable of a long
-  stretch may be nothing at all, one match can span it, and takes the place of a nearer one if it has
-  more confirmed syllables. Many such matches can fill memory. A limit would stop that, but would
-  miss some paths.
 
 ## Rules that must always hold
 1. A search match follows one connected path, and never mixes readings that exclude each other.
@@ -37,6 +21,13 @@
     it had.
 
 ## Other rules
+- The input is a CSV file, with one row for each choice.
+- A search skips the paths that a confirmation has ruled out, unless it's given `--all`.
+- A phrase runs on from one page to the next, unless the input marks a gap.
+- A confirmation that conflicts with another is refused until the first is withdrawn.
+- A match may pass through any number of empty choices. If every syllable of a long stretch may be
+  nothing at all, one match can span it, and takes the place of a nearer one if it has more confirmed
+  syllables. Many such matches can fill memory.
 - `pack` and `prune` never replace a file, since it may hold confirmed readings.
 - Scores are rounded to four places. In a product, 0 counts as 0.00005 and a confirmed choice as 1.
 - Equal products of scores always tie. Two that differ by less than about one part in 10^24 for each
@@ -55,6 +46,9 @@
 - A search takes U+0F6A as U+0F62, U+0FBA as U+0FAD, U+0FBB as U+0FB1 and U+0FBC as U+0FB2, in the
   phrase and the readings. Text is stored and printed as it was given, and `correct` compares it
   exactly.
+- A search also looks past Tibetan marks, spaces, and the spellings that Unicode counts as
+  equivalent. Other punctuation and spellings count, so དང doesn't find (དང), and an anusvara before
+  its vowel isn't one after it.
 - A search gives one match for each choice's syllable at which the phrase can end, along the best
   path to it. Of equal paths, that's the one with the earlier choice, going back from the end.
 - Equal matches come in the order that they end. If that's at the same point, the choice with the
