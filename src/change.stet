@@ -10,7 +10,17 @@ pub type Change =
 
 // The change has been made, and nothing else in the line is different.
 pub spec fn Change.turns(self, before: Line, after: Line) -> Bool {
-  @is_made_in(after) and @spares_the_rest(before, after) and reuses_no_number(before, after)
+  @is_made_in(after)
+    and @spares_the_rest(before, after)
+    and reuses_no_number(before, after)
+    and skips_no_number(before, after)
+}
+
+// The highest number only rises by one, and only for a choice that takes it.
+spec fn skips_no_number(before: Line, after: Line) -> Bool {
+  after.highest_number == before.highest_number
+    or (after.highest_number == before.highest_number + 1
+      and any choice in after.choices { choice.number == after.highest_number })
 }
 
 spec fn Change.is_made_in(self, line: Line) -> Bool {
