@@ -76,7 +76,7 @@ different ways, as in line 1a.2 of the sample.
 
 | Column | What it holds |
 |-|-|
-| `page`, `line` | The page's name, and the line's number from 1. |
+| `page`, `line` | The page's name, and the line's number from 1 |
 | `from`, `to` | The choice's points |
 | `text` | Any number of whole syllables, with or without their marks |
 | `score` | How likely the choice is, from 0 to 1 |

@@ -115,7 +115,7 @@ test "pack names just the columns that it doesn't use, each on one line, in the 
   header = columns.map(column => column.0).join(",")
   row = columns.map(column => column.1).join(",")
   ignored = columns.filter_map(column => column.2)
-  with_book(() => {
+  scenarios.run(main, autostart: false, () => {
     expect run_command("pack - other", input: "{byte_order_mark}{header}\r\n{row}\r\n")
       == CommandResult {
         stdout: "packed 1 line, 1 choice, 0 confirmed\n",
