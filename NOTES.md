@@ -1,9 +1,9 @@
 # Notes
 
 ## Open questions about the spec
-- **Does a withdrawn correction that its line has kept get a new number when it's typed again?** It's
-  taken not to. It's still listed under its number, so `correct` confirms it, as it would any other
-  existing choice. This only happens in a pruned copy whose line would break without it.
+- **What should a merge do if a line has no number left for a typed choice?** None of its outcomes
+  fits, so it's taken to refuse the whole merge, with exit code 2, as `correct` refuses. It only
+  happens once a line has used the number 4,294,967,295.
 
 ## Rules that must always hold
 1. A search match follows one connected path, and never mixes readings that exclude each other.
@@ -17,8 +17,13 @@
 9. No two lines have the same place, and no two choices in a line have the same number.
 10. A number that a line has had, in this file or in one that it was pruned from, is never given to
     a later correction there.
-11. A file in version 1 of the format still opens, with every choice, number and confirmation that
-    it had.
+11. A file in an earlier version of the format still opens, with all that it had.
+12. After a merge, FILE has every confirmation that it had, under the same name. Each of OTHER's is
+    confirmed there or reported as held back, and nothing else is newly confirmed.
+13. A file remembers every reading that has been withdrawn in it, and so do its pruned copies. A
+    merge never brings one back.
+14. A merge never changes OTHER. FILE's bytes stay as they were if it's a dry run, if it's refused,
+    or if nothing is brought in.
 
 ## Other rules
 - The input is a CSV file, with one row for each choice.
@@ -61,7 +66,12 @@
   If it was offered more than once, that's the first, unless one of them is confirmed already.
 - A refused command uses no number, and nor does a `correct` that confirms an existing choice.
 - A withdrawn correction is removed. If a pruned copy's line would break without it, it stays,
-  unconfirmed, and counts as scoring 0.
+  unconfirmed, and counts as scoring 0. It keeps its number if it's typed again, or merged in.
+- A merge takes OTHER's readings one at a time. So in a pruned FILE, one can conflict with a choice
+  that the same merge has just brought in.
+- A reading that was withdrawn and then confirmed again counts as already here.
+- A merge looks for lines that differ even where OTHER has confirmed nothing. Scores aren't compared.
+- If one of a merge's two files is damaged, the message says which.
 - Pruning doesn't renumber choices or points, so both libraries can refer to those that the
   software offered.
 - A command prints after it saves, so its change stays even if its output can't be written.
