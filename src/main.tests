@@ -423,6 +423,46 @@ test "a version 1 file is only rewritten by a command that changes it" with scen
   })
 }
 
+// This was written in version 2, and can't be made again either. It's the sample, pruned at 0.18
+// after some monks' work. Then choice 6 of 1a.1 and choice 7 of 1b.1 were withdrawn.
+const version_2: [u8] = embed "../test/version-2.pecha"
+
+test "a version 2 file opens, with its choices, confirmations and highest numbers" with scenarios {
+  with_book(() => {
+    write_file("old", version_2)
+    expect output("read old") == """
+      1a.1  ༄༅། །སངས་རྒྱལ་ཆོས་དང་
+      1a.2  ཚོག་གས་ཀྱི་མཆོག་རྣམས་ལ།
+      1b.1  །བྱང་ཆུབ་བར་དུ་
+
+      """
+    expect output("show old 1b.1") == """
+      choice  from  to  score   area           standing  text
+           1     0   1  0.9600  20,30,90,90    best      །བྱང་
+           2     1   2  0.8500  90,30,150,90   best      ཆུབ་
+           7     2   3  typed   150,30,210,90  best      བར་
+           6     3   4  0.9000  210,30,250,90  best      དུ་
+
+      """
+    expect output("show old 1a.2")
+      .contains(" 8     0   1  typed   20,100,55,160    confirmed by Dolma  ཚོག་\n")
+    expect output("correct old 1a.1 4 5 རང་ --by Pema").contains(" 9     4   5  typed ")
+  })
+}
+
+test "a version 2 file is only rewritten by a command that changes it" with scenarios {
+  (command, exit_code) = each(
+    ("prune old small --below 0.5", 0),
+    ("confirm old 1a.1 4 --by Pema", 0),
+    ("withdraw old 1b.1 7", 2),
+  )
+  with_book(() => {
+    write_file("old", version_2)
+    expect run_command(command).exit_code == exit_code
+    expect read_file_bytes("old") == version_2
+  })
+}
+
 table Mistake   | arguments: Str                      | message: Str {
   contradiction | "confirm book 1b.1 1 2 --by Pema"   | "no path has both that reading and what's confirmed. Withdraw choice 3 first"
   overwrite     | "correct book 1b.1 0 2 ཀ --by Pema" | "no path has both that reading and what's confirmed. Withdraw choice 3 first"
