@@ -83,13 +83,15 @@ pub fn Book.change_line(edit self, place: Place, change: Change) -> Line {
   @entries[at].line
 }
 
-// Every line is still there, in its place, with its confirmed readings and its highest number.
+// Every line is still there, in its place, with its confirmed readings, its highest number and its
+// withdrawals.
 pub spec fn keeps_lines(before: [Entry], after: [Entry]) -> Bool {
   after.size == before.size and every i in 0..before.size {
     after[i].place == before[i].place
       and after[i].follows_previous == before[i].follows_previous
       and after[i].line.end == before[i].line.end
       and after[i].line.highest_number == before[i].line.highest_number
+      and after[i].line.withdrawn == before[i].line.withdrawn
       and keeps_confirmed(before[i].line.choices, after[i].line.choices)
   }
 }

@@ -1,5 +1,5 @@
 // What a monk asks to have done to one line, and all that may come of it.
-import ./choice { Choice, Point }
+import ./choice { Choice, Point, Wording }
 import ./label { Label }
 import ./line { Line, Refusal, reuses_no_number }
 
@@ -14,6 +14,18 @@ pub spec fn Change.turns(self, before: Line, after: Line) -> Bool {
     and @spares_the_rest(before, after)
     and reuses_no_number(before, after)
     and skips_no_number(before, after)
+    and @is_remembered(before, after)
+}
+
+// The line remembers what it did before, and what this change withdraws, and nothing else.
+spec fn Change.is_remembered(self, before: Line, after: Line) -> Bool {
+  :withdraw(numbers) = self else return after.withdrawn == before.withdrawn
+  every wording: Wording {
+    after.withdrawn.has(wording)
+      == (before.withdrawn.has(wording) or any choice in before.choices {
+        numbers.has(choice.number) and choice.wording() == wording
+      })
+  }
 }
 
 // The highest number only rises by one, and only for a choice that takes it.

@@ -25,6 +25,11 @@ pub data Choice {
   confirmed_by: Label? = none,
 } where from < to
 
+// What a choice says, whatever its number. Two copies of a book can compare these.
+pub data Wording { from: Point, to: Point, text: Label } where from < to
+
+pub fn Choice.wording(self) -> Wording { Wording { from: @from, to: @to, text: @text } }
+
 // Returns the score that a number from 0 to 1 rounds to.
 pub fn nearest_score(number: F64) -> Score? {
   if not (0.0 <= number <= 1.0) { return none }

@@ -1,5 +1,5 @@
 // A scanned line, as a graph of choices.
-import ./choice { Choice, Point, Score, area_around }
+import ./choice { Choice, Point, Score, Wording, area_around }
 import ./label { Label }
 import ./paths {
   in_order, is_connected, is_on_path, is_path, is_listed_first, is_preferred, numbers_differ,
@@ -9,7 +9,8 @@ import ./paths {
 pub type Line {
   pub readonly choices: List<Choice>,
   pub readonly end: Point,
-  pub readonly highest_number: u32,  // This counts the choices that were withdrawn or pruned.
+  pub readonly highest_number: u32,       // This counts the choices that were withdrawn or pruned.
+  pub readonly withdrawn: List<Wording>,  // These stay even if they're confirmed again.
 }
   claim in_order(@choices)
   claim every choice in @choices { choice.to <= @end }
@@ -29,6 +30,12 @@ pub type Line {
   claim every choice in @choices { choice.number <= @highest_number }
   claim every method { reuses_no_number(old self, self) }
   claim every method except [correct] { @highest_number == old @highest_number }
+
+  // Only a withdrawal changes what's remembered as withdrawn, and it never forgets any.
+  claim every method except [withdraw] { @withdrawn == old @withdrawn }
+  claim every method {
+    every wording in old @withdrawn { @withdrawn.has(wording) }
+  }
 
 // The highest number never falls, and one that isn't above it still means the same choice.
 pub spec fn reuses_no_number(before: Line, after: Line) -> Bool {
@@ -81,8 +88,9 @@ pub Flaw is Shown {
 
 // The line ends at the highest point. Every choice has to be on a complete path. The numbers up to
 // `used` stay taken, even if no choice has them any more.
-pub fn Line.of(take choices: List<Choice>, used: u32 = 0) -> Line {
+pub fn Line.of(take choices: List<Choice>, used: u32 = 0, withdrawn: [Wording] = []) -> Line {
   claim if succeeds { is_permutation(result.choices, old choices) }
+  claim if succeeds { result.withdrawn == withdrawn }
   claim if succeeds {
     any choice in old choices { choice.to == result.end }
   }
@@ -95,7 +103,9 @@ pub fn Line.of(take choices: List<Choice>, used: u32 = 0) -> Line {
 
   // Any line can be made again from its parts, so its graph is never why a saved file is refused.
   claim every line: Line {
-    if old choices == line.choices and used == line.highest_number { succeeds and result == line }
+    if old choices == line.choices and used == line.highest_number and withdrawn == line.withdrawn {
+      succeeds and result == line
+    }
   }
 
   choices.sort_by_int(choice => choice.from)
@@ -131,7 +141,7 @@ pub fn Line.of(take choices: List<Choice>, used: u32 = 0) -> Line {
   path = paths.likeliest(uncontested(choices), end) else fail Flaw.confirmations_conflict
   proof passes_every_confirmed(path, choices, end)
   held = choices.max_by(choice => choice.number)?.number else panic("it has an end")
-  Line { choices, end, highest_number: max(held, used) }
+  Line { choices, end, highest_number: max(held, used), withdrawn }
 }
 
 // Returns the likeliest of the paths that have every confirmed reading.
@@ -373,10 +383,20 @@ pub fn Line.withdraw(edit self, number: u32) {
         and (choice.is_correction() or @choices.has(Choice { ..choice, confirmed_by: none })))
   }
 
+  // It remembers this reading, and no other.
+  claim every wording: Wording {
+    @withdrawn.has(wording)
+      == ((old @withdrawn).has(wording)
+        or (succeeds and any choice in old @choices {
+          choice.number == number and choice.wording() == wording
+        }))
+  }
+
   claim if fails { identical(self, old self) }
 
   at = @position_of(number)
   if not @choices[at].is_confirmed() { fail Refusal.not_confirmed(number) }
+  @withdrawn.push_unique(@choices[at].wording())
   if @choices[at].is_correction() and @without(at) is some(rest) {
     self = rest
     return
@@ -384,7 +404,9 @@ pub fn Line.withdraw(edit self, number: u32) {
 
   var choices = copy @choices
   choices[at].confirmed_by = none
-  self = Line.of(choices, @highest_number) catch _ { panic("a withdrawal only opens paths") }
+  self = Line.of(choices, @highest_number, @withdrawn) catch _ {
+    panic("a withdrawal only opens paths")
+  }
 }
 
 // Returns none if the line would be broken or cut short.
@@ -393,7 +415,7 @@ fn Line.without(self, at: Size) -> Line? {
 
   var choices = copy @choices
   _ = choices.remove(at)
-  rest = Line.of(choices, @highest_number) catch _ { return none }
+  rest = Line.of(choices, @highest_number, @withdrawn) catch _ { return none }
   if rest.end == @end { rest } else { none }
 }
 
@@ -409,7 +431,7 @@ fn Line.with_confirmed(self, choices: [Choice], numbers: [u32]) -> Line {
     any choice in choices { choice.to == result.end }
   }
 
-  Line.of(copy choices, @highest_number) catch flaw {
+  Line.of(copy choices, @highest_number, @withdrawn) catch flaw {
     if flaw is not :confirmations_conflict { panic("a confirmation disconnects nothing") }
     fail @conflict_with(choices, numbers)
   }

@@ -222,5 +222,5 @@ test "pruning keeps just the paths made of the best reading and of likely choice
   line.prune(threshold)
   expect line.choices == all.filter(choice => kept.any(path => path.has(choice)))
   expect line.best_reading() == best
-  expect Line.of(line.choices, line.highest_number) == line
+  expect Line.of(line.choices, line.highest_number, line.withdrawn) == line
 }

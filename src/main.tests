@@ -135,7 +135,7 @@ test "input that can't be used is refused, and makes no file" with scenarios {
 
 test "a confirmation is recorded, outranks a better score, and can be withdrawn" with scenarios {
   with_book(() => {
-    packed = read_file_bytes("book")
+    (listing, reading) = (output("show book 1b.1"), output("read book"))
     table_after = """
       choice  from  to  score   area           standing             text
            1     0   1  0.9600  20,30,90,90    best                 །བྱང་
@@ -152,16 +152,18 @@ test "a confirmation is recorded, outranks a better score, and can be withdrawn"
     expect output("read book 1b") == "1b.1  །བྱང་ཚུབ་པར་དུ་\n"
 
     _ = output("withdraw book 1b.1 6 3")
-    expect read_file_bytes("book") == packed
+    expect output("show book 1b.1") == listing and output("read book") == reading
   })
 }
 
 test "a choice that's named twice is confirmed once, and withdrawn once" with scenarios {
   with_book(() => {
-    packed = read_file_bytes("book")
-    _ = output("confirm book 1b.1 3 3 --by Tenzin")
-    _ = output("withdraw book 1b.1 3 3")
-    expect read_file_bytes("book") == packed
+    listing = output("show book 1b.1")
+    _ = output("pack scan.csv once")
+    expect output("confirm book 1b.1 3 3 --by Tenzin") == output("confirm once 1b.1 3 --by Tenzin")
+    expect output("withdraw book 1b.1 3 3") == listing
+    _ = output("withdraw once 1b.1 3")
+    expect read_file_bytes("book") == read_file_bytes("once")
   })
 }
 

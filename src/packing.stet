@@ -6,17 +6,24 @@ import crc
 import cursor { Cursor }
 import leb128
 import ./book { Book, Entry, Place }
-import ./choice { Area, Choice, FourPlaces, Score }
+import ./choice { Area, Choice, FourPlaces, Score, Wording }
 import ./label { Label }
 import ./line { Line }
 
 const signature = "PECHA"
-const latest_version: u8 = 2
+const latest_version: u8 = 3
 const checksum_size = 4
 
 // A line's flags.
 const runs_on: u8 = 1
-const has_lost_highest: u8 = 2  // Version 1 doesn't have this one.
+const has_lost_highest: u8 = 2  // This came in version 2.
+const has_withdrawals: u8 = 4   // This came in version 3.
+
+table known_flags(version: u8) -> u8 {
+  1    => runs_on
+  2    => runs_on | has_lost_highest
+  else => runs_on | has_lost_highest | has_withdrawals
+}
 
 pub table Error   | message: Str {
   wrong_signature | "it isn't a pecha file"
@@ -54,16 +61,25 @@ fn put_entry(edit out: List<u8>, edit dictionary: Dictionary, entry: Entry) {
   is_lost = entry.line.choices.all(choice => choice.number < entry.line.highest_number)
   flags = (if entry.follows_previous { runs_on } else { 0 })
     | (if is_lost { has_lost_highest } else { 0 })
+    | (if entry.line.withdrawn.is_empty() { 0 } else { has_withdrawals })
   put_number(edit out, flags)
   if is_lost { put_number(edit out, entry.line.highest_number) }
   put_number(edit out, entry.line.choices.size)
   for choice in entry.line.choices { put_choice(edit out, edit dictionary, choice) }
+  if entry.line.withdrawn.is_empty() { return }
+
+  put_number(edit out, entry.line.withdrawn.size)
+  for wording in entry.line.withdrawn { put_wording(edit out, edit dictionary, wording) }
+}
+
+fn put_wording(edit out: List<u8>, edit dictionary: Dictionary, wording: Wording) {
+  put_range(edit out, wording.from, wording.to)
+  put_number(edit out, dictionary.position(wording.text))
 }
 
 fn put_choice(edit out: List<u8>, edit dictionary: Dictionary, choice: Choice) {
   put_number(edit out, choice.number)
-  put_range(edit out, choice.from, choice.to)
-  put_number(edit out, dictionary.position(choice.text))
+  put_wording(edit out, edit dictionary, choice.wording())
   put_optional(edit out, choice.score?.units)
   put_range(edit out, choice.area.left, choice.area.right)
   put_range(edit out, choice.area.top, choice.area.bottom)
@@ -116,8 +132,7 @@ fn read_entry(edit input: Cursor, labels: [Label], version: u8) -> Entry {
   page = label_at(labels, input.varint_size())
   number = read_u32(edit input)
   flags = input.varint()
-  known_flags = if version == 1 { runs_on } else { runs_on | has_lost_highest }
-  if flags > known_flags { fail Error.malformed }
+  if flags > known_flags(version) { fail Error.malformed }
   lost: u32? = if (flags & has_lost_highest) != 0 { read_u32(edit input) } else { none }
 
   var choices = List<Choice>()
@@ -126,18 +141,28 @@ fn read_entry(edit input: Cursor, labels: [Label], version: u8) -> Entry {
     fail Error.malformed
   }
 
+  var withdrawn = List<Wording>()
+  if (flags & has_withdrawals) != 0 {
+    for _ in 0..input.varint_size() { withdrawn.push(read_wording(edit input, labels)) }
+    if withdrawn.is_empty() { fail Error.malformed }
+  }
+
   Entry {
     place: Place { page, number },
     follows_previous: (flags & runs_on) != 0,
-    line: Line.of(choices, lost else 0),
+    line: Line.of(choices, lost else 0, withdrawn),
   }
+}
+
+fn read_wording(edit input: Cursor, labels: [Label]) -> Wording {
+  (from, to) = read_range(edit input)
+  if from == to { fail Error.malformed }
+  Wording { from, to, text: label_at(labels, input.varint_size()) }
 }
 
 fn read_choice(edit input: Cursor, labels: [Label]) -> Choice {
   number = read_u32(edit input)
-  (from, to) = read_range(edit input)
-  if from == to { fail Error.malformed }
-  text = label_at(labels, input.varint_size())
+  Wording { from, to, text } = read_wording(edit input, labels)
   score = read_optional(edit input)
     .map(units => Score.of(FourPlaces.units(units)) else fail Error.malformed)
   (left, right) = read_range(edit input)

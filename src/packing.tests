@@ -5,7 +5,7 @@ import ./samples {
 }
 
 // Each field is in the order that FORMAT.md gives. The checksum is left off.
-fn worked_by_hand(version: u8 = 2) -> List<u8> {
+fn worked_by_hand(version: u8 = 3) -> List<u8> {
   dictionary = concat(["\u{3}", "\u{2}1a", "\u{3}ཀ", "\u{6}Tenzin"])
   lines: List<u8> = [1, 0, 1, 0, 2]
   first: List<u8> = [1, 0, 1, 1, 0x89, 0x27, 0, 10, 0, 8, 0]
@@ -22,7 +22,7 @@ test "the format, worked by hand" {
   var line = with_confirmed(choices([(0, 1, "ཀ", 0.5), (1, 2, "ཀ", 0.0)]), [2])
   line[1].score = none
   expect encode(book_of([line])) == with_checksum(worked_by_hand())
-  expect decode(with_checksum(worked_by_hand(each(1, 2)))) == book_of([line])
+  expect decode(with_checksum(worked_by_hand(each(1, 2, 3)))) == book_of([line])
 }
 
 // The same file, but its line has flag 2, and then this highest number.
@@ -32,10 +32,9 @@ fn with_highest_number(version: u8, number: [u8]) -> List<u8> {
 }
 
 test "a line that has lost its highest number, worked by hand" {
-  bytes = with_highest_number(2, [0xac, 0x02])
-  book = decode(bytes)
+  book = decode(with_highest_number(each(2, 3), [0xac, 0x02]))
   expect book.entries[0].line.highest_number == 300 and not book.entries[0].follows_previous
-  expect encode(book) == bytes
+  expect encode(book) == with_highest_number(3, [0xac, 0x02])
 }
 
 test "a lost number is above all its line's choices, fits in 32 bits, and isn't in version 1" {
@@ -45,15 +44,39 @@ test "a lost number is above all its line's choices, fits in 32 bits, and isn't 
   expect failure_of(with_highest_number(1, [3])) == :malformed
 }
 
+// The same file, but its line has flag 4, and ends with this list.
+fn with_withdrawals(version: u8, list: [u8]) -> List<u8> {
+  var bytes = worked_by_hand(version)
+  bytes[24] = 4
+  with_checksum(concat([bytes, list]))
+}
+
+test "a line that remembers withdrawals, worked by hand" {
+  bytes = with_withdrawals(3, [2, 1, 1, 1, 0, 2, 0])
+  book = decode(bytes)
+  expect book.entries[0].line.withdrawn
+    == [Wording { from: 1, to: 2, text: label("ཀ") }, Wording { from: 0, to: 2, text: label("1a") }]
+  expect encode(book) == bytes
+}
+
+test "a list of withdrawals has some, each with a length and a text, and isn't in an older version" {
+  expect failure_of(with_withdrawals(3, [1, 0, 1, 2])) is none
+  expect failure_of(with_withdrawals(3, [0])) == :malformed
+  expect failure_of(with_withdrawals(3, [2, 0, 1, 2])) == :malformed
+  expect failure_of(with_withdrawals(3, [1, 0, 0, 2])) == :malformed
+  expect failure_of(with_withdrawals(3, [1, 0, 1, 3])) == :malformed
+  expect failure_of(with_withdrawals(each(1, 2), [1, 0, 1, 2])) == :malformed
+}
+
 test "any graph reads back" (lines: List<(Branches, FewNumbers)>) {
   book =
     book_of(lines.map(((branches, number)) => with_confirmed(connected_graph(branches), [number])))
   expect decode(encode(book)) == book
 
-  // No number has been lost, so version 1 has the same layout.
+  // No number has been lost and nothing withdrawn, so the older versions have the same layout.
   var old_file = encode(book)
   old_file.truncate(old_file.size - 4)
-  old_file[5] = 1
+  old_file[5] = each(1, 2)
   expect decode(with_checksum(old_file)) == book
 }
 
@@ -97,6 +120,23 @@ test "a new choice takes one more than the highest number that its line has ever
       expect ever.max() == Int(choice.number) - 1
       ever.push(choice.number)
     }
+  }
+}
+
+test "a line remembers just what has been withdrawn in it, through any work, pruning and saving" (
+  seed: u32,
+) {
+  var rng = random.new(seed), line = Line.of(connected_graph(crowded(edit rng)))
+  var lost = Set<Wording>()
+  for _ in 0..60 {
+    confirmed = line.choices.filter(choice => choice.is_confirmed())
+    work_on(edit line, edit rng)
+    line = saved_and_loaded(line)
+    for choice in confirmed {
+      if not line.choices.has(choice) { lost.add(choice.wording()) }
+    }
+
+    expect line.withdrawn == lost.keys()
   }
 }
 
@@ -157,7 +197,7 @@ test "any field reads back" (
   entry = Entry {
     place: Place { page: shown, number },
     follows_previous,
-    line: Line.of([choice], used),
+    line: Line.of([choice], used, [choice.wording()]),
   }
 
   book = Book.of([entry]) else panic("there's one place")
@@ -183,13 +223,13 @@ fn failure_of(bytes: [u8]) -> Error? {
 }
 
 table Forgery     | at: Size | byte: u8 | error: Error = :malformed {
-  later_version   | 5        | 3        | :unknown_version
+  later_version   | 5        | 4        | :unknown_version
   version_zero    | 5        | 0        | :unknown_version
   escape_in_text  | 8        | 0x1b
   not_utf8        | 11       | 0xff
   too_many_lines  | 21       | 100
   no_such_page    | 22       | 3
-  unknown_flag    | 24       | 4
+  unknown_flag    | 24       | 8
   bytes_left_over | 25       | 1
   no_start        | 27       | 1
   no_length       | 28       | 0
@@ -203,7 +243,7 @@ table Forgery     | at: Size | byte: u8 | error: Error = :malformed {
 
 test "a file that breaks a rule is refused, even with a right checksum" {
   forgery = each(Forgery.all)
-  var bytes = worked_by_hand(each(1, 2))
+  var bytes = worked_by_hand(each(1, 2, 3))
   bytes[forgery.at] = forgery.byte
   expect failure_of(with_checksum(bytes)) == forgery.error
 }
