@@ -30,6 +30,10 @@ pub data Wording { from: Point, to: Point, text: Label } where from < to
 
 pub fn Choice.wording(self) -> Wording { Wording { from: @from, to: @to, text: @text } }
 
+pub fn Choice.says(self, wording: Wording) -> Bool {
+  @from == wording.from and @to == wording.to and @text == wording.text
+}
+
 // Returns the score that a number from 0 to 1 rounds to.
 pub fn nearest_score(number: F64) -> Score? {
   if not (0.0 <= number <= 1.0) { return none }

@@ -1,0 +1,186 @@
+import random
+import ./choice { area_around }
+import ./model
+import ./samples {
+  book_of, choices, connected_graph, crowded, label, numbers, two_tracks, with_confirmed,
+}
+
+fn book_with(lines: [Line]) -> Book {
+  entries = List.filled_by(lines.size, i => Entry {
+    place: Place { page: label("1a"), number: u32(i + 1) },
+    follows_previous: i > 0,
+    line: lines[i],
+  })
+
+  Book.of(entries) else panic("the lines have different numbers")
+}
+
+fn outcomes(ours: Line, theirs: Line) -> List<Outcome> {
+  merge(book_with([ours]), book_with([theirs])).rows.map(row => row.outcome)
+}
+
+test "a reading is known by its points and its exact text, whatever its number" {
+  var ours = Line.of(two_tracks()), theirs = Line.of(two_tracks())
+  ours.correct(0, 1, label("ཇ་"), label("Dolma"))
+  ours.correct(1, 3, label("ཉ་"), label("Dolma"))
+  theirs.correct(1, 3, label("ཉ"), label("Pema"))
+  theirs.correct(0, 1, label("ཇ་"), label("Pema"))
+  expect outcomes(ours, theirs) is [:already_here, :conflict([Choice { number: 8, .. }])]
+  expect merge(book_with([ours]), book_with([theirs])).book == book_with([ours])
+}
+
+test "a withdrawn reading stays out, even if it would conflict or its points have gone" {
+  var ours = Line.of(with_confirmed(two_tracks(), [4]))
+  theirs = ours
+  ours.withdraw(4)
+  if each(true, false) { ours.confirm([3], label("Pema")) }
+  if each(true, false) { ours.prune(1) }
+  expect outcomes(ours, theirs) == [:withdrawn_here]
+}
+
+test "a withdrawn reading that's confirmed again is already here" {
+  var ours = Line.of(with_confirmed(two_tracks(), [4]))
+  theirs = ours
+  ours.withdraw(4)
+  ours.confirm([4], label("Pema"))
+  expect outcomes(ours, theirs) == [:already_here]
+}
+
+test "their withdrawals aren't brought in" {
+  ours = Line.of(with_confirmed(two_tracks(), [4]))
+  var theirs = copy ours
+  theirs.withdraw(4)
+  expect merge(book_with([ours]), book_with([theirs]))
+    == Merge { book: book_with([ours]), rows: [] }
+}
+
+test "a choice that we've pruned comes back as a typed one, if a path joins its points" {
+  rows = choices([
+    (0, 1, "ཀ", 0.9),
+    (0, 1, "ཁ", 0.1),
+    (1, 3, "ག", 0.9),
+    (1, 2, "ང", 0.1),
+    (2, 3, "ཅ", 0.1),
+  ])
+  var ours = Line.of(rows)
+  ours.prune(0.5)
+  expect outcomes(ours, Line.of(with_confirmed(rows, [2, 4]))) == [:added(6), :no_path]
+}
+
+test "a reading can conflict with one that the same merge has brought in" {
+  all = choices([
+    (0, 1, "ཀ", 0.9),
+    (0, 2, "ཁ", 0.9),
+    (1, 3, "ག", 0.9),
+    (1, 2, "ང", 0.1),
+    (2, 3, "ཅ", 0.9),
+  ])
+  var ours = Line.of(all)
+  ours.prune(0.5)
+  expect outcomes(ours, Line.of(with_confirmed(all, [1, 5])))
+    is [:confirmed(1), :conflict([Choice { number: 1, .. }])]
+}
+
+test "a line with no number left refuses the whole merge" {
+  var theirs = Line.of(two_tracks())
+  theirs.correct(0, 1, label("ཇ་"), label("Pema"))
+  expect outcomes(Line.of(two_tracks(), u32.max_value()), theirs) fails :refused(_, :out_of_numbers)
+}
+
+// ## A model, from the rules in README.md. It lists paths, and calls none of a line's methods.
+
+data Plain { choices: List<Choice>, highest: u32, withdrawn: List<Wording> }
+
+fn Plain.offer(edit self, theirs: Choice) -> Outcome {
+  (from, to, text) = (theirs.from, theirs.to, theirs.text)
+  same = @choices.filter(choice => (choice.from, choice.to, choice.text) == (from, to, text))
+  if same.any(choice => choice.confirmed_by is not none) { return :already_here }
+  if @withdrawn.has(Wording { from, to, text }) { return :withdrawn_here }
+  stretch = model.all_paths(@choices, from, to).flat_map(path => path)
+  if stretch.is_empty() { return :no_path }
+
+  typed = Choice { ..theirs, number: @highest + 1, score: none, area: area_around(stretch) }
+  offered = same.first() else typed
+  all = if same.is_empty() {
+    (@choices + [typed]).sorted_by(choice => choice.from)
+  } else {
+    @choices
+  }
+
+  through = model.all_paths(all, 0, 4).filter(path => path.has(offered))
+  rivals = @choices.filter(
+    choice => choice.confirmed_by is not none and not through.any(path => path.has(choice))
+  )
+  if not rivals.is_empty() { return :conflict(rivals) }
+
+  @choices = all.map(choice => if choice == offered {
+    Choice { ..choice, confirmed_by: theirs.confirmed_by }
+  } else {
+    choice
+  })
+
+  @highest = max(@highest, offered.number)
+  if same.is_empty() { :added(offered.number) } else { :confirmed(offered.number) }
+}
+
+// Returns a copy of a line after some work in one library. A step may be refused.
+fn worked_on(take line: Line, edit rng: random.Rng) -> Line {
+  for _ in 0..rng.below(12) {
+    chosen = line.choices[rng.below(line.choices.size)]
+    other = line.choices[rng.below(line.choices.size)]
+    monk = label(["Tenzin", "Pema", "Dolma"][rng.below(3)])
+    match rng.below(10) {
+      0..=2 => line.confirm([chosen.number], monk)
+      3..=5 => line.correct(chosen.from, other.to, label(["ཀ་", "ཇ་", ""][rng.below(3)]), monk)
+      6..=8 => line.withdraw(chosen.number)
+      else => line.prune(0.25)
+    } catch _ {}
+  }
+
+  line
+}
+
+// Returns some of the lines, in any order, each after some more work.
+fn worked_copy(entries: [Entry], edit rng: random.Rng) -> Book {
+  var kept = List<Entry>()
+  for entry in entries {
+    if rng.below(8) > 0 {
+      kept.push(Entry { ..entry, line: worked_on(entry.line, edit rng) })
+    }
+  }
+
+  rng.shuffle(edit kept)
+  Book.of(kept) else panic("the places differ")
+}
+
+test "a merge agrees with the model, and merging again brings in nothing" (seed: u32) {
+  var rng = random.new(seed)
+  packed = book_of(List.filled_by(12, _ => connected_graph(crowded(edit rng))))
+  sent = worked_copy(packed.entries, edit rng)
+  (ours, theirs) = (worked_copy(sent.entries, edit rng), worked_copy(sent.entries, edit rng))
+
+  var entries = copy ours.entries, rows = List<Row>()
+  for entry in theirs.entries {
+    for choice in entry.line.choices {
+      monk = choice.confirmed_by else continue
+      var outcome = Outcome.no_line
+      for edit home in entries {
+        if home.place != entry.place { continue }
+        var plain = Plain {
+          choices: home.line.choices,
+          highest: home.line.highest_number,
+          withdrawn: home.line.withdrawn,
+        }
+
+        outcome = plain.offer(choice)
+        home.line = Line.of(plain.choices, plain.highest, plain.withdrawn)
+      }
+
+      rows.push(Row { place: entry.place, wording: choice.wording(), monk, outcome })
+    }
+  }
+
+  merged = merge(ours, theirs)
+  expect merged.rows == rows and merged.book.entries == entries
+  expect merge(merged.book, theirs).book == merged.book
+}
