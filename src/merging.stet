@@ -28,11 +28,12 @@ pub data Row { place: Place, wording: Wording, monk: Label, outcome: Outcome }
 pub data Merge { book: Book, rows: List<Row> }
 
 // Why none of a merge is made.
-pub type Error = refused(Place, Refusal)
+pub type Error = different_book(Place) | refused(Place, Refusal)
 
 pub Error is Shown {
   fn text(self) -> Text {
     match self {
+      :different_book(place) => "the files aren't copies of one book, since line {place} differs"
       :refused(place, refusal) => "line {place} can't be merged, since {refusal}"
     }
   }
@@ -41,6 +42,12 @@ pub Error is Shown {
 pub fn merge(ours: Book, theirs: Book) -> Merge {
   var entries = copy ours.entries, rows = List<Row>()
   positions = Map.of_pairs(List.filled_by(entries.size, i => (entries[i].place, i)))
+  for entry in theirs.entries {
+    if positions.get(entry.place) is some(at) and differ(entries[at].line, entry.line) {
+      fail Error.different_book(entry.place)
+    }
+  }
+
   for entry in theirs.entries {
     for choice in entry.line.choices {
       monk = choice.confirmed_by else continue
@@ -58,6 +65,21 @@ pub fn merge(ours: Book, theirs: Book) -> Merge {
   }
 
   Merge { book: Book.of(entries) else panic("no line has moved"), rows }
+}
+
+// No command changes a line's end, or what the software offered under a number.
+fn differ(ours: Line, theirs: Line) -> Bool {
+  if ours.end != theirs.end { return true }
+  positions = Map.of_pairs(List.filled_by(ours.choices.size, i => (ours.choices[i].number, i)))
+  theirs.choices.any(
+    choice => positions.get(choice.number) is some(at) and clash(ours.choices[at], choice)
+  )
+}
+
+// Corrections that were made in separate copies may share a number, so they never clash.
+fn clash(ours: Choice, theirs: Choice) -> Bool {
+  if ours.is_correction() or theirs.is_correction() { return false }
+  not ours.says(theirs.wording()) or ours.area != theirs.area
 }
 
 // Fails if `correct` refuses for a reason that no outcome gives, which is a lack of numbers.

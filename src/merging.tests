@@ -87,6 +87,64 @@ test "a line with no number left refuses the whole merge" {
   expect outcomes(Line.of(two_tracks(), u32.max_value()), theirs) fails :refused(_, :out_of_numbers)
 }
 
+fn three_steps() -> List<Choice> {
+  choices([
+    (0, 1, "ཀ", 0.5),
+    (0, 2, "ཁ", 0.5),
+    (1, 2, "ག", 0.5),
+    (1, 3, "ང", 0.5),
+    (2, 3, "ཅ", 0.5),
+  ])
+}
+
+type Difference = from | to | text | left | top | right | bottom
+
+fn Difference.made_in(self, take choice: Choice) -> Choice {
+  match self {
+    :from => choice.from = 1
+    :to => choice.to = 3
+    :text => choice.text = label("ཁ་")
+    :left => choice.area.left += 1
+    :top => choice.area.top += 1
+    :right => choice.area.right += 1
+    :bottom => choice.area.bottom += 1
+  }
+
+  choice
+}
+
+test "a scored choice with other points, text or area shows that it's the wrong book" {
+  var changed = three_steps()
+  changed[1] = each(Difference.all).made_in(changed[1])
+  expect outcomes(Line.of(three_steps()), Line.of(changed)) fails :different_book(_)
+
+  // A typed choice shows nothing, in either book.
+  changed[1].score = none
+  expect outcomes(Line.of(three_steps()), Line.of(changed)).is_empty()
+  expect outcomes(Line.of(changed), Line.of(three_steps())).is_empty()
+}
+
+test "so does a line that ends at another point" {
+  short = Line.of(choices([(0, 1, "ཀ", 1.0)]))
+  long = Line.of(choices([(0, 1, "ཀ", 1.0), (1, 2, "ཁ", 1.0)]))
+  expect outcomes(short, long) fails :different_book(_)
+  expect outcomes(long, short) fails :different_book(_)
+}
+
+test "another score doesn't make it the wrong book" {
+  var changed = with_confirmed(three_steps(), [2])
+  changed[1].score = 0.25
+  expect outcomes(Line.of(three_steps()), Line.of(changed)) == [:confirmed(2)]
+}
+
+test "the line that's named is the first of theirs that differs" {
+  ours = book_of([three_steps(), three_steps(), three_steps()])
+  theirs = book_of([two_tracks(), two_tracks(), with_confirmed(three_steps(), [1])])
+  backward = Book.of(theirs.entries.reversed()) else panic("the places differ")
+  expect merge(ours, theirs) fails :different_book(Place { number: 1, .. })
+  expect merge(ours, backward) fails :different_book(Place { number: 2, .. })
+}
+
 // ## A model, from the rules in README.md. It lists paths, and calls none of a line's methods.
 
 data Plain { choices: List<Choice>, highest: u32, withdrawn: List<Wording> }
