@@ -3,6 +3,7 @@ import io
 import ./book { Book, Place, is_changed }
 import ./change { Change }
 import ./line { Line }
+import ./merging { Row }
 import ./packing
 
 pub fn load(path: Path) -> Book {
@@ -60,4 +61,22 @@ pub fn change_line(path: Path, place: Place, change: Change) -> Line {
   })
 
   changed else panic("an update that succeeds has called its closure")
+}
+
+// Brings another book's confirmed readings into a file, taking turns as `change_line` does. If none
+// is brought in, the file stays as it was, in its own version.
+pub fn merge(path: Path, theirs: Book) -> List<Row> {
+  claim never uses files except [io.update]
+  claim if succeeds { io.update returned _ }
+  claim io.update.calls.size <= 1
+
+  var rows = List<Row>()
+  io.update(path, contents => {
+    held = contents else fail io.error(path, :missing)
+    merged = merging.merge(packing.decode(held), theirs)
+    rows = merged.rows
+    if merging.has_any(rows, :brought_in) { packing.encode(merged.book) } else { copy held }
+  })
+
+  rows
 }

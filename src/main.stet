@@ -6,6 +6,7 @@ import ./change { Change }
 import ./choice { Point, Score }
 import ./files
 import ./label { Label }
+import ./merging
 import ./packing
 import ./passage { Scope }
 import ./reports
@@ -30,6 +31,8 @@ type Command =
   | withdraw(file: cli.File, line: Place, choices: Numbers)
   // make a smaller copy, without the unlikely branches
   | prune(file: cli.File, smaller: cli.File, Prune)
+  // bring in the readings that have been confirmed in another copy
+  | merge(file: cli.File, other: cli.File, Merge)
 
 type Numbers = List<u32> where it.size > 0
 
@@ -47,18 +50,30 @@ data Prune {
   below: Score,  // discard the choices that score less than this
 }
 
+data Merge {
+  dry_run: Bool,  // print what would happen, but change nothing
+}
+
 Command is cli.Cli
+Merge is cli.Cli
 Search is cli.Cli
 Prune is cli.Cli { below as "--below SCORE" }
 Monk is cli.Cli { by as "--by NAME" }
 
-// Only `files.change_line` can replace a file that exists.
-claim never uses files except [files.read, files.create, files.change_line]
+// Only `files.change_line` and `files.merge` can replace a file that exists.
+claim never uses files except [files.read, files.create, files.change_line, files.merge]
 
 type NoMatch {}
 
 NoMatch is Shown {
   fn text(self) -> Text { "no match" }
+}
+
+// A merge has two files, so it says which one can't be read.
+type Unreadable { name: Text, problem: packing.Error }
+
+Unreadable is Shown {
+  fn text(self) -> Text { "{@name} can't be read, since {@problem.message}" }
 }
 
 fn main() -> u8 {
@@ -70,13 +85,12 @@ fn main() -> u8 {
       else => "{e}"
     }
 
-    return io.report(if e is NoMatch(_) { 1 } else { 2 }, "pecha: {system.unquoted_line(message)}")
+    io.report(if e is NoMatch(_) { 1 } else { 2 }, "pecha: {system.unquoted_line(message)}")
   }
-
-  0
 }
 
-fn run(command: Command) {
+// Returns the exit code.
+fn run(command: Command) -> u8 {
   match command {
     :pack(csv, file) => pack(csv.path(), file.path())
     :read(file, page) => print_readings(file.path(), page)
@@ -88,7 +102,10 @@ fn run(command: Command) {
       record(file.path(), place, :correct(from, to, text, monk.by))
     :withdraw(file, place, numbers) => record(file.path(), place, :withdraw(numbers))
     :prune(file, smaller, options) => prune(file.path(), smaller.path(), options.below)
+    :merge(file, other, options) => return merge(file.path(), other.path(), options.dry_run)
   }
+
+  0
 }
 
 fn pack(csv: Path?, file: Path) {
@@ -140,6 +157,23 @@ fn prune(file: Path, smaller: Path, threshold: Score) {
   book.prune(threshold)
   files.create(smaller, book)
   print("from {before}\nkept {reports.summary(book)}\n")
+}
+
+fn merge(file: Path, other: Path, is_dry_run: Bool) -> u8 {
+  theirs = files.load(other) catch packing.Error(problem) {
+    fail Unreadable { name: "{other}", problem }
+  }
+
+  rows = (if is_dry_run {
+    merging.merge(files.load(file), theirs).rows
+  } else {
+    files.merge(file, theirs)
+  }) catch packing.Error(problem) {
+    fail Unreadable { name: "{file}", problem }
+  }
+
+  print(reports.merge_rows(rows))
+  if merging.has_any(rows, :held_back) { 1 } else { 0 }
 }
 
 // This ends the program quietly if the reader has gone, where `io.write_stdout` would fail.

@@ -521,3 +521,199 @@ test "whatever fails, a file is the old one or the new one" with scenarios {
     check_all_or_nothing(command, reads: ["read book", "read other"])
   })
 }
+
+// ## Merging
+
+// Returns what a merge prints, once a dry run has done the same and changed nothing.
+fn merged(file: Str, other: Str, exit_code: u8) -> Text {
+  (ours, theirs) = (read_file_bytes(file), read_file_bytes(other))
+  dry_run = run_command("merge {file} {other} --dry-run")
+  expect dry_run.stderr == "" and dry_run.exit_code == exit_code
+  expect read_file_bytes(file) == ours
+  expect run_command("merge {file} {other}") == dry_run
+  expect read_file_bytes(other) == theirs
+  expect (read_file_bytes(file) == ours) == dry_run.stdout.contains("0 brought in")
+  dry_run.stdout
+}
+
+test "another library's work is brought home, and a mistake that's withdrawn stays out"
+    with scenarios {
+  scenarios.run(main, autostart: false, () => {
+    write_file(
+      "book.csv",
+      """
+        page,line,from,to,text,score,left,top,right,bottom
+        1b,1,0,1,།བྱང་,0.96,20,30,90,90
+        1b,1,1,2,ཆུབ་,0.85,90,30,150,90
+        1b,1,1,2,ཚུབ་,0.15,90,30,150,90
+        1b,1,2,3,པར་,0.6,150,30,210,90
+        1b,1,2,3,སར་,0.4,150,30,210,90
+        1b,1,3,4,དུ་,0.9,210,30,250,90
+
+        """,
+    )
+    expect output("pack book.csv home.pecha") == "packed 1 line, 6 choices, 0 confirmed\n"
+    expect output("prune home.pecha copy.pecha --below 0.3") == """
+      from 1 line, 6 choices, 0 confirmed
+      kept 1 line, 5 choices, 0 confirmed
+
+      """
+    expect output("confirm copy.pecha 1b.1 2 6 --by Tenzin") == """
+      choice  from  to  score   area           standing             text
+           1     0   1  0.9600  20,30,90,90    best                 །བྱང་
+           2     1   2  0.8500  90,30,150,90   confirmed by Tenzin  ཆུབ་
+           4     2   3  0.6000  150,30,210,90  best                 པར་
+           5     2   3  0.4000  150,30,210,90  possible             སར་
+           6     3   4  0.9000  210,30,250,90  confirmed by Tenzin  དུ་
+
+      """
+    expect output("correct copy.pecha 1b.1 2 3 བར་ --by Pema") == """
+      choice  from  to  score   area           standing             text
+           1     0   1  0.9600  20,30,90,90    best                 །བྱང་
+           2     1   2  0.8500  90,30,150,90   confirmed by Tenzin  ཆུབ་
+           4     2   3  0.6000  150,30,210,90  ruled out            པར་
+           5     2   3  0.4000  150,30,210,90  ruled out            སར་
+           7     2   3  typed   150,30,210,90  confirmed by Pema    བར་
+           6     3   4  0.9000  210,30,250,90  confirmed by Tenzin  དུ་
+
+      """
+    expect output("correct home.pecha 1b.1 3 4 ཏུ་ --by Dolma") == """
+      choice  from  to  score   area           standing            text
+           1     0   1  0.9600  20,30,90,90    best                །བྱང་
+           2     1   2  0.8500  90,30,150,90   best                ཆུབ་
+           3     1   2  0.1500  90,30,150,90   possible            ཚུབ་
+           4     2   3  0.6000  150,30,210,90  best                པར་
+           5     2   3  0.4000  150,30,210,90  possible            སར་
+           6     3   4  0.9000  210,30,250,90  ruled out           དུ་
+           7     3   4  typed   210,30,250,90  confirmed by Dolma  ཏུ་
+
+      """
+    expect merged("home.pecha", "copy.pecha", 1) == """
+      1b.1  1-2  Tenzin  confirmed choice 2  ཆུབ་
+      1b.1  2-3  Pema  added choice 8  བར་
+      1b.1  3-4  Tenzin  conflicts with choice 7  དུ་
+      2 brought in, 0 already here, 1 held back
+
+      """
+    expect output("withdraw home.pecha 1b.1 7 8") == """
+      choice  from  to  score   area           standing             text
+           1     0   1  0.9600  20,30,90,90    best                 །བྱང་
+           2     1   2  0.8500  90,30,150,90   confirmed by Tenzin  ཆུབ་
+           3     1   2  0.1500  90,30,150,90   ruled out            ཚུབ་
+           4     2   3  0.6000  150,30,210,90  best                 པར་
+           5     2   3  0.4000  150,30,210,90  possible             སར་
+           6     3   4  0.9000  210,30,250,90  best                 དུ་
+
+      """
+    expect merged("home.pecha", "copy.pecha", 1) == """
+      1b.1  2-3  Pema  withdrawn here  བར་
+      1b.1  3-4  Tenzin  confirmed choice 6  དུ་
+      1 brought in, 1 already here, 1 held back
+
+      """
+  })
+}
+
+test "a merge prints each outcome, in the order of the other file" with scenarios {
+  with_book(() => {
+    write_file("more.csv", concat([sample, "1,1,0,1,ཀ,1,0,0,1,1\n"]))
+    _ = output("pack more.csv more")
+    _ = output("prune book small --below 0.5")
+    _ = output("correct small 1b.1 1 2 ཆུ་ --by Dolma")
+    _ = output("confirm small 1b.1 4 --by Dolma")
+    _ = output("confirm more 1a.2 2 --by Pema")
+    _ = output("correct more 1b.1 1 3 ཀ --by Pema")
+    _ = output("correct more 1a.1 4 5 '' --by 'Pema Norbu'")
+    _ = output("confirm more 1a.1 2 --by Tenzin")
+    _ = output("confirm more 1.1 1 --by Pema")
+    expect merged("small", "more", 1) == """
+      1.1  0-1  Pema  no line  ཀ
+      1a.1  1-2  Tenzin  confirmed choice 2  སངས་
+      1a.1  4-5  Pema Norbu  added choice 9  (nothing)
+      1a.2  0-1  Pema  no path  ཚོ་
+      1b.1  1-3  Pema  conflicts with choices 7 4  ཀ
+      2 brought in, 0 already here, 3 held back
+
+      """
+    expect output("show small 1a.1").ends_with("confirmed by Pema Norbu  (nothing)\n")
+  })
+}
+
+test "a copy of a copy remembers a withdrawal, though a monk may confirm it again" with scenarios {
+  again = each("confirm smaller 1b.1 2 --by Dolma", "correct smaller 1b.1 1 2 ཆུབ་ --by Dolma")
+  with_book(() => {
+    _ = output("confirm book 1b.1 2 --by Tenzin")
+    _ = output("prune book sent --below 0")
+    _ = output("withdraw book 1b.1 2")
+    _ = output("prune book small --below 0.5")
+    _ = output("prune small smaller --below 1")
+    expect merged("smaller", "sent", 1)
+      == "1b.1  1-2  Tenzin  withdrawn here  ཆུབ་\n0 brought in, 0 already here, 1 held back\n"
+
+    _ = output(again)
+    expect merged("smaller", "sent", 0) == "0 brought in, 1 already here, 0 held back\n"
+    expect output("show smaller 1b.1").contains("confirmed by Dolma")
+  })
+}
+
+test "an older file has had no withdrawals, and is only rewritten if something's brought in"
+    with scenarios {
+  with_book(() => {
+    write_file("old", version_2)
+    write_file("older", version_1)
+    expect merged("old", "book", 0) == "0 brought in, 0 already here, 0 held back\n"
+    expect merged("older", "older", 0) == "0 brought in, 2 already here, 0 held back\n"
+    expect merged("old", "older", 0) == """
+      1a.1  3-4  Tenzin  confirmed choice 6  ཆོས་
+      1b.1  2-3  Pema  confirmed choice 7  བར་
+      2 brought in, 0 already here, 0 held back
+
+      """
+  })
+}
+
+table BadMerge  | files: Str      | message: Str {
+  wrong_book    | "book wrong"    | "the files aren't copies of one book, since line 1b.1 differs"
+  no_file       | "missing sent"  | "missing: no such file or folder"
+  no_other      | "book missing"  | "missing: no such file or folder"
+  damaged_file  | "damaged sent"  | "damaged can't be read, since it's damaged: its checksum is wrong"
+  damaged_other | "book scan.csv" | "scan.csv can't be read, since it isn't a pecha file"
+}
+
+test "a refused merge prints nothing, and changes nothing" with scenarios {
+  (mistake, option) = (each(BadMerge.all), each("", "--dry-run"))
+  with_book(() => {
+    write_file("wrong.csv", concat([sample, "1b,1,4,5,ཀ,1,0,0,1,1\n"]))
+    write_file("damaged", version_2[..100])
+    _ = output("pack wrong.csv wrong")
+    _ = output("pack scan.csv sent")
+    for file in ["wrong", "sent"] { _ = output("confirm {file} 1a.1 6 --by Pema") }
+
+    names = ["book", "wrong", "sent", "damaged", "missing"]
+    before = names.map(name => read_file_bytes(name))
+    expect run_command("merge {mistake.files} {option}") == refused(mistake.message)
+    expect names.map(name => read_file_bytes(name)) == before
+  })
+}
+
+// The copy that's sent out comes back with readings on two lines.
+fn with_returned_copy(scene: fn()) {
+  with_book(() => {
+    _ = output("confirm book 1a.1 6 --by Pema")
+    _ = output("prune book sent --below 0")
+    _ = output("confirm sent 1a.1 4 --by Sonam")
+    _ = output("correct sent 1b.1 1 3 ཀ --by Sonam")
+    scene()
+  })
+}
+
+test "a merge and a monk at once act as if one came after the other" with scenarios {
+  merge = "merge book sent"
+  other = each(Work.all.map(work => work.arguments) + [merge])
+  (first, second) = each((merge, other), (other, merge))
+  with_returned_copy(() => check_concurrent(first, second))
+}
+
+test "whatever fails, all of a merge is saved or none of it" with scenarios {
+  with_returned_copy(() => check_all_or_nothing("merge book sent"))
+}

@@ -24,6 +24,10 @@ pub table Outcome.verdict(self) -> Verdict {
 
 pub data Row { place: Place, wording: Wording, monk: Label, outcome: Outcome }
 
+pub fn has_any(rows: [Row], verdict: Verdict) -> Bool {
+  rows.any(row => row.outcome.verdict() == verdict)
+}
+
 // Our book after the merge, and a row for each of their confirmed readings, in their order.
 pub data Merge { book: Book, rows: List<Row> }
 

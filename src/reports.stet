@@ -2,7 +2,9 @@
 import unicode
 import ./book { Book, Entry }
 import ./choice { Choice, area_around }
+import ./label { Label }
 import ./line { Line, numbers_of }
+import ./merging { Outcome, Row, Verdict }
 import ./search { Match }
 import ./syllables
 
@@ -32,7 +34,6 @@ pub fn choice_table(line: Line) -> Text {
       "ruled out"
     }
 
-    text = if choice.text.view().is_empty() { "(nothing)" } else { choice.text.view() }
     rows.push([
       "{choice.number}",
       "{choice.from}",
@@ -40,7 +41,7 @@ pub fn choice_table(line: Line) -> Text {
       score,
       "{choice.area}",
       standing,
-      text,
+      visible(choice.text),
     ])
   }
 
@@ -54,14 +55,54 @@ pub fn match_rows(found: Match, entries: [Entry]) -> Text {
   rows.add(if tally.ruled_out > 0 { ", ruled out\n" } else { "\n" })
   for steps in found.steps.chunks_by(step => step.entry) {
     path = steps.map(step => step.choice)
-    numbers = path.map(choice => "{choice.number}").join(" ")
-    noun = if path.size == 1 { "choice" } else { "choices" }
     rows.add(
-      "  {entries[steps[0].entry].place}  {noun} {numbers}  at {area_around(path)}  {text_of(path)}\n"
+      "  {entries[steps[0].entry].place}  {numbered(path)}  at {area_around(path)}  {text_of(path)}\n"
     )
   }
 
   rows
+}
+
+// A row for each reading that isn't already here, and then the counts.
+pub fn merge_rows(rows: [Row]) -> Text {
+  var report = ""
+  for row in rows {
+    outcome = words_for(row.outcome) else continue
+    wording = row.wording
+    report.add(
+      "{row.place}  {wording.from}-{wording.to}  {row.monk}  {outcome}  {visible(wording.text)}\n"
+    )
+  }
+
+  report.add("{count(rows, :brought_in)} brought in, {count(rows, :already_here)} already here, ")
+  report.add("{count(rows, :held_back)} held back\n")
+  report
+}
+
+fn words_for(outcome: Outcome) -> Text? {
+  match outcome {
+    :already_here => none
+    :no_line => "no line"
+    :withdrawn_here => "withdrawn here"
+    :no_path => "no path"
+    :conflict(rivals) => "conflicts with {numbered(rivals)}"
+    :confirmed(number) => "confirmed choice {number}"
+    :added(number) => "added choice {number}"
+  }
+}
+
+fn count(rows: [Row], verdict: Verdict) -> Text {
+  rows.count(row => row.outcome.verdict() == verdict).with_commas()
+}
+
+// Returns "choice 7", or "choices 3 7".
+fn numbered(choices: [Choice]) -> Text {
+  noun = if choices.size == 1 { "choice" } else { "choices" }
+  "{noun} {choices.map(choice => "{choice.number}").join(" ")}"
+}
+
+fn visible(text: Label) -> Str {
+  if text.view().is_empty() { "(nothing)" } else { text.view() }
 }
 
 fn text_of(path: [Choice]) -> Text { syllables.joined(path.map(choice => choice.text.view())) }
