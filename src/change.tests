@@ -31,6 +31,26 @@ test "several choices are confirmed if they fit, and a refusal names just what's
   }
 }
 
+test "typing a reading that was offered does just what confirming its first choice does" (
+  seed: u32,
+) {
+  var rng = random.new(seed)
+  offered = connected_graph(crowded(edit rng))
+  readings = model.readings(offered)
+  line =
+    Line.of(with_confirmed(offered, some_numbers(edit rng, readings[rng.below(readings.size)])))
+  for choice in line.choices {
+    same = line.choices.filter(other => other.wording() == choice.wording())
+    if same.any(other => other.is_confirmed()) { continue }
+    typing = Change.correct(choice.from, choice.to, choice.text, label("Pema"))
+    confirming = Change.confirm([same[0].number], label("Pema"))
+    expect refusal_of(typing, line) == refusal_of(confirming, line)
+    if refusal_of(typing, line) is none {
+      expect typing.applied_to(line) == confirming.applied_to(line)
+    }
+  }
+}
+
 fn refusal_of(change: Change, line: Line) -> Refusal? {
   _ = change.applied_to(line) catch refusal { return refusal }
   none

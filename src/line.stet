@@ -336,30 +336,51 @@ pub fn Line.correct(edit self, from: Point, to: Point, text: Label, monk: Label)
   }
 
   // The same text may have been offered more than once.
-  same = @choices.filter(choice => choice.from == from and choice.to == to and choice.text == text)
-  if same.any(choice => choice.is_confirmed()) { return }
-  if same.first() is some(offered) { return @confirm([offered.number], monk) }
-
-  replaced = paths.between(@choices, from, to)
-  if from >= to or replaced.is_empty() { fail Refusal.no_stretch(from, to) }
-  prove is_on_path(replaced[0], replaced, from, to)
-  prove to <= @end
-  number = @highest_number.checked_add(1) else fail Refusal.out_of_numbers
-  correction = Choice {
-    number,
-    from,
-    to,
-    text,
-    score: none,
-    area: area_around(replaced),
-    confirmed_by: monk,
+  if from >= to { fail Refusal.no_stretch(from, to) }
+  wording = Wording { from, to, text }
+  if @choices.any(choice => choice.is_confirmed() and choice.says(wording)) { return }
+  offered = @choices.find_where(choice => choice.says(wording))
+  chosen = if offered is some(at) {
+    Choice { ..@choices[at], confirmed_by: monk }
+  } else {
+    @correction(wording, monk)
   }
 
-  var choices = copy @choices
-  choices.push(correction)
-  choices.sort_by_int(choice => choice.from)
-  prove any choice in choices { choice.to == @end }
-  self = @with_confirmed(choices, [number])
+  // A merge calls this for every reading in a volume, so it doesn't make the whole line again.
+  leading = paths.points_leading_to(@choices, from)
+  reached = paths.points_reached_from(@choices, to)
+  rivals = @choices.filter(
+    choice => choice.is_confirmed() and not leading.has(choice.to) and not reached.has(choice.from)
+  )
+  if not rivals.is_empty() { fail Refusal.conflict(rivals) }
+
+  spec before = self
+  spec placed = chosen
+  if offered is some(at) {
+    @choices[at] = chosen
+  } else {
+    @highest_number = chosen.number
+    @choices.insert(@choices.partition_point(choice => choice.from <= from), chosen)
+  }
+
+  proof makes_room(before, placed, @choices, leading, reached)
+}
+
+// Returns the choice that a new correction would add.
+fn Line.correction(self, wording: Wording, monk: Label) -> Choice {
+  claim if succeeds { @has_points_of(result) }
+
+  Wording { from, to, text } = wording
+  replaced = paths.between(@choices, from, to)
+  if replaced.is_empty() { fail Refusal.no_stretch(from, to) }
+  prove is_on_path(replaced[0], replaced, from, to)
+  number = @highest_number.checked_add(1) else fail Refusal.out_of_numbers
+  Choice { number, from, to, text, score: none, area: area_around(replaced), confirmed_by: monk }
+}
+
+spec fn Line.has_points_of(self, choice: Choice) -> Bool {
+  (any other in @choices { other.from == choice.from })
+    and any other in @choices { other.to == choice.to }
 }
 
 // A correction that's withdrawn is removed, unless the line needs it. That happens in a pruned
@@ -423,7 +444,7 @@ fn Line.position_of(self, number: u32) -> Size {
   @choices.find_where(choice => choice.number == number) else fail Refusal.no_choice(number)
 }
 
-// Makes a line from this one's choices, after those with these numbers are confirmed or added.
+// Makes a line from this one's choices, after those with these numbers are confirmed.
 fn Line.with_confirmed(self, choices: [Choice], numbers: [u32]) -> Line {
   claim if fails Refusal(refusal) { refusal.is_true_of(self) }
   claim if succeeds { is_permutation(result.choices, choices) }
@@ -549,5 +570,50 @@ proof fn is_on_a_reading(choice: Choice, possible: [Choice], line: Line) {
     if is_path(path, possible, 0, line.end) { is_reading(path, line.choices, line.end) }
   } by {
     passes_every_confirmed(path, line.choices, line.end)
+  }
+}
+
+// A line can take a newly confirmed choice, as an addition or in place of one with the same points,
+// if each confirmed choice leads to that one or follows from it.
+proof fn makes_room(
+  line: Line,
+  chosen: Choice,
+  after: [Choice],
+  leading: Set<Point>,
+  reached: Set<Point>,
+) {
+  require line.has_points_of(chosen)
+  require paths.are_leading_to(chosen.from, leading, line.choices)
+  require paths.are_reached_from(chosen.to, reached, line.choices)
+  require every choice in line.choices {
+    if choice.is_confirmed() { leading.has(choice.to) or reached.has(choice.from) }
+  }
+
+  require paths.stands_in(chosen, line.choices, after)
+  require every choice in after { choice == chosen or line.choices.has(choice) }
+  claim any path: List<Choice> { is_reading(path, after, line.end) }
+  claim every choice in after { is_on_path(choice, after, 0, line.end) }
+
+  prove every choice in line.choices {
+    (if choice.from == chosen.from { leading.has(0) })
+      and if choice.to == chosen.to { reached.has(line.end) }
+  } by {
+    paths.spreads_to_ends(choice, line.choices, leading, reached, line.end)
+  }
+
+  prove every reading: List<Choice> {
+    if is_reading(reading, line.choices, line.end) {
+      any path: List<Choice> { is_reading(path, after, line.end) and path.has(chosen) }
+    }
+  } by {
+    detour = paths.detour(reading, chosen, line.choices, after, leading, reached, line.end)
+    prove is_reading(detour, after, line.end) and detour.has(chosen)
+  }
+
+  prove is_on_path(chosen, after, 0, line.end)
+  prove every choice in line.choices {
+    if after.has(choice) { is_on_path(choice, after, 0, line.end) }
+  } by {
+    paths.stays_on_rerouted_path(choice, chosen, line.choices, after, line.end)
   }
 }

@@ -88,12 +88,9 @@ pub fn between(choices: [Choice], start: Point, end: Point) -> List<Choice> {
   kept
 }
 
-fn points_reached_from(choices: [Choice], start: Point) -> Set<Point> {
+pub fn points_reached_from(choices: [Choice], start: Point) -> Set<Point> {
   proved require in_order(choices)
-  claim result.has(start) and all_come_from(start, result, choices)
-  claim every choice in choices {
-    if result.has(choice.from) { result.has(choice.to) }
-  }
+  claim are_reached_from(start, result, choices)
 
   var points = Set.of([start])
   for at, choice in choices {
@@ -107,12 +104,9 @@ fn points_reached_from(choices: [Choice], start: Point) -> Set<Point> {
   points
 }
 
-fn points_leading_to(choices: [Choice], end: Point) -> Set<Point> {
+pub fn points_leading_to(choices: [Choice], end: Point) -> Set<Point> {
   proved require in_order(choices)
-  claim result.has(end) and all_lead_to(end, result, choices)
-  claim every choice in choices {
-    if result.has(choice.to) { result.has(choice.from) }
-  }
+  claim are_leading_to(end, result, choices)
 
   var points = Set.of([end])
   for at, choice in reverse choices {
@@ -124,6 +118,18 @@ fn points_leading_to(choices: [Choice], end: Point) -> Set<Point> {
   }
 
   points
+}
+
+pub spec fn are_reached_from(start: Point, points: Set<Point>, choices: [Choice]) -> Bool {
+  points.has(start) and all_come_from(start, points, choices) and every choice in choices {
+    if points.has(choice.from) { points.has(choice.to) }
+  }
+}
+
+pub spec fn are_leading_to(end: Point, points: Set<Point>, choices: [Choice]) -> Bool {
+  points.has(end) and all_lead_to(end, points, choices) and every choice in choices {
+    if points.has(choice.to) { points.has(choice.from) }
+  }
 }
 
 spec fn all_come_from(start: Point, points: Set<Point>, choices: [Choice]) -> Bool {
@@ -332,5 +338,182 @@ proof fn none_is_better(rival: [Choice], routes: Map<Point, Route>, choices: [Ch
   if choices.find(rival[0]) is some(at) {
     prove is_no_better(at, routes, choices, end)
     prove every i in 0..=at { is_listed_first(choices[i], rival[0], choices) }
+  }
+}
+
+// ## Leading a path through another choice
+
+// Every choice is still there, unless `chosen` has the same points and has taken its place.
+pub spec fn stands_in(chosen: Choice, before: [Choice], after: [Choice]) -> Bool {
+  after.has(chosen) and every choice in before {
+    after.has(choice) or (choice.from == chosen.from and choice.to == chosen.to)
+  }
+}
+
+// Returns a complete path through `chosen`. It keeps the old path's choices that lead to that one
+// or follow from it.
+pub spec fn detour(
+  path: [Choice],
+  chosen: Choice,
+  before: [Choice],
+  after: [Choice],
+  leading: Set<Point>,
+  reached: Set<Point>,
+  end: Point,
+) -> [Choice] {
+  require is_path(path, before, 0, end) and stands_in(chosen, before, after)
+  require leading.has(0) and all_lead_to(chosen.from, leading, before)
+  require reached.has(end) and all_come_from(chosen.to, reached, before)
+  claim is_path(result, after, 0, end) and result.has(chosen) and result.size <= end
+  claim every choice in path {
+    if after.has(choice) and (leading.has(choice.to) or reached.has(choice.from)) {
+      result.has(choice)
+    }
+  }
+
+  first = way_in(path, before, leading, chosen.from)
+  last = way_out(path, before, reached, chosen.to, end)
+  rerouted(first + [chosen] + last, chosen, before, after, end)
+}
+
+// This is a path, or else no choices at all, from a point to itself.
+spec fn is_way(path: [Choice], choices: [Choice], start: Point, end: Point) -> Bool {
+  if path.size == 0 { start == end } else { is_path(path, choices, start, end) }
+}
+
+// Follows a path for as long as it can still lead to `point`, and then turns off to there.
+spec fn way_in(path: [Choice], choices: [Choice], leading: Set<Point>, point: Point) -> [Choice] {
+  require path.size == 0 or is_path(path, choices, 0, path[path.size - 1].to)
+  require leading.has(0) and all_lead_to(point, leading, choices)
+  claim is_way(result, choices, 0, point)
+  claim every choice in path {
+    if leading.has(choice.to) { result.has(choice) }
+  }
+
+  decreases path.size
+
+  turn = path.last()?.to else 0
+  if not leading.has(turn) {
+    return way_in(path[..path.size - 1], choices, leading, point)
+  }
+
+  if turn == point { return path }
+  next =
+    choices.first_where(choice => choice.from == turn and leading.has(choice.to)) else return []
+  path + path_on(next, choices, leading, point)
+}
+
+// Goes from `point` to join a path as early as it can, and then follows that to its end.
+spec fn way_out(
+  path: [Choice],
+  choices: [Choice],
+  reached: Set<Point>,
+  point: Point,
+  end: Point,
+) -> [Choice] {
+  require path.size == 0 or is_path(path, choices, path[0].from, end)
+  require reached.has(end) and all_come_from(point, reached, choices)
+  claim is_way(result, choices, point, end)
+  claim every choice in path {
+    if reached.has(choice.from) { result.has(choice) }
+  }
+
+  decreases path.size
+
+  turn = path.first()?.from else end
+  if not reached.has(turn) { return way_out(path[1..], choices, reached, point, end) }
+  if turn == point { return path }
+  last =
+    choices.first_where(choice => choice.to == turn and reached.has(choice.from)) else return []
+  path_back(last, choices, reached, point) + path
+}
+
+// Returns the path with `chosen` in place of any choice that has gone.
+spec fn rerouted(
+  path: [Choice],
+  chosen: Choice,
+  before: [Choice],
+  after: [Choice],
+  end: Point,
+) -> [Choice] {
+  require is_path(path, before + [chosen], 0, end) and stands_in(chosen, before, after)
+  claim is_path(result, after, 0, end) and result.size <= end
+  claim every choice in path {
+    if after.has(choice) { result.has(choice) }
+  }
+
+  proof is_short(path)
+
+  path.map(choice => if after.has(choice) { choice } else { chosen })
+}
+
+proof fn is_short(path: [Choice]) {
+  require path.size > 0 and is_connected(path)
+  claim path.size <= path[path.size - 1].to
+
+  if path.size > 1 { is_short(path[..path.size - 1]) }
+}
+
+pub proof fn stays_on_rerouted_path(
+  choice: Choice,
+  chosen: Choice,
+  before: [Choice],
+  after: [Choice],
+  end: Point,
+) {
+  require is_on_path(choice, before, 0, end) and stands_in(chosen, before, after)
+  claim if after.has(choice) { is_on_path(choice, after, 0, end) }
+
+  prove every path: List<Choice> {
+    if is_path(path, before, 0, end) and path.has(choice) and after.has(choice) {
+      is_on_path(choice, after, 0, end)
+    }
+  } by {
+    prove is_path(rerouted(path, chosen, before, after, end), after, 0, end)
+  }
+}
+
+// A line's beginning leads to each of its choices, and each of those leads to its end.
+pub proof fn spreads_to_ends(
+  choice: Choice,
+  choices: [Choice],
+  leading: Set<Point>,
+  reached: Set<Point>,
+  end: Point,
+) {
+  require is_on_path(choice, choices, 0, end)
+  require every other in choices {
+    (if leading.has(other.to) { leading.has(other.from) })
+      and if reached.has(other.from) { reached.has(other.to) }
+  }
+
+  claim if leading.has(choice.from) { leading.has(0) }
+  claim if reached.has(choice.to) { reached.has(end) }
+
+  prove every path: List<Choice> {
+    if is_path(path, choices, 0, end) and path.has(choice) {
+      (if leading.has(choice.from) { leading.has(0) })
+        and if reached.has(choice.to) { reached.has(end) }
+    }
+  } by {
+    spreads_along(path, leading, reached)
+  }
+}
+
+proof fn spreads_along(path: [Choice], leading: Set<Point>, reached: Set<Point>) {
+  require path.size > 0 and is_connected(path)
+  require every choice in path {
+    (if leading.has(choice.to) { leading.has(choice.from) })
+      and if reached.has(choice.from) { reached.has(choice.to) }
+  }
+
+  claim every choice in path {
+    (if leading.has(choice.from) { leading.has(path[0].from) })
+      and if reached.has(choice.to) { reached.has(path[path.size - 1].to) }
+  }
+
+  if path.size > 1 {
+    spreads_along(path[1..], leading, reached)
+    spreads_along(path[..path.size - 1], leading, reached)
   }
 }
