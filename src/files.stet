@@ -3,7 +3,7 @@ import io
 import ./book { Book, Place, is_changed }
 import ./change { Change }
 import ./line { Line }
-import ./merging { Row }
+import ./merging { Row, is_merged }
 import ./packing
 
 pub fn load(path: Path) -> Book {
@@ -69,9 +69,24 @@ pub fn merge(path: Path, theirs: Book) -> List<Row> {
   claim never uses files except [io.update]
   claim if succeeds { io.update returned _ }
   claim io.update.calls.size <= 1
+  claim before io.update(updated, _, _, _) { updated == path }
 
   var rows = List<Row>()
   io.update(path, contents => {
+    // What's saved is the book that the file held, merged as the rows say. If they say that nothing
+    // was brought in, it's the same bytes.
+    claim if succeeds {
+      last packing.decode(bytes) returned loaded
+        and contents == bytes
+        and if merging.has_any(rows, :brought_in) {
+          last packing.encode(saved) returned encoded
+            and result == encoded
+            and is_merged(loaded.entries, theirs.entries, saved.entries, rows)
+        } else {
+          result == bytes and is_merged(loaded.entries, theirs.entries, loaded.entries, rows)
+        }
+    }
+
     held = contents else fail io.error(path, :missing)
     merged = merging.merge(packing.decode(held), theirs)
     rows = merged.rows

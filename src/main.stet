@@ -160,6 +160,16 @@ fn prune(file: Path, smaller: Path, threshold: Score) {
 }
 
 fn merge(file: Path, other: Path, is_dry_run: Bool) -> u8 {
+  // Only FILE is ever written, with what OTHER held, and never in a dry run.
+  claim never uses files except [files.read, files.merge]
+  claim before files.merge(path, book) {
+    not is_dry_run
+      and path == file
+      and last files.load(from) returned loaded
+      and from == other
+      and book == loaded
+  }
+
   theirs = files.load(other) catch packing.Error(problem) {
     fail Unreadable { name: "{other}", problem }
   }

@@ -2,7 +2,7 @@
 import ./book { Book, Entry, Place }
 import ./choice { Choice, Wording }
 import ./label { Label }
-import ./line { Line, Refusal }
+import ./line { Line, Refusal, keeps_confirmed, reuses_no_number }
 
 // What became of one of their confirmed readings.
 pub type Outcome =
@@ -43,17 +43,151 @@ pub Error is Shown {
   }
 }
 
+// ## What a merge promises
+
+pub spec fn is_merged(ours: [Entry], theirs: [Entry], after: [Entry], rows: [Row]) -> Bool {
+  is_same_book(ours, theirs)
+    and keeps_ours(ours, after)
+    and takes_only_theirs(ours, theirs, after)
+    and (every entry in theirs { are_reported(entry.place, entry.line.choices, rows) })
+    and are_true_of(rows, after)
+}
+
+// Every line is in its place, and has lost nothing.
+spec fn keeps_ours(before: [Entry], after: [Entry]) -> Bool {
+  after.size == before.size and every i in 0..before.size {
+    after[i].place == before[i].place
+      and after[i].follows_previous == before[i].follows_previous
+      and loses_nothing(before[i].line, after[i].line)
+  }
+}
+
+// A confirmed choice stays just as it was, and any other can only gain a confirmation.
+spec fn loses_nothing(before: Line, after: Line) -> Bool {
+  after.end == before.end
+    and after.withdrawn == before.withdrawn
+    and reuses_no_number(before, after)
+    and keeps_confirmed(before.choices, after.choices)
+    and every choice in before.choices {
+      any kept in after.choices { kept == Choice { ..choice, confirmed_by: kept.confirmed_by } }
+    }
+}
+
+// Whatever is new is a reading that they've confirmed, under their name, and never one that we've
+// withdrawn.
+spec fn takes_only_theirs(before: [Entry], theirs: [Entry], after: [Entry]) -> Bool {
+  after.size == before.size and every i in 0..before.size {
+    every choice in after[i].line.choices {
+      before[i].line.choices.has(choice)
+        or (choice.confirmed_by is some(monk)
+          and has_confirmed(theirs, before[i].place, choice.wording(), monk)
+          and not before[i].line.withdrawn.has(choice.wording()))
+    }
+  }
+}
+
+spec fn has_confirmed(entries: [Entry], place: Place, wording: Wording, monk: Label) -> Bool {
+  any entry in entries {
+    entry.place == place
+      and any choice in entry.line.choices { choice.says(wording) and choice.confirmed_by == monk }
+  }
+}
+
+// Each of these choices that's confirmed has a row.
+spec fn are_reported(place: Place, choices: [Choice], rows: [Row]) -> Bool {
+  every choice in choices {
+    if choice.is_confirmed() {
+      any row in rows {
+        row.place == place and choice.says(row.wording) and choice.confirmed_by == row.monk
+      }
+    }
+  }
+}
+
+// A reading that isn't held back is confirmed, with any number and name that its row gives.
+spec fn are_true_of(rows: [Row], entries: [Entry]) -> Bool {
+  every row in rows {
+    row.outcome.verdict() == :held_back or any i in 0..entries.size {
+      entries[i].place == row.place and any choice in entries[i].line.choices {
+        row.outcome.ends_in(choice, row.wording, row.monk)
+      }
+    }
+  }
+}
+
+spec fn Outcome.ends_in(self, choice: Choice, wording: Wording, monk: Label) -> Bool {
+  choice.says(wording) and match self {
+    :confirmed(number) | :added(number) => choice.number == number and choice.confirmed_by == monk
+    else => choice.is_confirmed()
+  }
+}
+
+spec fn is_same_book(ours: [Entry], theirs: [Entry]) -> Bool {
+  every entry in theirs { agrees_with(entry, ours) }
+}
+
+spec fn agrees_with(entry: Entry, ours: [Entry]) -> Bool {
+  every home in ours {
+    home.place != entry.place or are_alike(home.line, entry.line)
+  }
+}
+
+spec fn are_alike(first: Line, second: Line) -> Bool {
+  first.end == second.end and every a in first.choices {
+    every b in second.choices {
+      if a.number == b.number and a.score is not none and b.score is not none {
+        a.from == b.from and a.to == b.to and a.text == b.text and a.area == b.area
+      }
+    }
+  }
+}
+
+// ## Merging
+
 pub fn merge(ours: Book, theirs: Book) -> Merge {
-  var entries = copy ours.entries, rows = List<Row>()
-  positions = Map.of_pairs(List.filled_by(entries.size, i => (entries[i].place, i)))
-  for entry in theirs.entries {
-    if positions.get(entry.place) is some(at) and differ(entries[at].line, entry.line) {
+  claim if succeeds {
+    is_merged(ours.entries, theirs.entries, result.book.entries, result.rows)
+  }
+
+  claim if succeeds and not has_any(result.rows, :brought_in) { result.book == ours }
+
+  // It's the wrong book just when two lines differ, and the first of those is named.
+  claim (fails Error.different_book(_)) == not is_same_book(ours.entries, theirs.entries)
+  claim if fails Error.different_book(place) {
+    is_first_to_differ(place, ours.entries, theirs.entries)
+  }
+
+  positions = positions_by(ours.entries, entry => entry.place)
+  for n, entry in theirs.entries {
+    invariant every i in 0..n { agrees_with(theirs.entries[i], ours.entries) }
+
+    if positions.get(entry.place) is some(at) and differ(ours.entries[at].line, entry.line) {
       fail Error.different_book(entry.place)
     }
   }
 
-  for entry in theirs.entries {
-    for choice in entry.line.choices {
+  var entries = copy ours.entries, rows = List<Row>()
+  for n, entry in theirs.entries {
+    invariant keeps_ours(ours.entries, entries)
+    invariant takes_only_theirs(ours.entries, theirs.entries, entries)
+    invariant every i in 0..n {
+      are_reported(theirs.entries[i].place, theirs.entries[i].line.choices, rows)
+    }
+
+    invariant are_true_of(rows, entries)
+    invariant has_any(rows, :brought_in) or entries == ours.entries
+
+    for k, choice in entry.line.choices {
+      invariant keeps_ours(ours.entries, entries)
+      invariant takes_only_theirs(ours.entries, theirs.entries, entries)
+      invariant every i in 0..n {
+        are_reported(theirs.entries[i].place, theirs.entries[i].line.choices, rows)
+      }
+
+      invariant are_reported(entry.place, entry.line.choices[..k], rows)
+      invariant are_true_of(rows, entries)
+      invariant has_any(rows, :brought_in) or entries == ours.entries
+
       monk = choice.confirmed_by else continue
       wording = choice.wording()
       outcome = if positions.get(entry.place) is some(at) {
@@ -71,10 +205,29 @@ pub fn merge(ours: Book, theirs: Book) -> Merge {
   Merge { book: Book.of(entries) else panic("no line has moved"), rows }
 }
 
+spec fn is_first_to_differ(place: Place, ours: [Entry], theirs: [Entry]) -> Bool {
+  any n in 0..theirs.size {
+    theirs[n].place == place
+      and not agrees_with(theirs[n], ours)
+      and every i in 0..n { agrees_with(theirs[i], ours) }
+  }
+}
+
+fn positions_by<T, K: Key + Copy>(items: [T], key: fn(T) -> K) -> Map<K, Size> {
+  claim every found, at in result { at < items.size and key(items[at]) == found }
+  claim every item in items { result.has(key(item)) }
+
+  var positions = Map<K, Size>()
+  for at, item in items { positions[key(item)] = at }
+  positions
+}
+
 // No command changes a line's end, or what the software offered under a number.
 fn differ(ours: Line, theirs: Line) -> Bool {
+  claim result == not are_alike(ours, theirs)
+
   if ours.end != theirs.end { return true }
-  positions = Map.of_pairs(List.filled_by(ours.choices.size, i => (ours.choices[i].number, i)))
+  positions = positions_by(ours.choices, choice => choice.number)
   theirs.choices.any(
     choice => positions.get(choice.number) is some(at) and clash(ours.choices[at], choice)
   )
@@ -88,6 +241,18 @@ fn clash(ours: Choice, theirs: Choice) -> Bool {
 
 // Fails if `correct` refuses for a reason that no outcome gives, which is a lack of numbers.
 fn bring_in(edit line: Line, wording: Wording, monk: Label) -> Outcome {
+  claim loses_nothing(old line, line)
+  claim every choice in line.choices {
+    (old line).choices.has(choice)
+      or (choice.says(wording) and choice.confirmed_by == monk and not line.withdrawn.has(wording))
+  }
+
+  claim if succeeds and result.verdict() != :held_back {
+    any choice in line.choices { result.ends_in(choice, wording, monk) }
+  }
+
+  claim if succeeds and result.verdict() != :brought_in { line == old line }
+
   if confirmed_number(line, wording) is not none { return :already_here }
   if line.withdrawn.has(wording) { return :withdrawn_here }
 
