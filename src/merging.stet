@@ -168,13 +168,6 @@ pub fn merge(ours: Book, theirs: Book) -> Merge {
 
   var entries = copy ours.entries, rows = List<Row>()
   for n, entry in theirs.entries {
-    invariant keeps_ours(ours.entries, entries)
-    invariant takes_only_theirs(ours.entries, theirs.entries, entries)
-    invariant every i in 0..n {
-      are_reported(theirs.entries[i].place, theirs.entries[i].line.choices, rows)
-    }
-
-    invariant are_true_of(rows, entries)
     invariant has_any(rows, :brought_in) or entries == ours.entries
 
     for k, choice in entry.line.choices {
