@@ -66,7 +66,7 @@
   If it was offered more than once, that's the first, unless one of them is confirmed already.
 - A refused command uses no number, and nor does a `correct` that confirms an existing choice.
 - A withdrawn correction is removed. If a pruned copy's line would break without it, it stays,
-  unconfirmed, and counts as scoring 0. It keeps its number if it's typed again, or merged in.
+  unconfirmed, and counts as scoring 0. It keeps its number if it's typed again.
 - A merge takes OTHER's readings one at a time. So in a pruned FILE, one can conflict with a choice
   that the same merge has just brought in.
 - A reading that was withdrawn and then confirmed again counts as already here.

@@ -2,7 +2,8 @@
 
 Software that reads worn Tibetan woodblock prints often offers several possibilities for a syllable.
 `pecha` packs them into a binary file of branching paths, searches for phrases along those paths,
-records the readings that monks confirm, and makes smaller copies for other libraries.
+records the readings that monks confirm, makes smaller copies for other libraries, and brings home
+what's confirmed there.
 
 Build it with `stet build`, which writes the program to `tmp/main`. Put that on your path as `pecha`.
 
@@ -47,10 +48,18 @@ Both readings survive in a smaller copy:
     1a.2  ཚོགས་ཀྱི་མཆོག་རྣམས་ལ།
     1b.1  །བྱང་ཆུབ་བར་དུ་
 
+A monk at the other library works on that copy, and the reading comes home:
+
+    $ pecha confirm small.pecha 1b.1 2 --by Sonam > /dev/null
+    $ pecha merge refuge.pecha small.pecha
+    1b.1  1-2  Sonam  confirmed choice 2  ཆུབ་
+    1 brought in, 2 already here, 0 held back
+
 ## Commands
 
 A LINE is a page and a line number, such as `1a.2`. The exit code is 0 for success, 1 if a search
-finds nothing, 2 for an error, and 141 if the output's reader stops early, as `head` does.
+finds nothing or a merge holds a reading back, 2 for an error, and 141 if the output's reader stops
+early, as `head` does.
 
 | Command | What it does |
 |-|-|
@@ -62,10 +71,39 @@ finds nothing, 2 for an error, and 141 if the output's reader stops early, as `h
 | `withdraw FILE LINE CHOICE...` | Takes back confirmations or corrections |
 | `search FILE PHRASE [--all]` | Finds whole syllables, whatever Tibetan marks or spaces are between them. It takes the four fixed-form letters as their ordinary forms, so ཨཱརྱ finds ཨཱཪྻ. Matches with more confirmed syllables come first, and then those with better scores. `--all` also lists, last, those that are ruled out |
 | `prune FILE SMALLER --below SCORE` | Makes a copy without the choices that are ruled out or score less, or those that then lead nowhere. Each line's best reading stays |
+| `merge FILE OTHER [--dry-run]` | Brings OTHER's confirmed readings into FILE. `--dry-run` prints and exits the same, but changes nothing |
 
 A new correction takes one more than the highest number that its line has ever had, counting
 withdrawn corrections and pruned choices, even in a copy of a copy. But corrections that are made
 separately in two copies may share a number.
+
+## Merging
+
+Either file may be a pruned copy, or have lines that the other lacks. OTHER never changes. A
+*reading* here is a line, two points and an exact text, whatever its number. OTHER's confirmed
+readings are taken in the order of its lines, and within a line as `show` lists them. One that FILE
+has confirmed is *already here*, and keeps FILE's name. Each other gets a row, with the first of
+these outcomes that applies:
+
+| Outcome | When |
+|-|-|
+| `no line` | Held back: FILE lacks the line |
+| `withdrawn here` | Held back: that reading has been withdrawn in FILE, whoever had confirmed it |
+| `no path` | Held back: no path in FILE joins its points |
+| `conflicts with choices 3 7` | Held back: `correct` would say to withdraw these |
+| `confirmed choice 2` | Brought in, under OTHER's name for the monk: FILE had that choice |
+| `added choice 8` | Brought in likewise, as a typed choice with FILE's next number |
+
+All that's brought in is saved at once, even if other readings are held back.
+
+A file remembers what has been withdrawn in it, and so do its pruned copies. `confirm` and `correct`
+may still confirm such a reading. **OTHER's withdrawals aren't brought in.** If another library takes
+back a reading that you have confirmed, or merged before, it stays until you withdraw it too.
+
+A merge is refused if two lines at one place differ: they end at different points, or a number
+belongs to a scored choice in both, with different points, text or area. The message names the first
+such line in OTHER. **This can't catch every mix-up.** Two books pass if they share no place, or if
+their lines end alike and pruning has left no scored number in both.
 
 ## The input
 
@@ -94,12 +132,14 @@ first appear. But if even one page has another kind of name, such as `title`, al
 the order that they first appear, so list them as they're read. A file that's packed keeps its order.
 
 [FORMAT.md](FORMAT.md) describes the binary file. A volume of 600 pages and 756,000 choices takes
-11 MB, and each command handles it in under a second. Time can grow with the square of one line's
-choices, which shows once a line has tens of thousands.
+11 MB. Merging it takes about two seconds if it's fully confirmed, and each other command takes under
+one. Time can grow with the square of one line's choices, which shows once a line has tens of
+thousands.
 
-Files in version 1 of the format still open. They have no record of what was withdrawn or pruned, so
-their lines go on from the highest number that they hold. A command that changes such a file saves
-it in version 2, which an older `pecha` can't read. No other command rewrites it.
+Files in versions 1 and 2 of the format still open, and count as having had no withdrawals. Version 1
+has no record of lost numbers either, so its lines go on from the highest number that they hold. A
+command that changes an older file saves it in version 3, which an older `pecha` can't read. No other
+command rewrites it.
 
 ## What's proved, and what's tested
 
@@ -120,6 +160,14 @@ Proved, for every input:
   missing or unconfirmed if it is. A line never refuses a correction that it has confirmed already.
 - **`prune`** saves a copy with every line and every confirmed reading that it loaded. A pruned line
   has just the readings whose choices all reach `--below` or are in its best reading.
+- **Withdrawals.** A line remembers each reading that's withdrawn in it, and no other. No change
+  makes it forget one, and a pruned copy has them all.
+- **`merge`** saves a book with every line, choice and confirmation that it loaded from FILE, under
+  the same names. Each of OTHER's confirmed readings is confirmed there, or is among those that are
+  held back. Whatever is new is a reading that OTHER has confirmed in that line, under that name,
+  and never one that FILE remembers as withdrawn. If nothing is brought in, the bytes stay as they
+  were. Only FILE is written, and not in a dry run.
+- **The wrong book** is refused as such just when two lines differ, and the first of them is named.
 - **A match** spells the phrase along one connected path of the file's own choices, and crosses a
   line break only from the end of a line to the beginning of one that runs on from it. It never has
   two readings of the same stretch. Without `--all`, each of its choices is on a complete path
@@ -134,8 +182,8 @@ Where those proofs stop:
   numbers are right, and that equal products give equal sums, is tested for every score.
 - The search's proofs take the splitting of a text into syllables as given. It's only tested.
 - The proofs about saving go from the book that's decoded to the book that's encoded. That the bytes
-  read back as the same book, with each line's highest number, is only tested, though it's proved
-  that a line's choices and highest number always make the same line again.
+  read back as the same book, with each line's highest number and withdrawals, is only tested, though
+  it's proved that those and a line's choices always make the same line again.
 - They start from a command's values. That the command line's arguments, such as `--all`, are passed
   on rightly is only tested.
 - They mostly say what a command does if it succeeds, and not that it will.
@@ -144,13 +192,15 @@ Only tested, against a model that lists every path and multiplies its scores exa
 - A confirmation or a correction is refused just when it doesn't fit. What a refused confirmation
   says to withdraw is both needed and enough.
 - A withdrawn correction is removed, unless its line needs it.
+- A merge holds a reading back only when it has to. Its rows come in order, with the right outcomes.
 - No match is listed twice. Ties between paths to one syllable, and between matches that end at one
   point, go as NOTES.md says.
 
 Only tested, in other ways:
 - Reading the CSV file, naming the columns that are ignored, ordering the pages, telling which lines
-  run on, a correction's area, and printing.
-- A damaged file is refused, and a version 1 file opens with all that it had.
+  run on, a correction's area, printing, and exit codes.
+- A dry run prints what the merge would.
+- A damaged file is refused, and a version 1 or 2 file opens with all that it had.
 - A refused command changes nothing, a crash or a power cut leaves the old file or the new one, and
   monks who work at the same time don't overwrite each other.
 

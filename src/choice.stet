@@ -25,7 +25,7 @@ pub data Choice {
   confirmed_by: Label? = none,
 } where from < to
 
-// What a choice says, whatever its number. Two copies of a book can compare these.
+// What a choice says, whatever its number. This is what a merge calls a reading.
 pub data Wording { from: Point, to: Point, text: Label } where from < to
 
 pub fn Choice.wording(self) -> Wording { Wording { from: @from, to: @to, text: @text } }
