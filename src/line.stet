@@ -335,9 +335,10 @@ pub fn Line.correct(edit self, from: Point, to: Point, text: Label, monk: Label)
       and any choice in @choices { choice.number == @highest_number and choice.is_correction() }
   }
 
-  // The same text may have been offered more than once.
   if from >= to { fail Refusal.no_stretch(from, to) }
   wording = Wording { from, to, text }
+
+  // The same text may have been offered more than once.
   if @choices.any(choice => choice.is_confirmed() and choice.says(wording)) { return }
   offered = @choices.find_where(choice => choice.says(wording))
   chosen = if offered is some(at) {
@@ -346,7 +347,8 @@ pub fn Line.correct(edit self, from: Point, to: Point, text: Label, monk: Label)
     @correction(wording, monk)
   }
 
-  // A merge calls this for every reading in a volume, so it doesn't make the whole line again.
+  // A confirmed choice is in the way unless it leads to this stretch or follows from it. Making the
+  // whole line again would show that too, but is too slow for a merge of every reading in a volume.
   leading = paths.points_leading_to(@choices, from)
   reached = paths.points_reached_from(@choices, to)
   rivals = @choices.filter(
