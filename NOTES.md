@@ -1,9 +1,7 @@
 # Notes
 
 ## Open questions about the spec
-- **What should a merge do if a line has no number left for a typed choice?** None of its outcomes
-  fits, so it's taken to refuse the whole merge, with exit code 2, as `correct` refuses. It only
-  happens once a line has used the number 4,294,967,295.
+None.
 
 ## Rules that must always hold
 1. A search match follows one connected path, and never mixes readings that exclude each other.
@@ -15,20 +13,24 @@
 7. A command that's refused or interrupted leaves the file as it was, or else wholly changed.
 8. A monk's change touches only the line that it names, and never moves that line's end.
 9. No two lines have the same place, and no two choices in a line have the same number.
-10. A number that a line has had, in this file or in one that it was pruned from, is never given to
-    a later correction there.
+10. A number that a line has had, in this file or in one that it was pruned or extracted from, is
+    never given to a later correction there.
 11. A file in an earlier version of the format still opens, with all that it had.
 12. After a merge, FILE has every confirmation that it had, under the same name. Each of OTHER's is
     confirmed there or reported as held back, and nothing else is newly confirmed.
-13. A file remembers every reading that has been withdrawn in it, and so do its pruned copies. A
-    merge never brings one back.
+13. A file remembers every reading that has been withdrawn in it, and so does each line that's
+    pruned or extracted from it. A merge never brings one back.
 14. A merge never changes OTHER. FILE's bytes stay as they were if it's a dry run, if it's refused,
     or if nothing is brought in.
+15. An extract has every line of the named pages and no other, in FILE's order, each with all its
+    choices, confirmations and remembered withdrawals.
+16. `extract` never changes FILE, and never replaces a file.
 
 ## Other rules
 - The input is a CSV file, with one row for each choice.
 - A search skips the paths that a confirmation has ruled out, unless it's given `--all`.
-- A phrase runs on from one page to the next, unless the input marks a gap.
+- A phrase runs on from one page to the next, unless the input marks a gap, or `extract` has left
+  out a page between them.
 - A confirmation that conflicts with another is refused until the first is withdrawn.
 - A match may pass through any number of empty choices. If every syllable of a long stretch may be
   nothing at all, one match can span it, and takes the place of a nearer one if it has more confirmed
@@ -71,7 +73,9 @@
   that the same merge has just brought in.
 - A reading that was withdrawn and then confirmed again counts as already here.
 - A merge looks for lines that differ even where OTHER has confirmed nothing. Scores aren't compared.
+- If a line has no number left for a typed choice, the whole merge is refused, with exit code 2.
 - If one of a merge's two files is damaged, the message says which.
 - Pruning doesn't renumber choices or points, so both libraries can refer to those that the
   software offered.
+- If FILE lacks a page and PART exists too, `extract` names the page.
 - A command prints after it saves, so its change stays even if its output can't be written.
