@@ -108,6 +108,24 @@ pub fn Book.prune(edit self, threshold: Score) {
   for edit entry in @entries { entry.line.prune(threshold) }
 }
 
+// Returns a book of just these pages, in this book's order.
+pub fn Book.extract(self, pages: [Label]) -> Book {
+  held = Set.of(@entries.map(entry => entry.place.page))
+  if pages.first_where(page => not held.has(page)) is some(page) { fail Missing.page(page) }
+
+  named = Set.of(pages)
+  var entries = List<Entry>()
+  for at, entry in @entries {
+    if not named.has(entry.place.page) { continue }
+
+    // A phrase mustn't be found across a page that's left out.
+    has_previous = at > 0 and named.has(@entries[at - 1].place.page)
+    entries.push(Entry { ..entry, follows_previous: entry.follows_previous and has_previous })
+  }
+
+  Book { entries }
+}
+
 test "a page's name may have a dot in it" {
   expect Place.read("ka.12a.3") is some(place)
     and place.page.view() == "ka.12a"
