@@ -31,10 +31,14 @@ type Command =
   | withdraw(file: cli.File, line: Place, choices: Numbers)
   // make a smaller copy, without the unlikely branches
   | prune(file: cli.File, smaller: cli.File, Prune)
+  // make a copy of just some pages
+  | extract(file: cli.File, part: cli.File, pages: Pages)
   // bring in the readings that have been confirmed in another copy
   | merge(file: cli.File, other: cli.File, Merge)
 
 type Numbers = List<u32> where it.size > 0
+
+type Pages = List<Label> where it.size > 0
 
 type Phrase = Text where not syllables.of(it).is_empty(), "must have a syllable"
 
@@ -102,6 +106,7 @@ fn run(command: Command) -> u8 {
       record(file.path(), place, :correct(from, to, text, monk.by))
     :withdraw(file, place, numbers) => record(file.path(), place, :withdraw(numbers))
     :prune(file, smaller, options) => prune(file.path(), smaller.path(), options.below)
+    :extract(file, part, pages) => extract(file.path(), part.path(), pages)
     :merge(file, other, options) => return merge(file.path(), other.path(), options.dry_run)
   }
 
@@ -157,6 +162,13 @@ fn prune(file: Path, smaller: Path, threshold: Score) {
   book.prune(threshold)
   files.create(smaller, book)
   print("from {before}\nkept {reports.summary(book)}\n")
+}
+
+fn extract(file: Path, part: Path, pages: [Label]) {
+  book = files.load(file)
+  extracted = book.extract(pages)
+  files.create(part, extracted)
+  print("from {reports.summary(book)}\nkept {reports.summary(extracted)}\n")
 }
 
 fn merge(file: Path, other: Path, is_dry_run: Bool) -> u8 {

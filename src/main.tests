@@ -414,6 +414,7 @@ test "a version 1 file is only rewritten by a command that changes it" with scen
     ("show old 1a.1", 0),
     ("search old དང", 0),
     ("prune old small --below 0.5", 0),
+    ("extract old part 1b", 0),
     ("confirm old 1a.1 6 --by Pema", 0),
     ("correct old 1b.1 2 3 བར་ --by Tenzin", 0),
     ("confirm old 1a.1 5 --by Pema", 2),
@@ -455,6 +456,7 @@ test "a version 2 file opens, with its choices, confirmations and highest number
 test "a version 2 file is only rewritten by a command that changes it" with scenarios {
   (command, exit_code) = each(
     ("prune old small --below 0.5", 0),
+    ("extract old part 1b", 0),
     ("confirm old 1a.1 4 --by Pema", 0),
     ("withdraw old 1b.1 7", 2),
   )
@@ -515,6 +517,7 @@ test "whatever fails, a file is the old one or the new one" with scenarios {
     "withdraw book 1a.1 4 6",
     "pack scan.csv other",
     "prune book other --below 0.5",
+    "extract book other 1a",
   )
   with_book(() => {
     _ = output("confirm book 1a.1 4 6 --by Pema")
@@ -716,4 +719,151 @@ test "a merge and a monk at once act as if one came after the other" with scenar
 
 test "whatever fails, all of a merge is saved or none of it" with scenarios {
   with_returned_copy(() => check_all_or_nothing("merge book sent"))
+}
+
+// ## Extracting
+
+test "a monk is handed some pages, and his work comes home" with scenarios {
+  scenarios.run(main, autostart: false, () => {
+    write_file(
+      "book.csv",
+      """
+        page,line,from,to,text,score,left,top,right,bottom
+        1a,1,0,1,སངས་,0.95,20,30,100,90
+        1a,1,1,2,རྒྱས་,0.8,100,30,160,90
+        1a,2,0,1,ཆོས་,0.9,20,100,80,160
+        1a,2,1,2,དང་,0.9,80,100,140,160
+        1b,1,0,1,།བྱང་,0.96,20,30,90,90
+        1b,1,1,2,ཆུབ་,0.85,90,30,150,90
+        1b,1,1,2,ཚུབ་,0.15,90,30,150,90
+        1b,1,2,3,པར་,0.6,150,30,210,90
+        2a,1,0,1,དུ་,0.4,20,30,60,90
+        2a,1,0,1,ཏུ་,0.6,20,30,60,90
+        2a,1,1,2,བདག་,0.9,60,30,140,90
+
+        """,
+    )
+    expect output("pack book.csv home.pecha") == "packed 4 lines, 11 choices, 0 confirmed\n"
+    expect output("correct home.pecha 1b.1 2 3 བར་ --by Pema") == """
+      choice  from  to  score   area           standing           text
+           1     0   1  0.9600  20,30,90,90    best               །བྱང་
+           2     1   2  0.8500  90,30,150,90   best               ཆུབ་
+           3     1   2  0.1500  90,30,150,90   possible           ཚུབ་
+           4     2   3  0.6000  150,30,210,90  ruled out          པར་
+           5     2   3  typed   150,30,210,90  confirmed by Pema  བར་
+
+      """
+    expect run_command("extract home.pecha part.pecha 1b 9b 2a 3a") == refused("there's no page 9b")
+    expect output("extract home.pecha part.pecha 2a 1b 2a") == """
+      from 4 lines, 12 choices, 1 confirmed
+      kept 2 lines, 8 choices, 1 confirmed
+
+      """
+    expect output("read part.pecha") == """
+      1b.1  །བྱང་ཆུབ་བར་
+      2a.1  ཏུ་བདག་
+
+      """
+    expect output("search part.pecha བར་དུ") == """
+      1 of 2 confirmed, score 0.4000
+        1b.1  choice 5  at 150,30,210,90  བར་
+        2a.1  choice 1  at 20,30,60,90  དུ་
+
+      """
+    expect output("confirm part.pecha 2a.1 1 --by Sonam") == """
+      choice  from  to  score   area          standing            text
+           1     0   1  0.4000  20,30,60,90   confirmed by Sonam  དུ་
+           2     0   1  0.6000  20,30,60,90   ruled out           ཏུ་
+           3     1   2  0.9000  60,30,140,90  best                བདག་
+
+      """
+    expect output("merge home.pecha part.pecha") == """
+      2a.1  0-1  Sonam  confirmed choice 1  དུ་
+      1 brought in, 1 already here, 0 held back
+
+      """
+  })
+}
+
+test "an extract's lines are as they stand, with their numbers and withdrawals" with scenarios {
+  with_book(() => {
+    _ = output("correct book 1b.1 2 3 བར་ --by Pema")
+    _ = output("prune book sent --below 0")
+    _ = output("withdraw book 1b.1 7")
+    _ = output("confirm book 1b.1 3 --by Tenzin")
+    before = read_file_bytes("book")
+    _ = output("extract book part 1b")
+    _ = output("extract book whole 1b 1a")
+    expect read_file_bytes("book") == before and read_file_bytes("whole") == before
+
+    expect output("read part") == output("read book 1b")
+    expect output("show part 1b.1") == output("show book 1b.1")
+    expect run_command("show part 1a.1") == refused("there's no line 1a.1")
+    expect merged("part", "sent", 1)
+      == "1b.1  2-3  Pema  withdrawn here  བར་\n0 brought in, 0 already here, 1 held back\n"
+
+    listing = output("correct part 1b.1 2 3 མར་ --by Dolma")
+    expect listing.contains(" 8     2   3  typed ")
+    expect listing == output("correct book 1b.1 2 3 མར་ --by Dolma")
+  })
+}
+
+// Packs a book with one line on each of these pages, which reads ཀ on the first, then ཁ, and so on.
+fn pack_pages(file: Str, pages: [Str]) {
+  letters = "ཀཁགངཅཆཇཉ".char_list()
+  var rows = "page,line,from,to,text,score,left,top,right,bottom\n"
+  for i, page in pages { rows.add("\"{page}\",1,0,1,{letters[i]},1,0,0,1,1\n") }
+  write_file("pages.csv", rows)
+  _ = output("pack pages.csv {file}")
+}
+
+test "a phrase isn't found across a page that's left out, even in a copy of the extract"
+    with scenarios {
+  file = each("part", "small", "again")
+  scenarios.run(main, autostart: false, () => {
+    pack_pages("book", ["1a", "1b", "2a", "2b"])
+    _ = output("extract book part 2b 2a 1a")
+    _ = output("prune part small --below 1")
+    _ = output("extract part again 1a 2a 2b")
+    expect run_command("search {file} ཀ་ག --all") == no_match
+    expect output("search {file} ག་ང") == output("search book ག་ང")
+  })
+}
+
+test "any page can be extracted, by the name that read takes" with scenarios {
+  pages: List<Str> = ["title", " 1a", "1a", "ka.1", "1,2", "ka/1", "ཀ་༡", "-x"]
+  page = each(pages)
+  scenarios.run(main, autostart: false, () => {
+    pack_pages("book", pages)
+    _ = output("extract book part -- '{page}'")
+    expect output("read part") == output("read book -- '{page}'")
+  })
+}
+
+table BadExtract | arguments: Str       | message: Str {
+  no_pages       | "book part"          | "too few arguments for FILE PART PAGES...: expected at least 3 (see --help)"
+  no_page        | "book part 1a 9b 3a" | "there's no page 9b"
+  part_exists    | "book damaged 1a"    | "damaged: it already exists"
+  in_place       | "book book 1a"       | "book: it already exists"
+  two_faults     | "book damaged 9b"    | "there's no page 9b"
+  no_file        | "missing part 1a"    | "missing: no such file or folder"
+  damaged        | "damaged part 1a"    | "the file can't be read, since it's damaged: its checksum is wrong"
+}
+
+test "a refused extract prints nothing, and makes or changes no file" with scenarios {
+  mistake = each(BadExtract.all)
+  with_book(() => {
+    write_file("damaged", version_2[..100])
+    names = ["book", "part", "damaged", "missing"]
+    before = names.map(name => read_file_bytes(name))
+    expect run_command("extract {mistake.arguments}") == refused(mistake.message)
+    expect names.map(name => read_file_bytes(name)) == before
+  })
+}
+
+test "an extract and another command at once act as if one came after the other" with scenarios {
+  extract = "extract book part 1b"
+  other = each("extract book part 1a", "confirm book 1b.1 3 --by Tenzin", "read part")
+  (first, second) = each((extract, other), (other, extract))
+  with_book(() => check_concurrent(first, second))
 }
