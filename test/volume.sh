@@ -48,6 +48,14 @@ cmp whole.txt small.txt
 # The copy remembers the numbers that were pruned.
 same "$("$PROGRAM" correct small.pecha 9.1 0 1 ཨཱཿ --by Pema | awk '/typed/ { print $1 }')" 181
 
+# All the pages make the same book, in whatever order they're named. With only the odd ones, a phrase
+# crosses just the six line breaks within each.
+"$PROGRAM" extract volume.pecha all.pecha $(seq 600 -1 1) > /dev/null
+cmp all.pecha volume.pecha
+same "$("$PROGRAM" extract volume.pecha odd.pecha $(seq 1 2 600) | tail -1)" \
+  "kept 2,100 lines, 378,001 choices, 2 confirmed"
+same "$("$PROGRAM" search odd.pecha ཧཱུྃ་ཨོཾ | grep -c score)" 1800
+
 # A reader that stops early isn't an error.
 "$PROGRAM" read volume.pecha 2> errors.txt | head -1 > /dev/null
 "$PROGRAM" search volume.pecha ཧཱུྃ་ཨོཾ 2>> errors.txt | head -1 > /dev/null
