@@ -108,14 +108,61 @@ pub fn Book.prune(edit self, threshold: Score) {
   for edit entry in @entries { entry.line.prune(threshold) }
 }
 
+pub spec fn is_extracted(before: [Entry], after: [Entry], pages: [Label]) -> Bool {
+  has_just_pages(before, after, pages) and runs_on_as_before(before, after)
+}
+
+// Every line of these pages is there, whole and in order, and no other.
+spec fn has_just_pages(before: [Entry], after: [Entry], pages: [Label]) -> Bool {
+  wanted = before.filter(entry => pages.has(entry.place.page))
+  after.size == wanted.size and every i in 0..wanted.size {
+    after[i].place == wanted[i].place and after[i].line == wanted[i].line
+  }
+}
+
+// Text runs on from one line to the next just where it did between those same two lines.
+spec fn runs_on_as_before(before: [Entry], after: [Entry]) -> Bool {
+  every i in 1..after.size {
+    after[i].follows_previous == runs_on(before, after[i - 1].place, after[i].place)
+  }
+}
+
+spec fn runs_on(entries: [Entry], from: Place, to: Place) -> Bool {
+  any i in 1..entries.size {
+    entries[i - 1].place == from and entries[i].place == to and entries[i].follows_previous
+  }
+}
+
+spec fn has_page(entries: [Entry], page: Label) -> Bool {
+  any entry in entries { entry.place.page == page }
+}
+
 // Returns a book of just these pages, in this book's order.
 pub fn Book.extract(self, pages: [Label]) -> Book {
+  claim if succeeds { is_extracted(@entries, result.entries, pages) }
+
+  // It's refused just when a page is missing, and the first of those is named.
+  claim succeeds == every page in pages { has_page(@entries, page) }
+  claim if fails Missing(missing) {
+    missing is :page(page) and pages.first_where(other => not has_page(@entries, other)) == page
+  }
+
   held = Set.of(@entries.map(entry => entry.place.page))
   if pages.first_where(page => not held.has(page)) is some(page) { fail Missing.page(page) }
 
   named = Set.of(pages)
   var entries = List<Entry>()
   for at, entry in @entries {
+    invariant has_just_pages(@entries[..at], entries, pages)
+    invariant runs_on_as_before(@entries, entries)
+    invariant every kept in entries {
+      any i in 0..at { @entries[i].place == kept.place }
+    }
+
+    invariant if at > 0 {
+      named.has(@entries[at - 1].place.page) == (entries.last()?.place == @entries[at - 1].place)
+    }
+
     if not named.has(entry.place.page) { continue }
 
     // A phrase mustn't be found across a page that's left out.

@@ -1,7 +1,7 @@
 import cli
 import io
 import system
-import ./book { Place, are_pruned, keeps_lines }
+import ./book { Place, are_pruned, is_extracted, keeps_lines }
 import ./change { Change }
 import ./choice { Point, Score }
 import ./files
@@ -165,6 +165,16 @@ fn prune(file: Path, smaller: Path, threshold: Score) {
 }
 
 fn extract(file: Path, part: Path, pages: [Label]) {
+  // Only PART is ever written, as a new file, with just those pages of what FILE held.
+  claim never uses files except [files.read, files.create]
+  claim if succeeds { files.create returned _ }
+  claim before files.create(path, saved) {
+    path == part
+      and last files.load(from) returned loaded
+      and from == file
+      and is_extracted(loaded.entries, saved.entries, pages)
+  }
+
   book = files.load(file)
   extracted = book.extract(pages)
   files.create(part, extracted)
