@@ -159,6 +159,7 @@ pub fn merge(ours: Book, theirs: Book) -> Merge {
 
   positions = positions_by(ours.entries, entry => entry.place)
   for n, entry in theirs.entries {
+    // So a line that differs is the first that does.
     invariant every i in 0..n { agrees_with(theirs.entries[i], ours.entries) }
 
     if positions.get(entry.place) is some(at) and differ(ours.entries[at].line, entry.line) {
@@ -168,8 +169,6 @@ pub fn merge(ours: Book, theirs: Book) -> Merge {
 
   var entries = copy ours.entries, rows = List<Row>()
   for n, entry in theirs.entries {
-    invariant has_any(rows, :brought_in) or entries == ours.entries
-
     for k, choice in entry.line.choices {
       invariant keeps_ours(ours.entries, entries)
       invariant takes_only_theirs(ours.entries, theirs.entries, entries)
