@@ -109,7 +109,9 @@ pub fn Book.prune(edit self, threshold: Score) {
 }
 
 pub spec fn is_extracted(before: [Entry], after: [Entry], pages: [Label]) -> Bool {
-  has_just_pages(before, after, pages) and runs_on_as_before(before, after)
+  (every page in pages { has_page(before, page) })
+    and has_just_pages(before, after, pages)
+    and runs_on_as_before(before, after)
 }
 
 // Every line of these pages is there, whole and in order, and no other.
