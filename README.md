@@ -2,8 +2,8 @@
 
 Software that reads worn Tibetan woodblock prints often offers several possibilities for a syllable.
 `pecha` packs them into a binary file of branching paths, searches for phrases along those paths,
-records the readings that monks confirm, makes smaller copies for other libraries, and brings home
-what's confirmed there.
+records the readings that monks confirm, makes smaller copies or copies of some pages for other
+libraries, and brings home what's confirmed there.
 
 Build it with `stet build`, which writes the program to `tmp/main`. Put that on your path as `pecha`.
 
@@ -55,6 +55,12 @@ A monk at the other library works on that copy, and the reading comes home:
     1b.1  1-2  Sonam  confirmed choice 2  ཆུབ་
     1 brought in, 2 already here, 0 held back
 
+A monk can also be handed just his own pages, and his work is merged in the same way:
+
+    $ pecha extract refuge.pecha pema.pecha 1b
+    from 3 lines, 22 choices, 3 confirmed
+    kept 1 line, 7 choices, 2 confirmed
+
 ## Commands
 
 A LINE is a page and a line number, such as `1a.2`. The exit code is 0 for success, 1 if a search
@@ -71,6 +77,7 @@ early, as `head` does.
 | `withdraw FILE LINE CHOICE...` | Takes back confirmations or corrections |
 | `search FILE PHRASE [--all]` | Finds whole syllables, whatever Tibetan marks or spaces are between them. It takes the four fixed-form letters as their ordinary forms, so ཨཱརྱ finds ཨཱཪྻ. Matches with more confirmed syllables come first, and then those with better scores. `--all` also lists, last, those that are ruled out |
 | `prune FILE SMALLER --below SCORE` | Makes a copy without the choices that are ruled out or score less, or those that then lead nowhere. Each line's best reading stays |
+| `extract FILE PART PAGE...` | Makes a new file of just those pages, in FILE's order, with each line as it stands. A search there doesn't run on across a page that's left out. If FILE lacks a page, it names the first such, and makes no file |
 | `merge FILE OTHER [--dry-run]` | Brings OTHER's confirmed readings into FILE. `--dry-run` prints and exits the same, but changes nothing |
 
 A new correction takes one more than the highest number that its line has ever had, counting
@@ -160,6 +167,10 @@ Proved, for every input:
   missing or unconfirmed if it is. A line never refuses a correction that it has confirmed already.
 - **`prune`** saves a copy with every line and every confirmed reading that it loaded. A pruned line
   has just the readings whose choices all reach `--below` or are in its best reading.
+- **`extract`** saves every line of the named pages that it loaded, and no other, in the same order.
+  Each has the same choices, confirmations, withdrawals and highest number. Text runs on from one
+  line to the next just where it did between those two in FILE. Only PART is written, and only as a
+  new file. The pages are refused just when FILE lacks one, and the first of those is named.
 - **Withdrawals.** A line remembers each reading that's withdrawn in it, and no other. No change
   makes it forget one, and a pruned copy has them all.
 - **`merge`** saves a book with every line, choice and confirmation that it loaded from FILE, under
@@ -197,8 +208,8 @@ Only tested, against a model that lists every path and multiplies its scores exa
   point, go as NOTES.md says.
 
 Only tested, in other ways:
-- Reading the CSV file, naming the columns that are ignored, ordering the pages, telling which lines
-  run on, a correction's area, printing, and exit codes.
+- Reading the CSV file, naming the columns that are ignored, ordering the pages, telling which of its
+  lines run on, a correction's area, printing, and exit codes.
 - A dry run prints what the merge would.
 - A damaged file is refused, and a version 1 or 2 file opens with all that it had.
 - A refused command changes nothing, a crash or a power cut leaves the old file or the new one, and
