@@ -150,54 +150,58 @@ command rewrites it.
 
 ## What's proved, and what's tested
 
-Proved, for every input:
+A *complete path* leads from a line's beginning to its end. Proved, for every input:
 - **Lines.** Every line has a complete path with all its confirmed readings on it. Each of its
-  choices has its own number, and is on some complete path. No two lines have the same place.
-- **The best reading** is such a path, whatever the scores are, and no other such path is likelier.
-  If one is just as likely, the best reading takes the earlier choice where they part.
-- **`confirm`, `correct` and `withdraw`** save the book that they loaded, with the change that was
-  asked for. What's named is then confirmed, or after a withdrawal, isn't. A new confirmation has the
-  monk's name. No choice changes in any other way, only a correction is ever added or removed, the
-  line ends where it did, and every other line is just as it was.
-- **Numbers.** No choice's number is above its line's highest number, which no change lowers and a
-  pruned copy keeps. A new correction takes the next one, and nothing else uses one up. A number
-  never comes to mean another choice.
-- **A change that makes no difference** leaves the file's bytes as they were.
+  choices has its own number, and is on some complete path. No two lines have the same page and
+  number.
+- **The best reading** is a complete path through all the line's confirmed readings, whatever the
+  scores are, and no other such path is likelier. If one is just as likely, the best reading takes
+  the earlier choice where they part.
+- **`confirm`, `correct` and `withdraw`** make the change that was asked for, and no other. What's
+  named is then confirmed, or after a withdrawal, isn't. A new confirmation has the monk's name. Only
+  a correction is ever added or removed, the line ends where it did, and every other line is just as
+  it was. A change that makes no difference leaves the file's bytes as they were.
+- **Numbers.** Within one file, a choice's number never comes to mean another choice. Each line
+  remembers the highest number that it has had, and so does a pruned copy. A new correction takes the
+  next one, and nothing else uses one up.
 - **A refusal** only says to withdraw choices that are confirmed, and only says that a choice is
-  missing or unconfirmed if it is. A line never refuses a correction that it has confirmed already.
-- **`prune`** saves a copy with every line and every confirmed reading that it loaded. A pruned line
-  has just the readings whose choices all reach `--below` or are in its best reading.
-- **`extract`** saves every line of the named pages that it loaded, and no other, in the same order.
-  Each has the same choices, confirmations, withdrawals and highest number. Text runs on from one
-  line to the next just where it did between those two in FILE. Only PART is written, and only as a
-  new file. The pages are refused just when FILE lacks one, and the first of those is named.
+  missing or unconfirmed if it is. Typing a reading that's confirmed already is never refused.
+- **`prune`** keeps every line, with its confirmed readings and its best reading. Any other complete
+  path stays just when it has all the confirmed readings, and each of its choices scores at least
+  `--below` or is in the best reading.
+- **`extract`** copies every line of the named pages, and no other, in the same order. Each has the
+  same choices, confirmations, withdrawals and highest number. Text runs on from one line to the next
+  just where it did between those two in FILE. Only PART is written, and only as a new file. A page
+  is called missing just when FILE lacks it, and the first such page is named.
 - **Withdrawals.** A line remembers each reading that's withdrawn in it, and no other. No change
   makes it forget one, and a pruned copy has them all.
-- **`merge`** saves a book with every line, choice and confirmation that it loaded from FILE, under
-  the same names. Each of OTHER's confirmed readings is confirmed there, or is among those that are
-  held back. Whatever is new is a reading that OTHER has confirmed in that line, under that name,
-  and never one that FILE remembers as withdrawn. If nothing is brought in, the bytes stay as they
-  were. Only FILE is written, and not in a dry run.
-- **The wrong book** is refused as such just when two lines differ, and the first of them is named.
-- **A match** spells the phrase along one connected path of the file's own choices, and crosses a
-  line break only from the end of a line to the beginning of one that runs on from it. It never has
-  two readings of the same stretch. Without `--all`, each of its choices is on a complete path
-  through all its line's confirmed readings, however far off those are.
-- **No match is missed.** Wherever such a path spells the phrase, a match ends at the same syllable
-  of the same choice, and ranks at least as high as that path.
+- **`merge`** keeps every line, choice and confirmation of FILE's, with the monks' names. Each of
+  OTHER's confirmed readings is then confirmed in FILE, or is listed as held back. Whatever is new is
+  a reading that OTHER has confirmed in that line, under that name, and never one that FILE remembers
+  as withdrawn. If nothing is brought in, the bytes stay as they were. Only FILE is written, and not
+  in a dry run.
+- **The check for the wrong book** refuses a merge just when two lines differ as [Merging](#merging)
+  defines it, and names the first. A different book can still pass that check.
+- **A match** spells the phrase along one connected path of the file's own choices, and never has two
+  readings of the same stretch. It crosses a line break only from the end of a line to the beginning
+  of one that runs on from it. Without `--all`, none of its choices is ruled out by a confirmation,
+  however far off in the line that is.
+- **Every place where the phrase ends is found.** If such a path spells the phrase, a match ends at
+  the same syllable of the same choice, and ranks at least as high. But it may begin somewhere else.
+  A match that starts at a confirmed syllable pages earlier, and comes through empty choices, is
+  listed in place of a nearer one with fewer confirmed syllables.
 - **Matches are in order:** by fewest ruled-out choices, then most confirmed syllables, then
   likelihood, and then the line and point where they end.
 
 Where those proofs stop:
-- "Likelier" means a smaller sum of whole numbers that stand for the scores' logarithms. That those
-  numbers are right, and that equal products give equal sums, is tested for every score.
-- The search's proofs take the splitting of a text into syllables as given. It's only tested.
-- The proofs about saving go from the book that's decoded to the book that's encoded. That the bytes
-  read back as the same book, with each line's highest number and withdrawals, is only tested, though
-  it's proved that those and a line's choices always make the same line again.
-- They start from a command's values. That the command line's arguments, such as `--all`, are passed
-  on rightly is only tested.
-- They mostly say what a command does if it succeeds, and not that it will.
+- They mostly say what a command does if it succeeds, and not that it will. For `prune` and `merge`,
+  they say what's in any file that's saved. That one is saved is only tested.
+- They're about the lines in memory. That a saved file's bytes read back as the same lines, with
+  their highest numbers and withdrawals, is only tested.
+- That the command line's arguments, such as `--all`, reach the proved code rightly is only tested.
+- Splitting a text into syllables, and telling which spellings count as the same, are only tested.
+- "Likelier" is worked out from a table of the scores' logarithms. That the table is right, and that
+  equal products tie, is tested for every score.
 
 Only tested, against a model that lists every path and multiplies its scores exactly:
 - A confirmation or a correction is refused just when it doesn't fit. What a refused confirmation
