@@ -272,6 +272,43 @@ test "search prints every match, with the best first and those that are ruled ou
   })
 }
 
+// Packs `specks`, a page of seven lines with these syllables. Each may also be nothing at all.
+fn pack_specks(syllables: Str) {
+  var rows = "page,line,from,to,text,score,left,top,right,bottom\n"
+  for line in 1..=7 {
+    for at, syllable in syllables.words().list() {
+      for reading in ["{syllable}་,0.9", ",0.01"] {
+        rows.add("1a,{line},{at},{at + 1},{reading},0,0,1,1\n")
+      }
+    }
+  }
+
+  write_file("specks.csv", rows)
+  _ = output("pack specks.csv specks")
+}
+
+fn headings(listing: Str) -> List<Text> {
+  listing.lines().filter(row => row.contains("score")).map(row => copy row)
+}
+
+test "a match doesn't skip a long stretch whose syllables may each be nothing" with scenarios {
+  option = each("", "--all")
+  scenarios.run(main, autostart: false, () => {
+    pack_specks("རྒྱ གར སྐད དུ ཀ ཁ ག ང དུ ཅ")
+    expect headings(output("search specks རྒྱ་གར་སྐད་དུ {option}"))
+      == List<Text>.filled(7, "0 of 4 confirmed, score 0.6561")
+  })
+}
+
+test "a confirmed syllable doesn't take over the matches on later lines" with scenarios {
+  scenarios.run(main, autostart: false, () => {
+    pack_specks("སངས རྒྱས ཀ ཁ ག")
+    _ = output("confirm specks 1a.1 1 --by Tenzin")
+    expect headings(output("search specks སངས་རྒྱས"))
+      == ["1 of 2 confirmed, score 0.9000"] + List<Text>.filled(6, "0 of 2 confirmed, score 0.8100")
+  })
+}
+
 test "a confirmation narrows the search" with scenarios {
   with_book(() => {
     expect output("search book ཚོས").starts_with("0 of 1 confirmed, score 0.5500\n")
