@@ -48,6 +48,34 @@ pub spec fn is_connected(steps: [Step], entries: [Entry]) -> Bool {
   every i in 1..steps.size { steps[i - 1].joins(steps[i], entries) }
 }
 
+pub spec fn Step.is_best(self, entries: [Entry]) -> Bool {
+  @entry < entries.size and entries[@entry].line.best_reading().has(@choice)
+}
+
+// A stray is a choice that has no syllable, and isn't in its line's best reading.
+pub spec fn Step.is_stray(self, entries: [Entry]) -> Bool {
+  opaque
+  @syllables().size == 0 and not @is_best(entries)
+}
+
+// How many strays the steps have taken since their last syllable, on whatever lines.
+pub spec fn strays_at_end(steps: [Step], entries: [Entry]) -> Int {
+  claim result >= 0
+
+  last = steps.last() else return 0
+  last.strays_after(strays_at_end(steps[..steps.size - 1], entries), entries)
+}
+
+pub spec fn Step.strays_after(self, before: Int, entries: [Entry]) -> Int {
+  if @syllables().size > 0 { 0 } else if @is_stray(entries) { before + 1 } else { before }
+}
+
+// There are at most three strays between one syllable and the next.
+pub spec fn is_within_limit(steps: [Step], entries: [Entry]) -> Bool {
+  steps.size == 0
+    or (strays_at_end(steps, entries) <= 3 and is_within_limit(steps[..steps.size - 1], entries))
+}
+
 // A run of `size` syllables along some steps. The last step has `left_over` more after them.
 pub spec data Passage { steps: List<Step>, size: Int, left_over: Int }
 
@@ -58,8 +86,8 @@ pub spec fn Passage.all_syllables(self) -> [Text] { @steps.flat_map(step => step
 // How many syllables the first step has before the passage.
 pub spec fn Passage.skipped(self) -> Int { @all_syllables().size - @left_over - @size }
 
-// The passage is one connected path, and is the whole phrase or a beginning that could go on. It
-// starts in its first step and, if it's whole, ends in its last.
+// The passage is one connected path within the limit, and is the whole phrase or a beginning that
+// could go on. It starts in its first step and, if it's whole, ends in its last.
 pub spec fn Passage.begins(self, query: Query) -> Bool {
   opaque
 
@@ -69,6 +97,7 @@ pub spec fn Passage.begins(self, query: Query) -> Bool {
 
   @steps.size > 0
     and is_connected(@steps, query.entries)
+    and is_within_limit(@steps, query.entries)
     and every step in @steps { step.is_in(query) }
     and 0 < @size <= query.phrase.size
     and 0 <= @skipped() < @steps[0].syllables().size
@@ -122,6 +151,15 @@ pub proof fn never_mixes_readings(steps: [Step], entries: [Entry]) {
   if steps.size > 1 { never_mixes_readings(steps[..steps.size - 1], entries) }
 }
 
+// Neither the limit nor a confirmation ever hides what the best readings spell.
+pub proof fn best_readings_are_searched(steps: [Step], query: Query) {
+  require every step in steps { step.is_best(query.entries) }
+  claim every step in steps { step.is_in(query) }
+  claim strays_at_end(steps, query.entries) == 0 and is_within_limit(steps, query.entries)
+
+  if steps.size > 0 { best_readings_are_searched(steps[..steps.size - 1], query) }
+}
+
 // ## Lemmas
 
 // When a passage of one step begins the phrase, and what its merit is.
@@ -137,6 +175,9 @@ pub proof fn of_one_step(step: Step, size: Int, left_over: Int, query: Query) {
       and step.syllables()[skipped..skipped + size] == query.phrase[..size])
   claim passage.merit(query.entries)
     == Merit { ruled_out: 0, confirmed: 0, doubt: 0 }.plus(step, size, query.entries)
+  claim if size > 0 and skipped >= 0 and left_over >= 0 {
+    strays_at_end(passage.steps, query.entries) == 0
+  }
 }
 
 pub spec fn Merit.plus(self, step: Step, size: Int, entries: [Entry]) -> Merit {
@@ -157,11 +198,14 @@ pub proof fn one_step_more(passage: Passage, step: Step, size: Int, query: Query
   require passage.steps.size > 0 and passage.left_over == 0
 
   spec longer = passage.plus(step, size)
+  spec strays = step.strays_after(strays_at_end(passage.steps, query.entries), query.entries)
+  claim strays_at_end(longer.steps, query.entries) == strays
   claim longer.begins(query)
     == (passage.begins(query)
       and passage.size < query.phrase.size
       and step.is_in(query)
       and passage.steps[passage.steps.size - 1].joins(step, query.entries)
+      and strays <= 3
       and size == min(step.syllables().size, query.phrase.size - passage.size)
       and step.syllables()[..size] == query.phrase[passage.size..passage.size + size])
   claim longer.merit(query.entries) == passage.merit(query.entries).plus(step, size, query.entries)

@@ -1,8 +1,8 @@
 import random
 import ./model
 import ./samples {
-  Branches, FewNumbers, book_of, choices, connected_graph, crowded, numbers, two_tracks,
-  with_confirmed,
+  Branch, Branches, FewNumbers, Odds, Word, book_of, choices, connected_graph, crowded, numbers,
+  two_tracks, with_confirmed,
 }
 import ./syllables
 
@@ -86,6 +86,7 @@ data Occurrence { end: (Size, u32, u32, Size), steps: List<Step>, ruled_out: Int
 
 fn occurrences(entries: [Entry], phrase: [Text], scope: Scope) -> List<Occurrence> {
   possible = entries.map(entry => model.readings(entry.line.choices))
+  best = possible.map(paths => model.likeliest(paths) else panic("a line has a reading"))
   var wholes: List<List<Step>> = [[]]
   for at, entry in entries {
     paths = if scope == :all { model.all_paths(entry.line.choices, 0, 4) } else { possible[at] }
@@ -112,6 +113,16 @@ fn occurrences(entries: [Entry], phrase: [Text], scope: Scope) -> List<Occurrenc
       if steps.any(
         step => step.entry > steps[0].entry and not entries[step.entry].follows_previous
       ) {
+        continue
+      }
+
+      // The steps between one syllable and the next have none of their own.
+      if any i in 1..window.size {
+        window[i - 1].1 < window[i].1
+          and whole[window[i - 1].1 + 1..window[i].1].count(
+            step => not best[step.entry].has(step.choice)
+          ) > 3
+      } {
         continue
       }
 
@@ -155,6 +166,30 @@ test "search agrees with it on crowded lines too" (seed: u32, letters: Phrase, s
   })
 
   compare_with_model(lines, letters, scope)
+}
+
+// Each stretch may be nothing, so paths run into the limit, and tie after different numbers of
+// strays.
+test "and on lines where every syllable may be missing" (seed: u32, scope: Scope) {
+  var rng = random.new(seed)
+  lines = List.filled_by(2, _ => SampleLine {
+    branches: List.filled_by(8, i => {
+      words: List<Word> = if i % 2 == 0 { [:nothing, :mark] } else { [:ka, :kha, :kha, :nothing] }
+      odds: List<Odds> = [:half, :half, :three_quarters, :zero]
+      Branch {
+        from: i / 2,
+        length: 0,
+        word: words[rng.below(words.size)],
+        odds: odds[rng.below(4)],
+      }
+    }),
+    confirmed: 1 + rng.below(8),
+    is_after_gap: false,
+  })
+
+  for _ in 0..4 {
+    compare_with_model(lines, List.filled_by(2 + rng.below(2), _ => rng.below(4) > 0), scope)
+  }
 }
 
 fn compare_with_model(lines: [SampleLine], letters: [Bool], scope: Scope) {
