@@ -5,7 +5,8 @@ None.
 
 ## Rules that must always hold
 1. A search match follows one connected path, and never mixes readings that exclude each other.
-2. A search finds the phrase wherever some path spells it, even across a line break.
+2. A search finds the phrase wherever a path within the limit of three strays spells it, even across
+   a line break, and so always in the best readings.
 3. A confirmed reading outranks every score.
 4. A confirmed reading is never lost, unless someone withdraws it. It survives all pruning.
 5. Every line keeps a complete path from beginning to end, with all its confirmed readings on it.
@@ -32,9 +33,8 @@ None.
 - A phrase runs on from one page to the next, unless the input marks a gap, or `extract` has left
   out a page between them.
 - A confirmation that conflicts with another is refused until the first is withdrawn.
-- A match may pass through any number of empty choices. If every syllable of a long stretch may be
-  nothing at all, one match can span it, and takes the place of a nearer one if it has more confirmed
-  syllables. Many such matches can fill memory.
+- A match may pass through any number of choices that have no syllable and are in a best reading. So
+  it can span a long stretch that's best read as blank, and many such matches can fill memory.
 - `pack` and `prune` never replace a file, since it may hold confirmed readings.
 - Scores are rounded to four places. In a product, 0 counts as 0.00005 and a confirmed choice as 1.
 - Equal products of scores always tie. Two that differ by less than about one part in 10^24 for each

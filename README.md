@@ -80,6 +80,10 @@ early, as `head` does.
 | `extract FILE PART PAGE...` | Makes a new file of just those pages, in FILE's order, with each line as it stands. A search there doesn't run on across a page that's left out. If FILE lacks a page, it names the first such, and makes no file |
 | `merge FILE OTHER [--dry-run]` | Brings OTHER's confirmed readings into FILE. `--dry-run` prints and exits the same, but changes nothing |
 
+A *stray* is a choice that has no syllable, because it's empty or only marks, and that isn't in its
+line's best reading. **A match may take at most three strays between one syllable of the phrase and
+the next,** even with `--all`. Only a syllable restarts the count, and a line break doesn't.
+
 A new correction takes one more than the highest number that its line has ever had, counting
 withdrawn corrections and pruned choices, even in a copy of a copy. But corrections that are made
 separately in two copies may share a number.
@@ -184,12 +188,11 @@ A *complete path* leads from a line's beginning to its end. Proved, for every in
   defines it, and names the first. A different book can still pass that check.
 - **A match** spells the phrase along one connected path of the file's own choices, and never has two
   readings of the same stretch. It crosses a line break only from the end of a line to the beginning
-  of one that runs on from it. Without `--all`, none of its choices is ruled out by a confirmation,
-  however far off in the line that is.
+  of one that runs on from it. It takes at most three strays between two syllables. Without `--all`,
+  none of its choices is ruled out by a confirmation, however far off in the line that is.
 - **Every place where the phrase ends is found.** If such a path spells the phrase, a match ends at
   the same syllable of the same choice, and ranks at least as high. But it may begin somewhere else.
-  A match that starts at a confirmed syllable pages earlier, and comes through empty choices, is
-  listed in place of a nearer one with fewer confirmed syllables.
+  The best readings are always among those paths.
 - **Matches are in order:** by fewest ruled-out choices, then most confirmed syllables, then
   likelihood, and then the line and point where they end.
 

@@ -1,6 +1,6 @@
 // Finds a phrase along the paths of a book. It sweeps over the choices once, and carries the trails
 // that spell a beginning of the phrase. Of those that reach the same point with the same number of
-// syllables, only the best goes on, so the work doesn't grow with the number of paths.
+// syllables and strays, only the best goes on, so the work doesn't grow with the number of paths.
 part search_proof
 
 import ./book { Entry }
@@ -8,7 +8,12 @@ import ./choice { Choice, Point }
 import ./doubt
 import ./label { Label }
 import ./line { numbers_of }
-import ./passage { Merit, Passage, Query, Scope, Step, syllables_in }
+import ./passage { Merit, Passage, Query, Scope, Step, strays_at_end, syllables_in }
+import ./paths { in_order }
+
+// A stray is a choice that has no syllable, and isn't in its line's best reading. A match may take
+// this many between one syllable and the next.
+const max_strays = 3
 
 // A path that spells the phrase.
 pub data Match {
@@ -46,8 +51,14 @@ fn Tally.plus(self, choice: Choice, size: Size, is_ruled_out: Bool) -> Tally {
 }
 
 // A path that spells a beginning of the phrase. Trails share their earlier steps and don't copy
-// them, since one can run for a whole volume through choices that have no syllable.
-data Trail { before: Frozen<Trail>?, last: Step, left_over: Size, tally: Tally }
+// them, since one can run for a whole volume through best readings that have no syllable.
+data Trail {
+  before: Frozen<Trail>?,
+  last: Step,
+  left_over: Size,
+  strays: Int,  // How many it has taken since its last syllable.
+  tally: Tally,
+}
 
 spec fn Trail.steps(self) -> [Step] {
   claim result.size > 0 and result[result.size - 1] == @last
@@ -146,18 +157,22 @@ fn Sweep.cross_line(edit self, at: Size, query: Query) {
 
   possible = query.entries[at].line.possible_choices()
   possible_numbers = numbers_of(possible)
+  best_numbers = numbers_of(query.entries[at].line.best_reading())
   choices = if query.scope == :all { query.entries[at].line.choices } else { possible }
   for i, choice in choices {
     invariant @is_true(query)
     invariant @has_passed(at, choices[..i], if i == 0 { 0 } else { choices[i - 1].from }, query)
 
-    @visit(Step { entry: at, choice }, not possible_numbers.has(choice.number), query)
+    step = Step { entry: at, choice }
+    proof is_ready(self, step, choices, i, query)
+    @visit(step, not possible_numbers.has(choice.number), best_numbers.has(choice.number), query)
   }
 }
 
-fn Sweep.visit(edit self, step: Step, is_ruled_out: Bool, query: Query) {
+fn Sweep.visit(edit self, step: Step, is_ruled_out: Bool, is_best: Bool, query: Query) {
   proved require query.phrase.size > 0 and step.is_in(query) and @is_true(query)
   proved require is_ruled_out == not step.is_possible(query.entries)
+  proved require is_best == step.is_best(query.entries)
   proved require is_ready_for(@open, step, query)
   claim @is_true(query)
   claim every wanted: Passage {
@@ -175,7 +190,7 @@ fn Sweep.visit(edit self, step: Step, is_ruled_out: Bool, query: Query) {
 
   text = step.choice.text
   spelled = @known.get_or_insert_by(text, () => syllables_in(text) else panic("it's never none"))
-  trails = trails_through(step, spelled, is_ruled_out, @open, query)
+  trails = trails_through(step, spelled, is_ruled_out, is_best, @open, query)
   @open.retain(trail => leads_to(trail.last, step, query.entries) or is_ahead(trail.last, step))
   spec all = trails
   for i, trail in take trails {
@@ -208,11 +223,13 @@ fn trails_through(
   step: Step,
   spelled: [Text],
   is_ruled_out: Bool,
+  is_best: Bool,
   open: [Trail],
   query: Query,
 ) -> List<Trail> {
   proved require query.phrase.size > 0 and step.is_in(query) and spelled == step.syllables()
   proved require is_ruled_out == not step.is_possible(query.entries)
+  proved require is_best == step.is_best(query.entries)
   proved require are_open(open, query)
   proved require is_ready_for(open, step, query)
   claim every trail in result { trail.is_true(query) }
@@ -224,17 +241,29 @@ fn trails_through(
 
   var trails = List<Trail>()
   for at, trail in open {
-    invariant every made in trails { made.is_true(query) }
+    invariant every made in trails { made.is_true(query) and made.last == step }
     invariant every i in 0..at { is_continued(open[i], step, trails, query) }
 
-    if leads_to(trail.last, step, query.entries)
+    strays = if not spelled.is_empty() {
+      0
+    } else if is_best {
+      trail.strays
+    } else {
+      trail.strays + 1
+    }
+
+    if strays <= max_strays
+        and leads_to(trail.last, step, query.entries)
         and shared_size(spelled, query.phrase[trail.tally.matched..]) is some(size) {
       tally = trail.tally.plus(step.choice, size, is_ruled_out)
       proof passage.one_step_more(trail.passage(), step, size, query)
-      trails.push(Trail {
+
+      // Trails that differ only in their strays meet again at a syllable.
+      keep_better(edit trails, Trail {
         before: Frozen.of(trail),
         last: step,
         left_over: spelled.size - size,
+        strays,
         tally,
       })
     }
@@ -247,7 +276,7 @@ fn trails_through(
       tally = Tally {}.plus(step.choice, size, is_ruled_out)
       left_over = spelled.size - skipped - size
       proof passage.of_one_step(step, size, left_over, query)
-      trails.push(Trail { before: none, last: step, left_over, tally })
+      trails.push(Trail { before: none, last: step, left_over, strays: 0, tally })
     }
   }
 
@@ -281,11 +310,22 @@ fn is_ahead(last: Step, current: Step) -> Bool {
   last.entry == current.entry and last.choice.to > current.choice.from
 }
 
-fn keep_better(edit open: List<Trail>, take trail: Trail) {
-  at = open.find_where(
-    other => other.tally.matched == trail.tally.matched
-      and other.last.entry == trail.last.entry
-      and other.last.choice.to == trail.last.choice.to
-  ) else return open.push(trail)
-  if trail.tally.rank() < open[at].tally.rank() { open[at] = trail }
+// Of two equal trails the earlier stays. So a better one goes last, and not in its rival's place,
+// which keeps the trails in the order that settles their later ties.
+fn keep_better(edit trails: List<Trail>, take trail: Trail) {
+  if trails.find_where(other => other.competes_with(trail)) is some(at) {
+    if trails[at].tally.rank() <= trail.tally.rank() { return }
+    _ = trails.remove(at)
+  }
+
+  trails.push(trail)
+}
+
+// The two have come equally far, and can go on in the same ways.
+fn Trail.competes_with(self, other: Trail) -> Bool {
+  @tally.matched == other.tally.matched
+    and @strays == other.strays
+    and @left_over == other.left_over
+    and @last.entry == other.last.entry
+    and @last.choice.to == other.last.choice.to
 }

@@ -74,6 +74,62 @@ test "equal matches that end in one choice come in the order of its syllables" {
   expect found([line], "ཀ་ཀ་ཀ") == ["1.2 1.3", "1.1 1.3"]
 }
 
+// Returns a line with one stretch for each letter. A is ཀ and B is ཁ. An x is ག or else a stray,
+// and a dash is best read as nothing.
+fn stretches(letters: Str, blank: Str = "") -> List<Choice> {
+  var rows = List<(Int, Int, Str, F64)>()
+  for at, letter in letters.char_list() {
+    match letter {
+      'A' => rows.push((at, at + 1, "ཀ", 0.9))
+      'B' => rows.push((at, at + 1, "ཁ", 0.9))
+      else => {
+        rows.push((at, at + 1, "ག", 0.5))
+        rows.push((at, at + 1, blank, if letter == 'x' { 0.1 } else { 0.9 }))
+      }
+    }
+  }
+
+  choices(rows)
+}
+
+table Stretch      | lines: Str       | is_found: Bool {
+  three            | "AxxxBA"         | true
+  four             | "AxxxxBA"        | false
+  three_each_time  | "AxxxBxxxA"      | true
+  four_later       | "AxxxBxxxxA"     | false
+  best_is_free     | "A--x--x--x--BA" | true
+  best_is_no_break | "Axx-xxBA"       | false
+  three_over_lines | "Ax x - xBA"     | true
+  four_over_lines  | "Axx xxBA"       | false
+  around_the_match | "xxxxABAxxxx"    | true
+}
+
+test "a match takes at most three strays between one syllable and the next" {
+  (stretch, blank, scope) = (each(Stretch.all), each("", "། "), each(Scope.possible, Scope.all))
+  lines = stretch.lines.words().map(letters => stretches(letters, blank))
+  expect found(lines, "ཀ་ཁ་ཀ", scope).size == if stretch.is_found { 1 } else { 0 }
+}
+
+test "a choice isn't a stray once it's confirmed, but is if it's ruled out" {
+  expect found([with_confirmed(stretches("AxxxxB"), [3])], "ཀ་ཁ").size == 1
+  expect found([with_confirmed(stretches("Axxx-B"), [8])], "ཀ་ཁ", :all).is_empty()
+}
+
+test "a worse path is reported if the better one goes on to take too many strays" {
+  line = choices([(0, 1, "ཀ", 0.9), (0, 2, "ཀ", 0.01), (1, 2, "ག", 0.5), (1, 2, "", 0.4)])
+  expect found([line, stretches("xxB")], "ཀ་ཁ") == ["1.1 1.4 2.2 2.4 2.5"]
+  expect found([line, stretches("xxxB")], "ཀ་ཁ") == ["1.2 2.2 2.4 2.6 2.7"]
+}
+
+test "a tie goes to the earlier choice, however many strays each path has" {
+  start: List<(Int, Int, Str, F64)> = [(0, 1, "ཀ", 0.5), (0, 2, "ཀ", 0.1), (0, 2, "ག", 1.0)]
+  stray = (1, 2, ""[..], 0.5)
+  direct = (1, 2, "ཀ"[..], 0.25)
+  end = (2, 3, "ཁ"[..], 1.0)
+  expect found([choices(start + [stray, direct, end])], "ཀ་ཁ") == ["1.1 1.4 1.6"]
+  expect found([choices(start + [direct, stray, end])], "ཀ་ཁ") == ["1.4 1.6"]
+}
+
 test "a line with more paths than could ever be listed is searched at once" {
   line = choices(List.filled_by(300, i => (i / 3, i / 3 + 1, "ཀ"[..], 0.3)))
   expect found([line], "ཀ་".repeat(100)).size == 3

@@ -6,7 +6,9 @@ spec fn Trail.passage(self) -> Passage {
 }
 
 spec fn Trail.is_true(self, query: Query) -> Bool {
-  @passage().begins(query) and @tally.merit() == @passage().merit(query.entries)
+  @passage().begins(query)
+    and @tally.merit() == @passage().merit(query.entries)
+    and @strays == strays_at_end(@steps(), query.entries)
 }
 
 spec fn are_open(trails: [Trail], query: Query) -> Bool {
@@ -26,6 +28,7 @@ spec fn Trail.stands_for(self, wanted: Passage, entries: [Entry]) -> Bool {
   wanted.ends_in(@last)
     and @tally.matched == wanted.size
     and @left_over == wanted.left_over
+    and @strays == strays_at_end(wanted.steps, entries)
     and @tally.merit().is_as_good_as(wanted.merit(entries))
 }
 
@@ -35,6 +38,7 @@ spec fn has_trail_for(open: [Trail], wanted: Passage, entries: [Entry]) -> Bool 
     trail.last.entry == last.entry
       and trail.last.choice.to == last.choice.to
       and trail.tally.matched == wanted.size
+      and trail.strays == strays_at_end(wanted.steps, entries)
       and trail.tally.merit().is_as_good_as(wanted.merit(entries))
   }
 }
@@ -85,20 +89,30 @@ spec fn is_due(wanted: Passage, at: Int, visited: [Choice], point: Int, query: Q
       and last.choice.to == query.entries[last.entry].line.end)
 }
 
-spec fn has_trail(trails: [Trail], step: Step, matched: Int, left_over: Int, merit: Merit) -> Bool {
+spec fn has_trail(
+  trails: [Trail],
+  step: Step,
+  matched: Int,
+  left_over: Int,
+  strays: Int,
+  merit: Merit,
+) -> Bool {
   any trail in trails {
     trail.last == step
       and trail.tally.matched == matched
       and trail.left_over == left_over
-      and trail.tally.merit() == merit
+      and trail.strays == strays
+      and trail.tally.merit().is_as_good_as(merit)
   }
 }
 
-// If the step continues this trail, the longer trail is among `made`.
+// If the step continues this trail, `made` has the longer trail, or one as good.
 spec fn is_continued(trail: Trail, step: Step, made: [Trail], query: Query) -> Bool {
   matched = trail.tally.matched
   size = min(step.syllables().size, query.phrase.size - matched)
+  strays = step.strays_after(trail.strays, query.entries)
   if 0 <= matched < query.phrase.size
+      and strays <= max_strays
       and trail.last.joins(step, query.entries)
       and step.syllables()[..size] == query.phrase[matched..matched + size] {
     has_trail(
@@ -106,6 +120,7 @@ spec fn is_continued(trail: Trail, step: Step, made: [Trail], query: Query) -> B
       step,
       matched + size,
       step.syllables().size - size,
+      strays,
       trail.tally.merit().plus(step, size, query.entries),
     )
   } else {
@@ -123,6 +138,7 @@ spec fn is_begun(skipped: Int, step: Step, made: [Trail], query: Query) -> Bool 
       step,
       size,
       step.syllables().size - skipped - size,
+      0,
       Merit { ruled_out: 0, confirmed: 0, doubt: 0 }.plus(step, size, query.entries),
     )
   } else {
@@ -151,5 +167,30 @@ proof fn misses_none(wanted: Passage, step: Step, open: [Trail], made: [Trail], 
     prove wanted == shorter.plus(step, size)
     passage.one_step_more(shorter, step, size, query)
     prove has_trail_for(open, shorter, query.entries)
+  }
+}
+
+// Whatever leads to a choice comes before it in the sweep.
+proof fn is_ready(sweep: Sweep, step: Step, choices: [Choice], i: Int, query: Query) {
+  require 0 <= i < choices.size and step.choice == choices[i] and in_order(choices)
+  require every choice: Choice {
+    if Step { entry: step.entry, choice }.is_in(query) { choices.has(choice) }
+  }
+
+  require sweep.has_passed(
+    step.entry,
+    choices[..i],
+    if i == 0 { 0 } else { choices[i - 1].from },
+    query,
+  )
+  claim is_ready_for(sweep.open, step, query)
+
+  prove every wanted: Passage {
+    if wanted.begins(query)
+        and wanted.steps.last() is some(last)
+        and last.joins(step, query.entries) {
+      is_due(wanted, step.entry, choices[..i], if i == 0 { 0 } else { choices[i - 1].from }, query)
+        and sweep.holds(wanted, query)
+    }
   }
 }

@@ -61,9 +61,19 @@ same "$("$PROGRAM" search odd.pecha ཧཱུྃ་ཨོཾ | grep -c score)" 1
 "$PROGRAM" search volume.pecha ཧཱུྃ་ཨོཾ 2>> errors.txt | head -1 > /dev/null
 same "$(cat errors.txt)" ""
 
-# If every syllable may be nothing at all, the beginning of a phrase stays open to the last page.
-sed 's/,[^,]*,0\.25,/,,0.25,/' volume.csv > specks.csv
-"$PROGRAM" pack specks.csv specks.pecha > /dev/null
-"$PROGRAM" correct specks.pecha 1.1 0 1 ཨཱཿ --by Tenzin > /dev/null
-"$PROGRAM" correct specks.pecha 600.7 59 60 ཕཊ --by Tenzin > /dev/null
-same "$(timeout 60 "$PROGRAM" search specks.pecha ཨཱཿཕཊ | grep -c choices)" 4200
+# Packs the volume with this score for an empty choice at each syllable, and corrects its two ends.
+with_blanks() {
+  sed "s/,[^,]*,0\.25,/,,$2,/" volume.csv | "$PROGRAM" pack - "$1" > /dev/null
+  "$PROGRAM" correct "$1" 1.1 0 1 ཨཱཿ --by Tenzin > /dev/null
+  "$PROGRAM" correct "$1" 600.7 59 60 ཕཊ --by Tenzin > /dev/null
+}
+
+# If every syllable may be nothing at all, a phrase still isn't found in lines that are far apart.
+with_blanks specks.pecha 0.01
+same "$(timeout 60 "$PROGRAM" search specks.pecha ཨཱཿཕཊ 2>&1)" "pecha: no match"
+"$PROGRAM" confirm specks.pecha 1.1 180 --by Tenzin > /dev/null
+same "$(timeout 60 "$PROGRAM" search specks.pecha ཧཱུྃ་ཨོཾ | grep -c ' choice ')" 8398
+
+# If that's the best reading, the beginning of a phrase stays open to the last page.
+with_blanks blank.pecha 0.75
+same "$(timeout 60 "$PROGRAM" search blank.pecha ཨཱཿཕཊ | grep -c choices)" 4200
