@@ -696,6 +696,49 @@ test "a copy of a copy remembers a withdrawal, though a monk may confirm it agai
   })
 }
 
+test "a merge says that a reading has been withdrawn there, but leaves it confirmed"
+    with scenarios {
+  with_book(() => {
+    listing = output("confirm book 1a.1 5 --by Tenzin")
+    _ = output("extract book part 1a")
+    _ = output("withdraw part 1a.1 5")
+    expect merged("book", "part", 1) == """
+      1a.1  3-4  Tenzin  withdrawn there, still choice 5  ཚོས་
+      0 brought in, 0 already here, 0 held back, 1 withdrawn there
+
+      """
+    expect output("show book 1a.1") == listing
+
+    _ = output("confirm part 1a.1 5 --by Pema")
+    expect merged("book", "part", 0) == "0 brought in, 1 already here, 0 held back\n"
+  })
+}
+
+test "what's withdrawn there comes last, with this file's monk and number" with scenarios {
+  with_book(() => {
+    _ = output("extract book part 1a 1b")
+    _ = output("correct book 1b.1 3 4 '' --by Dolma")
+    _ = output("correct book 1b.1 2 3 བར་ --by Dolma")
+    _ = output("confirm book 1a.1 5 --by Tenzin")
+    _ = output("correct part 1b.1 2 3 བར་ --by Pema")
+    _ = output("correct part 1b.1 3 4 '' --by Pema")
+    _ = output("withdraw part 1b.1 8 7")
+    _ = output("confirm part 1b.1 2 --by Pema")
+    _ = output("confirm part 1a.1 5 --by Pema")
+    _ = output("withdraw part 1a.1 5")
+    _ = output("confirm part 1a.1 6 --by Pema")
+    expect merged("book", "part", 1) == """
+      1a.1  3-4  Pema  conflicts with choice 5  ཆོས་
+      1b.1  1-2  Pema  confirmed choice 2  ཆུབ་
+      1a.1  3-4  Tenzin  withdrawn there, still choice 5  ཚོས་
+      1b.1  2-3  Dolma  withdrawn there, still choice 8  བར་
+      1b.1  3-4  Dolma  withdrawn there, still choice 7  (nothing)
+      1 brought in, 0 already here, 1 held back, 3 withdrawn there
+
+      """
+  })
+}
+
 test "an older file has had no withdrawals, and is only rewritten if something's brought in"
     with scenarios {
   with_book(() => {
