@@ -4,7 +4,7 @@ import ./choice { Choice, Wording }
 import ./label { Label }
 import ./line { Line, Refusal, keeps_confirmed, reuses_no_number }
 
-// What became of one of their confirmed readings.
+// What became of one of their confirmed readings, or of one of ours that they've withdrawn.
 pub type Outcome =
   | already_here
   | no_line
@@ -13,13 +13,15 @@ pub type Outcome =
   | conflict(rivals: List<Choice>)
   | confirmed(number: u32)
   | added(number: u32)
+  | withdrawn_there(number: u32)
 
-pub type Verdict = brought_in | already_here | held_back
+pub type Verdict = brought_in | already_here | held_back | withdrawn_there
 
 pub table Outcome.verdict(self) -> Verdict {
   :confirmed(_) or :added(_) => :brought_in
   :already_here              => :already_here
   :no_line or :withdrawn_here or :no_path or :conflict(_) => :held_back
+  :withdrawn_there(_)        => :withdrawn_there
 }
 
 pub data Row { place: Place, wording: Wording, monk: Label, outcome: Outcome }
@@ -28,7 +30,8 @@ pub fn has_any(rows: [Row], verdict: Verdict) -> Bool {
   rows.any(row => row.outcome.verdict() == verdict)
 }
 
-// Our book after the merge, and a row for each of their confirmed readings, in their order.
+// Our book after the merge, and a row for each of their confirmed readings, in their order. Then
+// comes a row for each of ours that stands withdrawn there.
 pub data Merge { book: Book, rows: List<Row> }
 
 // Why none of a merge is made.
@@ -51,6 +54,7 @@ pub spec fn is_merged(ours: [Entry], theirs: [Entry], after: [Entry], rows: [Row
     and takes_only_theirs(ours, theirs, after)
     and (every entry in theirs { are_reported(entry.place, entry.line.choices, rows) })
     and are_true_of(rows, after)
+    and reports_withdrawals(ours, theirs, rows)
 }
 
 // Every line is in its place, and has lost nothing.
@@ -98,16 +102,59 @@ spec fn are_reported(place: Place, choices: [Choice], rows: [Row]) -> Bool {
   every choice in choices {
     if choice.is_confirmed() {
       any row in rows {
-        row.place == place and choice.says(row.wording) and choice.confirmed_by == row.monk
+        row.is_about(place, choice) and row.outcome is not :withdrawn_there(_)
       }
     }
   }
 }
 
-// A reading that isn't held back is confirmed, with any number and name that its row gives.
+spec fn Row.is_about(self, place: Place, choice: Choice) -> Bool {
+  @place == place and choice.says(@wording) and choice.confirmed_by == @monk
+}
+
+// Each of our confirmed readings that stands withdrawn there has a row that says so, and nothing
+// else has one.
+spec fn reports_withdrawals(ours: [Entry], theirs: [Entry], rows: [Row]) -> Bool {
+  (every entry in theirs { are_heard(entry, ours, rows) }) and every row in rows {
+    row.outcome is not :withdrawn_there(_) or is_withdrawal(row, ours, theirs)
+  }
+}
+
+spec fn are_heard(entry: Entry, ours: [Entry], rows: [Row]) -> Bool {
+  every home in ours {
+    every choice in home.line.choices {
+      if home.place == entry.place and choice.is_confirmed() and is_taken_back(choice, entry.line) {
+        any row in rows { row.says_withdrawn(home.place, choice) }
+      }
+    }
+  }
+}
+
+spec fn is_withdrawal(row: Row, ours: [Entry], theirs: [Entry]) -> Bool {
+  any home in ours {
+    any entry in theirs {
+      home.place == entry.place and any choice in home.line.choices {
+        row.says_withdrawn(home.place, choice) and is_taken_back(choice, entry.line)
+      }
+    }
+  }
+}
+
+spec fn Row.says_withdrawn(self, place: Place, choice: Choice) -> Bool {
+  @is_about(place, choice) and @outcome == :withdrawn_there(choice.number)
+}
+
+// The line remembers this reading as withdrawn, and doesn't have it confirmed now.
+spec fn is_taken_back(choice: Choice, line: Line) -> Bool {
+  (any wording in line.withdrawn { choice.says(wording) })
+    and not any other in line.choices { other.is_confirmed() and choice.says(other.wording()) }
+}
+
+// A reading of theirs that isn't held back is confirmed, with any number and name that its row
+// gives.
 spec fn are_true_of(rows: [Row], entries: [Entry]) -> Bool {
   every row in rows {
-    row.outcome.verdict() == :held_back or any i in 0..entries.size {
+    row.outcome.verdict() is :held_back | :withdrawn_there or any i in 0..entries.size {
       entries[i].place == row.place and any choice in entries[i].line.choices {
         row.outcome.ends_in(choice, row.wording, row.monk)
       }

@@ -46,12 +46,12 @@ test "a withdrawn reading that's confirmed again is already here" {
   expect outcomes(ours, theirs) == [:already_here]
 }
 
-test "their withdrawals aren't brought in" {
+test "their withdrawals are reported, but aren't brought in" {
   ours = Line.of(with_confirmed(two_tracks(), [4]))
   var theirs = copy ours
   theirs.withdraw(4)
-  expect merge(book_with([ours]), book_with([theirs]))
-    == Merge { book: book_with([ours]), rows: [] }
+  expect outcomes(ours, theirs) == [:withdrawn_there(4)]
+  expect merge(book_with([ours]), book_with([theirs])).book == book_with([ours])
 }
 
 test "a choice that we've pruned comes back as a typed one, if a path joins its points" {
@@ -235,6 +235,24 @@ test "a merge agrees with the model, and merging again brings in nothing" (seed:
       }
 
       rows.push(Row { place: entry.place, wording: choice.wording(), monk, outcome })
+    }
+  }
+
+  for entry in theirs.entries {
+    home = ours.entries.first_where(other => other.place == entry.place) else continue
+    standing = entry.line.choices.filter(choice => choice.confirmed_by is not none)
+    for choice in home.line.choices {
+      monk = choice.confirmed_by else continue
+      wording = choice.wording()
+      if entry.line.withdrawn.has(wording)
+          and not standing.any(other => other.wording() == wording) {
+        rows.push(Row {
+          place: entry.place,
+          wording,
+          monk,
+          outcome: :withdrawn_there(choice.number),
+        })
+      }
     }
   }
 

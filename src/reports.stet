@@ -88,6 +88,7 @@ fn words_for(outcome: Outcome) -> Text? {
     :conflict(rivals) => "conflicts with {numbered(rivals)}"
     :confirmed(number) => "confirmed choice {number}"
     :added(number) => "added choice {number}"
+    :withdrawn_there(number) => "withdrawn there, still choice {number}"
   }
 }
 
