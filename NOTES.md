@@ -18,7 +18,8 @@ None.
     never given to a later correction there.
 11. A file in an earlier version of the format still opens, with all that it had.
 12. After a merge, FILE has every confirmation that it had, under the same name. Each of OTHER's is
-    confirmed there or reported as held back, and nothing else is newly confirmed.
+    confirmed there or reported as held back, and nothing else is newly confirmed. Every reading
+    that's confirmed in FILE and stands withdrawn in OTHER is reported.
 13. A file remembers every reading that has been withdrawn in it, and so does each line that's
     pruned or extracted from it. A merge never brings one back.
 14. A merge never changes OTHER. FILE's bytes stay as they were if it's a dry run, if it's refused,

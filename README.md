@@ -64,8 +64,8 @@ A monk can also be handed just his own pages, and his work is merged in the same
 ## Commands
 
 A LINE is a page and a line number, such as `1a.2`. The exit code is 0 for success, 1 if a search
-finds nothing or a merge holds a reading back, 2 for an error, and 141 if the output's reader stops
-early, as `head` does.
+finds nothing or a merge holds a reading back or lists one as withdrawn there, 2 for an error, and
+141 if the output's reader stops early, as `head` does.
 
 | Command | What it does |
 |-|-|
@@ -108,8 +108,15 @@ these outcomes that applies:
 All that's brought in is saved at once, even if other readings are held back.
 
 A file remembers what has been withdrawn in it, and so do its pruned copies. `confirm` and `correct`
-may still confirm such a reading. **OTHER's withdrawals aren't brought in.** If another library takes
-back a reading that you have confirmed, or merged before, it stays until you withdraw it too.
+may still confirm such a reading. **OTHER's withdrawals are listed, but aren't brought in.** If FILE
+has confirmed a reading that OTHER remembers as withdrawn, and doesn't have confirmed now, it stays
+until you withdraw it too. Its row gives FILE's monk, number and text:
+
+    1a.1  3-4  Tenzin  withdrawn there, still choice 5  ཚོས་
+    0 brought in, 0 already here, 0 held back, 1 withdrawn there
+
+These rows follow all others, in OTHER's order of lines, and within a line as `show` lists FILE's
+choices. The last count appears only if there are any.
 
 A merge is refused if two lines at one place differ: they end at different points, or a number
 belongs to a scored choice in both, with different points, text or area. The message names the first
@@ -182,8 +189,9 @@ A *complete path* leads from a line's beginning to its end. Proved, for every in
 - **`merge`** keeps every line, choice and confirmation of FILE's, with the monks' names. Each of
   OTHER's confirmed readings is then confirmed in FILE, or is listed as held back. Whatever is new is
   a reading that OTHER has confirmed in that line, under that name, and never one that FILE remembers
-  as withdrawn. If nothing is brought in, the bytes stay as they were. Only FILE is written, and not
-  in a dry run.
+  as withdrawn. A reading is listed as withdrawn there just when FILE has confirmed it, and OTHER
+  remembers it as withdrawn and doesn't have it confirmed. If nothing is brought in, the bytes stay as
+  they were. Only FILE is written, and not in a dry run.
 - **The check for the wrong book** refuses a merge just when two lines differ as [Merging](#merging)
   defines it, and names the first. A different book can still pass that check.
 - **A match** spells the phrase along one connected path of the file's own choices, and never has two

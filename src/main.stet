@@ -205,7 +205,7 @@ fn merge(file: Path, other: Path, is_dry_run: Bool) -> u8 {
   }
 
   print(reports.merge_rows(rows))
-  if merging.has_any(rows, :held_back) { 1 } else { 0 }
+  if merging.has_any(rows, :held_back) or merging.has_any(rows, :withdrawn_there) { 1 } else { 0 }
 }
 
 // This ends the program quietly if the reader has gone, where `io.write_stdout` would fail.

@@ -226,6 +226,7 @@ pub fn merge(ours: Book, theirs: Book) -> Merge {
       invariant are_reported(entry.place, entry.line.choices[..k], rows)
       invariant are_true_of(rows, entries)
       invariant has_any(rows, :brought_in) or entries == ours.entries
+      invariant every row in rows { row.outcome is not :withdrawn_there(_) }
 
       monk = choice.confirmed_by else continue
       wording = choice.wording()
@@ -241,7 +242,53 @@ pub fn merge(ours: Book, theirs: Book) -> Merge {
     }
   }
 
+  rows.append(withdrawal_rows(ours, theirs))
   Merge { book: Book.of(entries) else panic("no line has moved"), rows }
+}
+
+// Lists our confirmed readings that stand withdrawn there, in the order of their lines.
+fn withdrawal_rows(ours: Book, theirs: Book) -> List<Row> {
+  claim reports_withdrawals(ours.entries, theirs.entries, result)
+  claim every row in result { row.outcome is :withdrawn_there(_) }
+
+  positions = positions_by(ours.entries, entry => entry.place)
+  var rows = List<Row>()
+  for n, entry in theirs.entries {
+    invariant every i in 0..n { are_heard(theirs.entries[i], ours.entries, rows) }
+    invariant every row in rows {
+      row.outcome is :withdrawn_there(_) and is_withdrawal(row, ours.entries, theirs.entries)
+    }
+
+    at = positions.get(entry.place) else continue
+    rows.append(withdrawn_from(ours.entries[at], entry.line))
+    prove are_heard(entry, ours.entries, rows)
+  }
+
+  rows
+}
+
+fn withdrawn_from(home: Entry, theirs: Line) -> List<Row> {
+  claim every choice in home.line.choices {
+    if choice.is_confirmed() and is_taken_back(choice, theirs) {
+      any row in result { row.says_withdrawn(home.place, choice) }
+    }
+  }
+
+  claim every row in result {
+    any choice in home.line.choices {
+      row.says_withdrawn(home.place, choice) and is_taken_back(choice, theirs)
+    }
+  }
+
+  home.line.choices.filter_map(choice => {
+    monk = try choice.confirmed_by
+    wording = choice.wording()
+    if not theirs.withdrawn.has(wording) or confirmed_number(theirs, wording) is not none {
+      return none
+    }
+
+    Row { place: home.place, wording, monk, outcome: :withdrawn_there(choice.number) }
+  })
 }
 
 spec fn is_first_to_differ(place: Place, ours: [Entry], theirs: [Entry]) -> Bool {
@@ -291,6 +338,7 @@ fn bring_in(edit line: Line, wording: Wording, monk: Label) -> Outcome {
   }
 
   claim if succeeds and result.verdict() != :brought_in { line == old line }
+  claim if succeeds { result is not :withdrawn_there(_) }
 
   if confirmed_number(line, wording) is not none { return :already_here }
   if line.withdrawn.has(wording) { return :withdrawn_here }

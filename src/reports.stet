@@ -75,8 +75,12 @@ pub fn merge_rows(rows: [Row]) -> Text {
   }
 
   report.add("{count(rows, :brought_in)} brought in, {count(rows, :already_here)} already here, ")
-  report.add("{count(rows, :held_back)} held back\n")
-  report
+  report.add("{count(rows, :held_back)} held back")
+  if merging.has_any(rows, :withdrawn_there) {
+    report.add(", {count(rows, :withdrawn_there)} withdrawn there")
+  }
+
+  report + "\n"
 }
 
 fn words_for(outcome: Outcome) -> Text? {
