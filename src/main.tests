@@ -739,6 +739,27 @@ test "what's withdrawn there comes last, with this file's monk and number" with 
   })
 }
 
+test "monks agree on a syllable, though one of them leaves out its tsheg" with scenarios {
+  with_book(() => {
+    _ = output("prune book sent --below 0")
+    _ = output("confirm book 1a.1 6 --by Tenzin")
+    _ = output("correct sent 1a.1 3 4 ཆོས --by Pema")
+    expect merged("book", "sent", 0) == "0 brought in, 1 already here, 0 held back\n"
+
+    _ = output("withdraw book 1a.1 6")
+    expect merged("book", "sent", 1)
+      == "1a.1  3-4  Pema  withdrawn here  ཆོས\n0 brought in, 0 already here, 1 held back\n"
+    expect merged("sent", "book", 1) == """
+      1a.1  3-4  Pema  withdrawn there, still choice 9  ཆོས
+      0 brought in, 0 already here, 0 held back, 1 withdrawn there
+
+      """
+
+    _ = output("correct book 1a.1 3 4 ཆོས་་ --by Dolma")
+    expect merged("sent", "book", 0) == "0 brought in, 1 already here, 0 held back\n"
+  })
+}
+
 test "an older file has had no withdrawals, and is only rewritten if something's brought in"
     with scenarios {
   with_book(() => {
