@@ -3,6 +3,7 @@ import ./book { Book, Entry, Place }
 import ./choice { Choice, Wording }
 import ./label { Label }
 import ./line { Line, Refusal, keeps_confirmed, reuses_no_number }
+import ./syllables { without_final_tshegs }
 
 // What became of one of their confirmed readings, or of one of ours that they've withdrawn.
 pub type Outcome =
@@ -46,6 +47,13 @@ pub Error is Shown {
   }
 }
 
+// Monks who read the same syllable may or may not type the tsheg after it.
+fn agree(first: Wording, second: Wording) -> Bool {
+  first.from == second.from
+    and first.to == second.to
+    and without_final_tshegs(first.text.view()) == without_final_tshegs(second.text.view())
+}
+
 // ## What a merge promises
 
 pub spec fn is_merged(ours: [Entry], theirs: [Entry], after: [Entry], rows: [Row]) -> Bool {
@@ -54,6 +62,7 @@ pub spec fn is_merged(ours: [Entry], theirs: [Entry], after: [Entry], rows: [Row
     and takes_only_theirs(ours, theirs, after)
     and (every entry in theirs { are_reported(entry.place, entry.line.choices, rows) })
     and are_true_of(rows, after)
+    and (every row in rows { is_fair(row, ours) })
     and reports_withdrawals(ours, theirs, rows)
 }
 
@@ -85,7 +94,7 @@ spec fn takes_only_theirs(before: [Entry], theirs: [Entry], after: [Entry]) -> B
       before[i].line.choices.has(choice)
         or (choice.confirmed_by is some(monk)
           and has_confirmed(theirs, before[i].place, choice.wording(), monk)
-          and not before[i].line.withdrawn.has(choice.wording()))
+          and not remembers(before[i].line, choice.wording()))
     }
   }
 }
@@ -146,8 +155,22 @@ spec fn Row.says_withdrawn(self, place: Place, choice: Choice) -> Bool {
 
 // The line remembers this reading as withdrawn, and doesn't have it confirmed now.
 spec fn is_taken_back(choice: Choice, line: Line) -> Bool {
-  (any wording in line.withdrawn { choice.says(wording) })
-    and not any other in line.choices { other.is_confirmed() and choice.says(other.wording()) }
+  remembers(line, choice.wording()) and not upholds(line, choice.wording())
+}
+
+spec fn remembers(line: Line, wording: Wording) -> Bool {
+  any withdrawn in line.withdrawn { agree(withdrawn, wording) }
+}
+
+spec fn upholds(line: Line, wording: Wording) -> Bool {
+  any choice in line.choices { choice.is_confirmed() and agree(choice.wording(), wording) }
+}
+
+// A reading that we've confirmed too is never held back.
+spec fn is_fair(row: Row, ours: [Entry]) -> Bool {
+  row.outcome.verdict() != :held_back or every home in ours {
+    home.place != row.place or not upholds(home.line, row.wording)
+  }
 }
 
 // A reading of theirs that isn't held back is confirmed, with any number and name that its row
@@ -163,9 +186,10 @@ spec fn are_true_of(rows: [Row], entries: [Entry]) -> Bool {
 }
 
 spec fn Outcome.ends_in(self, choice: Choice, wording: Wording, monk: Label) -> Bool {
-  choice.says(wording) and match self {
-    :confirmed(number) | :added(number) => choice.number == number and choice.confirmed_by == monk
-    else => choice.is_confirmed()
+  match self {
+    :confirmed(number) | :added(number) =>
+      choice.says(wording) and choice.number == number and choice.confirmed_by == monk
+    else => choice.is_confirmed() and agree(choice.wording(), wording)
   }
 }
 
@@ -225,6 +249,7 @@ pub fn merge(ours: Book, theirs: Book) -> Merge {
 
       invariant are_reported(entry.place, entry.line.choices[..k], rows)
       invariant are_true_of(rows, entries)
+      invariant every row in rows { is_fair(row, ours.entries) }
       invariant has_any(rows, :brought_in) or entries == ours.entries
       invariant every row in rows { row.outcome is not :withdrawn_there(_) }
 
@@ -330,7 +355,7 @@ fn bring_in(edit line: Line, wording: Wording, monk: Label) -> Outcome {
   claim loses_nothing(old line, line)
   claim every choice in line.choices {
     (old line).choices.has(choice)
-      or (choice.says(wording) and choice.confirmed_by == monk and not line.withdrawn.has(wording))
+      or (choice.says(wording) and choice.confirmed_by == monk and not remembers(line, wording))
   }
 
   claim if succeeds and result.verdict() != :held_back {
@@ -339,6 +364,7 @@ fn bring_in(edit line: Line, wording: Wording, monk: Label) -> Outcome {
 
   claim if succeeds and result.verdict() != :brought_in { line == old line }
   claim if succeeds { result is not :withdrawn_there(_) }
+  claim if upholds(old line, wording) { succeeds and result == :already_here }
 
   if confirmed_number(line, wording) is not none { return :already_here }
   if line.withdrawn.has(wording) { return :withdrawn_here }

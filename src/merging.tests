@@ -19,12 +19,12 @@ fn outcomes(ours: Line, theirs: Line) -> List<Outcome> {
   merge(book_with([ours]), book_with([theirs])).rows.map(row => row.outcome)
 }
 
-test "a reading is known by its points and its exact text, whatever its number" {
+test "a reading is known by its points and its text, whatever its number" {
   var ours = Line.of(two_tracks()), theirs = Line.of(two_tracks())
   ours.correct(0, 1, label("ཇ་"), label("Dolma"))
   ours.correct(1, 3, label("ཉ་"), label("Dolma"))
-  theirs.correct(1, 3, label("ཉ"), label("Pema"))
-  theirs.correct(0, 1, label("ཇ་"), label("Pema"))
+  theirs.correct(1, 3, label(each("ཉ།", "ཉ༌", "ཉ་ ", "་ཉ་", "ཉ་།")), label("Pema"))
+  theirs.correct(0, 1, label(each("ཇ་", "ཇ", "ཇ་་")), label("Pema"))
   expect outcomes(ours, theirs) is [:already_here, :conflict([Choice { number: 8, .. }])]
   expect merge(book_with([ours]), book_with([theirs])).book == book_with([ours])
 }
@@ -149,11 +149,22 @@ test "the line that's named is the first of theirs that differs" {
 
 data Plain { choices: List<Choice>, highest: u32, withdrawn: List<Wording> }
 
+// A reading's points, and its text up to the last character that isn't a tsheg.
+fn gist(wording: Wording) -> (u32, u32, List<Char>) {
+  var chars = wording.text.view().char_list()
+  while chars.last() == '\u{f0b}' { _ = chars.pop() }
+  (wording.from, wording.to, chars)
+}
+
+fn standing(all: [Choice]) -> List<(u32, u32, List<Char>)> {
+  all.filter(choice => choice.confirmed_by is not none).map(choice => gist(choice.wording()))
+}
+
 fn Plain.offer(edit self, theirs: Choice) -> Outcome {
   (from, to, text) = (theirs.from, theirs.to, theirs.text)
   same = @choices.filter(choice => (choice.from, choice.to, choice.text) == (from, to, text))
-  if same.any(choice => choice.confirmed_by is not none) { return :already_here }
-  if @withdrawn.has(Wording { from, to, text }) { return :withdrawn_here }
+  if standing(@choices).has(gist(theirs.wording())) { return :already_here }
+  if @withdrawn.map(gist).has(gist(theirs.wording())) { return :withdrawn_here }
   stretch = model.all_paths(@choices, from, to).flat_map(path => path)
   if stretch.is_empty() { return :no_path }
 
@@ -181,15 +192,27 @@ fn Plain.offer(edit self, theirs: Choice) -> Outcome {
   if same.is_empty() { :added(offered.number) } else { :confirmed(offered.number) }
 }
 
+// Returns the text with other marks around it. Only some of those make it another reading.
+fn retyped(text: Str, edit rng: random.Rng) -> Text {
+  bare = text.trim_suffix("་")
+  [bare, "{bare}་", "{bare}་་", "{bare}༌", "{bare}་ ", "་{bare}"][rng.below(6)]
+}
+
 // Returns a copy of a line after some work in one library. A step may be refused.
 fn worked_on(take line: Line, edit rng: random.Rng) -> Line {
   for _ in 0..rng.below(12) {
     chosen = line.choices[rng.below(line.choices.size)]
     other = line.choices[rng.below(line.choices.size)]
     monk = label(["Tenzin", "Pema", "Dolma"][rng.below(3)])
+    text = if rng.below(2) == 0 {
+      retyped(chosen.text.view(), edit rng)
+    } else {
+      ["ཀ་", "ཇ་", ""][rng.below(3)]
+    }
+
     match rng.below(10) {
       0..=2 => line.confirm([chosen.number], monk)
-      3..=5 => line.correct(chosen.from, other.to, label(["ཀ་", "ཇ་", ""][rng.below(3)]), monk)
+      3..=5 => line.correct(chosen.from, other.to, label(text), monk)
       6..=8 => line.withdraw(chosen.number)
       else => line.prune(0.25)
     } catch _ {}
@@ -240,12 +263,11 @@ test "a merge agrees with the model, and merging again brings in nothing" (seed:
 
   for entry in theirs.entries {
     home = ours.entries.first_where(other => other.place == entry.place) else continue
-    standing = entry.line.choices.filter(choice => choice.confirmed_by is not none)
     for choice in home.line.choices {
       monk = choice.confirmed_by else continue
       wording = choice.wording()
-      if entry.line.withdrawn.has(wording)
-          and not standing.any(other => other.wording() == wording) {
+      if entry.line.withdrawn.map(gist).has(gist(wording))
+          and not standing(entry.line.choices).has(gist(wording)) {
         rows.push(Row {
           place: entry.place,
           wording,

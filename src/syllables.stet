@@ -41,6 +41,17 @@ pub fn joined(texts: [Str]) -> Text {
   whole
 }
 
+pub fn without_final_tshegs(text: Str) -> Str {
+  var rest = text
+  while rest.strip_suffix("་") is some(shorter) {
+    decreases rest.size
+
+    rest = shorter
+  }
+
+  rest
+}
+
 // Leaves out what can't be seen, such as a word joiner, unless it's a space.
 fn significant_chars(text: Str) -> List<Char> {
   text.char_list()
