@@ -73,6 +73,7 @@ None.
 - A merge takes OTHER's readings one at a time. So in a pruned FILE, one can conflict with a choice
   that the same merge has just brought in.
 - A reading that was withdrawn and then confirmed again counts as already here.
+- In deciding what's already here or withdrawn, a text of only tshegs is the same as an empty one.
 - A merge looks for lines that differ even where OTHER has confirmed nothing. Scores aren't compared.
 - If a line has no number left for a typed choice, the whole merge is refused, with exit code 2.
 - If one of a merge's two files is damaged, the message says which.

@@ -91,7 +91,7 @@ separately in two copies may share a number.
 ## Merging
 
 Either file may be a pruned copy, or have lines that the other lacks. OTHER never changes. A
-*reading* here is a line, two points and an exact text, whatever its number. OTHER's confirmed
+*reading* here is a line, two points and a text, whatever its number. OTHER's confirmed
 readings are taken in the order of its lines, and within a line as `show` lists them. One that FILE
 has confirmed is *already here*, and keeps FILE's name. Each other gets a row, with the first of
 these outcomes that applies:
@@ -117,6 +117,10 @@ until you withdraw it too. Its row gives FILE's monk, number and text:
 
 These rows follow all others, in OTHER's order of lines, and within a line as `show` lists FILE's
 choices. The last count appears only if there are any.
+
+**Tshegs (U+0F0B) at the end of a text are ignored** in deciding `already here`, `withdrawn here` and
+`withdrawn there`, so ཆོས agrees with ཆོས་. Otherwise texts are compared exactly, by `correct` too, and
+a reading that's brought in keeps its exact text.
 
 A merge is refused if two lines at one place differ: they end at different points, or a number
 belongs to a scored choice in both, with different points, text or area. The message names the first
@@ -187,11 +191,12 @@ A *complete path* leads from a line's beginning to its end. Proved, for every in
 - **Withdrawals.** A line remembers each reading that's withdrawn in it, and no other. No change
   makes it forget one, and a pruned copy has them all.
 - **`merge`** keeps every line, choice and confirmation of FILE's, with the monks' names. Each of
-  OTHER's confirmed readings is then confirmed in FILE, or is listed as held back. Whatever is new is
-  a reading that OTHER has confirmed in that line, under that name, and never one that FILE remembers
-  as withdrawn. A reading is listed as withdrawn there just when FILE has confirmed it, and OTHER
-  remembers it as withdrawn and doesn't have it confirmed. If nothing is brought in, the bytes stay as
-  they were. Only FILE is written, and not in a dry run.
+  OTHER's confirmed readings is then confirmed in FILE, or is listed as held back, which one that FILE
+  had confirmed never is. Whatever is new is a reading that OTHER has confirmed in that line, with
+  that exact text and name, and never one that FILE remembers as withdrawn. A reading is listed as
+  withdrawn there just when FILE has confirmed it, and OTHER remembers it as withdrawn and doesn't
+  have it confirmed. If nothing is brought in, the bytes stay as they were. Only FILE is written, and
+  not in a dry run.
 - **The check for the wrong book** refuses a merge just when two lines differ as [Merging](#merging)
   defines it, and names the first. A different book can still pass that check.
 - **A match** spells the phrase along one connected path of the file's own choices, and never has two
@@ -211,6 +216,7 @@ Where those proofs stop:
   their highest numbers and withdrawals, is only tested.
 - That the command line's arguments, such as `--all`, reach the proved code rightly is only tested.
 - Splitting a text into syllables, and telling which spellings count as the same, are only tested.
+  So is telling which readings a merge takes as the same, by their points and without final tshegs.
 - "Likelier" is worked out from a table of the scores' logarithms. That the table is right, and that
   equal products tie, is tested for every score.
 

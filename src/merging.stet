@@ -308,10 +308,7 @@ fn withdrawn_from(home: Entry, theirs: Line) -> List<Row> {
   home.line.choices.filter_map(choice => {
     monk = try choice.confirmed_by
     wording = choice.wording()
-    if not theirs.withdrawn.has(wording) or confirmed_number(theirs, wording) is not none {
-      return none
-    }
-
+    if not is_withdrawn_in(theirs, wording) or is_confirmed_in(theirs, wording) { return none }
     Row { place: home.place, wording, monk, outcome: :withdrawn_there(choice.number) }
   })
 }
@@ -366,8 +363,8 @@ fn bring_in(edit line: Line, wording: Wording, monk: Label) -> Outcome {
   claim if succeeds { result is not :withdrawn_there(_) }
   claim if upholds(old line, wording) { succeeds and result == :already_here }
 
-  if confirmed_number(line, wording) is not none { return :already_here }
-  if line.withdrawn.has(wording) { return :withdrawn_here }
+  if is_confirmed_in(line, wording) { return :already_here }
+  if is_withdrawn_in(line, wording) { return :withdrawn_here }
 
   highest = line.highest_number
   line.correct(wording.from, wording.to, wording.text, monk) catch refusal {
@@ -384,4 +381,12 @@ fn bring_in(edit line: Line, wording: Wording, monk: Label) -> Outcome {
 
 fn confirmed_number(line: Line, wording: Wording) -> u32? {
   line.choices.first_where(choice => choice.is_confirmed() and choice.says(wording))?.number
+}
+
+fn is_confirmed_in(line: Line, wording: Wording) -> Bool {
+  line.choices.any(choice => choice.is_confirmed() and agree(choice.wording(), wording))
+}
+
+fn is_withdrawn_in(line: Line, wording: Wording) -> Bool {
+  line.withdrawn.any(withdrawn => agree(withdrawn, wording))
 }

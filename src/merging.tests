@@ -29,6 +29,13 @@ test "a reading is known by its points and its text, whatever its number" {
   expect merge(book_with([ours]), book_with([theirs])).book == book_with([ours])
 }
 
+test "a reading that's brought in keeps its exact text, though we offer it with a tsheg" {
+  var theirs = Line.of(two_tracks())
+  theirs.correct(0, 1, label("ཀ"), label("Pema"))
+  expect numbers(theirs.best_reading()) == [7, 3, 5]
+  expect merge(book_of([two_tracks()]), book_with([theirs])).book == book_with([theirs])
+}
+
 test "a withdrawn reading stays out, even if it would conflict or its points have gone" {
   var ours = Line.of(with_confirmed(two_tracks(), [4]))
   theirs = ours
