@@ -124,6 +124,15 @@ test "pack names just the columns that it doesn't use, each on one line, in the 
   })
 }
 
+test "a stray space in a page's name doesn't split the page" with scenarios {
+  with_book(() => {
+    write_file("spaced.csv", sample.replace("\n1a,2,", "\n1a ,2,"))
+    _ = output("pack spaced.csv spaced")
+    expect output("search spaced ཆོས་དང་ཚོགས") == output("search book ཆོས་དང་ཚོགས")
+    expect output("extract spaced part 1a").ends_with("kept 2 lines, 15 choices, 0 confirmed\n")
+  })
+}
+
 test "input that can't be used is refused, and makes no file" with scenarios {
   with_book(() => {
     expect run_command("pack book other") == refused("the CSV file isn't UTF-8")
