@@ -78,6 +78,47 @@ test "a bad row is refused, and the message says where it is" {
   expect refusal("{header}\n{bad.row}\n") == bad.message
 }
 
+// ## The names of pages
+
+fn spaces(edit rng: random.Rng) -> Text {
+  List.filled_by(rng.below(3), _ => [" ", "\u{a0}"][rng.below(2)]).join("")
+}
+
+// Only the two kinds of space are dropped, and only from the ends.
+const page_names: List<Text> = [
+  "10a",
+  "2",
+  "1b",
+  "1a",
+  "1 a",
+  "ka\u{a0}1",
+  "\u{2003}1a",
+  "1a\u{3000}",
+  "1a \u{200b}",
+  "ཀ་",
+]
+
+test "spaces around a page's name make no difference to the book" (seed: u32) {
+  var rng = random.new(seed), plain = "{header}\n", spaced = "{header}\n"
+  names = page_names[..1 + rng.below(page_names.size)]
+  for _ in 0..20 {
+    name = names[rng.below(names.size)]
+    rest = "{1 + rng.below(3)},0,1,ཀ,1,0,0,1,1\n"
+    plain.add("{name},{rest}")
+    spaced.add("{spaces(edit rng)}{name}{spaces(edit rng)},{rest}")
+  }
+
+  book = read(spaced).book
+  expect book == read(plain).book
+  expect book.entries.all(entry => plain.contains("\n{entry.place.page},"))
+}
+
+test "a name of only spaces is refused" (seed: u32) {
+  var rng = random.new(seed)
+  expect refusal("{header}\n{spaces(edit rng)},1,0,1,ཀ,1,0,0,1,1\n")
+    == "page: can't be blank, on line 2"
+}
+
 // ## The order of pages
 
 // Packs one line for each name, and returns the pages in the book's order.
