@@ -44,7 +44,7 @@ None.
 - A control character in any text is refused.
 - A column with no name is reported as ignored too. A control character in a column's name is shown
   as an escape, such as `\x0a`.
-- A page's name is taken just as it's written, with any spaces around it.
+- Only `pack` drops spaces from a page's name. Any other command takes a name just as it's written.
 - Text doesn't run on to a line whose predecessor on the page is missing. A missing page, or a
   missing last line, can only be known from `after_gap`.
 - The end of a choice, and so of a line, is the end of a syllable. A tsheg is printed between two

@@ -148,6 +148,9 @@ header's order, so that a misspelling is noticed:
 
     pecha: ignored the column "after gap"
 
+`pack` drops spaces (U+0020 and U+00A0) from both ends of a page's name before it groups or orders the
+pages, and refuses a name that's then blank. Files that are packed already keep their names.
+
 If every page's name is ASCII digits, alone or followed by `a` or `b`, pages go in order of their
 numbers, and then bare, `a`, `b`. Names that tie, such as 01a and 1a, stay in the order that they
 first appear. But if even one page has another kind of name, such as `title`, all of them stay in

@@ -133,6 +133,19 @@ test "a stray space in a page's name doesn't split the page" with scenarios {
   })
 }
 
+// That same input, as it was packed when a page's name kept its spaces.
+const spaced_page: [u8] = embed "../test/spaced-page.pecha"
+
+test "a file that's packed already keeps the spaces in a page's name" with scenarios {
+  with_book(() => {
+    write_file("old", spaced_page)
+    _ = output("confirm old '1a .2' 1 --by Pema")
+    _ = output("extract old part '1a '")
+    expect output("read part") == "1a .2  ཚོགས་ཀྱི་མཆོག་རྣམས་ལ།\n"
+    expect output("read old '1a '") == output("read part")
+  })
+}
+
 test "input that can't be used is refused, and makes no file" with scenarios {
   with_book(() => {
     expect run_command("pack book other") == refused("the CSV file isn't UTF-8")
@@ -941,7 +954,7 @@ test "a phrase isn't found across a page that's left out, even in a copy of the 
 }
 
 test "any page can be extracted, by the name that read takes" with scenarios {
-  pages: List<Str> = ["title", " 1a", "1a", "ka.1", "1,2", "ka/1", "ཀ་༡", "-x"]
+  pages: List<Str> = ["title", "1 a", "1a", "ka.1", "1,2", "ka/1", "ཀ་༡", "-x"]
   page = each(pages)
   scenarios.run(main, autostart: false, () => {
     pack_pages("book", pages)

@@ -1,5 +1,6 @@
 // Reads what the reading software found, from a CSV file with one row for each choice.
 import csv
+import unicode
 import ./book { Book, Entry, Place }
 import ./choice { Area, Choice, Point, nearest_score }
 import ./label { Label }
@@ -74,7 +75,8 @@ pub fn read(bytes: [u8]) -> Scan {
 fn read_drafts(edit reader: csv.Reader) -> Map<Label, Map<u32, Draft>> {
   var pages = Map<Label, Map<u32, Draft>>()
   while reader.next() {
-    row = reader.decode<Row>(csv.RecordOptions { allow_missing: ["after_gap"] })
+    var row = reader.decode<Row>(csv.RecordOptions { allow_missing: ["after_gap"] })
+    row.page = trimmed(row.page)
     choice = row.choice(reader.line)
     edit draft = pages.get_or_insert(row.page, Map()).get_or_insert(row.line, Draft {})
     draft.choices.push(choice)
@@ -82,6 +84,12 @@ fn read_drafts(edit reader: csv.Reader) -> Map<Label, Map<u32, Draft>> {
   }
 
   pages
+}
+
+// Drops spaces and no-break spaces from both ends of a page's name.
+fn trimmed(page: Label) -> Label {
+  name = unicode.trim_where(page.view(), char => char is ' ' | '\u{a0}')
+  Label.read(name) else panic("part of a label is a label")
 }
 
 // Pages that tie keep their order, and so do all of them unless every one is numbered.

@@ -158,8 +158,7 @@ test "numbered pages go by value and then by side, and ties by where they first 
 }
 
 test "if any page has another kind of name, all stay where they first appear" (seed: u32) {
-  other =
-    each("title", "a", "b", "1c", "1A", "1ab", "1ba", "1aa", "a1", " 1", "1a ", "+1", "1.5", "༡")
+  other = each("title", "a", "b", "1c", "1A", "1ab", "1ba", "1aa", "a1", "1 a", "+1", "1.5", "༡")
   var rng = random.new(seed)
   var names = numbered_pages(edit rng).map(page => page.0)
   names.insert(rng.below(names.size + 1), other)
