@@ -365,6 +365,41 @@ test "a pruned copy is smaller, reads the same, and keeps the confirmed readings
   })
 }
 
+test "a choice that scores 0 doesn't wipe out a long line" with scenarios {
+  score = each("0", "0.00004")
+  scenarios.run(main, autostart: false, () => {
+    var rows = "page,line,from,to,text,score,left,top,right,bottom\n1a,1,0,60,,{score},0,0,1,1\n"
+    for at in 0..60 { rows.add("1a,1,{at},{at + 1},ཀ་,0.8,0,0,1,1\n") }
+    write_file("long.csv", rows)
+    _ = output("pack long.csv long")
+    expect output("prune long small --below 0.9")
+      .ends_with("kept 1 line, 60 choices, 0 confirmed\n")
+    for file in ["long", "small"] { expect output("read {file}") == "1a.1  {"ཀ་".repeat(60)}\n" }
+  })
+}
+
+test "a match with a choice that scores 0 comes after any other, and prints 0" with scenarios {
+  scenarios.run(main, autostart: false, () => {
+    write_file(
+      "zero.csv",
+      """
+        page,line,from,to,text,score,left,top,right,bottom
+        1a,1,0,1,ཀ་ཁ,0,0,0,1,1
+        1a,2,0,1,ཀ,0.001,0,0,1,1
+        1a,2,1,2,ཁ,0.001,0,0,1,1
+        """,
+    )
+    _ = output("pack zero.csv zero")
+    expect output("search zero ཀ་ཁ") == """
+      0 of 2 confirmed, score 0.0000
+        1a.2  choices 1 2  at 0,0,1,1  ཀ་ཁ
+      0 of 2 confirmed, score 0.0000
+        1a.1  choice 1  at 0,0,1,1  ཀ་ཁ
+
+      """
+  })
+}
+
 test "numbers, pages, columns and fixed forms work together" with scenarios {
   scenarios.run(main, autostart: false, () => {
     write_file(
