@@ -16,21 +16,26 @@ pub fn all_paths(choices: [Choice], start: Int, end: Int) -> List<List<Choice>> 
   paths
 }
 
-// Returns -1, 0 or 1 as the product of the first path's scores is less than, equal to or more than
-// the second's. Nothing is rounded.
+// Returns -1, 0 or 1 as the first path is less likely than the second, as likely, or likelier.
+// Nothing is rounded.
 pub fn compare_likelihoods(first: [Choice], second: [Choice]) -> Int {
-  factors = max(first.size, second.size)
-  product(first, factors).compare(product(second, factors))
+  (ours, theirs) = (scores(first), scores(second))
+  more_zeros = ours.count(score => score == 0) - theirs.count(score => score == 0)
+  if more_zeros != 0 { return -more_zeros.sign() }
+  factors = max(ours.size, theirs.size)
+  product(ours, factors).compare(product(theirs, factors))
 }
 
-// Multiplies the scores in twenty-thousandths, with scores of 1 to make up the number of factors.
-fn product(path: [Choice], factors: Size) -> big.Integer {
-  var total = big.Integer.from_int(20_000).pow(factors - path.size)
-  for choice in path {
-    given = max(2 * (choice.score?.units else 0), 1)
-    total = total.mul_int(if choice.confirmed_by is none { given } else { 20_000 })
-  }
+// Returns the unconfirmed choices' scores, in ten-thousandths.
+fn scores(path: [Choice]) -> List<Int> {
+  path.filter(choice => choice.confirmed_by is none).map(choice => choice.score?.units else 0)
+}
 
+// Multiplies the scores that aren't 0, with scores of 1 to make up the number of factors.
+fn product(all: [Int], factors: Size) -> big.Integer {
+  others = all.filter(score => score > 0)
+  var total = big.Integer.from_int(10_000).pow(factors - others.size)
+  for score in others { total = total.mul_int(score) }
   total
 }
 

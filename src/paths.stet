@@ -41,14 +41,22 @@ pub spec fn keeps_paths(before: [Choice], after: [Choice], start: Point, end: Po
 
 pub spec fn doubt_of(path: [Choice]) -> Int { path.sum(choice => choice.doubt()) }
 
+// A correction has no score, so it counts as 0 once it's withdrawn.
+pub spec fn is_zero(choice: Choice) -> Bool {
+  not choice.is_confirmed() and (choice.score else 0) == 0
+}
+
+pub spec fn zeros_in(path: [Choice]) -> Int { path.count(choice => is_zero(choice)) }
+
 pub spec fn is_listed_first(first: Choice, second: Choice, choices: [Choice]) -> Bool {
   opaque
   choices.first_where(choice => choice == first or choice == second) == first
 }
 
-// The path has less doubt than its rival. Or it has as much, and takes the earlier choice wherever
-// the two part.
+// The path has fewer choices that score 0 than its rival, however long they are, or else has less
+// doubt. If they tie, it takes the earlier choice wherever the two part.
 pub spec fn is_preferred(path: [Choice], rival: [Choice], choices: [Choice]) -> Bool {
+  if zeros_in(path) != zeros_in(rival) { return zeros_in(path) < zeros_in(rival) }
   if doubt_of(path) != doubt_of(rival) { return doubt_of(path) < doubt_of(rival) }
   every taken in path {
     every other in rival {

@@ -30,9 +30,10 @@ pub type FewNumbers = Int where 1 <= it <= 8
 pub data Branch { from: FewPoints, length: FewPoints, word: Word, odds: Odds }
 pub type Branches = List<Branch> where it.size <= 10
 
-// Several of these are products of others.
+// Several of these are products of others. Two of the least are as unlikely as a long line.
 pub table Odds   | score: F64 {
   zero           | 0.0
+  least          | 0.0001
   tenth          | 0.1
   fifth          | 0.2
   quarter        | 0.25
