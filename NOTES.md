@@ -37,7 +37,7 @@ None.
 - A match may pass through any number of choices that have no syllable and are in a best reading. So
   it can span a long stretch that's best read as blank, and many such matches can fill memory.
 - `pack` and `prune` never replace a file, since it may hold confirmed readings.
-- Scores are rounded to four places. In a product, 0 counts as 0.00005 and a confirmed choice as 1.
+- Scores are rounded to four places. In a product, a confirmed choice counts as 1.
 - Equal products of scores always tie. Two that differ by less than about one part in 10^24 for each
   of their choices may be ranked either way.
 - Between equally likely readings, the best is the one that takes the earlier choice.

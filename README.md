@@ -70,15 +70,20 @@ finds nothing or a merge holds a reading back or lists one as withdrawn there, 2
 | Command | What it does |
 |-|-|
 | `pack CSV FILE` | Makes a new file. CSV may be `-`, for standard input |
-| `read FILE [PAGE]` | Prints each line's best reading: of the paths through its confirmed readings, the one whose scores have the greatest product |
+| `read FILE [PAGE]` | Prints each line's best reading: of the paths through its confirmed readings, the likeliest |
 | `show FILE LINE` | Lists a line's choices, as the next three do after their change |
 | `confirm FILE LINE CHOICE... --by NAME` | Confirms choices, which rules out every path that avoids them |
 | `correct FILE LINE FROM TO TEXT --by NAME` | Adds a confirmed reading between two points. An empty TEXT says that nothing is printed there |
 | `withdraw FILE LINE CHOICE...` | Takes back confirmations or corrections |
-| `search FILE PHRASE [--all]` | Finds whole syllables, whatever Tibetan marks or spaces are between them. It takes the four fixed-form letters as their ordinary forms, so ཨཱརྱ finds ཨཱཪྻ. Matches with more confirmed syllables come first, and then those with better scores. `--all` also lists, last, those that are ruled out |
+| `search FILE PHRASE [--all]` | Finds whole syllables, whatever Tibetan marks or spaces are between them. It takes the four fixed-form letters as their ordinary forms, so ཨཱརྱ finds ཨཱཪྻ. Matches with more confirmed syllables come first, and then the likelier. `--all` also lists, last, those that are ruled out |
 | `prune FILE SMALLER --below SCORE` | Makes a copy without the choices that are ruled out or score less, or those that then lead nowhere. Each line's best reading stays |
 | `extract FILE PART PAGE...` | Makes a new file of just those pages, in FILE's order, with each line as it stands. A search there doesn't run on across a page that's left out. If FILE lacks a page, it names the first such, and makes no file |
 | `merge FILE OTHER [--dry-run]` | Brings OTHER's confirmed readings into FILE. `--dry-run` prints and exits the same, but changes nothing |
+
+Of two paths, the *likelier* has fewer unconfirmed choices that score 0, however long the paths are.
+With equally many, it's the one whose other scores have the greater product. A score that rounds to 0
+counts as 0, and so does a withdrawn correction that stays. A match with such a choice prints
+`score 0.0000`.
 
 A *stray* is a choice that has no syllable, because it's empty or only marks, and that isn't in its
 line's best reading. **A match may take at most three strays between one syllable of the phrase and
@@ -220,8 +225,8 @@ Where those proofs stop:
 - That the command line's arguments, such as `--all`, reach the proved code rightly is only tested.
 - Splitting a text into syllables, and telling which spellings count as the same, are only tested.
   So is telling which readings a merge takes as the same, by their points and without final tshegs.
-- "Likelier" is worked out from a table of the scores' logarithms. That the table is right, and that
-  equal products tie, is tested for every score.
+- Between paths with equally many scores of 0, "likelier" is worked out from a table of the other
+  scores' logarithms. That the table is right, and that equal products tie, is tested for every score.
 
 Only tested, against a model that lists every path and multiplies its scores exactly:
 - A confirmation or a correction is refused just when it doesn't fit. What a refused confirmation

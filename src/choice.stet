@@ -52,8 +52,11 @@ pub fn Choice.overlaps(self, other: Choice) -> Bool { @from < other.to and other
 
 // A confirmed choice is certain, whatever its score.
 pub fn Choice.doubt(self) -> Doubt {
-  if @is_confirmed() { 0 } else { doubt.of_score(@score?.units else 0) }
+  if @is_confirmed() { Doubt {} } else { doubt.of_score(@score?.units else 0) }
 }
+
+// A correction has no score, so it counts as 0 once it's withdrawn.
+pub spec fn Choice.is_zero(self) -> Bool { not @is_confirmed() and (@score else 0) == 0 }
 
 // Returns the smallest area that holds all the choices.
 pub fn area_around(choices: [Choice]) -> Area {

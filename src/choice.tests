@@ -17,7 +17,7 @@ test "doubt rises as the score falls, and a confirmed choice has none" {
   rising = choices([1.0, 0.5, 0.0001, 0.0].map(score => (0, 1, "ཀ", score)))
   for i in 1..rising.size { expect rising[i - 1].doubt() < rising[i].doubt() }
 
-  expect Choice { ..rising[3], confirmed_by: label("Tenzin") }.doubt() == 0
+  expect Choice { ..rising[3], confirmed_by: label("Tenzin") }.doubt() == Doubt {}
 }
 
 test "a correction that's no longer confirmed counts as scoring 0" {

@@ -1,34 +1,49 @@
-// How unlikely a reading is: minus the logarithm of its likelihood, as a whole number. Doubts add
-// up along a path, where a product of a long line's scores would round to zero.
+// How unlikely a reading is. Doubts add up along a path, where a product of a long line's scores
+// would round to zero.
 //
 // Only the logarithms of primes are rounded, and any other is the sum of its prime factors'. So
 // equal products have exactly equal doubts, whatever their factors are and whatever their order.
 
-// A logarithm of 1. A sum of 2^32 doubts still fits in an i128.
+// A logarithm of 1. A sum of 2^32 scores' logarithms still fits in an i128.
 const unit: i128 = 0x100_0000_0000_0000_0000_0000
 
 // A score of 1, in ten-thousandths.
 const certain = 10_000
 
-pub const highest: i128 = 10 * unit
+pub const highest_log: i128 = 10 * unit
 
-// The doubt of one choice.
-pub type Doubt = i128 where 0 <= it <= highest
+// The lower is the likelier. The fields are compared in this order, so one more score of 0
+// outweighs any number of others.
+pub data Doubt {
+  zeros: Int = 0,  // How many of the scores are 0.
+  log: i128 = 0,   // Minus the logarithm of the product of the others.
+}
 
-const by_score: List<Doubt> = list_doubts()
+pub Doubt is Ordered
+
+type ScoreLog = i128 where 0 <= it <= highest_log
+
+// These begin at a score of 0.0001.
+const score_logs: List<ScoreLog> = list_logs()
 
 pub fn of_score(ten_thousandths: Int) -> Doubt {
   require 0 <= ten_thousandths <= certain
 
-  by_score[ten_thousandths]
+  if ten_thousandths == 0 { return Doubt { zeros: 1 } }
+  Doubt { log: score_logs[ten_thousandths - 1] }
 }
 
-// Returns the product of the scores whose doubts have this sum.
-pub fn likelihood(sum: i128) -> F64 { (-F64(sum) / F64(unit)).exp() }
+pub fn Doubt.plus(self, other: Doubt) -> Doubt {
+  Doubt { zeros: @zeros + other.zeros, log: @log + other.log }
+}
 
-fn list_doubts() -> List<Doubt> {
-  // A score of 0 counts as half the least other score, or it would hide the rest of its path.
-  var logs: List<i128> = [-log_of_step(2), 0]
+// Returns the product of the scores.
+pub fn Doubt.likelihood(self) -> F64 {
+  if @zeros > 0 { 0.0 } else { (-F64(@log) / F64(unit)).exp() }
+}
+
+fn list_logs() -> List<ScoreLog> {
+  var logs: List<i128> = [0, 0]  // The first is never read, since 0 has no logarithm.
   for n in 2..=certain {
     factor = least_factor(n)
     logs.push(
@@ -36,7 +51,7 @@ fn list_doubts() -> List<Doubt> {
     )
   }
 
-  logs.map(log => Doubt(logs[certain] - log))
+  logs[1..].map(log => ScoreLog(logs[certain] - log))
 }
 
 fn least_factor(n: Int) -> Int {
@@ -58,4 +73,19 @@ fn log_of_step(n: Int) -> i128 {
   }
 
   sum
+}
+
+// ## Doubts in claims, where a sum has no limit
+
+pub spec data Total { zeros: Int, log: Int }
+
+pub spec fn Doubt.total(self) -> Total { Total { zeros: @zeros, log: @log } }
+
+pub spec fn Total.plus(self, other: Total) -> Total {
+  Total { zeros: @zeros + other.zeros, log: @log + other.log }
+}
+
+// Fewer scores of 0 are likelier, whatever the other scores are.
+pub spec fn Total.is_at_most(self, other: Total) -> Bool {
+  if @zeros != other.zeros { @zeros < other.zeros } else { @log <= other.log }
 }

@@ -2,6 +2,7 @@
 // search's claims are in these terms, and none of it calls the search's code.
 import ./book { Entry }
 import ./choice { Choice }
+import ./doubt { Total }
 import ./label { Label }
 import ./syllables
 
@@ -114,7 +115,7 @@ pub spec fn Passage.spells(self, query: Query) -> Bool {
 }
 
 // How many choices are ruled out, how many syllables are confirmed, and the doubt of it all.
-pub spec data Merit { ruled_out: Int, confirmed: Int, doubt: Int }
+pub spec data Merit { ruled_out: Int, confirmed: Int, doubt: Total }
 
 pub spec fn Passage.merit(self, entries: [Entry]) -> Merit {
   opaque
@@ -123,7 +124,10 @@ pub spec fn Passage.merit(self, entries: [Entry]) -> Merit {
     confirmed: @steps.sum(step => if_confirmed(step, step.syllables().size))
       - if_confirmed(@steps.first(), @skipped())
       - if_confirmed(@steps.last(), @left_over),
-    doubt: @steps.sum(step => step.choice.doubt()),
+    doubt: Total {
+      zeros: @steps.count(step => step.choice.is_zero()),
+      log: @steps.sum(step => step.choice.doubt().log),
+    },
   }
 }
 
@@ -135,7 +139,7 @@ pub spec fn if_confirmed(step: Step?, count: Int) -> Int {
 pub spec fn Merit.is_as_good_as(self, other: Merit) -> Bool {
   if @ruled_out != other.ruled_out { return @ruled_out < other.ruled_out }
   if @confirmed != other.confirmed { return @confirmed > other.confirmed }
-  @doubt <= other.doubt
+  @doubt.is_at_most(other.doubt)
 }
 
 // No match has two readings of the same stretch of a line.
@@ -173,18 +177,21 @@ pub proof fn of_one_step(step: Step, size: Int, left_over: Int, query: Query) {
       and left_over >= 0
       and (size == query.phrase.size or left_over == 0)
       and step.syllables()[skipped..skipped + size] == query.phrase[..size])
-  claim passage.merit(query.entries)
-    == Merit { ruled_out: 0, confirmed: 0, doubt: 0 }.plus(step, size, query.entries)
+  claim passage.merit(query.entries) == Merit.empty().plus(step, size, query.entries)
   claim if size > 0 and skipped >= 0 and left_over >= 0 {
     strays_at_end(passage.steps, query.entries) == 0
   }
+}
+
+pub spec fn Merit.empty() -> Merit {
+  Merit { ruled_out: 0, confirmed: 0, doubt: Total { zeros: 0, log: 0 } }
 }
 
 pub spec fn Merit.plus(self, step: Step, size: Int, entries: [Entry]) -> Merit {
   Merit {
     ruled_out: @ruled_out + if step.is_possible(entries) { 0 } else { 1 },
     confirmed: @confirmed + if_confirmed(step, size),
-    doubt: @doubt + step.choice.doubt(),
+    doubt: @doubt.plus(step.choice.doubt().total()),
   }
 }
 

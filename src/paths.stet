@@ -1,7 +1,7 @@
 // Paths through a line's choices. Every choice leads to a higher point, so one sweep over choices
 // that are in order visits each point after all those that lead to it.
 import ./choice { Choice, Point }
-import ./doubt
+import ./doubt { Doubt, Total }
 
 pub spec fn in_order(choices: [Choice]) -> Bool {
   every i in 0..choices.size {
@@ -39,25 +39,22 @@ pub spec fn keeps_paths(before: [Choice], after: [Choice], start: Point, end: Po
   }
 }
 
-pub spec fn doubt_of(path: [Choice]) -> Int { path.sum(choice => choice.doubt()) }
-
-// A correction has no score, so it counts as 0 once it's withdrawn.
-pub spec fn is_zero(choice: Choice) -> Bool {
-  not choice.is_confirmed() and (choice.score else 0) == 0
+pub spec fn total_of(path: [Choice]) -> Total {
+  Total {
+    zeros: path.count(choice => choice.is_zero()),
+    log: path.sum(choice => choice.doubt().log),
+  }
 }
-
-pub spec fn zeros_in(path: [Choice]) -> Int { path.count(choice => is_zero(choice)) }
 
 pub spec fn is_listed_first(first: Choice, second: Choice, choices: [Choice]) -> Bool {
   opaque
   choices.first_where(choice => choice == first or choice == second) == first
 }
 
-// The path has fewer choices that score 0 than its rival, however long they are, or else has less
-// doubt. If they tie, it takes the earlier choice wherever the two part.
+// The path has less doubt than its rival. Or it has as much, and takes the earlier choice wherever
+// the two part.
 pub spec fn is_preferred(path: [Choice], rival: [Choice], choices: [Choice]) -> Bool {
-  if zeros_in(path) != zeros_in(rival) { return zeros_in(path) < zeros_in(rival) }
-  if doubt_of(path) != doubt_of(rival) { return doubt_of(path) < doubt_of(rival) }
+  if total_of(path) != total_of(rival) { return total_of(path).is_at_most(total_of(rival)) }
   every taken in path {
     every other in rival {
       taken.from != other.from or is_listed_first(taken, other, choices)
@@ -153,9 +150,9 @@ spec fn all_lead_to(end: Point, points: Set<Point>, choices: [Choice]) -> Bool {
 }
 
 // The best way on from a point: the position of its first choice, and the doubt of all of it.
-data Route { first: Size, doubt: i128 }
+data Route { first: Size, doubt: Doubt }
 
-// Returns the path from 0 to `end` whose scores have the greatest product, if there's any path.
+// Returns the path from 0 to `end` that has the least doubt, if there's any path.
 // A tie goes to the choice that comes first in the list.
 pub fn likeliest(choices: [Choice], end: Point) -> List<Choice>? {
   proved require in_order(choices)
@@ -175,7 +172,7 @@ pub fn likeliest(choices: [Choice], end: Point) -> List<Choice>? {
   while path[path.size - 1].to != end {
     invariant 0 < path.size <= path[path.size - 1].to <= end
     invariant path[path.size - 1].to == end or routes.has(path[path.size - 1].to)
-    invariant doubt_of(path) + doubt_after(path[path.size - 1].to, routes, end)
+    invariant total_of(path).plus(doubt_after(path[path.size - 1].to, routes, end))
       == doubt_after(0, routes, end)
     invariant every taken in path { is_taken(taken, routes, choices) }
     decreases Int(end) - path[path.size - 1].to
@@ -211,8 +208,8 @@ fn best_routes(choices: [Choice], end: Point) -> Map<Point, Route> {
       if choices[i].to == end or routes.has(choices[i].to) { routes.has(choices[i].from) }
     }
 
-    rest = if choice.to == end { 0 } else { routes.get(choice.to)?.doubt else continue }
-    route = Route { first: at, doubt: choice.doubt() + rest }
+    rest = if choice.to == end { Doubt {} } else { routes.get(choice.to)?.doubt else continue }
+    route = Route { first: at, doubt: choice.doubt().plus(rest) }
     if routes.get(choice.from) is some(known) and known.doubt < route.doubt { continue }
     routes[choice.from] = route
   }
@@ -225,15 +222,23 @@ spec fn routes_are_sound(routes: Map<Point, Route>, choices: [Choice], end: Poin
     route.first < choices.size
       and choices[route.first].from == point
       and choices[route.first].to <= end
-      and 0 <= route.doubt <= (Int(end) - point) * doubt.highest
+      and 0 <= route.doubt.zeros <= Int(end) - point
+      and 0 <= route.doubt.log <= (Int(end) - point) * doubt.highest_log
       and (choices[route.first].to == end or routes.has(choices[route.first].to))
-      and route.doubt
-        == choices[route.first].doubt() + doubt_after(choices[route.first].to, routes, end)
+      and route.doubt.total() == doubt_through(choices[route.first], routes, end)
   }
 }
 
-spec fn doubt_after(point: Point, routes: Map<Point, Route>, end: Point) -> Int {
-  if point != end and routes.get(point) is some(route) { route.doubt } else { 0 }
+spec fn doubt_after(point: Point, routes: Map<Point, Route>, end: Point) -> Total {
+  if point != end and routes.get(point) is some(route) {
+    route.doubt.total()
+  } else {
+    Total { zeros: 0, log: 0 }
+  }
+}
+
+spec fn doubt_through(choice: Choice, routes: Map<Point, Route>, end: Point) -> Total {
+  choice.doubt().total().plus(doubt_after(choice.to, routes, end))
 }
 
 spec fn is_taken(choice: Choice, routes: Map<Point, Route>, choices: [Choice]) -> Bool {
@@ -246,8 +251,12 @@ spec fn is_no_better(at: Int, routes: Map<Point, Route>, choices: [Choice], end:
   choice = choices.get(at) else return true
   if choice.to != end and not routes.has(choice.to) { return true }
   route = routes.get(choice.from) else return false
-  through = choice.doubt() + doubt_after(choice.to, routes, end)
-  route.doubt < through or (route.doubt == through and route.first <= at)
+  through = doubt_through(choice, routes, end)
+  if route.doubt.total() == through {
+    route.first <= at
+  } else {
+    route.doubt.total().is_at_most(through)
+  }
 }
 
 // A set that has a path's end, and is closed under stepping back, has the whole path.
@@ -333,8 +342,9 @@ proof fn none_is_better(rival: [Choice], routes: Map<Point, Route>, choices: [Ch
   require rival.size > 0 and is_path(rival, choices, rival[0].from, end)
   require routes_are_sound(routes, choices, end)
   require every i in 0..choices.size { is_no_better(i, routes, choices, end) }
-  claim routes.has(rival[0].from) and doubt_after(rival[0].from, routes, end) <= doubt_of(rival)
-  claim if doubt_after(rival[0].from, routes, end) == doubt_of(rival) {
+  claim routes.has(rival[0].from)
+    and doubt_after(rival[0].from, routes, end).is_at_most(total_of(rival))
+  claim if doubt_after(rival[0].from, routes, end) == total_of(rival) {
     every other in rival {
       routes.get(other.from) is some(route)
         and is_listed_first(choices[route.first], other, choices)
@@ -342,7 +352,7 @@ proof fn none_is_better(rival: [Choice], routes: Map<Point, Route>, choices: [Ch
   }
 
   if rival.size > 1 { none_is_better(rival[1..], routes, choices, end) }
-  prove doubt_of(rival) == rival[0].doubt() + doubt_of(rival[1..])
+  prove total_of(rival) == rival[0].doubt().total().plus(total_of(rival[1..]))
   if choices.find(rival[0]) is some(at) {
     prove is_no_better(at, routes, choices, end)
     prove every i in 0..=at { is_listed_first(choices[i], rival[0], choices) }

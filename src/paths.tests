@@ -25,8 +25,20 @@ test "a tie goes to the first choice, even if the products have different factor
 }
 
 test "scores still count in a line whose product is too small for a float" {
-  rows = List.filled_by(800, i => (i / 2, i / 2 + 1, "ཀ"[..], if i % 2 == 0 { 0.0 } else { 0.001 }))
+  low = each(0.0, 0.0009)
+  rows = List.filled_by(800, i => (i / 2, i / 2 + 1, "ཀ"[..], if i % 2 == 0 { low } else { 0.001 }))
   expect likeliest(choices(rows), 400) is some(path) and path.all(choice => choice.score == 0.001)
+}
+
+test "the path with fewer scores of 0 is likelier, however long it is" {
+  (zeros, length) = (each(0, 1, 5), each(10, 2000))
+  var rows = List.filled_by(length, i => (i, i + 1, "ཀ"[..], if i < zeros { 0.0 } else { 0.0001 }))
+  for i in 0..=zeros {
+    rows.push((i, if i < zeros { i + 1 } else { length }, "", 0.0))
+  }
+
+  line = choices(rows).sorted_by(choice => choice.from)
+  expect likeliest(line, u32(length)) is some(path) and path.size == length
 }
 
 test "the likeliest path is the first of those with the greatest product" (

@@ -5,7 +5,7 @@ part search_proof
 
 import ./book { Entry }
 import ./choice { Choice, Point }
-import ./doubt
+import ./doubt { Doubt }
 import ./label { Label }
 import ./line { numbers_of }
 import ./passage { Merit, Passage, Query, Scope, Step, strays_at_end, syllables_in }
@@ -32,21 +32,21 @@ pub data Tally {
   matched: Int = 0,    // How many of the phrase's syllables a path has.
   confirmed: Int = 0,  // How many of those have been confirmed.
   ruled_out: Int = 0,  // How many of its choices have been ruled out.
-  doubt: i128 = 0,
+  doubt: Doubt = Doubt {},
 }
 
 // The product of the scores of the path's choices, apart from those that are confirmed.
-pub fn Tally.score(self) -> F64 { doubt.likelihood(@doubt) }
+pub fn Tally.score(self) -> F64 { @doubt.likelihood() }
 
 // The lowest is the best. Scores only decide between paths that the monks' work doesn't.
-fn Tally.rank(self) -> (Int, Int, i128) { (@ruled_out, -@confirmed, @doubt) }
+fn Tally.rank(self) -> (Int, Int, Doubt) { (@ruled_out, -@confirmed, @doubt) }
 
 fn Tally.plus(self, choice: Choice, size: Size, is_ruled_out: Bool) -> Tally {
   Tally {
     matched: @matched + size,
     confirmed: @confirmed + if choice.is_confirmed() { size } else { 0 },
     ruled_out: @ruled_out + if is_ruled_out { 1 } else { 0 },
-    doubt: @doubt + choice.doubt(),
+    doubt: @doubt.plus(choice.doubt()),
   }
 }
 
@@ -86,7 +86,7 @@ pub spec fn Match.passage(self) -> Passage {
 }
 
 pub spec fn Tally.merit(self) -> Merit {
-  Merit { ruled_out: @ruled_out, confirmed: @confirmed, doubt: @doubt }
+  Merit { ruled_out: @ruled_out, confirmed: @confirmed, doubt: @doubt.total() }
 }
 
 // The match is a passage of the book that spells the phrase, and its tally is that passage's.

@@ -139,7 +139,7 @@ spec fn is_begun(skipped: Int, step: Step, made: [Trail], query: Query) -> Bool 
       size,
       step.syllables().size - skipped - size,
       0,
-      Merit { ruled_out: 0, confirmed: 0, doubt: 0 }.plus(step, size, query.entries),
+      Merit.empty().plus(step, size, query.entries),
     )
   } else {
     true
