@@ -879,6 +879,94 @@ test "whatever fails, all of a merge is saved or none of it" with scenarios {
   with_returned_copy(() => check_all_or_nothing("merge book sent"))
 }
 
+test "strays, spaces, scores of 0, tshegs and withdrawals work together" with scenarios {
+  scenarios.run(main, autostart: false, () => {
+    write_file(
+      "book.csv",
+      """
+        page,line,from,to,text,score,left,top,right,bottom
+        1a,1,0,1,ཆོས་,0.9,20,30,80,90
+        1a,1,1,2,ཀ་,0.8,80,30,120,90
+        1a,1,1,2,,0.2,80,30,120,90
+        1a ,2,0,1,ཁ་,0.8,20,100,60,160
+        1a ,2,0,1,་,0.2,20,100,60,160
+        1a ,2,1,2,ག་,0.2,60,100,100,160
+        1a ,2,1,2,,0.8,60,100,100,160
+        1a ,2,2,3,ང་,0.8,100,100,140,160
+        1a ,2,2,3,,0.2,100,100,140,160
+        1a ,2,3,4,དང་,0.9,140,100,200,160
+        1a ,2,3,4,,0.1,140,100,200,160
+        1a ,2,4,5,དང་,0.9,200,100,260,160
+        1b,1,0,1,ཆུབ་,0.6,20,30,90,90
+        1b,1,0,1,ཚུབ་,0.4,20,30,90,90
+        1b,1,1,2,བར་,0.7,90,30,150,90
+        1b,1,2,4,,0,150,30,250,90
+        1b,1,2,3,དུ་,0.005,150,30,190,90
+        1b,1,3,4,བདག་,0.005,190,30,250,90
+
+        """,
+    )
+    expect output("pack book.csv home.pecha") == "packed 3 lines, 18 choices, 0 confirmed\n"
+    expect output("search home.pecha ཆོས་དང") == """
+      0 of 2 confirmed, score 0.0052
+        1a.1  choices 1 3  at 20,30,120,90  ཆོས་
+        1a.2  choices 2 4 6 7  at 20,100,200,160  ་དང་
+
+      """
+    expect output("confirm home.pecha 1b.1 2 --by Tenzin") == """
+      choice  from  to  score   area           standing             text
+           1     0   1  0.6000  20,30,90,90    ruled out            ཆུབ་
+           2     0   1  0.4000  20,30,90,90    confirmed by Tenzin  ཚུབ་
+           3     1   2  0.7000  90,30,150,90   best                 བར་
+           4     2   4  0.0000  150,30,250,90  possible             (nothing)
+           5     2   3  0.0050  150,30,190,90  best                 དུ་
+           6     3   4  0.0050  190,30,250,90  best                 བདག་
+
+      """
+    expect output("extract home.pecha part.pecha 1b") == """
+      from 3 lines, 18 choices, 1 confirmed
+      kept 1 line, 6 choices, 1 confirmed
+
+      """
+    expect output("withdraw part.pecha 1b.1 2") == """
+      choice  from  to  score   area           standing  text
+           1     0   1  0.6000  20,30,90,90    best      ཆུབ་
+           2     0   1  0.4000  20,30,90,90    possible  ཚུབ་
+           3     1   2  0.7000  90,30,150,90   best      བར་
+           4     2   4  0.0000  150,30,250,90  possible  (nothing)
+           5     2   3  0.0050  150,30,190,90  best      དུ་
+           6     3   4  0.0050  190,30,250,90  best      བདག་
+
+      """
+    expect output("correct part.pecha 1b.1 1 2 བར --by Pema") == """
+      choice  from  to  score   area           standing           text
+           1     0   1  0.6000  20,30,90,90    best               ཆུབ་
+           2     0   1  0.4000  20,30,90,90    possible           ཚུབ་
+           3     1   2  0.7000  90,30,150,90   ruled out          བར་
+           7     1   2  typed   90,30,150,90   confirmed by Pema  བར
+           4     2   4  0.0000  150,30,250,90  possible           (nothing)
+           5     2   3  0.0050  150,30,190,90  best               དུ་
+           6     3   4  0.0050  190,30,250,90  best               བདག་
+
+      """
+    expect output("confirm home.pecha 1b.1 3 --by Dolma") == """
+      choice  from  to  score   area           standing             text
+           1     0   1  0.6000  20,30,90,90    ruled out            ཆུབ་
+           2     0   1  0.4000  20,30,90,90    confirmed by Tenzin  ཚུབ་
+           3     1   2  0.7000  90,30,150,90   confirmed by Dolma   བར་
+           4     2   4  0.0000  150,30,250,90  possible             (nothing)
+           5     2   3  0.0050  150,30,190,90  best                 དུ་
+           6     3   4  0.0050  190,30,250,90  best                 བདག་
+
+      """
+    expect merged("home.pecha", "part.pecha", 1) == """
+      1b.1  0-1  Tenzin  withdrawn there, still choice 2  ཚུབ་
+      0 brought in, 1 already here, 0 held back, 1 withdrawn there
+
+      """
+  })
+}
+
 // ## Extracting
 
 test "a monk is handed some pages, and his work comes home" with scenarios {
