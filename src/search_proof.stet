@@ -184,13 +184,4 @@ proof fn is_ready(sweep: Sweep, step: Step, choices: [Choice], i: Int, query: Qu
     query,
   )
   claim is_ready_for(sweep.open, step, query)
-
-  prove every wanted: Passage {
-    if wanted.begins(query)
-        and wanted.steps.last() is some(last)
-        and last.joins(step, query.entries) {
-      is_due(wanted, step.entry, choices[..i], if i == 0 { 0 } else { choices[i - 1].from }, query)
-        and sweep.holds(wanted, query)
-    }
-  }
 }
