@@ -199,12 +199,12 @@ A *complete path* leads from a line's beginning to its end. Proved, for every in
 - **Withdrawals.** A line remembers each reading that's withdrawn in it, and no other. No change
   makes it forget one, and a pruned copy has them all.
 - **`merge`** keeps every line, choice and confirmation of FILE's, with the monks' names. Each of
-  OTHER's confirmed readings is then confirmed in FILE, or is listed as held back, which one that FILE
-  had confirmed never is. Whatever is new is a reading that OTHER has confirmed in that line, with
-  that exact text and name, and never one that FILE remembers as withdrawn. A reading is listed as
-  withdrawn there just when FILE has confirmed it, and OTHER remembers it as withdrawn and doesn't
-  have it confirmed. If nothing is brought in, the bytes stay as they were. Only FILE is written, and
-  not in a dry run.
+  OTHER's confirmed readings is then confirmed in FILE, or is listed as held back. One that FILE had
+  confirmed is never held back. Whatever is new is a reading that OTHER has confirmed in that line,
+  with that exact text and name, and never one that FILE remembers as withdrawn. If nothing is
+  brought in, the bytes stay as they were. Only FILE is written, and not in a dry run.
+- **A reading is listed as withdrawn there** just when FILE has confirmed it, and OTHER remembers it
+  as withdrawn and doesn't have it confirmed. Its row has FILE's monk, number and text.
 - **The check for the wrong book** refuses a merge just when two lines differ as [Merging](#merging)
   defines it, and names the first. A different book can still pass that check.
 - **A match** spells the phrase along one connected path of the file's own choices, and never has two
@@ -213,7 +213,7 @@ A *complete path* leads from a line's beginning to its end. Proved, for every in
   none of its choices is ruled out by a confirmation, however far off in the line that is.
 - **Every place where the phrase ends is found.** If such a path spells the phrase, a match ends at
   the same syllable of the same choice, and ranks at least as high. But it may begin somewhere else.
-  The best readings are always among those paths.
+  Neither the limit on strays nor a confirmation ever hides what the best readings spell.
 - **Matches are in order:** by fewest ruled-out choices, then most confirmed syllables, then
   likelihood, and then the line and point where they end.
 
@@ -237,8 +237,8 @@ Only tested, against a model that lists every path and multiplies its scores exa
   point, go as NOTES.md says.
 
 Only tested, in other ways:
-- Reading the CSV file, naming the columns that are ignored, ordering the pages, telling which of its
-  lines run on, a correction's area, printing, and exit codes.
+- Reading the CSV file, naming the columns that are ignored, trimming and ordering the pages' names,
+  telling which of its lines run on, a correction's area, printing, and exit codes.
 - A dry run prints what the merge would.
 - A damaged file is refused, and a version 1 or 2 file opens with all that it had.
 - A refused command changes nothing, a crash or a power cut leaves the old file or the new one, and

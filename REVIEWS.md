@@ -1,4 +1,6 @@
 # Reviews
+Each review describes the program at its own commit. Gaps 1 and 2 of the first, and 1, 4 and 6 of the
+second, have since been mended. So has the second's gap 2, except that `pack` still rounds silently.
 
 ## 2027-01-09, at f4e222d
 **No bug found.** All of this was tried on the built program:
