@@ -3,7 +3,7 @@ import io
 import ./book { Book, Place, is_changed }
 import ./change { Change }
 import ./line { Line }
-import ./merging { Row, is_merged }
+import ./merging { Report, is_merged }
 import ./packing
 
 pub fn load(path: Path) -> Book {
@@ -65,33 +65,33 @@ pub fn change_line(path: Path, place: Place, change: Change) -> Line {
 
 // Brings another book's confirmed readings into a file, taking turns as `change_line` does. If none
 // is brought in, the file stays as it was, in its own version.
-pub fn merge(path: Path, theirs: Book) -> List<Row> {
+pub fn merge(path: Path, theirs: Book) -> Report {
   claim never uses files except [io.update]
   claim if succeeds { io.update returned _ }
   claim io.update.calls.size <= 1
   claim before io.update(updated, _, _, _) { updated == path }
 
-  var rows = List<Row>()
+  var report = Report { rows: [], withdrawn_there: [] }
   io.update(path, contents => {
-    // What's saved is the book that the file held, merged as the rows say. If they say that nothing
-    // was brought in, it's the same bytes.
+    // What's saved is the book that the file held, merged as the report says. If it says that
+    // nothing was brought in, it's the same bytes.
     claim if succeeds {
       last packing.decode(bytes) returned loaded
         and contents == bytes
-        and if merging.has_any(rows, :brought_in) {
+        and if report.changes_book() {
           last packing.encode(saved) returned encoded
             and result == encoded
-            and is_merged(loaded.entries, theirs.entries, saved.entries, rows)
+            and is_merged(loaded.entries, theirs.entries, saved.entries, report)
         } else {
-          result == bytes and is_merged(loaded.entries, theirs.entries, loaded.entries, rows)
+          result == bytes and is_merged(loaded.entries, theirs.entries, loaded.entries, report)
         }
     }
 
     held = contents else fail io.error(path, :missing)
     merged = merging.merge(packing.decode(held), theirs)
-    rows = merged.rows
-    if merging.has_any(rows, :brought_in) { packing.encode(merged.book) } else { copy held }
+    report = merged.report
+    if report.changes_book() { packing.encode(merged.book) } else { copy held }
   })
 
-  rows
+  report
 }

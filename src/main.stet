@@ -196,16 +196,16 @@ fn merge(file: Path, other: Path, is_dry_run: Bool) -> u8 {
     fail Unreadable { name: "{other}", problem }
   }
 
-  rows = (if is_dry_run {
-    merging.merge(files.load(file), theirs).rows
+  report = (if is_dry_run {
+    merging.merge(files.load(file), theirs).report
   } else {
     files.merge(file, theirs)
   }) catch packing.Error(problem) {
     fail Unreadable { name: "{file}", problem }
   }
 
-  print(reports.merge_rows(rows))
-  if merging.has_any(rows, :held_back) or merging.has_any(rows, :withdrawn_there) { 1 } else { 0 }
+  print(reports.merge_rows(report))
+  if report.needs_attention() { 1 } else { 0 }
 }
 
 // This ends the program quietly if the reader has gone, where `io.write_stdout` would fail.

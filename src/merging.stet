@@ -5,7 +5,7 @@ import ./label { Label }
 import ./line { Line, Refusal, keeps_confirmed, reuses_no_number }
 import ./syllables { without_final_tshegs }
 
-// What became of one of their confirmed readings, or of one of ours that they've withdrawn.
+// What became of one of their confirmed readings.
 pub type Outcome =
   | already_here
   | no_line
@@ -14,26 +14,37 @@ pub type Outcome =
   | conflict(rivals: List<Choice>)
   | confirmed(number: u32)
   | added(number: u32)
-  | withdrawn_there(number: u32)
 
-pub type Verdict = brought_in | already_here | held_back | withdrawn_there
+pub type Verdict = brought_in | already_here | held_back
 
 pub table Outcome.verdict(self) -> Verdict {
   :confirmed(_) or :added(_) => :brought_in
   :already_here              => :already_here
   :no_line or :withdrawn_here or :no_path or :conflict(_) => :held_back
-  :withdrawn_there(_)        => :withdrawn_there
 }
 
+// One of their confirmed readings, with their name for the monk.
 pub data Row { place: Place, wording: Wording, monk: Label, outcome: Outcome }
 
-pub fn has_any(rows: [Row], verdict: Verdict) -> Bool {
+// One of our confirmed choices that they've withdrawn, with our number and our name for the monk.
+pub data Withdrawal { place: Place, wording: Wording, monk: Label, number: u32 }
+
+// Both lists are in the order of their lines.
+pub data Report { rows: List<Row>, withdrawn_there: List<Withdrawal> }
+
+pub fn Report.changes_book(self) -> Bool { has_any(@rows, :brought_in) }
+
+// The two books still disagree on something, which only a monk can settle.
+pub fn Report.needs_attention(self) -> Bool {
+  has_any(@rows, :held_back) or not @withdrawn_there.is_empty()
+}
+
+fn has_any(rows: [Row], verdict: Verdict) -> Bool {
   rows.any(row => row.outcome.verdict() == verdict)
 }
 
-// Our book after the merge, and a row for each of their confirmed readings, in their order. Then
-// comes a row for each of ours that stands withdrawn there.
-pub data Merge { book: Book, rows: List<Row> }
+// Our book after the merge, and what to tell the monks.
+pub data Merged { book: Book, report: Report }
 
 // Why none of a merge is made.
 pub type Error = different_book(Place) | refused(Place, Refusal)
@@ -56,14 +67,14 @@ fn agree(first: Wording, second: Wording) -> Bool {
 
 // ## What a merge promises
 
-pub spec fn is_merged(ours: [Entry], theirs: [Entry], after: [Entry], rows: [Row]) -> Bool {
+pub spec fn is_merged(ours: [Entry], theirs: [Entry], after: [Entry], report: Report) -> Bool {
   is_same_book(ours, theirs)
     and keeps_ours(ours, after)
     and takes_only_theirs(ours, theirs, after)
-    and (every entry in theirs { are_reported(entry.place, entry.line.choices, rows) })
-    and are_true_of(rows, after)
-    and (every row in rows { is_fair(row, ours) })
-    and reports_withdrawals(ours, theirs, rows)
+    and (every entry in theirs { are_reported(entry.place, entry.line.choices, report.rows) })
+    and are_true_of(report.rows, after)
+    and (every row in report.rows { is_fair(row, ours) })
+    and are_withdrawn_there(report.withdrawn_there, ours, theirs)
 }
 
 // Every line is in its place, and has lost nothing.
@@ -110,9 +121,7 @@ spec fn has_confirmed(entries: [Entry], place: Place, wording: Wording, monk: La
 spec fn are_reported(place: Place, choices: [Choice], rows: [Row]) -> Bool {
   every choice in choices {
     if choice.is_confirmed() {
-      any row in rows {
-        row.is_about(place, choice) and row.outcome is not :withdrawn_there(_)
-      }
+      any row in rows { row.is_about(place, choice) }
     }
   }
 }
@@ -121,36 +130,37 @@ spec fn Row.is_about(self, place: Place, choice: Choice) -> Bool {
   @place == place and choice.says(@wording) and choice.confirmed_by == @monk
 }
 
-// Each of our confirmed readings that stands withdrawn there has a row that says so, and nothing
-// else has one.
-spec fn reports_withdrawals(ours: [Entry], theirs: [Entry], rows: [Row]) -> Bool {
-  (every entry in theirs { are_heard(entry, ours, rows) }) and every row in rows {
-    row.outcome is not :withdrawn_there(_) or is_withdrawal(row, ours, theirs)
-  }
+// Each of our confirmed choices that stands withdrawn there is listed, and nothing else is.
+spec fn are_withdrawn_there(listed: [Withdrawal], ours: [Entry], theirs: [Entry]) -> Bool {
+  (every entry in theirs { are_heard(entry, ours, listed) })
+    and every withdrawal in listed { withdrawal.is_true(ours, theirs) }
 }
 
-spec fn are_heard(entry: Entry, ours: [Entry], rows: [Row]) -> Bool {
+spec fn are_heard(entry: Entry, ours: [Entry], listed: [Withdrawal]) -> Bool {
   every home in ours {
     every choice in home.line.choices {
       if home.place == entry.place and choice.is_confirmed() and is_taken_back(choice, entry.line) {
-        any row in rows { row.says_withdrawn(home.place, choice) }
+        any withdrawal in listed { withdrawal.is_about(home.place, choice) }
       }
     }
   }
 }
 
-spec fn is_withdrawal(row: Row, ours: [Entry], theirs: [Entry]) -> Bool {
+spec fn Withdrawal.is_true(self, ours: [Entry], theirs: [Entry]) -> Bool {
   any home in ours {
     any entry in theirs {
       home.place == entry.place and any choice in home.line.choices {
-        row.says_withdrawn(home.place, choice) and is_taken_back(choice, entry.line)
+        @is_about(home.place, choice) and is_taken_back(choice, entry.line)
       }
     }
   }
 }
 
-spec fn Row.says_withdrawn(self, place: Place, choice: Choice) -> Bool {
-  @is_about(place, choice) and @outcome == :withdrawn_there(choice.number)
+spec fn Withdrawal.is_about(self, place: Place, choice: Choice) -> Bool {
+  @place == place
+    and choice.says(@wording)
+    and choice.confirmed_by == @monk
+    and choice.number == @number
 }
 
 // The line remembers this reading as withdrawn, and doesn't have it confirmed now.
@@ -177,7 +187,7 @@ spec fn is_fair(row: Row, ours: [Entry]) -> Bool {
 // gives.
 spec fn are_true_of(rows: [Row], entries: [Entry]) -> Bool {
   every row in rows {
-    row.outcome.verdict() is :held_back | :withdrawn_there or any i in 0..entries.size {
+    row.outcome.verdict() == :held_back or any i in 0..entries.size {
       entries[i].place == row.place and any choice in entries[i].line.choices {
         row.outcome.ends_in(choice, row.wording, row.monk)
       }
@@ -215,12 +225,12 @@ spec fn are_alike(first: Line, second: Line) -> Bool {
 
 // ## Merging
 
-pub fn merge(ours: Book, theirs: Book) -> Merge {
+pub fn merge(ours: Book, theirs: Book) -> Merged {
   claim if succeeds {
-    is_merged(ours.entries, theirs.entries, result.book.entries, result.rows)
+    is_merged(ours.entries, theirs.entries, result.book.entries, result.report)
   }
 
-  claim if succeeds and not has_any(result.rows, :brought_in) { result.book == ours }
+  claim if succeeds and not result.report.changes_book() { result.book == ours }
 
   // It's the wrong book just when two lines differ, and the first of those is named.
   claim (fails Error.different_book(_)) == not is_same_book(ours.entries, theirs.entries)
@@ -251,7 +261,6 @@ pub fn merge(ours: Book, theirs: Book) -> Merge {
       invariant are_true_of(rows, entries)
       invariant every row in rows { is_fair(row, ours.entries) }
       invariant has_any(rows, :brought_in) or entries == ours.entries
-      invariant every row in rows { row.outcome is not :withdrawn_there(_) }
 
       monk = choice.confirmed_by else continue
       wording = choice.wording()
@@ -267,41 +276,40 @@ pub fn merge(ours: Book, theirs: Book) -> Merge {
     }
   }
 
-  rows.append(withdrawal_rows(ours, theirs))
-  Merge { book: Book.of(entries) else panic("no line has moved"), rows }
+  Merged {
+    book: Book.of(entries) else panic("no line has moved"),
+    report: Report { rows, withdrawn_there: withdrawn_there(ours, theirs) },
+  }
 }
 
-// Lists our confirmed readings that stand withdrawn there, in the order of their lines.
-fn withdrawal_rows(ours: Book, theirs: Book) -> List<Row> {
-  claim reports_withdrawals(ours.entries, theirs.entries, result)
-  claim every row in result { row.outcome is :withdrawn_there(_) }
+// Lists our confirmed choices that stand withdrawn there, in the order of their lines.
+fn withdrawn_there(ours: Book, theirs: Book) -> List<Withdrawal> {
+  claim are_withdrawn_there(result, ours.entries, theirs.entries)
 
   positions = positions_by(ours.entries, entry => entry.place)
-  var rows = List<Row>()
+  var listed = List<Withdrawal>()
   for n, entry in theirs.entries {
-    invariant every i in 0..n { are_heard(theirs.entries[i], ours.entries, rows) }
-    invariant every row in rows {
-      row.outcome is :withdrawn_there(_) and is_withdrawal(row, ours.entries, theirs.entries)
-    }
+    invariant every i in 0..n { are_heard(theirs.entries[i], ours.entries, listed) }
+    invariant every withdrawal in listed { withdrawal.is_true(ours.entries, theirs.entries) }
 
     at = positions.get(entry.place) else continue
-    rows.append(withdrawn_from(ours.entries[at], entry.line))
-    prove are_heard(entry, ours.entries, rows)
+    listed.append(withdrawn_from(ours.entries[at], entry.line))
+    prove are_heard(entry, ours.entries, listed)
   }
 
-  rows
+  listed
 }
 
-fn withdrawn_from(home: Entry, theirs: Line) -> List<Row> {
+fn withdrawn_from(home: Entry, theirs: Line) -> List<Withdrawal> {
   claim every choice in home.line.choices {
     if choice.is_confirmed() and is_taken_back(choice, theirs) {
-      any row in result { row.says_withdrawn(home.place, choice) }
+      any withdrawal in result { withdrawal.is_about(home.place, choice) }
     }
   }
 
-  claim every row in result {
+  claim every withdrawal in result {
     any choice in home.line.choices {
-      row.says_withdrawn(home.place, choice) and is_taken_back(choice, theirs)
+      withdrawal.is_about(home.place, choice) and is_taken_back(choice, theirs)
     }
   }
 
@@ -309,7 +317,7 @@ fn withdrawn_from(home: Entry, theirs: Line) -> List<Row> {
     monk = try choice.confirmed_by
     wording = choice.wording()
     if not is_withdrawn_in(theirs, wording) or is_confirmed_in(theirs, wording) { return none }
-    Row { place: home.place, wording, monk, outcome: :withdrawn_there(choice.number) }
+    Withdrawal { place: home.place, wording, monk, number: choice.number }
   })
 }
 
@@ -360,7 +368,6 @@ fn bring_in(edit line: Line, wording: Wording, monk: Label) -> Outcome {
   }
 
   claim if succeeds and result.verdict() != :brought_in { line == old line }
-  claim if succeeds { result is not :withdrawn_there(_) }
   claim if upholds(old line, wording) { succeeds and result == :already_here }
 
   if is_confirmed_in(line, wording) { return :already_here }

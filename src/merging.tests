@@ -16,7 +16,9 @@ fn book_with(lines: [Line]) -> Book {
 }
 
 fn outcomes(ours: Line, theirs: Line) -> List<Outcome> {
-  merge(book_with([ours]), book_with([theirs])).rows.map(row => row.outcome)
+  report = merge(book_with([ours]), book_with([theirs])).report
+  expect report.withdrawn_there.is_empty()
+  report.rows.map(row => row.outcome)
 }
 
 test "a reading is known by its points and its text, whatever its number" {
@@ -57,8 +59,9 @@ test "their withdrawals are reported, but aren't brought in" {
   ours = Line.of(with_confirmed(two_tracks(), [4]))
   var theirs = copy ours
   theirs.withdraw(4)
-  expect outcomes(ours, theirs) == [:withdrawn_there(4)]
-  expect merge(book_with([ours]), book_with([theirs])).book == book_with([ours])
+  merged = merge(book_with([ours]), book_with([theirs]))
+  expect merged.report is Report { rows: [], withdrawn_there: [Withdrawal { number: 4, .. }] }
+  expect merged.book == book_with([ours])
 }
 
 test "a choice that we've pruned comes back as a typed one, if a path joins its points" {
@@ -268,6 +271,7 @@ test "a merge agrees with the model, and merging again brings in nothing" (seed:
     }
   }
 
+  var listed = List<Withdrawal>()
   for entry in theirs.entries {
     home = ours.entries.first_where(other => other.place == entry.place) else continue
     for choice in home.line.choices {
@@ -275,17 +279,13 @@ test "a merge agrees with the model, and merging again brings in nothing" (seed:
       wording = choice.wording()
       if entry.line.withdrawn.map(gist).has(gist(wording))
           and not standing(entry.line.choices).has(gist(wording)) {
-        rows.push(Row {
-          place: entry.place,
-          wording,
-          monk,
-          outcome: :withdrawn_there(choice.number),
-        })
+        listed.push(Withdrawal { place: entry.place, wording, monk, number: choice.number })
       }
     }
   }
 
   merged = merge(ours, theirs)
-  expect merged.rows == rows and merged.book.entries == entries
+  expect merged.report == Report { rows, withdrawn_there: listed }
+    and merged.book.entries == entries
   expect merge(merged.book, theirs).book == merged.book
 }

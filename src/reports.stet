@@ -1,10 +1,10 @@
 // What the commands print. Tibetan text comes last in a row, since terminals disagree on its width.
 import unicode
-import ./book { Book, Entry }
-import ./choice { Choice, area_around }
+import ./book { Book, Entry, Place }
+import ./choice { Choice, Wording, area_around }
 import ./label { Label }
 import ./line { Line, numbers_of }
-import ./merging { Outcome, Row, Verdict }
+import ./merging { Outcome, Report, Verdict }
 import ./search { Match }
 import ./syllables
 
@@ -63,24 +63,31 @@ pub fn match_rows(found: Match, entries: [Entry]) -> Text {
   rows
 }
 
-// A row for each reading that isn't already here, and then the counts.
-pub fn merge_rows(rows: [Row]) -> Text {
-  var report = ""
-  for row in rows {
+// A row for each of their readings that isn't already here, then one for each of our choices that
+// they've withdrawn, and then the counts.
+pub fn merge_rows(report: Report) -> Text {
+  var text = ""
+  for row in report.rows {
     outcome = words_for(row.outcome) else continue
-    wording = row.wording
-    report.add(
-      "{row.place}  {wording.from}-{wording.to}  {row.monk}  {outcome}  {visible(wording.text)}\n"
-    )
+    text.add(merge_row(row.place, row.wording, row.monk, outcome))
   }
 
-  report.add("{count(rows, :brought_in)} brought in, {count(rows, :already_here)} already here, ")
-  report.add("{count(rows, :held_back)} held back")
-  if merging.has_any(rows, :withdrawn_there) {
-    report.add(", {count(rows, :withdrawn_there)} withdrawn there")
+  for withdrawal in report.withdrawn_there {
+    remark = "withdrawn there, still choice {withdrawal.number}"
+    text.add(merge_row(withdrawal.place, withdrawal.wording, withdrawal.monk, remark))
   }
 
-  report + "\n"
+  text.add("{count(report, :brought_in)} brought in, {count(report, :already_here)} already here, ")
+  text.add("{count(report, :held_back)} held back")
+  if not report.withdrawn_there.is_empty() {
+    text.add(", {report.withdrawn_there.size.with_commas()} withdrawn there")
+  }
+
+  text + "\n"
+}
+
+fn merge_row(place: Place, wording: Wording, monk: Label, remark: Str) -> Text {
+  "{place}  {wording.from}-{wording.to}  {monk}  {remark}  {visible(wording.text)}\n"
 }
 
 fn words_for(outcome: Outcome) -> Text? {
@@ -92,12 +99,11 @@ fn words_for(outcome: Outcome) -> Text? {
     :conflict(rivals) => "conflicts with {numbered(rivals)}"
     :confirmed(number) => "confirmed choice {number}"
     :added(number) => "added choice {number}"
-    :withdrawn_there(number) => "withdrawn there, still choice {number}"
   }
 }
 
-fn count(rows: [Row], verdict: Verdict) -> Text {
-  rows.count(row => row.outcome.verdict() == verdict).with_commas()
+fn count(report: Report, verdict: Verdict) -> Text {
+  report.rows.count(row => row.outcome.verdict() == verdict).with_commas()
 }
 
 // Returns "choice 7", or "choices 3 7".
