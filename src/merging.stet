@@ -1,4 +1,7 @@
-// Brings the readings that were confirmed in another copy of a book into ours.
+// Brings the readings that were confirmed in another copy of a book into ours. "Ours" is FILE,
+// and "theirs" is OTHER.
+part merging_spec
+
 import ./book { Book, Entry, Place }
 import ./choice { Choice, Wording }
 import ./label { Label }
@@ -58,173 +61,6 @@ pub Error is Shown {
   }
 }
 
-// Monks who read the same syllable may or may not type the tsheg after it.
-fn agree(first: Wording, second: Wording) -> Bool {
-  first.from == second.from
-    and first.to == second.to
-    and without_final_tshegs(first.text.view()) == without_final_tshegs(second.text.view())
-}
-
-// ## What a merge promises
-
-pub spec fn is_merged(ours: [Entry], theirs: [Entry], after: [Entry], report: Report) -> Bool {
-  is_same_book(ours, theirs)
-    and keeps_ours(ours, after)
-    and takes_only_theirs(ours, theirs, after)
-    and (every entry in theirs { are_reported(entry.place, entry.line.choices, report.rows) })
-    and are_true_of(report.rows, after)
-    and (every row in report.rows { is_fair(row, ours) })
-    and are_withdrawn_there(report.withdrawn_there, ours, theirs)
-}
-
-// Every line is in its place, and has lost nothing.
-spec fn keeps_ours(before: [Entry], after: [Entry]) -> Bool {
-  after.size == before.size and every i in 0..before.size {
-    after[i].place == before[i].place
-      and after[i].follows_previous == before[i].follows_previous
-      and loses_nothing(before[i].line, after[i].line)
-  }
-}
-
-// A confirmed choice stays just as it was, and any other can only gain a confirmation.
-spec fn loses_nothing(before: Line, after: Line) -> Bool {
-  after.end == before.end
-    and after.withdrawn == before.withdrawn
-    and reuses_no_number(before, after)
-    and keeps_confirmed(before.choices, after.choices)
-    and every choice in before.choices {
-      any kept in after.choices { kept == Choice { ..choice, confirmed_by: kept.confirmed_by } }
-    }
-}
-
-// Whatever is new is a reading that they've confirmed, under their name, and never one that we've
-// withdrawn.
-spec fn takes_only_theirs(before: [Entry], theirs: [Entry], after: [Entry]) -> Bool {
-  after.size == before.size and every i in 0..before.size {
-    every choice in after[i].line.choices {
-      before[i].line.choices.has(choice)
-        or (choice.confirmed_by is some(monk)
-          and has_confirmed(theirs, before[i].place, choice.wording(), monk)
-          and not remembers(before[i].line, choice.wording()))
-    }
-  }
-}
-
-spec fn has_confirmed(entries: [Entry], place: Place, wording: Wording, monk: Label) -> Bool {
-  any entry in entries {
-    entry.place == place
-      and any choice in entry.line.choices { choice.says(wording) and choice.confirmed_by == monk }
-  }
-}
-
-// Each of these choices that's confirmed has a row.
-spec fn are_reported(place: Place, choices: [Choice], rows: [Row]) -> Bool {
-  every choice in choices {
-    if choice.is_confirmed() {
-      any row in rows { row.is_about(place, choice) }
-    }
-  }
-}
-
-spec fn Row.is_about(self, place: Place, choice: Choice) -> Bool {
-  @place == place and choice.says(@wording) and choice.confirmed_by == @monk
-}
-
-// Each of our confirmed choices that stands withdrawn there is listed, and nothing else is.
-spec fn are_withdrawn_there(listed: [Withdrawal], ours: [Entry], theirs: [Entry]) -> Bool {
-  (every entry in theirs { are_heard(entry, ours, listed) })
-    and every withdrawal in listed { withdrawal.is_true(ours, theirs) }
-}
-
-spec fn are_heard(entry: Entry, ours: [Entry], listed: [Withdrawal]) -> Bool {
-  every home in ours {
-    every choice in home.line.choices {
-      if home.place == entry.place and choice.is_confirmed() and is_taken_back(choice, entry.line) {
-        any withdrawal in listed { withdrawal.is_about(home.place, choice) }
-      }
-    }
-  }
-}
-
-spec fn Withdrawal.is_true(self, ours: [Entry], theirs: [Entry]) -> Bool {
-  any home in ours {
-    any entry in theirs {
-      home.place == entry.place and any choice in home.line.choices {
-        @is_about(home.place, choice) and is_taken_back(choice, entry.line)
-      }
-    }
-  }
-}
-
-spec fn Withdrawal.is_about(self, place: Place, choice: Choice) -> Bool {
-  @place == place
-    and choice.says(@wording)
-    and choice.confirmed_by == @monk
-    and choice.number == @number
-}
-
-// The line remembers this reading as withdrawn, and doesn't have it confirmed now.
-spec fn is_taken_back(choice: Choice, line: Line) -> Bool {
-  remembers(line, choice.wording()) and not upholds(line, choice.wording())
-}
-
-spec fn remembers(line: Line, wording: Wording) -> Bool {
-  any withdrawn in line.withdrawn { agree(withdrawn, wording) }
-}
-
-spec fn upholds(line: Line, wording: Wording) -> Bool {
-  any choice in line.choices { choice.is_confirmed() and agree(choice.wording(), wording) }
-}
-
-// A reading that we've confirmed too is never held back.
-spec fn is_fair(row: Row, ours: [Entry]) -> Bool {
-  row.outcome.verdict() != :held_back or every home in ours {
-    home.place != row.place or not upholds(home.line, row.wording)
-  }
-}
-
-// A reading of theirs that isn't held back is confirmed, with any number and name that its row
-// gives.
-spec fn are_true_of(rows: [Row], entries: [Entry]) -> Bool {
-  every row in rows {
-    row.outcome.verdict() == :held_back or any i in 0..entries.size {
-      entries[i].place == row.place and any choice in entries[i].line.choices {
-        row.outcome.ends_in(choice, row.wording, row.monk)
-      }
-    }
-  }
-}
-
-spec fn Outcome.ends_in(self, choice: Choice, wording: Wording, monk: Label) -> Bool {
-  match self {
-    :confirmed(number) | :added(number) =>
-      choice.says(wording) and choice.number == number and choice.confirmed_by == monk
-    else => choice.is_confirmed() and agree(choice.wording(), wording)
-  }
-}
-
-spec fn is_same_book(ours: [Entry], theirs: [Entry]) -> Bool {
-  every entry in theirs { agrees_with(entry, ours) }
-}
-
-spec fn agrees_with(entry: Entry, ours: [Entry]) -> Bool {
-  every home in ours {
-    home.place != entry.place or are_alike(home.line, entry.line)
-  }
-}
-
-spec fn are_alike(first: Line, second: Line) -> Bool {
-  first.end == second.end and every a in first.choices {
-    every b in second.choices {
-      if a.number == b.number and a.score is not none and b.score is not none {
-        a.from == b.from and a.to == b.to and a.text == b.text and a.area == b.area
-      }
-    }
-  }
-}
-
-// ## Merging
-
 pub fn merge(ours: Book, theirs: Book) -> Merged {
   claim if succeeds {
     is_merged(ours.entries, theirs.entries, result.book.entries, result.report)
@@ -238,104 +74,28 @@ pub fn merge(ours: Book, theirs: Book) -> Merged {
     is_first_to_differ(place, ours.entries, theirs.entries)
   }
 
+  if first_difference(ours, theirs) is some(place) { fail Error.different_book(place) }
+  (book, rows) = bring_in_all(ours, theirs)
+  Merged { book, report: Report { rows, withdrawn_there: withdrawn_there(ours, theirs) } }
+}
+
+// ## Checking for the wrong book
+
+// Returns the place of the first of their lines that can't be a copy of ours.
+fn first_difference(ours: Book, theirs: Book) -> Place? {
+  claim (result is none) == is_same_book(ours.entries, theirs.entries)
+  claim if result is some(place) { is_first_to_differ(place, ours.entries, theirs.entries) }
+
   positions = positions_by(ours.entries, entry => entry.place)
-  for n, entry in theirs.entries {
+  for n, their_entry in theirs.entries {
     // So a line that differs is the first that does.
     invariant every i in 0..n { agrees_with(theirs.entries[i], ours.entries) }
 
-    if positions.get(entry.place) is some(at) and differ(ours.entries[at].line, entry.line) {
-      fail Error.different_book(entry.place)
-    }
+    at = positions.get(their_entry.place) else continue
+    if differ(ours.entries[at].line, their_entry.line) { return their_entry.place }
   }
 
-  var entries = copy ours.entries, rows = List<Row>()
-  for n, entry in theirs.entries {
-    for k, choice in entry.line.choices {
-      invariant keeps_ours(ours.entries, entries)
-      invariant takes_only_theirs(ours.entries, theirs.entries, entries)
-      invariant every i in 0..n {
-        are_reported(theirs.entries[i].place, theirs.entries[i].line.choices, rows)
-      }
-
-      invariant are_reported(entry.place, entry.line.choices[..k], rows)
-      invariant are_true_of(rows, entries)
-      invariant every row in rows { is_fair(row, ours.entries) }
-      invariant has_any(rows, :brought_in) or entries == ours.entries
-
-      monk = choice.confirmed_by else continue
-      wording = choice.wording()
-      outcome = if positions.get(entry.place) is some(at) {
-        bring_in(edit entries[at].line, wording, monk) catch refusal {
-          fail Error.refused(entry.place, refusal)
-        }
-      } else {
-        Outcome.no_line
-      }
-
-      rows.push(Row { place: entry.place, wording, monk, outcome })
-    }
-  }
-
-  Merged {
-    book: Book.of(entries) else panic("no line has moved"),
-    report: Report { rows, withdrawn_there: withdrawn_there(ours, theirs) },
-  }
-}
-
-// Lists our confirmed choices that stand withdrawn there, in the order of their lines.
-fn withdrawn_there(ours: Book, theirs: Book) -> List<Withdrawal> {
-  claim are_withdrawn_there(result, ours.entries, theirs.entries)
-
-  positions = positions_by(ours.entries, entry => entry.place)
-  var listed = List<Withdrawal>()
-  for n, entry in theirs.entries {
-    invariant every i in 0..n { are_heard(theirs.entries[i], ours.entries, listed) }
-    invariant every withdrawal in listed { withdrawal.is_true(ours.entries, theirs.entries) }
-
-    at = positions.get(entry.place) else continue
-    listed.append(withdrawn_from(ours.entries[at], entry.line))
-    prove are_heard(entry, ours.entries, listed)
-  }
-
-  listed
-}
-
-fn withdrawn_from(home: Entry, theirs: Line) -> List<Withdrawal> {
-  claim every choice in home.line.choices {
-    if choice.is_confirmed() and is_taken_back(choice, theirs) {
-      any withdrawal in result { withdrawal.is_about(home.place, choice) }
-    }
-  }
-
-  claim every withdrawal in result {
-    any choice in home.line.choices {
-      withdrawal.is_about(home.place, choice) and is_taken_back(choice, theirs)
-    }
-  }
-
-  home.line.choices.filter_map(choice => {
-    monk = try choice.confirmed_by
-    wording = choice.wording()
-    if not is_withdrawn_in(theirs, wording) or is_confirmed_in(theirs, wording) { return none }
-    Withdrawal { place: home.place, wording, monk, number: choice.number }
-  })
-}
-
-spec fn is_first_to_differ(place: Place, ours: [Entry], theirs: [Entry]) -> Bool {
-  any n in 0..theirs.size {
-    theirs[n].place == place
-      and not agrees_with(theirs[n], ours)
-      and every i in 0..n { agrees_with(theirs[i], ours) }
-  }
-}
-
-fn positions_by<T, K: Key + Copy>(items: [T], key: fn(T) -> K) -> Map<K, Size> {
-  claim every found, at in result { at < items.size and key(items[at]) == found }
-  claim every item in items { result.has(key(item)) }
-
-  var positions = Map<K, Size>()
-  for at, item in items { positions[key(item)] = at }
-  positions
+  none
 }
 
 // No command changes a line's end, or what the software offered under a number.
@@ -353,6 +113,49 @@ fn differ(ours: Line, theirs: Line) -> Bool {
 fn clash(ours: Choice, theirs: Choice) -> Bool {
   if ours.is_correction() or theirs.is_correction() { return false }
   not ours.says(theirs.wording()) or ours.area != theirs.area
+}
+
+// ## Bringing in what they've confirmed
+
+// Returns our book afterward, and a row for each of their confirmed choices.
+fn bring_in_all(ours: Book, theirs: Book) -> (Book, List<Row>) {
+  claim if succeeds {
+    is_brought_in(ours.entries, theirs.entries, result.0.entries, result.1)
+  }
+
+  claim if succeeds and not has_any(result.1, :brought_in) { result.0 == ours }
+  claim never fails Error.different_book(_)
+
+  positions = positions_by(ours.entries, entry => entry.place)
+  var entries = copy ours.entries, rows = List<Row>()
+  for n, their_entry in theirs.entries {
+    for k, choice in their_entry.line.choices {
+      invariant keeps_ours(ours.entries, entries)
+      invariant takes_only_theirs(ours.entries, theirs.entries, entries)
+      invariant every i in 0..n {
+        are_reported(theirs.entries[i].place, theirs.entries[i].line.choices, rows)
+      }
+
+      invariant are_reported(their_entry.place, their_entry.line.choices[..k], rows)
+      invariant are_true_of(rows, entries)
+      invariant every row in rows { is_fair(row, ours.entries) }
+      invariant has_any(rows, :brought_in) or entries == ours.entries
+
+      monk = choice.confirmed_by else continue
+      wording = choice.wording()
+      outcome = if positions.get(their_entry.place) is some(at) {
+        bring_in(edit entries[at].line, wording, monk) catch refusal {
+          fail Error.refused(their_entry.place, refusal)
+        }
+      } else {
+        Outcome.no_line
+      }
+
+      rows.push(Row { place: their_entry.place, wording, monk, outcome })
+    }
+  }
+
+  (Book.of(entries) else panic("no line has moved"), rows)
 }
 
 // Fails if `correct` refuses for a reason that no outcome gives, which is a lack of numbers.
@@ -390,10 +193,72 @@ fn confirmed_number(line: Line, wording: Wording) -> u32? {
   line.choices.first_where(choice => choice.is_confirmed() and choice.says(wording))?.number
 }
 
+// ## Listing what they've withdrawn
+
+// Lists our confirmed choices that stand withdrawn there, in the order of their lines.
+fn withdrawn_there(ours: Book, theirs: Book) -> List<Withdrawal> {
+  claim are_withdrawn_there(result, ours.entries, theirs.entries)
+
+  positions = positions_by(ours.entries, entry => entry.place)
+  var listed = List<Withdrawal>()
+  for n, their_entry in theirs.entries {
+    invariant every i in 0..n { are_heard(theirs.entries[i], ours.entries, listed) }
+    invariant every withdrawal in listed { withdrawal.is_true(ours.entries, theirs.entries) }
+
+    at = positions.get(their_entry.place) else continue
+    listed.append(withdrawn_from(ours.entries[at], their_entry.line))
+    prove are_heard(their_entry, ours.entries, listed)
+  }
+
+  listed
+}
+
+fn withdrawn_from(our_entry: Entry, their_line: Line) -> List<Withdrawal> {
+  claim every choice in our_entry.line.choices {
+    if choice.is_confirmed() and is_taken_back(choice, their_line) {
+      any withdrawal in result { withdrawal.is_about(our_entry.place, choice) }
+    }
+  }
+
+  claim every withdrawal in result {
+    any choice in our_entry.line.choices {
+      withdrawal.is_about(our_entry.place, choice) and is_taken_back(choice, their_line)
+    }
+  }
+
+  our_entry.line.choices.filter_map(choice => {
+    monk = try choice.confirmed_by
+    wording = choice.wording()
+    if not is_withdrawn_in(their_line, wording) or is_confirmed_in(their_line, wording) {
+      return none
+    }
+
+    Withdrawal { place: our_entry.place, wording, monk, number: choice.number }
+  })
+}
+
+// ## Looking things up
+
 fn is_confirmed_in(line: Line, wording: Wording) -> Bool {
   line.choices.any(choice => choice.is_confirmed() and agree(choice.wording(), wording))
 }
 
 fn is_withdrawn_in(line: Line, wording: Wording) -> Bool {
   line.withdrawn.any(withdrawn => agree(withdrawn, wording))
+}
+
+// Monks who read the same syllable may or may not type the tsheg after it.
+fn agree(first: Wording, second: Wording) -> Bool {
+  first.from == second.from
+    and first.to == second.to
+    and without_final_tshegs(first.text.view()) == without_final_tshegs(second.text.view())
+}
+
+fn positions_by<T, K: Key + Copy>(items: [T], key: fn(T) -> K) -> Map<K, Size> {
+  claim every found, at in result { at < items.size and key(items[at]) == found }
+  claim every item in items { result.has(key(item)) }
+
+  var positions = Map<K, Size>()
+  for at, item in items { positions[key(item)] = at }
+  positions
 }

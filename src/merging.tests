@@ -251,35 +251,35 @@ test "a merge agrees with the model, and merging again brings in nothing" (seed:
   (ours, theirs) = (worked_copy(sent.entries, edit rng), worked_copy(sent.entries, edit rng))
 
   var entries = copy ours.entries, rows = List<Row>()
-  for entry in theirs.entries {
-    for choice in entry.line.choices {
+  for their_entry in theirs.entries {
+    for choice in their_entry.line.choices {
       monk = choice.confirmed_by else continue
       var outcome = Outcome.no_line
-      for edit home in entries {
-        if home.place != entry.place { continue }
+      for edit our_entry in entries {
+        if our_entry.place != their_entry.place { continue }
         var plain = Plain {
-          choices: home.line.choices,
-          highest: home.line.highest_number,
-          withdrawn: home.line.withdrawn,
+          choices: our_entry.line.choices,
+          highest: our_entry.line.highest_number,
+          withdrawn: our_entry.line.withdrawn,
         }
 
         outcome = plain.offer(choice)
-        home.line = Line.of(plain.choices, plain.highest, plain.withdrawn)
+        our_entry.line = Line.of(plain.choices, plain.highest, plain.withdrawn)
       }
 
-      rows.push(Row { place: entry.place, wording: choice.wording(), monk, outcome })
+      rows.push(Row { place: their_entry.place, wording: choice.wording(), monk, outcome })
     }
   }
 
   var listed = List<Withdrawal>()
-  for entry in theirs.entries {
-    home = ours.entries.first_where(other => other.place == entry.place) else continue
-    for choice in home.line.choices {
+  for their_entry in theirs.entries {
+    our_entry = ours.entries.first_where(other => other.place == their_entry.place) else continue
+    for choice in our_entry.line.choices {
       monk = choice.confirmed_by else continue
       wording = choice.wording()
-      if entry.line.withdrawn.map(gist).has(gist(wording))
-          and not standing(entry.line.choices).has(gist(wording)) {
-        listed.push(Withdrawal { place: entry.place, wording, monk, number: choice.number })
+      if their_entry.line.withdrawn.map(gist).has(gist(wording))
+          and not standing(their_entry.line.choices).has(gist(wording)) {
+        listed.push(Withdrawal { place: their_entry.place, wording, monk, number: choice.number })
       }
     }
   }
