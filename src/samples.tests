@@ -6,6 +6,8 @@ import ./label { Label }
 import ./line { Line }
 import ./model
 
+pub const csv_header = "page,line,from,to,text,score,left,top,right,bottom"
+
 pub fn label(text: Str) -> Label { Label.read(text) else panic("a test's label is printable") }
 
 // Numbers the rows from 1. Each is (from, to, text, score), and each point is ten pixels wide.

@@ -1,7 +1,5 @@
 import random
-import ./samples { label }
-
-const header = "page,line,from,to,text,score,left,top,right,bottom"
+import ./samples { csv_header, label }
 
 fn refusal(text: Str) -> Text {
   _ = read(text) catch e { return "{e}" }
@@ -9,7 +7,7 @@ fn refusal(text: Str) -> Text {
 }
 
 test "rows become numbered choices, whatever their order" {
-  book = read("{header}\n1a,1,1,2,,1,50,6,70,8\n1a,1,0,1,ཀ་,0.87316,1,2,3,4\n").book
+  book = read("{csv_header}\n1a,1,1,2,,1,50,6,70,8\n1a,1,0,1,ཀ་,0.87316,1,2,3,4\n").book
   expect book.entries.size == 1
   expect book.entries[0].line.choices == [
     Choice {
@@ -51,12 +49,12 @@ test "a line follows the one before it unless something is missing between them"
 test "any one of a line's rows can mark a gap" {
   marked = each(0..3)
   rows = List.filled_by(3, i => "1a,2,0,1,ཀ,1,0,0,1,1,{i == marked}\n").join("")
-  book = read("{header},after_gap\n1a,1,0,1,ཀ,1,0,0,1,1,\n{rows}").book
+  book = read("{csv_header},after_gap\n1a,1,0,1,ཀ,1,0,0,1,1,\n{rows}").book
   expect not book.entries[1].follows_previous
 }
 
 test "an area may have no width or height" {
-  expect refusal("{header}\n1a,1,0,1,,1,5,7,5,7\n") == "accepted"
+  expect refusal("{csv_header}\n1a,1,0,1,,1,5,7,5,7\n") == "accepted"
 }
 
 table BadRow  | row: Str                  | message: Str {
@@ -75,7 +73,7 @@ table BadRow  | row: Str                  | message: Str {
 
 test "a bad row is refused, and the message says where it is" {
   bad = each(BadRow.all)
-  expect refusal("{header}\n{bad.row}\n") == bad.message
+  expect refusal("{csv_header}\n{bad.row}\n") == bad.message
 }
 
 // ## The names of pages
@@ -99,7 +97,7 @@ const page_names: List<Text> = [
 ]
 
 test "spaces around a page's name make no difference to the book" (seed: u32) {
-  var rng = random.new(seed), plain = "{header}\n", spaced = "{header}\n"
+  var rng = random.new(seed), plain = "{csv_header}\n", spaced = "{csv_header}\n"
   names = page_names[..1 + rng.below(page_names.size)]
   for _ in 0..20 {
     name = names[rng.below(names.size)]
@@ -115,7 +113,7 @@ test "spaces around a page's name make no difference to the book" (seed: u32) {
 
 test "a name of only spaces is refused" (seed: u32) {
   var rng = random.new(seed)
-  expect refusal("{header}\n{spaces(edit rng)},1,0,1,ཀ,1,0,0,1,1\n")
+  expect refusal("{csv_header}\n{spaces(edit rng)},1,0,1,ཀ,1,0,0,1,1\n")
     == "page: can't be blank, on line 2"
 }
 
@@ -124,7 +122,7 @@ test "a name of only spaces is refused" (seed: u32) {
 // Packs one line for each name, and returns the pages in the book's order.
 fn page_order(names: [Text]) -> List<Text> {
   rows = names.map(name => "{name},1,0,1,ཀ,1,0,0,1,1\n").join("")
-  read("{header}\n{rows}").book.entries.map(entry => "{entry.place.page}")
+  read("{csv_header}\n{rows}").book.entries.map(entry => "{entry.place.page}")
 }
 
 // These rise in value, and the last three don't fit in 64 bits.

@@ -1,5 +1,6 @@
 import server/scenarios { read_file_bytes, run_command, write_file }
 import /src/main { merged, no_match, output, refused, with_book, with_machine }
+import /src/samples { csv_header }
 
 test "an extract's lines are as they stand, with their numbers and withdrawals" with scenarios {
   with_book(() => {
@@ -27,7 +28,7 @@ test "an extract's lines are as they stand, with their numbers and withdrawals" 
 // Packs a book with one line on each of these pages, which reads ཀ on the first, then ཁ, and so on.
 fn pack_pages(file: Str, pages: [Str]) {
   letters = "ཀཁགངཅཆཇཉ".char_list()
-  var rows = "page,line,from,to,text,score,left,top,right,bottom\n"
+  var rows = "{csv_header}\n"
   for i, page in pages { rows.add("\"{page}\",1,0,1,{letters[i]},1,0,0,1,1\n") }
   write_file("pages.csv", rows)
   _ = output("pack pages.csv {file}")

@@ -45,24 +45,6 @@ test "a version 1 file's lines go on from the highest number that they hold" wit
   })
 }
 
-test "a version 1 file is only rewritten by a command that changes it" with scenarios {
-  (command, exit_code) = each(
-    ("read old", 0),
-    ("show old 1a.1", 0),
-    ("search old དང", 0),
-    ("prune old small --below 0.5", 0),
-    ("extract old part 1b", 0),
-    ("confirm old 1a.1 6 --by Pema", 0),
-    ("correct old 1b.1 2 3 བར་ --by Tenzin", 0),
-    ("confirm old 1a.1 5 --by Pema", 2),
-  )
-  with_book(() => {
-    write_file("old", version_1)
-    expect run_command(command).exit_code == exit_code
-    expect read_file_bytes("old") == version_1
-  })
-}
-
 // This was written in version 2, and can't be made again either. It's the sample, pruned at 0.18
 // after some monks' work. Then choice 6 of 1a.1 and choice 7 of 1b.1 were withdrawn.
 pub const version_2: [u8] = embed "../../test/version-2.pecha"
@@ -90,17 +72,25 @@ test "a version 2 file opens, with its choices, confirmations and highest number
   })
 }
 
-test "a version 2 file is only rewritten by a command that changes it" with scenarios {
-  (command, exit_code) = each(
-    ("prune old small --below 0.5", 0),
-    ("extract old part 1b", 0),
-    ("confirm old 1a.1 4 --by Pema", 0),
-    ("withdraw old 1b.1 7", 2),
+test "an older file is only rewritten by a command that changes it" with scenarios {
+  (file, command, exit_code) = each(
+    (version_1, "read old", 0),
+    (version_1, "show old 1a.1", 0),
+    (version_1, "search old དང", 0),
+    (version_1, "prune old small --below 0.5", 0),
+    (version_1, "extract old part 1b", 0),
+    (version_1, "confirm old 1a.1 6 --by Pema", 0),
+    (version_1, "correct old 1b.1 2 3 བར་ --by Tenzin", 0),
+    (version_1, "confirm old 1a.1 5 --by Pema", 2),
+    (version_2, "prune old small --below 0.5", 0),
+    (version_2, "extract old part 1b", 0),
+    (version_2, "confirm old 1a.1 4 --by Pema", 0),
+    (version_2, "withdraw old 1b.1 7", 2),
   )
   with_book(() => {
-    write_file("old", version_2)
+    write_file("old", file)
     expect run_command(command).exit_code == exit_code
-    expect read_file_bytes("old") == version_2
+    expect read_file_bytes("old") == file
   })
 }
 

@@ -1,6 +1,7 @@
 import random
 import server/scenarios { CommandResult, read_file, run_command, write_file }
 import /src/main { no_match, output, refused, sample, with_book, with_machine }
+import /src/samples { csv_header }
 
 test "pack reads standard input, and never replaces a file" with scenarios {
   with_book(() => {
@@ -15,7 +16,7 @@ test "pack reads standard input, and never replaces a file" with scenarios {
 
 test "pack says that it ignored a misspelled column, but only if it succeeds" with scenarios {
   with_book(() => {
-    header = "page,line,from,to,text,score,left,top,right,bottom,after gap"
+    header = "{csv_header},after gap"
     write_file("typo.csv", "{header}\n1a,1,0,1,ཀ,1,0,0,1,1,true\n")
     expect run_command("pack typo.csv typo") == CommandResult {
       stdout: "packed 1 line, 1 choice, 0 confirmed\n",
@@ -107,7 +108,7 @@ test "a phrase runs on to the next page, even if the CSV file is sorted as text"
     write_file(
       "sorted.csv",
       """
-        page,line,from,to,text,score,left,top,right,bottom
+        {csv_header}
         10a,1,0,1,ག,1,0,0,1,1
         1a,1,0,1,ཀ,1,0,0,1,1
         9b,1,0,1,ཁ,1,0,0,1,1

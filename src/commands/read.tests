@@ -1,5 +1,6 @@
 import server/scenarios { run_command, write_file }
 import /src/main { output, refused, with_book, with_machine }
+import /src/samples { csv_header }
 
 test "read prints the best reading of each line, or of one page" with scenarios {
   with_book(() => {
@@ -17,7 +18,7 @@ test "read prints the best reading of each line, or of one page" with scenarios 
 test "a choice that scores 0 doesn't wipe out a long line" with scenarios {
   score = each("0", "0.00004")
   with_machine(() => {
-    var rows = "page,line,from,to,text,score,left,top,right,bottom\n1a,1,0,60,,{score},0,0,1,1\n"
+    var rows = "{csv_header}\n1a,1,0,60,,{score},0,0,1,1\n"
     for at in 0..60 { rows.add("1a,1,{at},{at + 1},ཀ་,0.8,0,0,1,1\n") }
     write_file("long.csv", rows)
     _ = output("pack long.csv long")

@@ -1,5 +1,6 @@
 import server/scenarios { run_command, write_file }
 import /src/main { no_match, output, refused, with_book, with_machine }
+import /src/samples { csv_header }
 
 test "search says where a match is, on each of its lines and pages" with scenarios {
   with_book(() => {
@@ -26,7 +27,7 @@ test "search prints every match, with the best first and those that are ruled ou
     write_file(
       "many.csv",
       """
-        page,line,from,to,text,score,left,top,right,bottom
+        {csv_header}
         1a,1,0,1,ཀ,0.9,0,0,1,1
         1a,1,1,2,ཁ,0.9,1,0,2,1
         1a,1,0,2,ག,0.1,0,0,2,1
@@ -57,7 +58,7 @@ test "a match with a choice that scores 0 comes after any other, and prints 0" w
     write_file(
       "zero.csv",
       """
-        page,line,from,to,text,score,left,top,right,bottom
+        {csv_header}
         1a,1,0,1,ཀ་ཁ,0,0,0,1,1
         1a,2,0,1,ཀ,0.001,0,0,1,1
         1a,2,1,2,ཁ,0.001,0,0,1,1
@@ -88,7 +89,7 @@ test "a confirmation narrows the search" with scenarios {
 
 // Packs `specks`, a page of seven lines with these syllables. Each may also be nothing at all.
 fn pack_specks(syllables: Str) {
-  var rows = "page,line,from,to,text,score,left,top,right,bottom\n"
+  var rows = "{csv_header}\n"
   for line in 1..=7 {
     for at, syllable in syllables.words().list() {
       for reading in ["{syllable}་,0.9", ",0.01"] {

@@ -1,6 +1,7 @@
 // Whole sessions of several commands, with all that each one prints.
 import server/scenarios { CommandResult, run_command, write_file }
 import /src/main { merged, output, refused, with_machine }
+import /src/samples { csv_header }
 
 // The scan also has a misspelled column, and a fixed-form letter in the phrase that's found.
 test "in a book packed out of order, a phrase is found and no correction reuses a number"
@@ -9,7 +10,7 @@ test "in a book packed out of order, a phrase is found and no correction reuses 
     write_file(
       "book.csv",
       """
-        page,line,from,to,text,score,left,top,right,bottom,after gap
+        {csv_header},after gap
         10a,1,0,1,ཏཱ་རཱ་,0.9,20,30,120,90,
         10a,1,0,1,ཏ་ར་,0.1,20,30,120,90,
         9b,1,0,1,ན་མ་,0.8,20,30,100,90,
@@ -69,7 +70,7 @@ test "another library's work is brought home, and a mistake that's withdrawn sta
     write_file(
       "book.csv",
       """
-        page,line,from,to,text,score,left,top,right,bottom
+        {csv_header}
         1b,1,0,1,།བྱང་,0.96,20,30,90,90
         1b,1,1,2,ཆུབ་,0.85,90,30,150,90
         1b,1,1,2,ཚུབ་,0.15,90,30,150,90
@@ -146,7 +147,7 @@ test "a monk is handed some pages, and his work comes home" with scenarios {
     write_file(
       "book.csv",
       """
-        page,line,from,to,text,score,left,top,right,bottom
+        {csv_header}
         1a,1,0,1,སངས་,0.95,20,30,100,90
         1a,1,1,2,རྒྱས་,0.8,100,30,160,90
         1a,2,0,1,ཆོས་,0.9,20,100,80,160
@@ -211,7 +212,7 @@ test "an untidy scan is searched, and a monk's withdrawal in an extract is repor
     write_file(
       "book.csv",
       """
-        page,line,from,to,text,score,left,top,right,bottom
+        {csv_header}
         1a,1,0,1,ཆོས་,0.9,20,30,80,90
         1a,1,1,2,ཀ་,0.8,80,30,120,90
         1a,1,1,2,,0.2,80,30,120,90
