@@ -1,6 +1,6 @@
 // Whole sessions of several commands, with all that each one prints.
 import server/scenarios { CommandResult, run_command, write_file }
-import /src/main { merged, output, refused, with_machine }
+import /src/main { merged, no_match, output, refused, with_machine }
 import /src/samples { csv_header }
 
 // The scan also has a misspelled column, and a fixed-form letter in the phrase that's found.
@@ -290,6 +290,56 @@ test "an untidy scan is searched, and a monk's withdrawal in an extract is repor
     expect merged("home.pecha", "part.pecha", 1) == """
       1b.1  0-1  Tenzin  withdrawn there, still choice 2  ཚུབ་
       0 brought in, 1 already here, 0 held back, 1 withdrawn there
+
+      """
+  })
+}
+
+// The scan also has a gap, a score that's rounded, and syllables with no tsheg.
+test "a confirmation rules out its rival, and a dry run would add it to a pruned copy"
+    with scenarios {
+  with_machine(() => {
+    scan = """
+      {csv_header},after_gap
+      1a,1,0,1,སངས་,0.9,20,30,100,90,
+      1a,1,1,2,རྒྱས་,0.4,100,30,160,90,
+      1a,1,1,2,རྒྱལ་,0.6,100,30,160,90,
+      1a,2,0,1,ཆོས,0.87316,20,100,80,160,
+      1a,2,1,2,དང,0.5,80,100,140,160,
+      3a,1,0,1,ཚོགས་,0.7,20,30,120,90,true
+
+      """
+    expect run_command("pack - home.pecha", input: scan)
+      == CommandResult { stdout: "packed 3 lines, 6 choices, 0 confirmed\n" }
+    expect run_command("search home.pecha དང་ཚོགས") == no_match
+    expect output("prune home.pecha copy.pecha --below 1") == """
+      from 3 lines, 6 choices, 0 confirmed
+      kept 3 lines, 5 choices, 0 confirmed
+
+      """
+    expect output("confirm home.pecha 1a.1 2 2 --by Tenzin") == """
+      choice  from  to  score   area           standing             text
+           1     0   1  0.9000  20,30,100,90   best                 སངས་
+           2     1   2  0.4000  100,30,160,90  confirmed by Tenzin  རྒྱས་
+           3     1   2  0.6000  100,30,160,90  ruled out            རྒྱལ་
+
+      """
+    expect run_command("confirm home.pecha 1a.1 3 --by Pema")
+      == refused("no path has both that reading and what's confirmed. Withdraw choice 2 first")
+    expect output("search home.pecha རྒྱལ་ཆོས་དང --all") == """
+      0 of 3 confirmed, score 0.2620, ruled out
+        1a.1  choice 3  at 100,30,160,90  རྒྱལ་
+        1a.2  choices 1 2  at 20,100,140,160  ཆོས་དང
+
+      """
+    expect output("merge copy.pecha home.pecha --dry-run") == """
+      1a.1  1-2  Tenzin  added choice 4  རྒྱས་
+      1 brought in, 0 already here, 0 held back
+
+      """
+    expect output("read copy.pecha 1a") == """
+      1a.1  སངས་རྒྱལ་
+      1a.2  ཆོས་དང
 
       """
   })
