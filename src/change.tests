@@ -1,16 +1,41 @@
 import random
 import ./model
-import ./samples { connected_graph, crowded, label, numbers, with_confirmed }
+import ./samples { choices, connected_graph, crowded, label, numbers, with_confirmed }
 
-fn some_numbers(edit rng: random.Rng, choices: [Choice]) -> List<Int> {
-  List.filled_by(1 + rng.below(3), _ => Int(choices[rng.below(choices.size)].number))
+fn some_numbers(edit rng: random.Rng, among: [Choice]) -> List<Int> {
+  List.filled_by(1 + rng.below(3), _ => Int(among[rng.below(among.size)].number))
 }
 
 test "several choices are confirmed if they fit, and a refusal names just what's in the way" (
   seed: u32,
 ) {
   var rng = random.new(seed)
-  offered = connected_graph(crowded(edit rng))
+  confirm_as_model_says(connected_graph(crowded(edit rng)), edit rng)
+}
+
+// Every choice leads one to three points on, so paths can run side by side for a long way.
+fn long_graph(edit rng: random.Rng) -> List<Choice> {
+  var rows = List<(Int, Int, Str, F64)>()
+  for from in 0..10 {
+    for to in from + 1..=min(from + 3, 10) {
+      if to == from + 2 or rng.below(4) == 0 { rows.push((from, to, "ཀ", 0.5)) }
+    }
+  }
+
+  all = choices(rows)
+  complete = model.all_paths(all, 0, 10)
+  all.filter(choice => complete.any(path => path.has(choice)))
+}
+
+test "a refusal names just what's in the way of several choices, however far off it is" (
+  seed: u32,
+) {
+  var rng = random.new(seed)
+  for _ in 0..20 { confirm_as_model_says(long_graph(edit rng), edit rng) }
+}
+
+// Confirms some choices of one reading, and then tries to confirm any others.
+fn confirm_as_model_says(offered: [Choice], edit rng: random.Rng) {
   confirmed = some_numbers(edit rng, model.readings(offered).last() else panic("it's connected"))
   named = some_numbers(edit rng, offered)
   before = Line.of(with_confirmed(offered, confirmed))
