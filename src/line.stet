@@ -4,7 +4,8 @@ part line_changes, line_pruning, line_proof
 import ./choice { Choice, Point, Score, Wording, area_around }
 import ./label { Label }
 import ./paths {
-  in_order, is_connected, is_on_path, is_path, is_listed_first, is_preferred, numbers_differ,
+  in_order, is_connected, is_joined, is_on_path, is_path, is_listed_first, is_preferred,
+  numbers_differ,
 }
 
 // The choices include those that a confirmation has ruled out, so that it can be withdrawn.

@@ -61,13 +61,17 @@ pub fn Line.confirm(edit self, numbers: [u32], monk: Label) {
   claim if fails Refusal(refusal) { refusal.is_true_of(self) }
 
   for number in numbers { _ = @position_of(number) }
-  choices = @choices.map(choice => if numbers.has(choice.number) and not choice.is_confirmed() {
+  chosen = @choices.filter(choice => numbers.has(choice.number))
+  @check_fit(chosen)
+
+  spec before = self
+  @choices = @choices.map(choice => if numbers.has(choice.number) and not choice.is_confirmed() {
     Choice { ..choice, confirmed_by: monk }
   } else {
     choice
   })
 
-  self = @with_confirmed(choices, numbers)
+  proof makes_room(before, chosen, @choices)
 }
 
 // Confirms a reading that the monk has typed, for the stretch between two of the line's points.
@@ -124,14 +128,7 @@ pub fn Line.correct(edit self, from: Point, to: Point, text: Label, monk: Label)
     @correction(wording, monk)
   }
 
-  // A confirmed choice is in the way unless it leads to this stretch or follows from it. Making the
-  // whole line again would show that too, but is too slow for a merge of every reading in a volume.
-  leading = paths.points_leading_to(@choices, from)
-  reached = paths.points_reached_from(@choices, to)
-  rivals = @choices.filter(
-    choice => choice.is_confirmed() and not leading.has(choice.to) and not reached.has(choice.from)
-  )
-  if not rivals.is_empty() { fail Refusal.conflict(rivals) }
+  @check_fit([chosen])
 
   spec before = self
   spec placed = chosen
@@ -142,7 +139,65 @@ pub fn Line.correct(edit self, from: Point, to: Point, text: Label, monk: Label)
     @choices.insert(@choices.partition_point(choice => choice.from <= from), chosen)
   }
 
-  proof makes_room(before, placed, @choices, leading, reached)
+  proof makes_room(before, [placed], @choices)
+}
+
+// Refuses the chosen choices unless one path can have them all, and every confirmed choice too.
+// Two choices can share a path just when one leads to the other.
+fn Line.check_fit(self, chosen: [Choice]) {
+  proved require in_order(chosen)
+  proved require every choice in chosen { @has_points_of(choice) }
+  claim if succeeds {
+    every i in 0..chosen.size { @has_room_for(chosen, i) }
+  }
+
+  claim if fails Refusal(refusal) { refusal.is_true_of(self) }
+
+  var rivals = List<Choice>()
+  for i, choice in chosen {
+    invariant every rival in rivals { rival.is_confirmed() and @choices.has(rival) }
+    invariant if rivals.is_empty() {
+      every j in 0..i { @has_room_for(chosen, j) }
+    }
+
+    // Whatever fits the chosen choices on either side of it fits the rest too. So each only looks
+    // as far as its neighbors, which keeps this quick however many are chosen.
+    next = chosen.get(i + 1)
+    nearby = @beginning_within(chosen.get(i - 1)?.from else 0, next?.from else @end)
+    leading = paths.points_leading_to(nearby, choice.from)
+    reached = paths.points_reached_from(nearby, choice.to)
+    proof paths.are_joined(choice, leading, reached, nearby, @choices)
+    if next is some(later) and not reached.has(later.from) { fail Refusal.exclude_each_other }
+
+    rivals.append(
+      nearby.filter(
+        other => other.is_confirmed()
+          and not leading.has(other.to)
+          and not reached.has(other.from)
+          and other != choice
+      )
+    )
+  }
+
+  if rivals.is_empty() { return }
+
+  // A rival may be in the way of the choices on both sides of it.
+  rivals.sort_by_int(rival => rival.from)
+  rivals.dedup()
+  fail Refusal.conflict(rivals)
+}
+
+// Returns the choices that begin at either point, or between the two.
+fn Line.beginning_within(self, low: Point, high: Point) -> [Choice] {
+  proved require low <= high
+  claim in_order(result)
+  claim every choice in result { @choices.has(choice) }
+  claim every choice in @choices {
+    if low <= choice.from <= high { result.has(choice) }
+  }
+
+  start = @choices.partition_point(choice => choice.from < low)
+  @choices[start..@choices.partition_point(choice => choice.from <= high)]
 }
 
 // Returns the choice that a new correction would add.
@@ -155,11 +210,6 @@ fn Line.correction(self, wording: Wording, monk: Label) -> Choice {
   prove is_on_path(replaced[0], replaced, from, to)
   number = @highest_number.checked_add(1) else fail Refusal.out_of_numbers
   Choice { number, from, to, text, score: none, area: area_around(replaced), confirmed_by: monk }
-}
-
-spec fn Line.has_points_of(self, choice: Choice) -> Bool {
-  (any other in @choices { other.from == choice.from })
-    and any other in @choices { other.to == choice.to }
 }
 
 // A correction that's withdrawn is removed, unless the line needs it. That happens in a pruned
@@ -221,31 +271,4 @@ fn Line.without(self, at: Size) -> Line? {
 
 fn Line.position_of(self, number: u32) -> Size {
   @choices.find_where(choice => choice.number == number) else fail Refusal.no_choice(number)
-}
-
-// Makes a line from this one's choices, after those with these numbers are confirmed.
-fn Line.with_confirmed(self, choices: [Choice], numbers: [u32]) -> Line {
-  claim if fails Refusal(refusal) { refusal.is_true_of(self) }
-  claim if succeeds { is_permutation(result.choices, choices) }
-  claim if succeeds {
-    any choice in choices { choice.to == result.end }
-  }
-
-  Line.of(copy choices, @highest_number, @withdrawn) catch flaw {
-    if flaw is not :confirmations_conflict { panic("a confirmation disconnects nothing") }
-    fail @conflict_with(choices, numbers)
-  }
-}
-
-// What's in the way of some choices is what they'd rule out, if nothing else were confirmed.
-fn Line.conflict_with(self, choices: [Choice], numbers: [u32]) -> Refusal {
-  alone = choices.map(choice => if numbers.has(choice.number) {
-    choice
-  } else {
-    Choice { ..choice, confirmed_by: none }
-  })
-
-  line = Line.of(alone) catch _ { return :exclude_each_other }
-  possible = numbers_of(line.possible_choices())
-  :conflict(@choices.filter(choice => choice.is_confirmed() and not possible.has(choice.number)))
 }

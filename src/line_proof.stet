@@ -37,47 +37,168 @@ proof fn is_on_a_reading(choice: Choice, possible: [Choice], line: Line) {
   }
 }
 
-// A line can take a newly confirmed choice, as an addition or in place of one with the same points,
-// if each confirmed choice leads to that one or follows from it.
-proof fn makes_room(
-  line: Line,
-  chosen: Choice,
-  after: [Choice],
-  leading: Set<Point>,
-  reached: Set<Point>,
-) {
-  require line.has_points_of(chosen)
-  require paths.are_leading_to(chosen.from, leading, line.choices)
-  require paths.are_reached_from(chosen.to, reached, line.choices)
-  require every choice in line.choices {
-    if choice.is_confirmed() { leading.has(choice.to) or reached.has(choice.from) }
+// ## Why choices that pass `check_fit` can be confirmed
+
+spec fn Line.has_points_of(self, choice: Choice) -> Bool {
+  (any other in @choices { other.from == choice.from })
+    and any other in @choices { other.to == choice.to }
+}
+
+// The chosen choice at `i` leads to the next one. Each confirmed choice from the one before it to
+// that next one leads to it or follows from it.
+spec fn Line.has_room_for(self, chosen: [Choice], i: Int) -> Bool {
+  choice = chosen.get(i) else return true
+  (i + 1 == chosen.size or is_joined(choice.to, chosen[i + 1].from, @choices))
+    and every other in @choices {
+      if other.is_confirmed()
+          and (i == 0 or chosen[i - 1].from <= other.from)
+          and (i + 1 == chosen.size or other.from <= chosen[i + 1].from) {
+        other == choice
+          or is_joined(other.to, choice.from, @choices)
+          or is_joined(choice.to, other.from, @choices)
+      }
+    }
+}
+
+spec fn is_copy_of(made: Choice, choice: Choice) -> Bool {
+  made.number == choice.number and made.from == choice.from and made.to == choice.to
+}
+
+// Both are confirmed, and no confirmed choice begins between them.
+spec fn are_neighbors(first: Choice, second: Choice, choices: [Choice]) -> Bool {
+  first.is_confirmed()
+    and second.is_confirmed()
+    and first != second
+    and first.from <= second.from
+    and every other in choices {
+      not (other.is_confirmed() and first.from < other.from < second.from)
+    }
+}
+
+// Every choice is joined to both ends of the line, and each confirmed one to the next.
+spec fn is_chained(choices: [Choice], end: Point) -> Bool {
+  (every choice in choices {
+    is_joined(0, choice.from, choices) and is_joined(choice.to, end, choices)
+  })
+    and every first in choices {
+      every second in choices {
+        if are_neighbors(first, second, choices) { is_joined(first.to, second.from, choices) }
+      }
+    }
+}
+
+// `after` is the line's choices once the chosen ones are confirmed, in place or as additions.
+proof fn makes_room(line: Line, chosen: [Choice], after: [Choice]) {
+  require every i in 0..chosen.size { line.has_room_for(chosen, i) }
+  require in_order(after) and numbers_differ(after) and paths.keeps_links(line.choices, after)
+  require every choice in chosen {
+    any made in after { made.is_confirmed() and is_copy_of(made, choice) }
   }
 
-  require paths.stands_in(chosen, line.choices, after)
-  require every choice in after { choice == chosen or line.choices.has(choice) }
+  require every made in after {
+    line.choices.has(made)
+      or any choice in chosen { is_copy_of(made, choice) and line.has_points_of(choice) }
+  }
+
   claim any path: List<Choice> { is_reading(path, after, line.end) }
   claim every choice in after { is_on_path(choice, after, 0, line.end) }
 
   prove every choice in line.choices {
-    (if choice.from == chosen.from { leading.has(0) })
-      and if choice.to == chosen.to { reached.has(line.end) }
+    is_joined(0, choice.from, after) and is_joined(choice.to, line.end, after)
   } by {
-    paths.spreads_to_ends(choice, line.choices, leading, reached, line.end)
+    paths.is_joined_to_ends(choice, line.choices, line.end)
+    paths.stays_joined(0, choice.from, line.choices, after)
+    paths.stays_joined(choice.to, line.end, line.choices, after)
   }
 
-  prove every reading: List<Choice> {
-    if is_reading(reading, line.choices, line.end) {
-      any path: List<Choice> { is_reading(path, after, line.end) and path.has(chosen) }
+  prove every first in after {
+    every second in after {
+      if are_neighbors(first, second, after) { is_joined(first.to, second.from, after) }
     }
   } by {
-    detour = paths.detour(reading, chosen, line.choices, after, leading, reached, line.end)
-    prove is_reading(detour, after, line.end) and detour.has(chosen)
+    neighbors_are_joined(first, second, line, chosen, after)
+    paths.stays_joined(first.to, second.from, line.choices, after)
   }
 
-  prove is_on_path(chosen, after, 0, line.end)
-  prove every choice in line.choices {
-    if after.has(choice) { is_on_path(choice, after, 0, line.end) }
-  } by {
-    paths.stays_on_rerouted_path(choice, chosen, line.choices, after, line.end)
+  prove is_chained(after, line.end)
+  prove every choice in after { is_on_path(choice, after, 0, line.end) } by {
+    paths.is_on_path_if_joined(choice, after, line.end)
+  }
+
+  takes_confirmed_up_to(line.end, after, line.end)
+}
+
+proof fn neighbors_are_joined(
+  first: Choice,
+  second: Choice,
+  line: Line,
+  chosen: [Choice],
+  after: [Choice],
+) {
+  require every i in 0..chosen.size { line.has_room_for(chosen, i) }
+  require every choice in chosen {
+    any made in after { made.is_confirmed() and is_copy_of(made, choice) }
+  }
+
+  require are_neighbors(first, second, after) and first.number != second.number
+  require line.choices.has(first) or any choice in chosen { is_copy_of(first, choice) }
+  require line.choices.has(second) or any choice in chosen { is_copy_of(second, choice) }
+  claim is_joined(first.to, second.from, line.choices)
+
+  chosen_rise(chosen)
+  if chosen.find_where(choice => is_copy_of(first, choice)) is some(i) {
+    prove line.has_room_for(chosen, i)
+  } else if chosen.find_where(choice => is_copy_of(second, choice)) is some(i) {
+    prove line.has_room_for(chosen, i)
+  } else {
+    prove every path: List<Choice> {
+      if is_reading(path, line.choices, line.end) { is_joined(first.to, second.from, line.choices) }
+    } by {
+      never_overlaps(path)
+      paths.is_joined_along(path, line.choices, line.end)
+    }
+  }
+}
+
+proof fn chosen_rise(chosen: [Choice]) {
+  require every i in 1..chosen.size { chosen[i - 1].to <= chosen[i].from }
+  claim every j in 0..chosen.size {
+    every i in 0..j { chosen[i].to <= chosen[j].from }
+  }
+
+  if chosen.size > 1 { chosen_rise(chosen[..chosen.size - 1]) }
+}
+
+// Some way from the line's beginning to `point` has every confirmed choice that begins before that.
+spec fn has_way_to(point: Point, choices: [Choice]) -> Bool {
+  any way: List<Choice> { is_way_to(point, way, choices) }
+}
+
+spec fn is_way_to(point: Point, way: [Choice], choices: [Choice]) -> Bool {
+  paths.is_way(way, choices, 0, point) and every choice in choices {
+    if choice.is_confirmed() and choice.from < point { way.has(choice) }
+  }
+}
+
+proof fn takes_confirmed_up_to(point: Point, choices: [Choice], end: Point) {
+  require in_order(choices) and is_chained(choices, end) and is_joined(0, point, choices)
+  require point == end or any choice in choices { choice.is_confirmed() and choice.from == point }
+  claim has_way_to(point, choices)
+  decreases point
+
+  if choices.last_where(choice => choice.is_confirmed() and choice.from < point) is some(last) {
+    takes_confirmed_up_to(last.from, choices, end)
+    prove every choice in choices {
+      if choice.is_confirmed() and choice.from < point { choice == last or choice.from < last.from }
+    }
+
+    prove is_joined(last.to, point, choices)
+    prove every before: List<Choice>, rest: List<Choice> {
+      if is_way_to(last.from, before, choices) and paths.is_way(rest, choices, last.to, point) {
+        has_way_to(point, choices)
+      }
+    } by {
+      prove is_way_to(point, paths.through(before, last, rest, choices, point), choices)
+    }
   }
 }

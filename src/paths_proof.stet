@@ -147,179 +147,143 @@ proof fn none_is_better(rival: [Choice], routes: Map<Point, Route>, choices: [Ch
   }
 }
 
-// ## Leading a path through another choice
+// ## Points that are joined
 
-// Every choice is still there, unless `chosen` has the same points and has taken its place.
-pub spec fn stands_in(chosen: Choice, before: [Choice], after: [Choice]) -> Bool {
-  after.has(chosen) and every choice in before {
-    after.has(choice) or (choice.from == chosen.from and choice.to == chosen.to)
-  }
-}
-
-// Returns a complete path through `chosen`. It keeps the old path's choices that lead to that one
-// or follow from it.
-pub spec fn detour(
-  path: [Choice],
-  chosen: Choice,
-  before: [Choice],
-  after: [Choice],
+// What the two sweeps find around a choice is joined to it, in any list that has what they swept.
+pub proof fn are_joined(
+  choice: Choice,
   leading: Set<Point>,
   reached: Set<Point>,
-  end: Point,
-) -> [Choice] {
-  require is_path(path, before, 0, end) and stands_in(chosen, before, after)
-  require leading.has(0) and all_lead_to(chosen.from, leading, before)
-  require reached.has(end) and all_come_from(chosen.to, reached, before)
-  claim is_path(result, after, 0, end) and result.has(chosen) and result.size <= end
-  claim every choice in path {
-    if after.has(choice) and (leading.has(choice.to) or reached.has(choice.from)) {
-      result.has(choice)
+  swept: [Choice],
+  choices: [Choice],
+) {
+  require all_lead_to(choice.from, leading, swept) and all_come_from(choice.to, reached, swept)
+  require every other in swept { choices.has(other) }
+  claim every point in leading { is_joined(point, choice.from, choices) }
+  claim every point in reached { is_joined(choice.to, point, choices) }
+
+  prove every point in leading { is_joined(point, choice.from, choices) } by {
+    if point == choice.from {
+      joins([], choices, point, point)
+    } else if swept.first_where(other => other.from == point and leading.has(other.to))
+        is some(first) {
+      joins(path_on(first, swept, leading, choice.from), choices, point, choice.from)
     }
   }
 
-  first = way_in(path, before, leading, chosen.from)
-  last = way_out(path, before, reached, chosen.to, end)
-  rerouted(first + [chosen] + last, chosen, before, after, end)
-}
-
-// This is a path, or else no choices at all, from a point to itself.
-spec fn is_way(path: [Choice], choices: [Choice], start: Point, end: Point) -> Bool {
-  if path.size == 0 { start == end } else { is_path(path, choices, start, end) }
-}
-
-// Follows a path for as long as it can still lead to `point`, and then turns off to there.
-spec fn way_in(path: [Choice], choices: [Choice], leading: Set<Point>, point: Point) -> [Choice] {
-  require path.size == 0 or is_path(path, choices, 0, path[path.size - 1].to)
-  require leading.has(0) and all_lead_to(point, leading, choices)
-  claim is_way(result, choices, 0, point)
-  claim every choice in path {
-    if leading.has(choice.to) { result.has(choice) }
+  prove every point in reached { is_joined(choice.to, point, choices) } by {
+    if point == choice.to {
+      joins([], choices, point, point)
+    } else if swept.first_where(other => other.to == point and reached.has(other.from))
+        is some(last) {
+      joins(path_back(last, swept, reached, choice.to), choices, choice.to, point)
+    }
   }
-
-  decreases path.size
-
-  turn = path.last()?.to else 0
-  if not leading.has(turn) {
-    return way_in(path[..path.size - 1], choices, leading, point)
-  }
-
-  if turn == point { return path }
-  next =
-    choices.first_where(choice => choice.from == turn and leading.has(choice.to)) else return []
-  path + path_on(next, choices, leading, point)
 }
 
-// Goes from `point` to join a path as early as it can, and then follows that to its end.
-spec fn way_out(
-  path: [Choice],
-  choices: [Choice],
-  reached: Set<Point>,
-  point: Point,
-  end: Point,
-) -> [Choice] {
-  require path.size == 0 or is_path(path, choices, path[0].from, end)
-  require reached.has(end) and all_come_from(point, reached, choices)
-  claim is_way(result, choices, point, end)
-  claim every choice in path {
-    if reached.has(choice.from) { result.has(choice) }
-  }
+proof fn joins(way: [Choice], choices: [Choice], start: Point, end: Point) {
+  require is_way(way, choices, start, end)
+  claim is_joined(start, end, choices)
 
-  decreases path.size
-
-  turn = path.first()?.from else end
-  if not reached.has(turn) { return way_out(path[1..], choices, reached, point, end) }
-  if turn == point { return path }
-  last =
-    choices.first_where(choice => choice.to == turn and reached.has(choice.from)) else return []
-  path_back(last, choices, reached, point) + path
+  if way.size > 0 { is_short(way) }
 }
 
-// Returns the path with `chosen` in place of any choice that has gone.
-spec fn rerouted(
-  path: [Choice],
-  chosen: Choice,
-  before: [Choice],
-  after: [Choice],
-  end: Point,
-) -> [Choice] {
-  require is_path(path, before + [chosen], 0, end) and stands_in(chosen, before, after)
-  claim is_path(result, after, 0, end) and result.size <= end
-  claim every choice in path {
-    if after.has(choice) { result.has(choice) }
-  }
-
-  proof is_short(path)
-
-  path.map(choice => if after.has(choice) { choice } else { chosen })
-}
-
+// So a proof's path fits in a List.
 proof fn is_short(path: [Choice]) {
   require path.size > 0 and is_connected(path)
-  claim path.size <= path[path.size - 1].to
+  claim path.size <= Int(path[path.size - 1].to) - path[0].from
 
   if path.size > 1 { is_short(path[..path.size - 1]) }
 }
 
-pub proof fn stays_on_rerouted_path(
-  choice: Choice,
-  chosen: Choice,
-  before: [Choice],
-  after: [Choice],
-  end: Point,
-) {
-  require is_on_path(choice, before, 0, end) and stands_in(chosen, before, after)
-  claim if after.has(choice) { is_on_path(choice, after, 0, end) }
+// A complete path joins each of its choices to both ends, and to each later one.
+pub proof fn is_joined_along(path: [Choice], choices: [Choice], end: Point) {
+  require is_path(path, choices, 0, end)
+  claim every choice in path {
+    is_joined(0, choice.from, choices) and is_joined(choice.to, end, choices)
+  }
 
-  prove every path: List<Choice> {
-    if is_path(path, before, 0, end) and path.has(choice) and after.has(choice) {
-      is_on_path(choice, after, 0, end)
-    }
+  claim every j in 0..path.size {
+    every i in 0..j { is_joined(path[i].to, path[j].from, choices) }
+  }
+
+  prove every i in 0..path.size {
+    is_joined(0, path[i].from, choices) and is_joined(path[i].to, end, choices)
   } by {
-    prove is_path(rerouted(path, chosen, before, after, end), after, 0, end)
+    joins(path[..i], choices, 0, path[i].from)
+    joins(path[i + 1..], choices, path[i].to, end)
+  }
+
+  prove every j in 0..path.size {
+    every i in 0..j { is_joined(path[i].to, path[j].from, choices) }
+  } by {
+    joins(path[i + 1..j], choices, path[i].to, path[j].from)
   }
 }
 
-// A line's beginning leads to each of its choices, and each of those leads to its end.
-pub proof fn spreads_to_ends(
-  choice: Choice,
-  choices: [Choice],
-  leading: Set<Point>,
-  reached: Set<Point>,
-  end: Point,
-) {
+pub proof fn is_joined_to_ends(choice: Choice, choices: [Choice], end: Point) {
   require is_on_path(choice, choices, 0, end)
-  require every other in choices {
-    (if leading.has(other.to) { leading.has(other.from) })
-      and if reached.has(other.from) { reached.has(other.to) }
-  }
-
-  claim if leading.has(choice.from) { leading.has(0) }
-  claim if reached.has(choice.to) { reached.has(end) }
+  claim is_joined(0, choice.from, choices) and is_joined(choice.to, end, choices)
 
   prove every path: List<Choice> {
     if is_path(path, choices, 0, end) and path.has(choice) {
-      (if leading.has(choice.from) { leading.has(0) })
-        and if reached.has(choice.to) { reached.has(end) }
+      is_joined(0, choice.from, choices) and is_joined(choice.to, end, choices)
     }
   } by {
-    spreads_along(path, leading, reached)
+    is_joined_along(path, choices, end)
   }
 }
 
-proof fn spreads_along(path: [Choice], leading: Set<Point>, reached: Set<Point>) {
-  require path.size > 0 and is_connected(path)
-  require every choice in path {
-    (if leading.has(choice.to) { leading.has(choice.from) })
-      and if reached.has(choice.from) { reached.has(choice.to) }
-  }
+// Returns the path from 0 that takes one way to a choice, and another on from it.
+pub spec fn through(
+  before: [Choice],
+  choice: Choice,
+  rest: [Choice],
+  choices: [Choice],
+  end: Point,
+) -> [Choice] {
+  require is_way(before, choices, 0, choice.from) and is_way(rest, choices, choice.to, end)
+  require choices.has(choice)
+  claim is_path(result, choices, 0, end) and result.size <= end
+  claim result.has(choice) and every other in before { result.has(other) }
 
-  claim every choice in path {
-    (if leading.has(choice.from) { leading.has(path[0].from) })
-      and if reached.has(choice.to) { reached.has(path[path.size - 1].to) }
-  }
+  proof is_short(before + [choice] + rest)
 
-  if path.size > 1 {
-    spreads_along(path[1..], leading, reached)
-    spreads_along(path[..path.size - 1], leading, reached)
+  before + [choice] + rest
+}
+
+pub proof fn is_on_path_if_joined(choice: Choice, choices: [Choice], end: Point) {
+  require choices.has(choice)
+  require is_joined(0, choice.from, choices) and is_joined(choice.to, end, choices)
+  claim is_on_path(choice, choices, 0, end)
+
+  prove every before: List<Choice>, rest: List<Choice> {
+    if is_way(before, choices, 0, choice.from) and is_way(rest, choices, choice.to, end) {
+      is_on_path(choice, choices, 0, end)
+    }
+  } by {
+    prove is_path(through(before, choice, rest, choices, end), choices, 0, end)
   }
+}
+
+// Wherever a choice led from one point to another, one still does.
+pub spec fn keeps_links(before: [Choice], after: [Choice]) -> Bool {
+  every choice in before {
+    any other in after { other.from == choice.from and other.to == choice.to }
+  }
+}
+
+pub proof fn stays_joined(start: Point, end: Point, before: [Choice], after: [Choice]) {
+  require is_joined(start, end, before) and keeps_links(before, after)
+  claim is_joined(start, end, after)
+
+  prove every way: List<Choice> {
+    if is_way(way, before, start, end) { is_joined(start, end, after) }
+  } by {
+    joins(way.map(choice => stand_in(choice, after)), after, start, end)
+  }
+}
+
+spec fn stand_in(choice: Choice, after: [Choice]) -> Choice {
+  after.first_where(other => other.from == choice.from and other.to == choice.to) else choice
 }

@@ -31,6 +31,16 @@ pub spec fn is_on_path(choice: Choice, choices: [Choice], start: Point, end: Poi
   any path: List<Choice> { is_path(path, choices, start, end) and path.has(choice) }
 }
 
+// This is a path, or else no choices at all, from a point to itself.
+pub spec fn is_way(way: [Choice], choices: [Choice], start: Point, end: Point) -> Bool {
+  if way.size == 0 { start == end } else { is_path(way, choices, start, end) }
+}
+
+pub spec fn is_joined(start: Point, end: Point, choices: [Choice]) -> Bool {
+  opaque
+  start <= end and any way: List<Choice> { is_way(way, choices, start, end) }
+}
+
 // No path from `start` to `end` is lost.
 pub spec fn keeps_paths(before: [Choice], after: [Choice], start: Point, end: Point) -> Bool {
   every path: List<Choice> {
