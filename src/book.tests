@@ -1,40 +1,30 @@
 import random
-import ./samples { choices, connected_graph, crowded, label, two_tracks }
+import ./samples { book_of, choices, crowded_line, label, two_tracks }
 import ./search
 import ./syllables
 
 const page_names: List<Text> = ["1a", "1b", "2a", "title"]
-
-// Has a line for each of these pages, which runs on from the one before it.
-fn book_on(pages: [Str], line: Line) -> Book {
-  entries = List.filled_by(pages.size, i => Entry {
-    place: Place { page: label(pages[i]), number: u32(i + 1) },
-    follows_previous: i > 0,
-    line,
-  })
-
-  Book.of(entries) else panic("the lines have different numbers")
-}
 
 fn Book.just(self, pages: Str) -> Book { @extract(pages.words().map(page => label(page))) }
 
 fn Book.places(self) -> Text { @entries.map(entry => "{entry.place}").join(" ") }
 
 test "an extract's pages come once each, in the book's order" {
-  book = book_on(["title", "2a", "2a", "1b", "1a"], Line.of(two_tracks()))
+  book = book_of(List.filled(5, Line.of(two_tracks())), ["title", "2a", "2a", "1b", "1a"])
   expect book.just(each("2a 1a", "1a 2a", "1a 2a 1a")).places() == "2a.2 2a.3 1a.5"
   expect book.just("1a 1b 2a title") == book
 }
 
 test "the first page that's missing is named, and a name has to be exact" {
-  book = book_on(["1a", "1b"], Line.of(two_tracks()))
+  book = book_of(List.filled(2, Line.of(two_tracks())), ["1a", "1b"])
   missing = each("9b", "1", "01a", "1A", "1a.1")
   expect book.just("1b {missing} 1a 0a") fails Missing.page(page) and page == label(missing)
 }
 
 // `pack` keeps a page's lines together, but the format doesn't have to.
 test "text doesn't run on over a line that's left out, even within a page" {
-  book = book_on(["1a", "1a", "1b", "1a", "2a"], Line.of(choices([(0, 1, "ཀ", 1.0)])))
+  line = Line.of(choices([(0, 1, "ཀ", 1.0)]))
+  book = book_of(List.filled(5, line), ["1a", "1a", "1b", "1a", "2a"])
   expect book.just("1a 2a").entries.map(entry => entry.follows_previous)
     == [false, true, false, true]
   expect book.just("1b 2a").entries.map(entry => entry.follows_previous) == [false, false]
@@ -42,13 +32,9 @@ test "text doesn't run on over a line that's left out, even within a page" {
 
 // Its pages may be split up, and its text may have gaps.
 fn any_book(edit rng: random.Rng) -> Book {
-  entries = List.filled_by(1 + rng.below(8), i => Entry {
-    place: Place { page: label(page_names[rng.below(page_names.size)]), number: u32(i + 1) },
-    follows_previous: i > 0 and rng.below(4) > 0,
-    line: Line.of(connected_graph(crowded(edit rng))),
-  })
-
-  Book.of(entries) else panic("the lines have different numbers")
+  lines = List.filled_by(1 + rng.below(8), _ => crowded_line(edit rng))
+  pages = lines.map(_ => page_names[rng.below(page_names.size)][..])
+  book_of(lines, pages, gaps: lines.map(_ => rng.below(4) == 0))
 }
 
 // Returns each match as its choices, with their lines' places.

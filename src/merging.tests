@@ -1,22 +1,10 @@
 import random
 import ./choice { area_around }
 import ./model
-import ./samples {
-  book_of, choices, connected_graph, crowded, label, numbers, two_tracks, with_confirmed,
-}
-
-fn book_with(lines: [Line]) -> Book {
-  entries = List.filled_by(lines.size, i => Entry {
-    place: Place { page: label("1a"), number: u32(i + 1) },
-    follows_previous: i > 0,
-    line: lines[i],
-  })
-
-  Book.of(entries) else panic("the lines have different numbers")
-}
+import ./samples { book_of, choices, crowded_line, label, numbers, two_tracks, with_confirmed }
 
 fn outcomes(ours: Line, theirs: Line) -> List<Outcome> {
-  report = merge(book_with([ours]), book_with([theirs])).report
+  report = merge(book_of([ours]), book_of([theirs])).report
   expect report.withdrawn_there.is_empty()
   report.rows.map(row => row.outcome)
 }
@@ -28,14 +16,14 @@ test "a reading is known by its points and its text, whatever its number" {
   theirs.correct(1, 3, label(each("ཉ།", "ཉ༌", "ཉ་ ", "་ཉ་", "ཉ་།")), label("Pema"))
   theirs.correct(0, 1, label(each("ཇ་", "ཇ", "ཇ་་")), label("Pema"))
   expect outcomes(ours, theirs) is [:already_here, :conflict([Choice { number: 8, .. }])]
-  expect merge(book_with([ours]), book_with([theirs])).book == book_with([ours])
+  expect merge(book_of([ours]), book_of([theirs])).book == book_of([ours])
 }
 
 test "a reading that's brought in keeps its exact text, though we offer it with a tsheg" {
   var theirs = Line.of(two_tracks())
   theirs.correct(0, 1, label("ཀ"), label("Pema"))
   expect numbers(theirs.best_reading()) == [7, 3, 5]
-  expect merge(book_of([two_tracks()]), book_with([theirs])).book == book_with([theirs])
+  expect merge(book_of([Line.of(two_tracks())]), book_of([theirs])).book == book_of([theirs])
 }
 
 test "a withdrawn reading stays out, even if it would conflict or its points have gone" {
@@ -59,9 +47,9 @@ test "their withdrawals are reported, but aren't brought in" {
   ours = Line.of(with_confirmed(two_tracks(), [4]))
   var theirs = copy ours
   theirs.withdraw(4)
-  merged = merge(book_with([ours]), book_with([theirs]))
+  merged = merge(book_of([ours]), book_of([theirs]))
   expect merged.report is Report { rows: [], withdrawn_there: [Withdrawal { number: 4, .. }] }
-  expect merged.book == book_with([ours])
+  expect merged.book == book_of([ours])
 }
 
 test "a choice that we've pruned comes back as a typed one, if a path joins its points" {
@@ -148,8 +136,9 @@ test "another score doesn't make it the wrong book" {
 }
 
 test "the line that's named is the first of theirs that differs" {
-  ours = book_of([three_steps(), three_steps(), three_steps()])
-  theirs = book_of([two_tracks(), two_tracks(), with_confirmed(three_steps(), [1])])
+  ours = book_of(List.filled(3, Line.of(three_steps())))
+  other = Line.of(two_tracks())
+  theirs = book_of([other, other, Line.of(with_confirmed(three_steps(), [1]))])
   backward = Book.of(theirs.entries.reversed()) else panic("the places differ")
   expect merge(ours, theirs) fails :different_book(Place { number: 1, .. })
   expect merge(ours, backward) fails :different_book(Place { number: 2, .. })
@@ -246,7 +235,7 @@ fn worked_copy(entries: [Entry], edit rng: random.Rng) -> Book {
 
 test "a merge agrees with the model, and merging again brings in nothing" (seed: u32) {
   var rng = random.new(seed)
-  packed = book_of(List.filled_by(12, _ => connected_graph(crowded(edit rng))))
+  packed = book_of(List.filled_by(12, _ => crowded_line(edit rng)))
   sent = worked_copy(packed.entries, edit rng)
   (ours, theirs) = (worked_copy(sent.entries, edit rng), worked_copy(sent.entries, edit rng))
 

@@ -1,6 +1,6 @@
 import random
 import ./samples {
-  Branches, FewNumbers, book_of, choices, connected_graph, crowded, label, numbers, two_tracks,
+  Branches, FewNumbers, book_of, choices, connected_graph, crowded_line, label, numbers, two_tracks,
   with_confirmed,
 }
 
@@ -21,8 +21,8 @@ fn with_checksum(take bytes: List<u8>) -> List<u8> {
 test "the format, worked by hand" {
   var line = with_confirmed(choices([(0, 1, "ཀ", 0.5), (1, 2, "ཀ", 0.0)]), [2])
   line[1].score = none
-  expect encode(book_of([line])) == with_checksum(worked_by_hand())
-  expect decode(with_checksum(worked_by_hand(each(1, 2, 3)))) == book_of([line])
+  expect encode(book_of([Line.of(line)])) == with_checksum(worked_by_hand())
+  expect decode(with_checksum(worked_by_hand(each(1, 2, 3)))) == book_of([Line.of(line)])
 }
 
 // The same file, but its line has flag 2, and then this highest number.
@@ -69,8 +69,9 @@ test "a list of withdrawals has some, each with a length and a text, and isn't i
 }
 
 test "any graph reads back" (lines: List<(Branches, FewNumbers)>) {
-  book =
-    book_of(lines.map(((branches, number)) => with_confirmed(connected_graph(branches), [number])))
+  book = book_of(
+    lines.map(((branches, number)) => Line.of(with_confirmed(connected_graph(branches), [number])))
+  )
   expect decode(encode(book)) == book
 
   // No number has been lost and nothing withdrawn, so the older versions have the same layout.
@@ -87,7 +88,7 @@ fn any_name(edit rng: random.Rng) -> Label { label(names[rng.below(names.size)])
 
 // Returns a line that several monks have worked on, and that may have been pruned since.
 fn worked_line(edit rng: random.Rng) -> Line {
-  var line = Line.of(connected_graph(crowded(edit rng)))
+  var line = crowded_line(edit rng)
   for _ in 0..4 { work_on(edit line, edit rng) }
   line
 }
@@ -103,13 +104,10 @@ fn work_on(edit line: Line, edit rng: random.Rng) {
   } catch _ {}
 }
 
-fn saved_and_loaded(line: Line) -> Line {
-  entry = Entry { place: Place { page: label("1a"), number: 1 }, follows_previous: false, line }
-  decode(encode(Book.of([entry]) else panic("there's one place"))).entries[0].line
-}
+fn saved_and_loaded(line: Line) -> Line { decode(encode(book_of([line]))).entries[0].line }
 
 test "a new choice takes one more than the highest number that its line has ever had" (seed: u32) {
-  var rng = random.new(seed), line = Line.of(connected_graph(crowded(edit rng)))
+  var rng = random.new(seed), line = crowded_line(edit rng)
   var ever = numbers(line.choices)
   for _ in 0..60 {
     before = line.choices.map(choice => Choice { ..choice, confirmed_by: none })
@@ -126,7 +124,7 @@ test "a new choice takes one more than the highest number that its line has ever
 test "a line remembers just what has been withdrawn in it, through any work, pruning and saving" (
   seed: u32,
 ) {
-  var rng = random.new(seed), line = Line.of(connected_graph(crowded(edit rng)))
+  var rng = random.new(seed), line = crowded_line(edit rng)
   var lost = Set<Wording>()
   for _ in 0..60 {
     confirmed = line.choices.filter(choice => choice.is_confirmed())
@@ -205,7 +203,7 @@ test "any field reads back" (
 }
 
 test "a file that's cut short or has any bit changed is refused" {
-  good = encode(book_of([with_confirmed(two_tracks(), [4]), two_tracks()]))
+  good = encode(book_of([Line.of(with_confirmed(two_tracks(), [4])), Line.of(two_tracks())]))
   for at in 0..good.size {
     expected: Error = if at < 5 { :wrong_signature } else { :wrong_checksum }
     expect failure_of(good[..at]) == expected

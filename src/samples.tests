@@ -90,6 +90,8 @@ pub fn connected_graph(branches: [Branch]) -> List<Choice> {
   all.filter(choice => complete.any(path => path.has(choice)))
 }
 
+pub fn crowded_line(edit rng: random.Rng) -> Line { Line.of(connected_graph(crowded(edit rng))) }
+
 pub fn with_confirmed(line: [Choice], confirmed: [Int]) -> List<Choice> {
   line.map(choice => if confirmed.has(Int(choice.number)) {
     Choice { ..choice, confirmed_by: label("Tenzin") }
@@ -111,12 +113,16 @@ pub fn two_tracks() -> List<Choice> {
   ])
 }
 
-// The lines are on page 1a, and each follows the one before it.
-pub fn book_of(lines: [List<Choice>]) -> Book {
+// The lines are numbered from 1, and are on page 1a unless `pages` names one for each. Each runs on
+// from the one before it, unless `gaps` is true at its position.
+pub fn book_of(lines: [Line], pages: [Str] = [], gaps: [Bool] = []) -> Book {
   entries = List.filled_by(lines.size, i => Entry {
-    place: Place { page: label("1a"), number: u32(i + 1) },
-    follows_previous: i > 0,
-    line: Line.of(lines[i]),
+    place: Place {
+      page: label(if pages.is_empty() { "1a" } else { pages[i] }),
+      number: u32(i + 1),
+    },
+    follows_previous: i > 0 and gaps.get(i) != true,
+    line: lines[i],
   })
 
   Book.of(entries) else panic("the lines have different numbers")

@@ -1,4 +1,5 @@
 import random
+import ./line { Line }
 import ./model
 import ./samples {
   Branch, Branches, FewNumbers, Odds, Word, book_of, choices, connected_graph, crowded, numbers,
@@ -9,7 +10,8 @@ import ./syllables
 // Returns each match as its steps, such as "1.2 2.1" for choice 2 of line 1 and then choice 1 of
 // line 2.
 fn found(lines: [List<Choice>], phrase: Str, scope: Scope = :possible) -> List<Text> {
-  find(book_of(lines).entries, syllables.of(phrase), scope).map(
+  book = book_of(lines.map(line => Line.of(line)))
+  find(book.entries, syllables.of(phrase), scope).map(
     each_match => each_match.steps.map(step => "{step.entry + 1}.{step.choice.number}").join(" ")
   )
 }
@@ -249,13 +251,9 @@ test "and on lines where every syllable may be missing" (seed: u32, scope: Scope
 }
 
 fn compare_with_model(lines: [SampleLine], letters: [Bool], scope: Scope) {
-  var entries = book_of(lines.map(line => with_confirmed(connected_graph(line.branches), [
-    line.confirmed,
-  ]))).entries
-  for i, line in lines {
-    if line.is_after_gap { entries[i].follows_previous = false }
-  }
-
+  graphs = lines.map(line => with_confirmed(connected_graph(line.branches), [line.confirmed]))
+  gaps = lines.map(line => line.is_after_gap)
+  entries = book_of(graphs.map(graph => Line.of(graph)), gaps: gaps).entries
   phrase: List<Text> = letters.map(is_ka => if is_ka { "ཀ" } else { "ཁ" })
 
   var all = occurrences(entries, phrase, scope), ends = Set<(Size, u32, u32, Size)>()
