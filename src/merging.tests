@@ -1,7 +1,9 @@
 import random
 import ./choice { area_around }
 import ./model
-import ./samples { book_of, choices, crowded_line, label, numbers, two_tracks, with_confirmed }
+import ./samples {
+  book_of, choices, crowded_line, label, numbers, two_tracks, with_confirmed, worked_on,
+}
 
 fn outcomes(ours: Line, theirs: Line) -> List<Outcome> {
   report = merge(book_of([ours]), book_of([theirs])).report
@@ -191,41 +193,12 @@ fn Plain.offer(edit self, theirs: Choice) -> Outcome {
   if same.is_empty() { :added(offered.number) } else { :confirmed(offered.number) }
 }
 
-// Returns the text with other marks around it. Only some of those make it another reading.
-fn retyped(text: Str, edit rng: random.Rng) -> Text {
-  bare = text.trim_suffix("་")
-  [bare, "{bare}་", "{bare}་་", "{bare}༌", "{bare}་ ", "་{bare}"][rng.below(6)]
-}
-
-// Returns a copy of a line after some work in one library. A step may be refused.
-fn worked_on(take line: Line, edit rng: random.Rng) -> Line {
-  for _ in 0..rng.below(12) {
-    chosen = line.choices[rng.below(line.choices.size)]
-    other = line.choices[rng.below(line.choices.size)]
-    monk = label(["Tenzin", "Pema", "Dolma"][rng.below(3)])
-    text = if rng.below(2) == 0 {
-      retyped(chosen.text.view(), edit rng)
-    } else {
-      ["ཀ་", "ཇ་", ""][rng.below(3)]
-    }
-
-    match rng.below(10) {
-      0..=2 => line.confirm([chosen.number], monk)
-      3..=5 => line.correct(chosen.from, other.to, label(text), monk)
-      6..=8 => line.withdraw(chosen.number)
-      else => line.prune(0.25)
-    } catch _ {}
-  }
-
-  line
-}
-
 // Returns some of the lines, in any order, each after some more work.
 fn worked_copy(entries: [Entry], edit rng: random.Rng) -> Book {
   var kept = List<Entry>()
   for entry in entries {
     if rng.below(8) > 0 {
-      kept.push(Entry { ..entry, line: worked_on(entry.line, edit rng) })
+      kept.push(Entry { ..entry, line: worked_on(entry.line, rng.below(12), edit rng) })
     }
   }
 

@@ -1,7 +1,7 @@
 import random
 import ./samples {
-  Branches, FewNumbers, book_of, choices, connected_graph, crowded_line, label, numbers, two_tracks,
-  with_confirmed,
+  Branches, FewNumbers, book_of, choices, connected_graph, crowded_line, label, names, numbers,
+  two_tracks, with_confirmed, worked_on,
 }
 
 // Each field is in the order that FORMAT.md gives. The checksum is left off.
@@ -81,29 +81,6 @@ test "any graph reads back" (lines: List<(Branches, FewNumbers)>) {
   expect decode(with_checksum(old_file)) == book
 }
 
-// Pages, monks and readings share the dictionary, so they're drawn from the same few names.
-const names: List<Text> = ["1a", "1b", "Tenzin", "Pema", "ཀ་"]
-
-fn any_name(edit rng: random.Rng) -> Label { label(names[rng.below(names.size)]) }
-
-// Returns a line that several monks have worked on, and that may have been pruned since.
-fn worked_line(edit rng: random.Rng) -> Line {
-  var line = crowded_line(edit rng)
-  for _ in 0..4 { work_on(edit line, edit rng) }
-  line
-}
-
-// Tries one change, which may be refused.
-fn work_on(edit line: Line, edit rng: random.Rng) {
-  chosen = line.choices[rng.below(line.choices.size)]
-  match rng.below(6) {
-    0 | 1 => line.confirm([chosen.number], any_name(edit rng))
-    2 | 3 => line.correct(chosen.from, chosen.to, any_name(edit rng), any_name(edit rng))
-    4 => line.withdraw(chosen.number)
-    else => line.prune(0.25)
-  } catch _ {}
-}
-
 fn saved_and_loaded(line: Line) -> Line { decode(encode(book_of([line]))).entries[0].line }
 
 test "a new choice takes one more than the highest number that its line has ever had" (seed: u32) {
@@ -111,8 +88,7 @@ test "a new choice takes one more than the highest number that its line has ever
   var ever = numbers(line.choices)
   for _ in 0..60 {
     before = line.choices.map(choice => Choice { ..choice, confirmed_by: none })
-    work_on(edit line, edit rng)
-    line = saved_and_loaded(line)
+    line = saved_and_loaded(worked_on(line, 1, edit rng))
     for choice in line.choices {
       if before.has(Choice { ..choice, confirmed_by: none }) { continue }
       expect ever.max() == Int(choice.number) - 1
@@ -128,8 +104,7 @@ test "a line remembers just what has been withdrawn in it, through any work, pru
   var lost = Set<Wording>()
   for _ in 0..60 {
     confirmed = line.choices.filter(choice => choice.is_confirmed())
-    work_on(edit line, edit rng)
-    line = saved_and_loaded(line)
+    line = saved_and_loaded(worked_on(line, 1, edit rng))
     for choice in confirmed {
       if not line.choices.has(choice) { lost.add(choice.wording()) }
     }
@@ -146,7 +121,7 @@ test "a book with several pages and several monks reads back" (seed: u32) {
       entries.push(Entry {
         place,
         follows_previous: rng.below(2) == 1,
-        line: worked_line(edit rng),
+        line: worked_on(crowded_line(edit rng), 4, edit rng),
       })
     }
   }

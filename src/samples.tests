@@ -127,3 +127,41 @@ pub fn book_of(lines: [Line], pages: [Str] = [], gaps: [Bool] = []) -> Book {
 
   Book.of(entries) else panic("the lines have different numbers")
 }
+
+// ## Monks' work
+
+// A file's pages, monks and texts share its dictionary, so they're drawn from the same few names.
+pub const names: List<Text> = ["1a", "1b", "Tenzin", "Pema", "Dolma", "ཀ་"]
+
+// Returns the text with other marks around it. Only some of those make it another reading.
+fn retyped(text: Str, edit rng: random.Rng) -> Text {
+  bare = text.trim_suffix("་")
+  [bare, "{bare}་", "{bare}་་", "{bare}༌", "{bare}་ ", "་{bare}"][rng.below(6)]
+}
+
+// Most texts are ones that another monk is likely to type too.
+fn typed_text(offered: Str, edit rng: random.Rng) -> Text {
+  match rng.below(5) {
+    0 | 1 => retyped(offered, edit rng)
+    2 | 3 => ["ཀ་", "ཇ་", ""][rng.below(3)]
+    else => names[rng.below(names.size)]
+  }
+}
+
+// Returns the line after this many changes or prunings. Any of them may be refused.
+pub fn worked_on(take line: Line, steps: Int, edit rng: random.Rng) -> Line {
+  for _ in 0..steps {
+    chosen = line.choices[rng.below(line.choices.size)]
+    last = if rng.below(2) == 0 { chosen } else { line.choices[rng.below(line.choices.size)] }
+    monk = label(names[rng.below(names.size)])
+    text = label(typed_text(chosen.text.view(), edit rng))
+    match rng.below(10) {
+      0..=2 => line.confirm([chosen.number], monk)
+      3..=5 => line.correct(chosen.from, last.to, text, monk)
+      6..=8 => line.withdraw(chosen.number)
+      else => line.prune(0.25)
+    } catch _ {}
+  }
+
+  line
+}
