@@ -177,7 +177,7 @@ test "a line that has used the highest number refuses a correction" {
   expect line.correct(0, 1, label("ཁ"), label("Pema")) fails :out_of_numbers
 }
 
-test "so does one whose choice with that number has gone" {
+test "a line that has used the highest number refuses a correction, even once that choice has gone" {
   var line = Line.of(choices([(0, 1, "ཀ", 1.0)]), u32.max_value() - 1)
   line.correct(0, 1, label("ཁ"), label("Pema"))
   line.withdraw(u32.max_value())

@@ -45,7 +45,7 @@ test "a withdrawn reading that's confirmed again is already here" {
   expect outcomes(ours, theirs) == [:already_here]
 }
 
-test "their withdrawals are reported, but aren't brought in" {
+test "the other book's withdrawals are reported, but aren't brought in" {
   ours = Line.of(with_confirmed(two_tracks(), [4]))
   var theirs = copy ours
   theirs.withdraw(4)
@@ -124,7 +124,7 @@ test "a scored choice with other points, text or area shows that it's the wrong 
   expect outcomes(Line.of(changed), Line.of(three_steps())).is_empty()
 }
 
-test "so does a line that ends at another point" {
+test "a line that ends at another point shows that it's the wrong book" {
   short = Line.of(choices([(0, 1, "ཀ", 1.0)]))
   long = Line.of(choices([(0, 1, "ཀ", 1.0), (1, 2, "ཁ", 1.0)]))
   expect outcomes(short, long) fails :different_book(_)

@@ -49,7 +49,9 @@ test "the likeliest path is the first of those with the greatest product" (
   expect likeliest(line, u32(end + 1)) == model.likeliest(model.all_paths(line, 0, end + 1))
 }
 
-test "so it is in a crowded graph" (seed: u32) {
+test "in a crowded graph, the likeliest path is the first of those with the greatest product" (
+  seed: u32,
+) {
   var rng = random.new(seed)
   for _ in 0..20 {
     line = graph(crowded(edit rng))

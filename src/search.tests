@@ -215,7 +215,11 @@ test "search agrees with reading every path" (lines: SampleLines, letters: Phras
   compare_with_model(lines, letters, scope)
 }
 
-test "search agrees with it on crowded lines too" (seed: u32, letters: Phrase, scope: Scope) {
+test "search agrees with reading every path of crowded lines" (
+  seed: u32,
+  letters: Phrase,
+  scope: Scope,
+) {
   var rng = random.new(seed)
   lines = List.filled_by(2, _ => SampleLine {
     branches: crowded(edit rng),
@@ -228,7 +232,10 @@ test "search agrees with it on crowded lines too" (seed: u32, letters: Phrase, s
 
 // Each stretch may be nothing, so paths run into the limit, and tie after different numbers of
 // strays.
-test "and on lines where every syllable may be missing" (seed: u32, scope: Scope) {
+test "search agrees with reading every path of lines where any syllable may be missing" (
+  seed: u32,
+  scope: Scope,
+) {
   var rng = random.new(seed)
   lines = List.filled_by(2, _ => SampleLine {
     branches: List.filled_by(8, i => {
