@@ -17,8 +17,8 @@ A line has these fields:
 |-|-|
 | Page | A label |
 | Line number | A number |
-| Flags | A number: the sum of 1 if the text runs on from the previous line, 2 if it has a lost number, and 4 if it has withdrawals |
-| Lost number | A number: the highest that any of the line's choices has ever had. It's only there if that choice has been withdrawn or pruned |
+| Flags | A number: the sum of 1 if the text runs on from the previous line, 2 if its highest number follows, and 4 if it has withdrawals |
+| Highest number | A number: the highest that any of the line's choices has ever had. It's only there if that choice has been withdrawn or pruned |
 | Choices | A list of choices, in order of their starting points |
 | Withdrawals | A list of the readings that have ever been withdrawn in the line. Each is its points and its text, written as a choice's are. It's only there if there are any |
 
@@ -38,13 +38,13 @@ ends at its highest point. A reader refuses a file unless all of these hold:
 
 - No text has a control character.
 - No two lines have the same page and number, and no two choices in a line have the same number.
-- A line's lost number is higher than that of every choice that it holds.
+- A line's highest number, if it's there, is higher than that of every choice that it holds.
 - A list of withdrawals isn't empty, and each of them leads to a higher point.
 - Every choice leads to a higher point, and is on a path from its line's beginning to its end.
 - In every line, some such path has all the confirmed choices.
 
 ## Earlier versions
 
-Version 2 has no withdrawals, so a line's flags are 0 to 3. Version 1 has no lost numbers either, so
+Version 2 has no withdrawals, so a line's flags are 0 to 3. Version 1 has no highest numbers either, so
 they're 0 or 1. Apart from the version byte, all else is the same. `pecha` reads all three versions,
 and writes version 3.

@@ -37,9 +37,9 @@ spec fn skips_no_number(before: Line, after: Line) -> Bool {
 
 spec fn Change.is_made_in(self, line: Line) -> Bool {
   match self {
-    :confirm(numbers, _) => every number in numbers { is_confirmed_in(number, line) }
+    :confirm(numbers, _) => every number in numbers { has_confirmed_number(line, number) }
     :correct(..) => any choice in line.choices { choice.is_confirmed() and @confirms(choice) }
-    :withdraw(numbers) => every number in numbers { not is_confirmed_in(number, line) }
+    :withdraw(numbers) => every number in numbers { not has_confirmed_number(line, number) }
   }
 }
 
@@ -81,7 +81,7 @@ spec fn Change.confirms(self, choice: Choice) -> Bool {
   }
 }
 
-spec fn is_confirmed_in(number: u32, line: Line) -> Bool {
+spec fn has_confirmed_number(line: Line, number: u32) -> Bool {
   any choice in line.choices { choice.number == number and choice.is_confirmed() }
 }
 

@@ -105,8 +105,12 @@ pub Flaw is Shown {
 }
 
 // The line ends at the highest point. Every choice has to be on a complete path. The numbers up to
-// `used` stay taken, even if no choice has them any more.
-pub fn Line.of(take choices: List<Choice>, used: u32 = 0, withdrawn: [Wording] = []) -> Line {
+// `highest_number` stay taken, even if no choice has them any more.
+pub fn Line.of(
+  take choices: List<Choice>,
+  highest_number: u32 = 0,
+  withdrawn: [Wording] = [],
+) -> Line {
   claim if succeeds { is_permutation(result.choices, old choices) }
   claim if succeeds { result.withdrawn == withdrawn }
   claim if succeeds {
@@ -114,14 +118,16 @@ pub fn Line.of(take choices: List<Choice>, used: u32 = 0, withdrawn: [Wording] =
   }
 
   claim if succeeds {
-    result.highest_number == used
-      or (result.highest_number > used
+    result.highest_number == highest_number
+      or (result.highest_number > highest_number
         and any choice in old choices { choice.number == result.highest_number })
   }
 
   // Any line can be made again from its parts, so its graph is never why a saved file is refused.
   claim every line: Line {
-    if old choices == line.choices and used == line.highest_number and withdrawn == line.withdrawn {
+    if old choices == line.choices
+        and highest_number == line.highest_number
+        and withdrawn == line.withdrawn {
       succeeds and result == line
     }
   }
@@ -159,7 +165,7 @@ pub fn Line.of(take choices: List<Choice>, used: u32 = 0, withdrawn: [Wording] =
   path = paths.likeliest(uncontested(choices), end) else fail Flaw.confirmations_conflict
   proof passes_every_confirmed(path, choices, end)
   held = choices.max_by(choice => choice.number)?.number else panic("it has an end")
-  Line { choices, end, highest_number: max(held, used), withdrawn }
+  Line { choices, end, highest_number: max(held, highest_number), withdrawn }
 }
 
 // Returns the likeliest of the paths that have every confirmed reading.

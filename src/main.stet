@@ -22,7 +22,7 @@ type Command =
   | read(file: cli.File, page: Label?)  // print the best reading of each line
   | show(file: cli.File, line: Place)   // list a line's choices
   // find a phrase along any path, with the best matches first
-  | search(file: cli.File, phrase: Phrase, Search)
+  | search(file: cli.File, phrase: Phrase, SearchOptions)
   // record that a monk has confirmed some of a line's choices
   | confirm(file: cli.File, line: Place, choices: Numbers, Monk)
   // confirm a reading that wasn't offered, between two of a line's points
@@ -30,11 +30,11 @@ type Command =
   // take back some confirmations or corrections
   | withdraw(file: cli.File, line: Place, choices: Numbers)
   // make a smaller copy, without the unlikely branches
-  | prune(file: cli.File, smaller: cli.File, Prune)
+  | prune(file: cli.File, smaller: cli.File, PruneOptions)
   // make a copy of just some pages
   | extract(file: cli.File, part: cli.File, pages: Pages)
   // bring in the readings that have been confirmed in another copy
-  | merge(file: cli.File, other: cli.File, Merge)
+  | merge(file: cli.File, other: cli.File, MergeOptions)
 
 type Numbers = List<u32> where it.size > 0
 
@@ -42,7 +42,7 @@ type Pages = List<Label> where it.size > 0
 
 type Phrase = Text where not syllables.of(it).is_empty(), "must have a syllable"
 
-data Search {
+data SearchOptions {
   all: Bool,  // also follow the paths that a confirmed reading has ruled out
 }
 
@@ -50,18 +50,18 @@ data Monk {
   by: Label,  // who confirms it
 } where not by.view().is_blank(), "--by needs a name"
 
-data Prune {
+data PruneOptions {
   below: Score,  // discard the choices that score less than this
 }
 
-data Merge {
+data MergeOptions {
   dry_run: Bool,  // print what would happen, but change nothing
 }
 
 Command is cli.Cli
-Merge is cli.Cli
-Search is cli.Cli
-Prune is cli.Cli { below as "--below SCORE" }
+MergeOptions is cli.Cli
+SearchOptions is cli.Cli
+PruneOptions is cli.Cli { below as "--below SCORE" }
 Monk is cli.Cli { by as "--by NAME" }
 
 // Only `files.change_line` and `files.merge` can replace a file that exists.

@@ -173,8 +173,8 @@ fn bring_in(edit line: Line, wording: Wording, monk: Label) -> Outcome {
   claim if succeeds and result.verdict() != :brought_in { line == old line }
   claim if upholds(old line, wording) { succeeds and result == :already_here }
 
-  if is_confirmed_in(line, wording) { return :already_here }
-  if is_withdrawn_in(line, wording) { return :withdrawn_here }
+  if has_confirmed_alike(line, wording) { return :already_here }
+  if has_withdrawn_alike(line, wording) { return :withdrawn_here }
 
   highest = line.highest_number
   line.correct(wording.from, wording.to, wording.text, monk) catch refusal {
@@ -229,7 +229,7 @@ fn withdrawn_from(our_entry: Entry, their_line: Line) -> List<Withdrawal> {
   our_entry.line.choices.filter_map(choice => {
     monk = try choice.confirmed_by
     wording = choice.wording()
-    if not is_withdrawn_in(their_line, wording) or is_confirmed_in(their_line, wording) {
+    if not has_withdrawn_alike(their_line, wording) or has_confirmed_alike(their_line, wording) {
       return none
     }
 
@@ -239,11 +239,12 @@ fn withdrawn_from(our_entry: Entry, their_line: Line) -> List<Withdrawal> {
 
 // ## Looking things up
 
-fn is_confirmed_in(line: Line, wording: Wording) -> Bool {
+// The line has confirmed this wording, or one that agrees with it.
+fn has_confirmed_alike(line: Line, wording: Wording) -> Bool {
   line.choices.any(choice => choice.is_confirmed() and agree(choice.wording(), wording))
 }
 
-fn is_withdrawn_in(line: Line, wording: Wording) -> Bool {
+fn has_withdrawn_alike(line: Line, wording: Wording) -> Bool {
   line.withdrawn.any(withdrawn => agree(withdrawn, wording))
 }
 

@@ -16,13 +16,13 @@ const checksum_size = 4
 
 // A line's flags.
 const runs_on: u8 = 1
-const has_lost_highest: u8 = 2  // This came in version 2.
-const has_withdrawals: u8 = 4   // This came in version 3.
+const has_highest_number: u8 = 2  // This came in version 2.
+const has_withdrawals: u8 = 4     // This came in version 3.
 
 table known_flags(version: u8) -> u8 {
   1    => runs_on
-  2    => runs_on | has_lost_highest
-  else => runs_on | has_lost_highest | has_withdrawals
+  2    => runs_on | has_highest_number
+  else => runs_on | has_highest_number | has_withdrawals
 }
 
 pub table Error   | message: Str {
@@ -58,12 +58,14 @@ pub fn encode(book: Book) -> List<u8> {
 fn put_entry(edit out: List<u8>, edit dictionary: Dictionary, entry: Entry) {
   put_number(edit out, dictionary.position(entry.place.page))
   put_number(edit out, entry.place.number)
-  is_lost = entry.line.choices.all(choice => choice.number < entry.line.highest_number)
+
+  // The highest number is only written if the choices don't show it.
+  needs_highest_number = entry.line.choices.all(choice => choice.number < entry.line.highest_number)
   flags = (if entry.follows_previous { runs_on } else { 0 })
-    | (if is_lost { has_lost_highest } else { 0 })
+    | (if needs_highest_number { has_highest_number } else { 0 })
     | (if entry.line.withdrawn.is_empty() { 0 } else { has_withdrawals })
   put_number(edit out, flags)
-  if is_lost { put_number(edit out, entry.line.highest_number) }
+  if needs_highest_number { put_number(edit out, entry.line.highest_number) }
   put_number(edit out, entry.line.choices.size)
   for choice in entry.line.choices { put_choice(edit out, edit dictionary, choice) }
   if entry.line.withdrawn.is_empty() { return }
@@ -133,11 +135,11 @@ fn read_entry(edit input: Cursor, labels: [Label], version: u8) -> Entry {
   number = read_u32(edit input)
   flags = input.varint()
   if flags > known_flags(version) { fail Error.malformed }
-  lost: u32? = if (flags & has_lost_highest) != 0 { read_u32(edit input) } else { none }
+  highest_number: u32? = if (flags & has_highest_number) != 0 { read_u32(edit input) } else { none }
 
   var choices = List<Choice>()
   for _ in 0..input.varint_size() { choices.push(read_choice(edit input, labels)) }
-  if lost is some(highest) and choices.any(choice => choice.number >= highest) {
+  if highest_number is some(highest) and choices.any(choice => choice.number >= highest) {
     fail Error.malformed
   }
 
@@ -150,7 +152,7 @@ fn read_entry(edit input: Cursor, labels: [Label], version: u8) -> Entry {
   Entry {
     place: Place { page, number },
     follows_previous: (flags & runs_on) != 0,
-    line: Line.of(choices, lost else 0, withdrawn),
+    line: Line.of(choices, highest_number else 0, withdrawn),
   }
 }
 

@@ -31,13 +31,13 @@ fn with_highest_number(version: u8, number: [u8]) -> List<u8> {
   with_checksum(concat([plain[..24], [2], number, plain[25..]]))
 }
 
-test "a line that has lost its highest number, worked by hand" {
+test "a line whose highest number no choice has any more, worked by hand" {
   book = decode(with_highest_number(each(2, 3), [0xac, 0x02]))
   expect book.entries[0].line.highest_number == 300 and not book.entries[0].follows_previous
   expect encode(book) == with_highest_number(3, [0xac, 0x02])
 }
 
-test "a lost number is above all its line's choices, fits in 32 bits, and isn't in version 1" {
+test "a saved highest number is above all its line's choices, fits in 32 bits, and isn't in version 1" {
   expect failure_of(with_highest_number(2, [3])) is none
   expect failure_of(with_highest_number(2, [each(0, 1, 2)])) == :malformed
   expect failure_of(with_highest_number(2, [0x83, 0x80, 0x80, 0x80, 0x10])) == :malformed
@@ -74,7 +74,7 @@ test "any graph reads back" (lines: List<(Branches, FewNumbers)>) {
   )
   expect decode(encode(book)) == book
 
-  // No number has been lost and nothing withdrawn, so the older versions have the same layout.
+  // Nothing has been pruned or withdrawn, so the older versions have the same layout.
   var old_file = encode(book)
   old_file.truncate(old_file.size - 4)
   old_file[5] = each(1, 2)
@@ -101,15 +101,15 @@ test "a line remembers just what has been withdrawn in it, through any work, pru
   seed: u32,
 ) {
   var rng = random.new(seed), line = crowded_line(edit rng)
-  var lost = Set<Wording>()
+  var withdrawn = Set<Wording>()
   for _ in 0..60 {
     confirmed = line.choices.filter(choice => choice.is_confirmed())
     line = saved_and_loaded(worked_on(line, 1, edit rng))
     for choice in confirmed {
-      if not line.choices.has(choice) { lost.add(choice.wording()) }
+      if not line.choices.has(choice) { withdrawn.add(choice.wording()) }
     }
 
-    expect line.withdrawn == lost.keys()
+    expect line.withdrawn == withdrawn.keys()
   }
 }
 
@@ -148,7 +148,7 @@ test "a book reads back whose labels take more than one byte" {
 
 test "any field reads back" (
   number: u32,
-  used: u32,
+  highest_number: u32,
   length: u32,
   score: Score?,
   area: Area,
@@ -170,7 +170,7 @@ test "any field reads back" (
   entry = Entry {
     place: Place { page: shown, number },
     follows_previous,
-    line: Line.of([choice], used, [choice.wording()]),
+    line: Line.of([choice], highest_number, [choice.wording()]),
   }
 
   book = Book.of([entry]) else panic("there's one place")
