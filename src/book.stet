@@ -83,7 +83,7 @@ pub fn Book.change_line(edit self, place: Place, change: Change) -> Line {
   @entries[at].line
 }
 
-// Every line is still there, in its place, with its confirmed readings, its highest number and its
+// Every line is still there, in its place, with its confirmed choices, its highest number and its
 // withdrawals.
 pub spec fn keeps_lines(before: [Entry], after: [Entry]) -> Bool {
   after.size == before.size and every i in 0..before.size {

@@ -1,4 +1,10 @@
 // One branch of a line's graph: a way to read the stretch between two points.
+//
+// README.md, the help and the messages call each of three things a "reading". The code keeps them
+// apart:
+// - A Choice is one branch, with its own number in its line.
+// - A Wording is what a choice says: two points and a text. Copies of a book are compared by these.
+// - A reading is a whole path through a line, which has all its confirmed choices (`is_reading`).
 import ./doubt { Doubt }
 import ./label { Label }
 
@@ -25,7 +31,7 @@ pub data Choice {
   confirmed_by: Label? = none,
 } where from < to
 
-// What a choice says, whatever its number. This is what a merge calls a reading.
+// What a choice says, whatever its number.
 pub data Wording { from: Point, to: Point, text: Label } where from < to
 
 pub fn Choice.wording(self) -> Wording { Wording { from: @from, to: @to, text: @text } }

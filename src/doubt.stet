@@ -1,4 +1,4 @@
-// How unlikely a reading is. Doubts add up along a path, where a product of a long line's scores
+// How unlikely a path is. Doubts add up along a path, where a product of a long line's scores
 // would round to zero.
 //
 // Only the logarithms of primes are rounded, and any other is the sum of its prime factors'. So

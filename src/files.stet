@@ -18,7 +18,7 @@ pub fn load(path: Path) -> Book {
   packing.decode(io.read(path))
 }
 
-// A file that's already there may hold confirmed readings, so it's never replaced.
+// A file that's already there may hold confirmed choices, so it's never replaced.
 pub fn create(path: Path, book: Book) {
   claim never uses files except [io.save_new]
   claim if succeeds { io.save_new returned _ }
@@ -63,7 +63,7 @@ pub fn change_line(path: Path, place: Place, change: Change) -> Line {
   changed else panic("an update that succeeds has called its closure")
 }
 
-// Brings another book's confirmed readings into a file, taking turns as `change_line` does. If none
+// Brings another book's confirmed choices into a file, taking turns as `change_line` does. If none
 // is brought in, the file stays as it was, in its own version.
 pub fn merge(path: Path, theirs: Book) -> Report {
   claim never uses files except [io.update]

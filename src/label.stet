@@ -1,4 +1,4 @@
-// Text from outside: a reading, the name of a page, or the name of a monk.
+// Text from outside: a choice's text, the name of a page, or the name of a monk.
 
 // Files come from other libraries, so a label can't hold anything that would control a terminal.
 // Copies share their text, since a volume repeats a few thousand syllables many times over.

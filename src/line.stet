@@ -20,13 +20,13 @@ pub type Line {
   claim numbers_differ(@choices)
   claim every choice in @choices { is_on_path(choice, @choices, 0, @end) }
 
-  // Every line has a complete path, with all its confirmed readings on it.
+  // Every line has a complete path, with all its confirmed choices on it.
   claim any path: List<Choice> { is_reading(path, @choices, @end) }
 
   // Nothing shortens or lengthens a line.
   claim every method { @end == old @end }
 
-  // A confirmed reading is only ever lost by being withdrawn.
+  // A confirmed choice is only ever lost by being withdrawn.
   claim every method except [withdraw] { keeps_confirmed(old @choices, @choices) }
 
   // No number is ever given to a second choice, even once the first has gone.
@@ -55,14 +55,14 @@ pub spec fn keeps_confirmed(before: [Choice], after: [Choice]) -> Bool {
   }
 }
 
-// The path leads from the line's beginning to its end, through every confirmed choice.
+// A reading is a path from the line's beginning to its end, through every confirmed choice.
 pub spec fn is_reading(path: [Choice], choices: [Choice], end: Point) -> Bool {
   is_path(path, choices, 0, end) and every choice in choices {
     if choice.is_confirmed() { path.has(choice) }
   }
 }
 
-// The confirmed readings haven't ruled this choice out, however far from it they are.
+// The confirmed choices haven't ruled this choice out, however far from it they are.
 pub spec fn Line.is_possible(self, choice: Choice) -> Bool {
   opaque
   any path: List<Choice> { is_reading(path, @choices, @end) and path.has(choice) }
@@ -168,7 +168,7 @@ pub fn Line.of(
   Line { choices, end, highest_number: max(held, highest_number), withdrawn }
 }
 
-// Returns the likeliest of the paths that have every confirmed reading.
+// Returns the likeliest of the line's readings.
 pub fn Line.best_reading(self) -> List<Choice> {
   claim is_reading(result, @choices, @end)
   claim every rival: List<Choice> {
@@ -183,7 +183,7 @@ pub fn Line.best_reading(self) -> List<Choice> {
   path
 }
 
-// Returns the choices that the confirmed readings haven't ruled out.
+// Returns the choices that the confirmed choices haven't ruled out.
 pub fn Line.possible_choices(self) -> List<Choice> {
   claim in_order(result) and numbers_differ(result)
   claim every choice in result { @choices.has(choice) and is_uncontested(choice, @choices) }

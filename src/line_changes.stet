@@ -74,7 +74,7 @@ pub fn Line.confirm(edit self, numbers: [u32], monk: Label) {
   proof makes_room(before, chosen, @choices)
 }
 
-// Confirms a reading that the monk has typed, for the stretch between two of the line's points.
+// Confirms a text that the monk has typed, for the stretch between two of the line's points.
 pub fn Line.correct(edit self, from: Point, to: Point, text: Label, monk: Label) {
   claim if succeeds {
     any choice in @choices {
@@ -99,14 +99,14 @@ pub fn Line.correct(edit self, from: Point, to: Point, text: Label, monk: Label)
   claim if fails { identical(self, old self) }
   claim if fails Refusal(refusal) { refusal.is_true_of(self) }
 
-  // A monk who agrees with a confirmed reading is never refused, and changes nothing.
+  // A monk who agrees with a confirmed choice is never refused, and changes nothing.
   claim every choice in old @choices {
     if choice.is_confirmed() and choice.from == from and choice.to == to and choice.text == text {
       succeeds and self == old self
     }
   }
 
-  // Only a reading that's new takes a number, and that's the next one.
+  // Only a wording that's new takes a number, and that's the next one.
   claim if fails or any choice in old @choices {
     choice.from == from and choice.to == to and choice.text == text
   } {
@@ -233,7 +233,7 @@ pub fn Line.withdraw(edit self, number: u32) {
         and (choice.is_correction() or @choices.has(Choice { ..choice, confirmed_by: none })))
   }
 
-  // It remembers this reading, and no other.
+  // It remembers this wording, and no other.
   claim every wording: Wording {
     @withdrawn.has(wording)
       == ((old @withdrawn).has(wording)

@@ -147,7 +147,7 @@ fn record(file: Path, place: Place, change: Change) {
 }
 
 fn prune(file: Path, smaller: Path, threshold: Score) {
-  // The copy that's saved has every line and every confirmed reading of the file that was loaded.
+  // The copy that's saved has every line and every confirmed choice of the file that was loaded.
   claim before files.create(_, saved) {
     last files.load returned loaded and keeps_lines(loaded.entries, saved.entries)
   }

@@ -1,4 +1,4 @@
-// Brings the readings that were confirmed in another copy of a book into ours. "Ours" is FILE,
+// Brings the choices that were confirmed in another copy of a book into ours. "Ours" is FILE,
 // and "theirs" is OTHER.
 part merging_spec
 
@@ -8,7 +8,7 @@ import ./label { Label }
 import ./line { Line, Refusal, keeps_confirmed, reuses_no_number }
 import ./syllables { without_final_tshegs }
 
-// What became of one of their confirmed readings.
+// What became of one of their confirmed choices.
 pub type Outcome =
   | already_here
   | no_line
@@ -26,7 +26,7 @@ pub table Outcome.verdict(self) -> Verdict {
   :no_line or :withdrawn_here or :no_path or :conflict(_) => :held_back
 }
 
-// One of their confirmed readings, with their name for the monk.
+// One of their confirmed choices, with their name for the monk.
 pub data Row { place: Place, wording: Wording, monk: Label, outcome: Outcome }
 
 // One of our confirmed choices that they've withdrawn, with our number and our name for the monk.

@@ -39,7 +39,7 @@ spec fn loses_nothing(before: Line, after: Line) -> Bool {
     }
 }
 
-// Whatever is new is a reading that they've confirmed, under their name, and never one that we've
+// Whatever is new is a wording that they've confirmed, under their name, and never one that we've
 // withdrawn.
 spec fn takes_only_theirs(before: [Entry], theirs: [Entry], after: [Entry]) -> Bool {
   after.size == before.size and every i in 0..before.size {
@@ -74,14 +74,14 @@ spec fn Row.is_about(self, place: Place, choice: Choice) -> Bool {
   @place == place and choice.says(@wording) and choice.confirmed_by == @monk
 }
 
-// A reading that we've confirmed too is never held back.
+// A wording that we've confirmed too is never held back.
 spec fn is_fair(row: Row, ours: [Entry]) -> Bool {
   row.outcome.verdict() != :held_back or every our_entry in ours {
     our_entry.place != row.place or not upholds(our_entry.line, row.wording)
   }
 }
 
-// A reading of theirs that isn't held back is confirmed, with any number and name that its row
+// A wording of theirs that isn't held back is confirmed, with any number and name that its row
 // gives.
 spec fn are_true_of(rows: [Row], entries: [Entry]) -> Bool {
   every row in rows {
@@ -138,7 +138,7 @@ spec fn Withdrawal.is_about(self, place: Place, choice: Choice) -> Bool {
     and choice.number == @number
 }
 
-// The line remembers this reading as withdrawn, and doesn't have it confirmed now.
+// The line remembers this wording as withdrawn, and doesn't have it confirmed now.
 spec fn is_taken_back(choice: Choice, line: Line) -> Bool {
   remembers(line, choice.wording()) and not upholds(line, choice.wording())
 }

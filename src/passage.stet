@@ -6,7 +6,7 @@ import ./doubt { Total }
 import ./label { Label }
 import ./syllables
 
-// Whether to follow the paths that a confirmed reading has ruled out.
+// Whether to follow the paths that a confirmed choice has ruled out.
 pub type Scope = possible | all
 
 // A phrase, as its syllables, and where to look for it.
@@ -142,7 +142,7 @@ pub spec fn Merit.is_as_good_as(self, other: Merit) -> Bool {
   @doubt.is_at_most(other.doubt)
 }
 
-// No match has two readings of the same stretch of a line.
+// No match has two choices for the same stretch of a line.
 pub proof fn never_mixes_readings(steps: [Step], entries: [Entry]) {
   require is_connected(steps, entries)
   claim every j in 0..steps.size {

@@ -63,7 +63,7 @@ pub fn match_rows(found: Match, entries: [Entry]) -> Text {
   rows
 }
 
-// A row for each of their readings that isn't already here, then one for each of our choices that
+// A row for each of their confirmed choices that isn't already here, then one for each of ours that
 // they've withdrawn, and then the counts.
 pub fn merge_rows(report: Report) -> Text {
   var text = ""
