@@ -1,4 +1,5 @@
 import random
+import ./passage { Query }
 import ./samples { book_of, choices, crowded_line, label, two_tracks }
 import ./search
 import ./syllables
@@ -39,7 +40,7 @@ fn any_book(edit rng: random.Rng) -> Book {
 
 // Returns each match as its choices, with their lines' places.
 fn matches_in(entries: [Entry], phrase: Str) -> List<Text> {
-  search.find(entries, syllables.of(phrase), :all).map(
+  search.find(Query { entries, phrase: syllables.of(phrase), scope: :all }).map(
     found => found.steps.map(step => "{entries[step.entry].place}:{step.choice.number}").join(" ")
   )
 }

@@ -8,7 +8,7 @@ import ./files
 import ./label { Label }
 import ./merging
 import ./packing
-import ./passage { Scope }
+import ./passage { Query, Scope }
 import ./reports
 import ./scans
 import ./search
@@ -137,7 +137,7 @@ fn show(file: Path, place: Place) {
 
 fn print_matches(file: Path, phrase: Phrase, scope: Scope) {
   entries = files.load(file).entries
-  matches = search.find(entries, syllables.of(phrase), scope)
+  matches = search.find(Query { entries, phrase: syllables.of(phrase), scope })
   if matches.is_empty() { fail NoMatch {} }
   io.with_stdout(add => for found in matches { add(reports.match_rows(found, entries)) })
 }

@@ -8,12 +8,15 @@ import ./choice { Choice, Point }
 import ./doubt { Doubt }
 import ./label { Label }
 import ./line { numbers_of }
-import ./passage { Merit, Passage, Query, Scope, Step, strays_at_end, syllables_in }
+import ./passage { Merit, Passage, Query, Step, strays_at_end, syllables_in }
 import ./paths { in_order }
 
 // A stray is a choice that has no syllable, and isn't in its line's best reading. A match may take
 // this many between one syllable and the next.
 const max_strays = 3
+
+// Whether a choice is in its line's best reading, only in others, or in none.
+type Standing = best | possible | ruled_out
 
 // A path that spells the phrase.
 pub data Match {
@@ -41,11 +44,11 @@ pub fn Tally.score(self) -> F64 { @doubt.likelihood() }
 // The lowest is the best. Scores only decide between paths that the monks' work doesn't.
 fn Tally.rank(self) -> (Int, Int, Doubt) { (@ruled_out, -@confirmed, @doubt) }
 
-fn Tally.plus(self, choice: Choice, size: Size, is_ruled_out: Bool) -> Tally {
+fn Tally.plus(self, choice: Choice, size: Size, standing: Standing) -> Tally {
   Tally {
     matched: @matched + size,
     confirmed: @confirmed + if choice.is_confirmed() { size } else { 0 },
-    ruled_out: @ruled_out + if is_ruled_out { 1 } else { 0 },
+    ruled_out: @ruled_out + if standing == :ruled_out { 1 } else { 0 },
     doubt: @doubt.plus(choice.doubt()),
   }
 }
@@ -115,14 +118,13 @@ pub spec fn has_match_for(matches: [Match], wanted: Passage, entries: [Entry]) -
 }
 
 // Returns one match for each syllable at which the phrase can end, along the best path to it.
-pub fn find(entries: [Entry], phrase: [Text], scope: Scope) -> List<Match> {
-  require not phrase.is_empty()
-  spec asked = Query { entries, phrase, scope }
-  claim every found in result { found.is_true(asked) }
+pub fn find(query: Query) -> List<Match> {
+  require not query.phrase.is_empty()
+  claim every found in result { found.is_true(query) }
 
   // Nothing is missed.
   claim every wanted: Passage {
-    if wanted.spells(asked) { has_match_for(result, wanted, entries) }
+    if wanted.spells(query) { has_match_for(result, wanted, query.entries) }
   }
 
   // They come in order.
@@ -130,9 +132,8 @@ pub fn find(entries: [Entry], phrase: [Text], scope: Scope) -> List<Match> {
     every i in 0..j { result[i].may_precede(result[j]) }
   }
 
-  query = Query { entries, phrase, scope }
   var sweep = Sweep {}
-  for at in 0..entries.size {
+  for at in 0..query.entries.size {
     invariant sweep.has_passed(at, [], 0, query)
 
     sweep.cross_line(at, query)
@@ -164,15 +165,22 @@ fn Sweep.cross_line(edit self, at: Size, query: Query) {
     invariant @has_passed(at, choices[..i], if i == 0 { 0 } else { choices[i - 1].from }, query)
 
     step = Step { entry: at, choice }
+    standing: Standing = if not possible_numbers.has(choice.number) {
+      :ruled_out
+    } else if best_numbers.has(choice.number) {
+      :best
+    } else {
+      :possible
+    }
+
     proof is_ready(self, step, choices, i, query)
-    @visit(step, not possible_numbers.has(choice.number), best_numbers.has(choice.number), query)
+    @visit(step, standing, query)
   }
 }
 
-fn Sweep.visit(edit self, step: Step, is_ruled_out: Bool, is_best: Bool, query: Query) {
+fn Sweep.visit(edit self, step: Step, standing: Standing, query: Query) {
   proved require query.phrase.size > 0 and step.is_in(query) and @is_true(query)
-  proved require is_ruled_out == not step.is_possible(query.entries)
-  proved require is_best == step.is_best(query.entries)
+  proved require standing.is_true_of(step, query.entries)
   proved require is_ready_for(@open, step, query)
   claim @is_true(query)
   claim every wanted: Passage {
@@ -190,7 +198,7 @@ fn Sweep.visit(edit self, step: Step, is_ruled_out: Bool, is_best: Bool, query: 
 
   text = step.choice.text
   spelled = @known.get_or_insert_by(text, () => syllables_in(text) else panic("it's never none"))
-  trails = trails_through(step, spelled, is_ruled_out, is_best, @open, query)
+  trails = trails_through(step, spelled, standing, @open, query)
   @open.retain(trail => leads_to(trail.last, step, query.entries) or is_ahead(trail.last, step))
   spec all = trails
   for i, trail in take trails {
@@ -222,14 +230,12 @@ fn Sweep.keep(edit self, take trail: Trail, query: Query) {
 fn trails_through(
   step: Step,
   spelled: [Text],
-  is_ruled_out: Bool,
-  is_best: Bool,
+  standing: Standing,
   open: [Trail],
   query: Query,
 ) -> List<Trail> {
   proved require query.phrase.size > 0 and step.is_in(query) and spelled == step.syllables()
-  proved require is_ruled_out == not step.is_possible(query.entries)
-  proved require is_best == step.is_best(query.entries)
+  proved require standing.is_true_of(step, query.entries)
   proved require are_open(open, query)
   proved require is_ready_for(open, step, query)
   claim every trail in result { trail.is_true(query) }
@@ -246,7 +252,7 @@ fn trails_through(
 
     strays = if not spelled.is_empty() {
       0
-    } else if is_best {
+    } else if standing == :best {
       trail.strays
     } else {
       trail.strays + 1
@@ -255,7 +261,7 @@ fn trails_through(
     if strays <= max_strays
         and leads_to(trail.last, step, query.entries)
         and shared_size(spelled, query.phrase[trail.tally.matched..]) is some(size) {
-      tally = trail.tally.plus(step.choice, size, is_ruled_out)
+      tally = trail.tally.plus(step.choice, size, standing)
       proof passage.one_step_more(trail.passage(), step, size, query)
 
       // Trails that differ only in their strays meet again at a syllable.
@@ -273,7 +279,7 @@ fn trails_through(
     invariant every i in 0..skipped { is_begun(i, step, trails, query) }
 
     if shared_size(spelled[skipped..], query.phrase) is some(size) {
-      tally = Tally {}.plus(step.choice, size, is_ruled_out)
+      tally = Tally {}.plus(step.choice, size, standing)
       left_over = spelled.size - skipped - size
       proof passage.of_one_step(step, size, left_over, query)
       trails.push(Trail { before: none, last: step, left_over, strays: 0, tally })

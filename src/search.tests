@@ -1,6 +1,7 @@
 import random
 import ./line { Line }
 import ./model
+import ./passage { Scope }
 import ./samples {
   Branch, Branches, FewNumbers, Odds, Word, book_of, choices, connected_graph, crowded, numbers,
   two_tracks, with_confirmed,
@@ -11,7 +12,7 @@ import ./syllables
 // line 2.
 fn found(lines: [List<Choice>], phrase: Str, scope: Scope = :possible) -> List<Text> {
   book = book_of(lines.map(line => Line.of(line)))
-  find(book.entries, syllables.of(phrase), scope).map(
+  find(Query { entries: book.entries, phrase: syllables.of(phrase), scope }).map(
     each_match => each_match.steps.map(step => "{step.entry + 1}.{step.choice.number}").join(" ")
   )
 }
@@ -266,7 +267,7 @@ fn compare_with_model(lines: [SampleLine], letters: [Bool], scope: Scope) {
   var all = occurrences(entries, phrase, scope), ends = Set<(Size, u32, u32, Size)>()
   all.sort_with((a, b) => a.comes_before(b))
   best = all.filter(occurrence => ends.add(occurrence.end))
-  expect find(entries, phrase, scope)
+  expect find(Query { entries, phrase, scope })
       .map(each_match => (each_match.steps, each_match.tally.ruled_out, each_match.tally.confirmed))
     == best.map(occurrence => (occurrence.steps, occurrence.ruled_out, occurrence.confirmed))
 }

@@ -1,6 +1,10 @@
 // Why the search is right: what its sweep keeps true at each step. None of this is compiled.
 part of search
 
+spec fn Standing.is_true_of(self, step: Step, entries: [Entry]) -> Bool {
+  (self == :ruled_out) == not step.is_possible(entries) and (self == :best) == step.is_best(entries)
+}
+
 spec fn Trail.passage(self) -> Passage {
   Passage { steps: @steps(), size: @tally.matched, left_over: @left_over }
 }
