@@ -107,6 +107,8 @@ proof fn makes_room(line: Line, chosen: [Choice], after: [Choice]) {
     is_joined(0, choice.from, after) and is_joined(choice.to, line.end, after)
   } by {
     paths.is_joined_to_ends(choice, line.choices, line.end)
+
+    // The choices in `after` join all the points that the line's did.
     paths.stays_joined(0, choice.from, line.choices, after)
     paths.stays_joined(choice.to, line.end, line.choices, after)
   }
@@ -117,10 +119,8 @@ proof fn makes_room(line: Line, chosen: [Choice], after: [Choice]) {
     }
   } by {
     neighbors_are_joined(first, second, line, chosen, after)
-    paths.stays_joined(first.to, second.from, line.choices, after)
   }
 
-  prove is_chained(after, line.end)
   prove every choice in after { is_on_path(choice, after, 0, line.end) } by {
     paths.is_on_path_if_joined(choice, after, line.end)
   }
@@ -146,11 +146,11 @@ proof fn neighbors_are_joined(
   claim is_joined(first.to, second.from, line.choices)
 
   chosen_rise(chosen)
-  if chosen.find_where(choice => is_copy_of(first, choice)) is some(i) {
-    prove line.has_room_for(chosen, i)
-  } else if chosen.find_where(choice => is_copy_of(second, choice)) is some(i) {
-    prove line.has_room_for(chosen, i)
-  } else {
+
+  // If either is chosen, `has_room_for` covers the two. Otherwise the line had a reading with both.
+  if every choice in chosen {
+    not is_copy_of(first, choice) and not is_copy_of(second, choice)
+  } {
     prove every path: List<Choice> {
       if is_reading(path, line.choices, line.end) { is_joined(first.to, second.from, line.choices) }
     } by {
@@ -160,6 +160,7 @@ proof fn neighbors_are_joined(
   }
 }
 
+// No two of the chosen choices overlap.
 proof fn chosen_rise(chosen: [Choice]) {
   require every i in 1..chosen.size { chosen[i - 1].to <= chosen[i].from }
   claim every j in 0..chosen.size {
@@ -180,6 +181,7 @@ spec fn is_way_to(point: Point, way: [Choice], choices: [Choice]) -> Bool {
   }
 }
 
+// Builds that way backward from `point`, one confirmed choice at a time.
 proof fn takes_confirmed_up_to(point: Point, choices: [Choice], end: Point) {
   require in_order(choices) and is_chained(choices, end) and is_joined(0, point, choices)
   require point == end or any choice in choices { choice.is_confirmed() and choice.from == point }
@@ -188,11 +190,7 @@ proof fn takes_confirmed_up_to(point: Point, choices: [Choice], end: Point) {
 
   if choices.last_where(choice => choice.is_confirmed() and choice.from < point) is some(last) {
     takes_confirmed_up_to(last.from, choices, end)
-    prove every choice in choices {
-      if choice.is_confirmed() and choice.from < point { choice == last or choice.from < last.from }
-    }
 
-    prove is_joined(last.to, point, choices)
     prove every before: List<Choice>, rest: List<Choice> {
       if is_way_to(last.from, before, choices) and paths.is_way(rest, choices, last.to, point) {
         has_way_to(point, choices)

@@ -139,6 +139,8 @@ fn bring_in_all(ours: Book, theirs: Book) -> (Book, List<Row>) {
       invariant are_reported(their_entry.place, their_entry.line.choices[..k], rows)
       invariant are_true_of(rows, entries)
       invariant every row in rows { is_fair(row, ours.entries) }
+
+      // Only a row that's brought in changes the book.
       invariant has_any(rows, :brought_in) or entries == ours.entries
 
       monk = choice.confirmed_by else continue
