@@ -163,9 +163,10 @@ fn Line.check_fit(self, chosen: [Choice]) {
     // Whatever fits the chosen choices on either side of it fits the rest too. So each only looks
     // as far as its neighbors, which keeps this quick however many are chosen.
     next = chosen.get(i + 1)
-    nearby = @beginning_within(chosen.get(i - 1)?.from else 0, next?.from else @end)
-    leading = paths.points_leading_to(nearby, choice.from)
-    reached = paths.points_reached_from(nearby, choice.to)
+    (low, high) = (chosen.get(i - 1)?.from else 0, next?.from else @end)
+    nearby = @beginning_within(low, high)
+    leading = paths.points_leading_to(@beginning_within(low, choice.from), choice.from)
+    reached = paths.points_reached_from(@beginning_within(choice.from, high), choice.to)
     proof paths.are_joined(choice, leading, reached, nearby, @choices)
     if next is some(later) and not reached.has(later.from) { fail Refusal.exclude_each_other }
 
