@@ -1,13 +1,20 @@
 # pecha
 
 Software that reads worn Tibetan woodblock prints often offers several possibilities for a syllable.
-`pecha` packs them into a binary file of branching paths, searches for phrases along those paths,
-records the readings that monks confirm, makes smaller copies or copies of some pages for other
-libraries, and brings home what's confirmed there.
+`pecha` is a command for the monastery that holds those scans. It packs the possibilities into a
+binary file of branching paths, searches for phrases along those paths, and records the readings that
+monks confirm. It also makes smaller copies for other libraries, and brings home what's confirmed
+there.
 
-Build it with `stet build`, which writes the program to `tmp/main`. Put that on your path as `pecha`.
+Each possibility is a *choice*, with a text, a score and a place on the scan. A line's *best reading*
+is the likeliest path through its choices that has all the confirmed ones.
 
 ## A tour
+
+Run these from the project's top. The first two build the program and put it on your path:
+
+    stet build -o tmp/pecha
+    export PATH="$PWD/tmp:$PATH"
 
 Pack the sample. Its best reading has two mistakes:
 
@@ -69,29 +76,36 @@ finds nothing or a merge holds a reading back or lists one as withdrawn there, 2
 
 | Command | What it does |
 |-|-|
-| `pack CSV FILE` | Makes a new file. CSV may be `-`, for standard input |
-| `read FILE [PAGE]` | Prints each line's best reading: of the paths through its confirmed readings, the likeliest |
-| `show FILE LINE` | Lists a line's choices, as the next three do after their change |
-| `confirm FILE LINE CHOICE... --by NAME` | Confirms choices, which rules out every path that avoids them |
-| `correct FILE LINE FROM TO TEXT --by NAME` | Adds a confirmed reading between two points. An empty TEXT says that nothing is printed there |
-| `withdraw FILE LINE CHOICE...` | Takes back confirmations or corrections |
-| `search FILE PHRASE [--all]` | Finds whole syllables, whatever Tibetan marks or spaces are between them. It takes the four fixed-form letters as their ordinary forms, so ཨཱརྱ finds ཨཱཪྻ. Matches with more confirmed syllables come first, and then the likelier. `--all` also lists, last, those that are ruled out |
-| `prune FILE SMALLER --below SCORE` | Makes a copy without the choices that are ruled out or score less, or those that then lead nowhere. Each line's best reading stays |
-| `extract FILE PART PAGE...` | Makes a new file of just those pages, in FILE's order, with each line as it stands. A search there doesn't run on across a page that's left out. If FILE lacks a page, it names the first such, and makes no file |
-| `merge FILE OTHER [--dry-run]` | Brings OTHER's confirmed readings into FILE. `--dry-run` prints and exits the same, but changes nothing |
+| `pack CSV FILE` | Makes a new file from [a CSV file](#the-input). CSV may be `-`, for standard input. |
+| `read FILE [PAGE]` | Prints each line's best reading. |
+| `show FILE LINE` | Lists a line's choices, as the next three do after their change. |
+| `confirm FILE LINE CHOICE... --by NAME` | Confirms choices, which rules out every path that avoids them. If that conflicts with another confirmation, it's refused until that one is withdrawn. |
+| `correct FILE LINE FROM TO TEXT --by NAME` | Adds a reading between two points, and confirms it in the same way. An empty TEXT says that nothing is printed there. |
+| `withdraw FILE LINE CHOICE...` | Takes back confirmations, and removes corrections. |
+| `search FILE PHRASE [--all]` | Finds a phrase along any path that isn't ruled out. `--all` also lists, last, the matches that are. |
+| `prune FILE SMALLER --below SCORE` | Makes a copy without the choices that are ruled out or score less, or those that then lead nowhere. Each line's best reading stays. |
+| `extract FILE PART PAGE...` | Makes a new file of just those pages, in FILE's order, with each line as it stands. If FILE lacks a page, it names the first such, and makes no file. |
+| `merge FILE OTHER [--dry-run]` | Brings OTHER's confirmed readings into FILE. `--dry-run` prints and exits the same, but changes nothing. |
 
-Of two paths, the *likelier* has fewer unconfirmed choices that score 0, however long the paths are.
-With equally many, it's the one whose other scores have the greater product. A score that rounds to 0
-counts as 0, and so does a withdrawn correction that stays. A match with such a choice prints
-`score 0.0000`.
+Of two paths, the *likelier* has fewer choices that score 0, however long the paths are. With equally
+many, it's the one whose other scores have the greater product. A confirmed choice counts as a
+score of 1. Between equally likely paths, the best reading takes the earlier choice where they part.
+
+A new correction takes one more than the highest number that its line has ever had, counting
+withdrawn corrections and pruned choices, even in a copy of a copy.
+
+## Searching
+
+A search finds whole syllables, whatever Tibetan marks or spaces are between them. It takes the four
+fixed-form letters as their ordinary forms, so ཨཱརྱ finds ཨཱཪྻ. A phrase runs on from one line or page
+to the next, unless the input marks a gap or `extract` has left out a page between them.
+
+Matches with fewer ruled-out choices come first, then those with more confirmed syllables, and then
+the likelier. One with an unconfirmed choice that scores 0 prints `score 0.0000`.
 
 A *stray* is a choice that has no syllable, because it's empty or only marks, and that isn't in its
 line's best reading. **A match may take at most three strays between one syllable of the phrase and
 the next,** even with `--all`. Only a syllable restarts the count, and a line break doesn't.
-
-A new correction takes one more than the highest number that its line has ever had, counting
-withdrawn corrections and pruned choices, even in a copy of a copy. But corrections that are made
-separately in two copies may share a number.
 
 ## Merging
 
@@ -129,8 +143,7 @@ a reading that's brought in keeps its exact text.
 
 A merge is refused if two lines at one place differ: they end at different points, or a number
 belongs to a scored choice in both, with different points, text or area. The message names the first
-such line in OTHER. **This can't catch every mix-up.** Two books pass if they share no place, or if
-their lines end alike and pruning has left no scored number in both.
+such line in OTHER.
 
 ## The input
 
@@ -161,87 +174,89 @@ numbers, and then bare, `a`, `b`. Names that tie, such as 01a and 1a, stay in th
 first appear. But if even one page has another kind of name, such as `title`, all of them stay in
 the order that they first appear, so list them as they're read. A file that's packed keeps its order.
 
-[FORMAT.md](FORMAT.md) describes the binary file. A volume of 600 pages and 756,000 choices takes
-11 MB. Merging it takes about two seconds if it's fully confirmed, and each other command takes under
-one. Time can grow with the square of one line's choices, which shows once a line has tens of
-thousands.
+## The file
+
+[FORMAT.md](FORMAT.md) describes the binary file. Its checksum and its rules are checked at every
+load.
 
 Files in versions 1 and 2 of the format still open, and count as having had no withdrawals. Version 1
-has no record of lost numbers either, so its lines go on from the highest number that they hold. A
+doesn't record a line's highest number either, so its lines go on from the highest that they hold. A
 command that changes an older file saves it in version 3, which an older `pecha` can't read. No other
 command rewrites it.
 
-## What's proved, and what's tested
+## Speed
 
-A *complete path* leads from a line's beginning to its end. Proved, for every input:
-- **Lines.** Every line has a complete path with all its confirmed readings on it. Each of its
-  choices has its own number, and is on some complete path. No two lines have the same page and
-  number.
-- **The best reading** is a complete path through all the line's confirmed readings, whatever the
-  scores are, and no other such path is likelier. If one is just as likely, the best reading takes
-  the earlier choice where they part.
-- **`confirm`, `correct` and `withdraw`** make the change that was asked for, and no other. What's
-  named is then confirmed, or after a withdrawal, isn't. A new confirmation has the monk's name. Only
-  a correction is ever added or removed, the line ends where it did, and every other line is just as
-  it was. A change that makes no difference leaves the file's bytes as they were.
-- **Numbers.** Within one file, a choice's number never comes to mean another choice. Each line
-  remembers the highest number that it has had, and so does a pruned copy. A new correction takes the
-  next one, and nothing else uses one up.
-- **A refusal** only says to withdraw choices that are confirmed, and only says that a choice is
-  missing or unconfirmed if it is. Typing a reading that's confirmed already is never refused.
-- **`prune`** keeps every line, with its confirmed readings and its best reading. Any other complete
-  path stays just when it has all the confirmed readings, and each of its choices scores at least
-  `--below` or is in the best reading.
-- **`extract`** copies every line of the named pages, and no other, in the same order. Each has the
-  same choices, confirmations, withdrawals and highest number. Text runs on from one line to the next
-  just where it did between those two in FILE. Only PART is written, and only as a new file. A page
-  is called missing just when FILE lacks it, and the first such page is named.
-- **Withdrawals.** A line remembers each reading that's withdrawn in it, and no other. No change
-  makes it forget one, and a pruned copy has them all.
-- **`merge`** keeps every line, choice and confirmation of FILE's, with the monks' names. Each of
-  OTHER's confirmed readings is then confirmed in FILE, or is listed as held back. One that FILE had
-  confirmed is never held back. Whatever is new is a reading that OTHER has confirmed in that line,
-  with that exact text and name, and never one that FILE remembers as withdrawn. If nothing is
-  brought in, the bytes stay as they were. Only FILE is written, and not in a dry run.
-- **A reading is listed as withdrawn there** just when FILE has confirmed it, and OTHER remembers it
-  as withdrawn and doesn't have it confirmed. Its row has FILE's monk, number and text.
-- **The check for the wrong book** refuses a merge just when two lines differ as [Merging](#merging)
-  defines it, and names the first. A different book can still pass that check.
-- **A match** spells the phrase along one connected path of the file's own choices, and never has two
-  readings of the same stretch. It crosses a line break only from the end of a line to the beginning
-  of one that runs on from it. It takes at most three strays between two syllables. Without `--all`,
-  none of its choices is ruled out by a confirmation, however far off in the line that is.
-- **Every place where the phrase ends is found.** If such a path spells the phrase, a match ends at
-  the same syllable of the same choice, and ranks at least as high. But it may begin somewhere else.
-  Neither the limit on strays nor a confirmation ever hides what the best readings spell.
-- **Matches are in order:** by fewest ruled-out choices, then most confirmed syllables, then
-  likelihood, and then the line and point where they end.
+A volume of 600 pages and 756,000 choices takes 11 MB. Merging it takes two or three seconds if it's
+fully confirmed. Each other command takes under a second, and so does a search for a short phrase.
+Three things can take much longer:
 
-Where those proofs stop:
-- They mostly say what a command does if it succeeds, and not that it will. For `prune` and `merge`,
-  they say what's in any file that's saved. That one is saved is only tested.
-- They're about the lines in memory. That a saved file's bytes read back as the same lines, with
-  their highest numbers and withdrawals, is only tested.
-- That the command line's arguments, such as `--all`, reach the proved code rightly is only tested.
-- Splitting a text into syllables, and telling which spellings count as the same, are only tested.
-  So is telling which readings a merge takes as the same, by their points and without final tshegs.
-- Between paths with equally many scores of 0, "likelier" is worked out from a table of the other
-  scores' logarithms. That the table is right, and that equal products tie, is tested for every score.
+- A search's time and memory grow with the number of matches and with their length. In 600 pages of
+  one repeated mantra, a phrase of 540 syllables took 7.3 seconds and 1.4 GB, and printed 365 MB.
+- A match may cross any stretch that's best read as blank. If that goes on for pages, the matches can
+  fill memory.
+- Time can grow with the square of one line's choices, which shows once a line has tens of thousands.
 
-Only tested, against a model that lists every path and multiplies its scores exactly:
-- A confirmation or a correction is refused just when it doesn't fit. What a refused confirmation
-  says to withdraw is both needed and enough.
-- A withdrawn correction is removed, unless its line needs it.
-- A merge holds a reading back only when it has to. Its rows come in order, with the right outcomes.
-- No match is listed twice. Ties between paths to one syllable, and between matches that end at one
-  point, go as NOTES.md says.
+## Limits
 
-Only tested, in other ways:
-- Reading the CSV file, naming the columns that are ignored, trimming and ordering the pages' names,
-  telling which of its lines run on, a correction's area, printing, and exit codes.
-- A dry run prints what the merge would.
-- A damaged file is refused, and a version 1 or 2 file opens with all that it had.
-- A refused command changes nothing, a crash or a power cut leaves the old file or the new one, and
+`pecha` gives no warning of any of these.
+
+- **Two volumes in one CSV file are mixed, if their pages share names.** A `volume` column is ignored
+  like any other, so pack each volume by itself.
+- **A CSV file that's cut short between rows can still pack,** since nothing in it says where a line
+  or the book ends.
+- **`pack` rounds scores to four places, and doesn't say so.** A score such as 0.00004 then counts
+  as 0.
+- **Pages that aren't neighbors are joined, unless `after_gap` says otherwise.** If a file has just
+  pages 1a and 7b, a search finds a phrase across them.
+- **A withdrawn correction can stay as a pruned copy's text.** If its line would break without it, it
+  stays, unconfirmed, and counts as scoring 0. `read` and `search` still use it.
+- **Corrections in two copies can share a number, so `show` the line before withdrawing one.** A merge
+  may have given a monk's correction another number, and his old one may be someone else's.
+- **Another book can be merged in, if both are pruned.** Two books pass the check if their lines end
+  alike and no scored number is left in both. They also pass if they have no line in common.
+- **A merge can bring back what was withdrawn in a version 1 or 2 file,** since those don't remember
+  withdrawals. Read a `--dry-run` before you merge a copy that old.
+
+## What's proved, and what's only tested
+
+`stet prove` proves the program's three main promises, for every input:
+
+1. **A match follows one connected path** of the file's own choices, and spells the phrase. It never
+   mixes two readings of the same stretch.
+2. **Confirmed readings outrank every score, and survive all pruning.**
+3. **Every line keeps a complete path** from its beginning to its end, with all its confirmed
+   readings on it.
+
+More is proved of each job, and the rest of it is only tested, by `stet test --scripts`.
+
+**Reading.** It's proved that the best reading is the likeliest path that has every confirmed choice.
+The table of logarithms by which scores are compared is only tested, but for every score.
+
+**Searching.** It's proved that a match is found wherever the phrase can end within the limit on
+strays, and so always in the best readings. No match goes past that limit or, without `--all`, takes
+a choice that's ruled out, and the better ones come first. Splitting text into syllables, telling
+which spellings are the same, breaking the last ties and listing no match twice are only tested.
+
+**Confirming, correcting and withdrawing.** It's proved that these make the change that was asked
+for and no other, that no number in a line comes to mean another choice, and that a line remembers
+its withdrawals. It's only tested that a change is refused just when it doesn't fit, that the refusal
+names all that's in the way and nothing else, and that a withdrawn correction is removed.
+
+**Pruning and extracting.** It's proved that a pruned copy keeps each line's best reading and just
+the choices that [Commands](#commands) says. An extract is proved to have just the named pages, with
+their lines unchanged, and not to join text across a page that's left out.
+
+**Merging.** It's proved that FILE loses nothing, and gains only what OTHER has confirmed and FILE
+hasn't withdrawn. Each of OTHER's confirmed readings ends up confirmed or is listed as held back. The
+list of what's withdrawn there and the check for the wrong book are proved to be as
+[Merging](#merging) says, and a dry run writes nothing. It's only tested that a reading is held back
+just when it has to be, that the rows come in order with the right reasons, and that final tshegs
+are ignored.
+
+**The proofs are about lines in memory,** and mostly say what a command does if it succeeds, not that
+it will. So all of this is only tested:
+
+- The CSV file and the command line are read rightly, and the output and exit codes are right.
+- A file is saved and reads back the same, an older one opens, and a damaged one is refused.
+- A refused command changes no file, a crash or a power cut leaves the old file or the new one, and
   monks who work at the same time don't overwrite each other.
-
-Checked at every load: the file's checksum, and the rules at the end of FORMAT.md.
