@@ -25,8 +25,8 @@ None.
     refused and never misread.
 11. A command makes all of its change or none, even if it's interrupted. One that's refused, is a dry
     run or makes no difference leaves the file's bytes as they were.
-12. `pack`, `prune` and `extract` never replace a file, since it may hold confirmed readings. Nothing
-    changes a file that it only copies from, such as a merge's OTHER.
+12. `pack`, `prune` and `extract` never replace a file, since it may hold confirmed readings. `prune`
+    and `extract` never change FILE, and a merge never changes OTHER.
 
 ## Other rules
 
